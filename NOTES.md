@@ -1,0 +1,15 @@
+# Notes
+
+## Open questions
+- **Which quirk wins a tie?** SPEC.md doesn't say. The earlier one in the table does, so a site can put its own quirks ahead of the known ones. The listing names those that lost.
+- **May an overflow report press a button?** SPEC.md only says that it releases none. It presses none either, since a keypad that has lost count can show keys that nobody touched. Its movement still counts.
+- **What if the winning quirk doesn't fit the description?** None of it is applied, no broader quirk takes its place, and the listing says so.
+
+## Rules that must always hold
+1. No field is ever read beyond the end of its report, and nothing that a device sends can crash the driver.
+2. A movement is exactly the number that the device sent, with its sign, at any width and position.
+3. The most specific quirk that matches my device is the one that's used.
+4. No button sticks: unplugging a device releases every button that it held, once each.
+5. An overflow report releases no button.
+6. Decoding a report never allocates.
+7. If part of my device's description is left out, the listing says where and why.
