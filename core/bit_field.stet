@@ -1,0 +1,77 @@
+// Reads one number out of a report. All reading of a report's fields goes through here.
+
+must not panic
+
+pub const max_width = 32
+
+pub type Width = Int where 1 <= it <= max_width
+
+// A run of bits in a report's payload. Bit 0 is the lowest bit of the first byte.
+pub data BitField {
+  offset: u16,
+  width: Width,
+  is_signed: Bool = false,    // The bits are a two's complement number.
+  is_inverted: Bool = false,  // Each bit is flipped before anything else is done with it.
+}
+
+pub fn BitField.fits(self, payload_size: Size) -> Bool {
+  claim result == ((@offset + @width - 1) / 8 < payload_size)
+
+  Int(@offset) + @width <= 8 * payload_size
+}
+
+pub inline fn BitField.read(self, payload: [u8]) -> Int {
+  proved require @fits(payload.size)
+
+  // The result's low bits are the field's. Those above repeat its sign, or are 0 if it has none.
+  claim every i in 0..64 {
+    has_bit(u64.wrap(result), i)
+      == if i < @width { @bit(payload, i) } else { @is_signed and @bit(payload, @width - 1) }
+  }
+
+  word = load_word(payload, @offset / 8)
+  extend(align(word, @offset % 8, @is_inverted), @width, @is_signed)
+}
+
+spec fn BitField.bit(self, payload: [u8], i: Int) -> Bool {
+  at = @offset + i
+  has_bit(payload[at / 8], at % 8) != @is_inverted
+}
+
+// Returns the eight bytes from `at` on, with zeros in place of any that the payload doesn't have.
+inline fn load_word(payload: [u8], at: Size) -> u64 {
+  require at < payload.size
+  claim every i in 0..8 { u8.wrap(result >> (8 * i)) == (payload.get(at + i) else 0) }
+  claim every i in 0..64 {
+    has_bit(result, i) == has_bit(payload.get(at + i / 8) else 0, i % 8)
+  }
+
+  if at + 8 <= payload.size { payload.load_le64(at) } else { payload[at..].load_le64_padded() }
+}
+
+// Moves a field's first bit to the bottom of the word.
+inline fn align(word: u64, shift: Int, is_inverted: Bool) -> u64 {
+  require 0 <= shift < 8
+  claim every i in 0..32 {
+    has_bit(result, i) == (has_bit(word, shift + i) != is_inverted)
+  } by bits
+
+  (if is_inverted { ~word } else { word }) >> shift
+}
+
+// Returns the number that the lowest `width` bits of a word stand for.
+inline fn extend(word: u64, width: Width, is_signed: Bool) -> Int {
+  spec low_bits = word % (1 << width)
+
+  claim result
+    == if is_signed and low_bits >= 1 << (width - 1) { low_bits - (1 << width) } else { low_bits }
+
+  claim every i in 0..64 {
+    has_bit(u64.wrap(result), i)
+      == if i < width { has_bit(word, i) } else { is_signed and has_bit(word, width - 1) }
+  } by bits
+
+  bits = word & ((u64(1) << width) - 1)
+  sign = bits & (u64(is_signed) << (width - 1))
+  Int(bits) - 2 * Int(sign)
+}

@@ -1,0 +1,43 @@
+// Reads a field a bit at a time. The top bit of a signed number has a negative weight.
+fn read_plainly(field: BitField, payload: [u8]) -> Int {
+  var value = 0
+  for i in 0..field.width {
+    at = field.offset + i
+    if ((payload[at / 8] >> (at % 8)) & 1 == 1) == field.is_inverted { continue }
+    value += if field.is_signed and i == field.width - 1 { -(1 << i) } else { 1 << i }
+  }
+
+  value
+}
+
+test "two 12-bit numbers that share a byte" {
+  payload: List<u8> = [0xff, 0x07, 0x80]
+  expect BitField { offset: 0, width: 12, is_signed: true }.read(payload) == 2047
+  expect BitField { offset: 12, width: 12, is_signed: true }.read(payload) == -2048
+  expect BitField { offset: 12, width: 12 }.read(payload) == 2048
+}
+
+test extend {
+  1, 1, true             => -1
+  1, 1, false            => 1
+  0xf7f, 8, true         => 127
+  0x8000_0000, 32, true  => -2_147_483_648
+  0xffff_ffff, 32, false => 4_294_967_295
+}
+
+test "every width at every offset agrees with a plain version" (
+  bytes: [u8; 10],
+  is_signed: Bool,
+  is_inverted: Bool,
+) {
+  for width in 1..=max_width {
+    for offset in 0..=80 - width {
+      field = BitField { offset: u16(offset), width, is_signed, is_inverted }
+      expected = read_plainly(field, bytes)
+      expect field.read(bytes) == expected
+
+      // The answer is the same if the payload ends with the field's last byte.
+      expect field.read(bytes[..(offset + width).ceil_div(8)]) == expected
+    }
+  }
+}
