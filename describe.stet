@@ -1,0 +1,73 @@
+// Writes descriptions (FORMAT.md), for simulated devices and for quirks. Each function returns one
+// item's bytes. They don't check that the whole makes sense, so they can describe a faulty device.
+
+pub module
+
+import ./core/format
+import ./events { Axis, Page }
+
+// A report is an overflow report when the `width` bits at `offset` in its payload hold `value`.
+pub data Overflow { offset: u16, width: u8, value: u8 }
+
+pub fn group(page: Page, items: [List<u8>]) -> List<u8> {
+  item(format.group_tag, concat([[u8(Int(page))], items.join([])]))
+}
+
+// `size` is the payload's size in bytes, which doesn't count the id.
+pub fn report(id: u8, size: u8, items: [List<u8>], overflow: Overflow? = none) -> List<u8> {
+  marker = overflow else Overflow { offset: 0, width: 0, value: 0 }
+  var body: List<u8> = [id, size]
+  body.put_le16(marker.offset)
+  body.extend([marker.width, marker.value])
+  item(format.report_tag, body + items.join([]))
+}
+
+pub fn padding(bits: u16) -> List<u8> { item(format.padding_tag, bits.le_bytes()) }
+
+// A bit for each button from `first` to `last`.
+pub fn buttons(first: u8, last: u8, is_active_low: Bool = false) -> List<u8> {
+  item(format.buttons_tag, [first, last, flag_if(is_active_low, format.active_low_flag)])
+}
+
+// Slots that each hold the code of a held button. A code outside `first` to `last` means none.
+pub fn keys(first: u8, last: u8, slots: u8, width: u8 = 8) -> List<u8> {
+  item(format.keys_tag, [first, last, slots, width])
+}
+
+// How far an axis has moved since the last report.
+pub fn distance(
+  axis: Axis,
+  width: u8,
+  is_signed: Bool = true,
+  is_reversed: Bool = false,
+) -> List<u8> {
+  item(format.axis_tag, [u8(Int(axis)), width, axis_flags(is_signed, is_reversed)])
+}
+
+// Where an axis is now.
+pub fn position(
+  axis: Axis,
+  width: u8,
+  is_signed: Bool = false,
+  is_reversed: Bool = false,
+) -> List<u8> {
+  flags = format.absolute_flag | axis_flags(is_signed, is_reversed)
+  item(format.axis_tag, [u8(Int(axis)), width, flags])
+}
+
+pub fn note(text: Str) -> List<u8> { item(format.first_note_tag, text) }
+
+// Any item, including one that the driver doesn't know.
+pub fn item(tag: u8, body: [u8]) -> List<u8> {
+  require body.size <= u16.max_value()
+
+  concat([[tag], u16(body.size).le_bytes(), body])
+}
+
+fn axis_flags(is_signed: Bool, is_reversed: Bool) -> u8 {
+  flag_if(is_signed, format.signed_flag) | flag_if(is_reversed, format.reversed_flag)
+}
+
+fn flag_if(is_set: Bool, flag: u8) -> u8 {
+  if is_set { flag } else { 0 }
+}
