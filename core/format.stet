@@ -23,7 +23,7 @@ const group_header_size = item_header_size + 1
 const report_header_size = item_header_size + 6
 
 pub data ReportHeader { id: u8, size: u8, marker_offset: u16, marker_width: u8, marker_value: u8 }
-pub data ButtonsField { first: u8, last: u8, flags: u8 }
+pub data ButtonsField { first: u8, last: u8, flags: u8 } where first <= last
 pub data KeysField { first: u8, last: u8, slots: u8, width: u8 }
 pub data AxisField { number: u8, width: u8, flags: u8 }
 

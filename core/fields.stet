@@ -1,0 +1,107 @@
+// Compiles one field, whose place in its report is known, into extractions.
+
+must not panic
+
+import ../events { Axis, Button, Page }
+import ../problems { Reason }
+import ./bit_field { BitField, Width, max_width }
+import ./format { AxisField, ButtonsField, Field, KeysField }
+import ./layout { Extraction, KeyRange, Layout, Meaning }
+
+pub data Place {
+  source: Size,  // The field's offset in the description, in bytes.
+  offset: u16,   // Its offset in the payload, in bits.
+  page: u8?,     // The page of the innermost group around it.
+}
+
+// How many bits of the payload a field takes, whether or not it's understood.
+pub fn bit_count(field: Field) -> u16 {
+  match field {
+    :padding(bits) => bits
+    :buttons(buttons) => u16(buttons.last - buttons.first) + 1
+    :keys(keys) => u16(keys.slots) * keys.width
+    :axis(axis) => axis.width
+  }
+}
+
+// Adds all of a field's extractions to the layout, or fails and adds none.
+pub fn add(edit layout: Layout, field: Field, place: Place) fails Reason {
+  proved require place.offset + bit_count(field) <= 8 * layout.size
+
+  match field {
+    :padding(_) => {}
+    :buttons(buttons) => add_buttons(edit layout, buttons, place)
+    :keys(keys) => add_keys(edit layout, keys, place)
+    :axis(axis) => add_axis(edit layout, axis, place)
+  }
+}
+
+// Splits the buttons into runs that the decoder can each read, and store, as one number.
+fn add_buttons(edit layout: Layout, field: ButtonsField, place: Place) fails Reason {
+  proved require place.offset + field.last - field.first < 8 * layout.size
+
+  page = known_page(place)
+  check_flags(field.flags, format.active_low_flag)
+  is_inverted = field.flags & format.active_low_flag != 0
+
+  var code = Int(field.first)
+  while code <= field.last {
+    width = min(Int(field.last) + 1 - code, max_width - code % max_width)
+    bits = BitField { offset: u16(place.offset + code - field.first), width, is_inverted }
+    meaning = Meaning.buttons(Button { page, code: u8(code) })
+    layout.add(Extraction { bits, meaning, source: place.source })
+    code += width
+  }
+}
+
+fn add_keys(edit layout: Layout, field: KeysField, place: Place) fails Reason {
+  proved require place.offset + field.slots * field.width <= 8 * layout.size
+
+  range = KeyRange { page: known_page(place), first: field.first, last: field.last }
+  width = supported_width(field.width)
+  for slot in 0..Int(field.slots) {
+    bits = BitField { offset: u16(place.offset + slot * width), width }
+    layout.add(Extraction { bits, meaning: :key(range), source: place.source })
+  }
+}
+
+fn add_axis(edit layout: Layout, field: AxisField, place: Place) fails Reason {
+  proved require place.offset + field.width <= 8 * layout.size
+
+  axis = Axis.all.get(field.number) else fail :unknown_axis(field.number)
+  width = supported_width(field.width)
+  check_flags(field.flags, format.signed_flag | format.absolute_flag | format.reversed_flag)
+  is_signed = field.flags & format.signed_flag != 0
+  is_absolute = field.flags & format.absolute_flag != 0
+  is_reversed = field.flags & format.reversed_flag != 0
+
+  // Flipping every bit mirrors a position within its range, whether or not it's signed.
+  bits = BitField {
+    offset: place.offset,
+    width,
+    is_signed,
+    is_inverted: is_absolute and is_reversed,
+  }
+
+  meaning: Meaning = match (is_absolute, is_reversed) {
+    (true, _) => :position(axis)
+    (false, true) => :reversed_distance(axis)
+    (false, false) => :distance(axis)
+  }
+
+  layout.add(Extraction { bits, meaning, source: place.source })
+}
+
+fn known_page(place: Place) -> Page fails Reason {
+  number = place.page else fail :no_page
+  Page.all.get(number) else fail :unknown_page(number)
+}
+
+fn supported_width(width: u8) -> Width fails Reason {
+  Width.of(width) else fail :unsupported_width(width)
+}
+
+// An unknown flag could change what the bits mean, as all of the known ones do.
+fn check_flags(flags: u8, known: u8) fails Reason {
+  if flags & ~known != 0 { fail :unknown_flags(flags & ~known) }
+}

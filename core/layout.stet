@@ -1,0 +1,42 @@
+// The compiled form of one kind of report: a flat list of bits to extract, and what each means.
+
+must not panic
+
+import ../events { Axis, Button, Page }
+import ./bit_field { BitField }
+
+pub data KeyRange { page: Page, first: u8, last: u8 }
+
+pub type Meaning =
+  | buttons(Button)  // A bit for each code from this one up, never crossing a multiple of 32.
+  | key(KeyRange)
+  | distance(Axis)
+  | reversed_distance(Axis)
+  | position(Axis)
+
+// `source` is the offset in the description of the field that this came from.
+pub data Extraction { bits: BitField, meaning: Meaning, source: Size }
+
+pub data OverflowMarker { bits: BitField, value: u8 }
+
+pub type Layout {
+  pub readonly id: u8,
+  pub readonly size: u8,
+  pub readonly marker: OverflowMarker?,
+  pub readonly extractions: List<Extraction> = [],
+}
+  // Nothing that the decoder will read lies beyond the end of the payload.
+  claim every extraction in @extractions { extraction.bits.fits(@size) }
+  claim if @marker is some(marker) { marker.bits.fits(@size) }
+
+pub fn Layout.new(id: u8, size: u8, marker: OverflowMarker?) -> Layout {
+  proved require if marker is some(present) { present.bits.fits(size) }
+
+  Layout { id, size, marker }
+}
+
+pub fn Layout.add(edit self, extraction: Extraction) {
+  proved require extraction.bits.fits(@size)
+
+  @extractions.push(extraction)
+}
