@@ -1,0 +1,140 @@
+// Walks a nested description once, and flattens it into a layout for each report. It keeps whatever
+// it can be sure of, and records a problem for each thing that it leaves out.
+
+must not panic
+
+import ../problems { Problem, Reason }
+import ./bit_field { BitField, Width }
+import ./fields { Place }
+import ./format { Field, Item, ReportHeader }
+import ./layout { Layout, OverflowMarker }
+
+pub data Compiled { layouts: List<Layout>, problems: List<Problem> }
+
+pub fn compile(description: [u8]) -> Compiled {
+  claim terminates
+
+  var compiler = Compiler {}
+  var at: Size = 0
+  loop {
+    decreases (description.size - at, compiler.scopes.size)
+
+    end = compiler.scopes.last()?.end else description.size
+    if at < end {
+      at += compiler.accept(format.read_item(description[at..end]), at)
+    } else {
+      scope = compiler.scopes.pop() else break
+      compiler.leave(scope)
+    }
+  }
+
+  if compiler.layouts.is_empty() { compiler.record(0, :no_reports) }
+  compiler.problems.sort_by(problem => problem.at)
+  Compiled { layouts: compiler.layouts, problems: compiler.problems }
+}
+
+type Compiler {
+  scopes: List<Scope> = [],  // These are on the heap, so that no depth can overflow the stack.
+  report: OpenReport? = none,
+  layouts: List<Layout> = [],
+  problems: List<Problem> = [],
+}
+
+// A group or a report that the walk is inside.
+type Scope { at: Size, end: Int, page: u8?, is_report: Bool, is_cut_off: Bool }
+
+type OpenReport { layout: Layout, next: NextField }
+
+// Where a report's next field starts.
+type NextField = at_bit(u16) | past_end | unknown_since(Size)
+
+// Returns how many bytes to move on, which either enters the item or passes over it.
+fn Compiler.accept(edit self, item: Item, at: Size) -> Size {
+  match item.content {
+    :group(page) => return @enter(item, at, page)
+    :report(header) => if @open_report(header, at) { return @enter(item, at, @page()) }
+    :field(field) => @add_field(field, at) catch reason { @record(at, reason) }
+    :note => {}
+    :unknown(tag) => @lose_place(at, :unknown_item(tag))
+    :malformed(tag) => @lose_place(at, :malformed_item(tag))
+    :incomplete => @lose_place(at, :cut_off)
+  }
+
+  item.size
+}
+
+fn Compiler.enter(edit self, item: Item, at: Size, page: u8?) -> Size {
+  is_report = item.content is :report(_)
+  @scopes.push(Scope { at, end: at + item.size, page, is_report, is_cut_off: item.is_cut_off })
+  item.own_size
+}
+
+fn Compiler.leave(edit self, scope: Scope) {
+  if scope.is_cut_off { @lose_place(scope.at, :cut_off) }
+  if scope.is_report and @report.take() is some(report) {
+    bits = 8 * u16(report.layout.size)
+    if report.next is :at_bit(used) and used < bits {
+      @record(scope.at, :undescribed_bits(bits - used))
+    }
+
+    @layouts.push(report.layout)
+  }
+}
+
+fn Compiler.page(self) -> u8? { (try @scopes.last()).page }
+
+// Returns false if the report has to be left out.
+fn Compiler.open_report(edit self, header: ReportHeader, at: Size) -> Bool {
+  layout = @new_layout(header) catch reason {
+    @lose_place(at, reason)
+    return false
+  }
+
+  @report = OpenReport { layout, next: :at_bit(0) }
+  true
+}
+
+fn Compiler.new_layout(self, header: ReportHeader) -> Layout fails Reason {
+  if @report is not none { fail :nested_report(header.id) }
+  if @layouts.any(layout => layout.id == header.id) { fail :duplicate_report(header.id) }
+  if header.marker_width == 0 { return Layout(header.id, header.size, none) }
+
+  // Without its marker, an overflow would pass for a real report, and release the held buttons.
+  marker = usable_marker(header) else fail :unusable_marker(header.id)
+  Layout(header.id, header.size, marker)
+}
+
+fn usable_marker(header: ReportHeader) -> OverflowMarker? {
+  bits = BitField { offset: header.marker_offset, width: try Width.of(header.marker_width) }
+  if not bits.fits(header.size) or Int(header.marker_value) >= 1 << bits.width { return none }
+  OverflowMarker { bits, value: header.marker_value }
+}
+
+// A field that isn't understood still takes its bits, so that the later ones stay in place.
+fn Compiler.add_field(edit self, field: Field, at: Size) fails Reason {
+  page = @page()
+  edit report = @report else fail :outside_report
+  offset = match report.next {
+    :at_bit(bit) => bit
+    :past_end => fail :past_end(report.layout.size)
+    :unknown_since(cause) => fail :place_unknown(cause)
+  }
+
+  end = Int(offset) + fields.bit_count(field)
+  if end > 8 * Int(report.layout.size) {
+    report.next = :past_end
+    fail :past_end(report.layout.size)
+  }
+
+  report.next = :at_bit(u16(end))
+  fields.add(edit report.layout, field, Place { source: at, offset, page })
+}
+
+// Records an item that may take any number of bits. Guessing where the report's later fields start
+// could turn a movement into key presses, so they're all left out.
+fn Compiler.lose_place(edit self, at: Size, reason: Reason) {
+  @record(at, reason)
+  if edit @report is some(report) and report.next is :at_bit(_) { report.next = :unknown_since(at) }
+}
+
+fn Compiler.record(edit self, at: Size, reason: Reason) { @problems.push(Problem { at, reason }) }
