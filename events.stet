@@ -26,3 +26,11 @@ Event is Shown {
     }
   }
 }
+
+// What became of a report. Only the first two produce events or change anything.
+pub type Outcome =
+  | decoded
+  | overflow  // Its movement counted, and its buttons didn't.
+  | too_short
+  | unknown_id
+  | unplugged

@@ -16,6 +16,7 @@ pub type Meaning =
 
 // `source` is the offset in the description of the field that this came from.
 pub data Extraction { bits: BitField, meaning: Meaning, source: Size }
+  where if meaning is :buttons(first) { not bits.is_signed and first.code % 32 + bits.width <= 32 }
 
 pub data OverflowMarker { bits: BitField, value: u8 }
 
@@ -39,4 +40,10 @@ pub fn Layout.add(edit self, extraction: Extraction) {
   proved require extraction.bits.fits(@size)
 
   @extractions.push(extraction)
+}
+
+pub inline fn Layout.is_overflow(self, payload: [u8]) -> Bool {
+  proved require payload.size == @size
+
+  @marker is some(marker) and marker.bits.read(payload) == marker.value
 }

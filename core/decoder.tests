@@ -1,0 +1,90 @@
+import ../describe { Overflow, buttons, distance, group, keys, padding, position, report }
+import ./compiler
+
+const mouse = group(:pointer, [
+  report(1, 4, [buttons(1, 3), padding(5), distance(:x, 12), distance(:y, 12, is_reversed: true)]),
+])
+
+const keypad = group(:keyboard, [
+  report(2, 4, [buttons(224, 231), keys(4, 99, slots: 2), distance(:dial, 8)], Overflow {
+    offset: 8,
+    width: 8,
+    value: 1,
+  }),
+])
+
+const pedal = group(:pedal, [
+  report(3, 1, [buttons(1, 1, is_active_low: true), position(:brake, 7, is_reversed: true)]),
+])
+
+fn new_decoder() -> Decoder { Decoder(compiler.compile(mouse + keypad + pedal).layouts) }
+
+fn Decoder.events(edit self, bytes: [u8], outcome: Outcome = :decoded) -> List<Event> {
+  var events = List<Event>()
+  actual = @decode(bytes, event => events.push(event))
+  expect actual == outcome
+  events
+}
+
+fn key(code: u8) -> Button { Button { page: :keyboard, code } }
+
+const left = Button { page: :pointer, code: 1 }
+
+test "a mouse moves before it clicks, and says nothing at rest" {
+  var decoder = new_decoder()
+  expect decoder.events([1, 1, 0xff, 0x0f, 0x80])
+    == [:moved_by(:x, -1), :moved_by(:y, 2048), :pressed(left)]
+  expect decoder.events([1, 1, 0, 0, 0]) == []
+  expect decoder.events([1, 0xf8, 0, 0, 0]) == [:released(left)]
+}
+
+test "keys are released first, and then pressed in the report's order" {
+  var decoder = new_decoder()
+  expect decoder.events([2, 2, 9, 4, 0]) == [:pressed(key(225)), :pressed(key(9)), :pressed(key(4))]
+  expect decoder.events([2, 2, 4, 9, 0]) == []
+  expect decoder.events([2, 0, 4, 5, 0])
+    == [:released(key(9)), :released(key(225)), :pressed(key(5))]
+}
+
+test "a key may be listed twice, and a code outside the range is no key" {
+  var decoder = new_decoder()
+  expect decoder.events([2, 0, 99, 99, 0]) == [:pressed(key(99))]
+  expect decoder.events([2, 0, 3, 100, 0]) == [:released(key(99))]
+}
+
+test "a position is announced at first, and then when it changes" {
+  var decoder = new_decoder()
+  expect decoder.events([3, 0xff]) == [:moved_to(:brake, 0)]
+  expect decoder.events([3, 0xff]) == []
+  expect decoder.events([3, 0])
+    == [:moved_to(:brake, 127), :pressed(Button { page: :pedal, code: 1 })]
+}
+
+test "an overflow report moves, but leaves the buttons to the next real one" {
+  var decoder = new_decoder()
+  _ = decoder.events([2, 1, 4, 5, 0])
+  expect decoder.events([2, 2, 1, 6, 3], :overflow) == [:moved_by(:dial, 3)]
+  expect decoder.events([2, 1, 5, 0, 0]) == [:released(key(4))]
+}
+
+test "a short or unknown report changes nothing, and extra bytes are ignored" {
+  var decoder = new_decoder()
+  expect decoder.events([1, 1, 0, 0, 0, 0xff, 0xff]) == [:pressed(left)]
+  whole: List<u8> = [1, 0, 5, 5, 5]
+  for size in 0..whole.size { expect decoder.events(whole[..size], :too_short) == [] }
+  expect decoder.events([4, 0, 5, 5, 5], :unknown_id) == []
+  expect decoder.is_held(left)
+}
+
+test "unplugging releases every report's buttons, even in an overflow, and for good" {
+  var decoder = new_decoder(), events = List<Event>()
+  _ = decoder.events([1, 1, 0, 0, 0])
+  _ = decoder.events([2, 0, 4, 0, 0])
+  _ = decoder.events([2, 0, 1, 1, 0], :overflow)
+  decoder.unplug(event => events.push(event))
+  expect events == [:released(key(4)), :released(left)]
+
+  // A report that was still on its way would press a button that nothing could release.
+  expect decoder.events([1, 1, 0, 0, 0], :unplugged) == []
+  expect not decoder.is_held(left)
+}
