@@ -1,0 +1,43 @@
+fn quirk(name: Str, target: Target) -> Quirk { Quirk { name, target, repair: :patch([]) } }
+
+fn winner(quirks: [Quirk], vendor: u16, model: u16, revision: u16) -> Text? {
+  quirks[try choose(quirks, Identity { vendor, model, revision })].name
+}
+
+test "the most specific quirk wins, in every order of the table" {
+  var quirks = [
+    quirk("vendor", Target { vendor: 1 }),
+    quirk("vendor's revision", Target { vendor: 1, first_revision: 9, last_revision: 9 }),
+    quirk("model", Target { vendor: 1, model: 2 }),
+    quirk("range", Target { vendor: 1, model: 2, first_revision: 3, last_revision: 5 }),
+    quirk("revision", Target { vendor: 1, model: 2, first_revision: 4, last_revision: 4 }),
+  ]
+
+  for i in 1..quirks.size { quirks.swap(i, each(0..=i)) }
+  expect winner(quirks, 1, 2, 4) == "revision"
+  for revision in [u16(3), 5] { expect winner(quirks, 1, 2, revision) == "range" }
+  for revision in [u16(0), 2, 6, 9, 0xffff] { expect winner(quirks, 1, 2, revision) == "model" }
+  expect winner(quirks, 1, 3, 9) == "vendor's revision"
+  expect winner(quirks, 1, 3, 4) == "vendor"
+  expect winner(quirks, 2, 2, 4) is none
+}
+
+test "the earlier quirk wins a tie" {
+  low = quirk("low", Target { vendor: 1, model: 2, first_revision: 1, last_revision: 3 })
+  high = quirk("high", Target { vendor: 1, model: 2, first_revision: 3, last_revision: 5 })
+  expect winner([low, high], 1, 2, 3) == "low"
+  expect winner([high, low], 1, 2, 3) == "high"
+}
+
+expect winner([], 1, 2, 3) is none
+
+test "patches apply only if they all find what they expect" {
+  first = Patch { at: 0, expected: [1], replacement: [7] }
+  second = Patch { at: 2, expected: [3, 4], replacement: [8, 9] }
+  repair = Repair.patch([first, second])
+  expect repair.apply([1, 2, 3, 4]) == [7, 2, 8, 9]
+  expect repair.apply([1, 2, 3, 5]) fails Mismatch { at: 2 }
+  expect repair.apply([1, 2, 3]) fails Mismatch { at: 2 }
+}
+
+expect Repair.replace([5]).apply([1, 2]) == [5]
