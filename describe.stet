@@ -1,5 +1,6 @@
 // Writes descriptions (FORMAT.md), for simulated devices and for quirks. Each function returns one
 // item's bytes. They don't check that the whole makes sense, so they can describe a faulty device.
+// An item's length has 16 bits, so they panic if its body would be over 65,535 bytes.
 
 pub module
 

@@ -22,6 +22,7 @@ pub type Reason =
   | malformed_item(u8)
   | cut_off
   | no_reports
+  | quirk_mismatch
 
 Reason is Shown {
   fn text(self) -> Text {
@@ -45,6 +46,7 @@ Reason is Shown {
       :malformed_item(tag) => "item left out, because its body is impossible for tag 0x{tag.hex(2)}"
       :cut_off => "this item is cut off by the end of the description, or of the item around it"
       :no_reports => "the description has no usable report"
+      :quirk_mismatch => "the quirk wasn't applied, because it expects other bytes here"
     }
   }
 }

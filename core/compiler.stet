@@ -17,6 +17,7 @@ pub fn compile(description: [u8]) -> Compiled {
   var compiler = Compiler {}
   var at: Size = 0
   loop {
+    invariant every scope in compiler.scopes { scope.end <= description.size }
     decreases (description.size - at, compiler.scopes.size)
 
     end = compiler.scopes.last()?.end else description.size

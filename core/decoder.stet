@@ -14,10 +14,10 @@ pub type Decoder {
   positions: [Int?; Axis.all.size] = [none; Axis.all.size],
   pub readonly is_unplugged: Bool = false,
 }
-  claim @held.report_count() == @layouts.size
-  claim every entry in @index_by_id {
-    if entry is some(index) { index < @layouts.size }
-  }
+  where held.report_count() == layouts.size,
+    every entry in index_by_id {
+      if entry is some(index) { index < layouts.size }
+    }
 
 pub fn Decoder.new(take layouts: List<Layout>) -> Decoder {
   var index_by_id: [Size?; 256] = [none; 256]

@@ -35,7 +35,7 @@ pub fn Held.new(report_count: Size) -> Held {
   Held { by_report: List.filled(report_count, ButtonSet()), announced: ButtonSet() }
 }
 
-pub spec fn Held.report_count(self) -> Int { @by_report.size }
+pub fn Held.report_count(self) -> Size { @by_report.size }
 
 pub fn Held.has(self, button: Button) -> Bool {
   word = ButtonWord(button, 1)
@@ -45,7 +45,7 @@ pub fn Held.has(self, button: Button) -> Bool {
 // Stores what one kind of report now says, and releases the buttons that no report holds any more.
 // Returns true if there are new buttons, which the caller then has to `press` in its own order.
 pub inline fn Held.update(edit self, report: Size, down: ButtonSet, emit: fn(Event)) -> Bool {
-  proved require report < @report_count()
+  require report < @report_count()
 
   var unannounced = u64(0)
   for index, now in down.words {
