@@ -6,18 +6,59 @@ pub module
 import ./core/compiler
 import ./core/decoder { Decoder }
 import ./core/known_quirks as known
-import ./device { Identity }
+import ./device { Device, Identity }
 import ./events { Button, Event, Outcome }
 import ./problems { Problem }
 import ./quirks { Quirk, choose }
 
 pub const known_quirks: List<Quirk> = known.all
 
+// A faulty device could send a description forever. This is as much as one group can hold.
+const default_max_description_size = 3 + 0xffff
+
+// An id, and the largest payload that a description can declare.
+const max_report_size = 1 + 0xff
+
+pub type AttachError = unplugged | description_too_long(Size)
+
+AttachError is Shown {
+  fn text(self) -> Text {
+    match self {
+      :unplugged => "the device was unplugged before it had described itself"
+      :description_too_long(limit) =>
+        "the description is over max_description_size, which is {limit} bytes"
+    }
+  }
+}
+
 // The driver of one device, from when it's plugged in until it's unplugged.
 pub type Driver {
   pub readonly identity: Identity,
   pub readonly problems: List<Problem>,  // This is empty if the device was fully understood.
   decoder: Decoder,
+}
+
+// Fetches the description of the current Device, and makes its driver.
+pub fn attach(
+  quirks: [Quirk] = known_quirks,
+  max_description_size: Size = default_max_description_size,
+) -> Driver fails AttachError uses device.Device {
+  claim never panics
+  claim terminates
+
+  :found(identity) = Device.identify() else fail :unplugged
+  var description = List<u8>()
+  loop {
+    decreases max_description_size - description.size
+
+    :chunk(chunk) = Device.read_description(description.size) else fail :unplugged
+    if chunk.is_empty() { return Driver(identity, description, quirks) }
+    if description.size + chunk.size > max_description_size {
+      fail :description_too_long(max_description_size)
+    }
+
+    description.extend(chunk)
+  }
 }
 
 // Repairs and compiles a description. Whatever isn't understood is left out, and is in `problems`.
@@ -36,6 +77,25 @@ pub fn Driver.new(identity: Identity, description: [u8], quirks: [Quirk] = known
 
   compiled = compiler.compile(repaired)
   Driver { identity, problems: problems + compiled.problems, decoder: Decoder(compiled.layouts) }
+}
+
+// Decodes the current Device's next report, or returns none if it has none waiting. If the device
+// has gone, this releases its buttons and returns `:unplugged`, as does every later call.
+pub fn Driver.poll(edit self, emit: fn(Event)) -> Outcome? uses device.Device {
+  claim never panics
+
+  // Any report now would be from another device, and belongs to that one's driver.
+  if @decoder.is_unplugged { return :unplugged }
+
+  var buffer = [u8(0); max_report_size]
+  match Device.read_report(edit buffer) {
+    :received(size) => @decode(buffer.first_items(size), emit)
+    :idle => none
+    :unplugged => {
+      @unplug(emit)
+      :unplugged
+    }
+  }
 }
 
 // Calls `emit` with a report's movements, then its releases, and then its presses. The report

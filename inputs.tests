@@ -1,5 +1,7 @@
+import ./describe
 import ./quirks { Target }
 import ./samples { Sample }
+import ./simulator { SimulatedDevice }
 
 // Returns the events of some reports from a device that's fully understood.
 fn play(sample: Sample, reports: [List<u8>], quirks: [Quirk] = known_quirks) -> List<Text> {
@@ -37,4 +39,66 @@ test "a quirk that half fits isn't applied, and no broader one takes its place" 
   expect driver.problems == [Problem { at: 36, reason: :quirk_mismatch }]
   _ = driver.decode(left_and_scroll, event => events.push(event))
   expect events == [:moved_by(:x, 4095), :moved_by(:pan, 1)]
+}
+
+fn plugged(sample: Sample) -> SimulatedDevice {
+  SimulatedDevice(sample.identity, sample.description)
+}
+
+fn Driver.poll_once(edit self) -> (Outcome?, List<Event>) {
+  var events = List<Event>()
+  outcome = @poll(event => events.push(event))
+  (outcome, events)
+}
+
+const left = Button { page: :pointer, code: 1 }
+
+test "a mouse that's pulled out in a drag lets go" with Device = plugged(samples.mouse(1)) {
+  var driver = attach()
+  expect driver.identity == samples.mouse(1).identity and driver.problems == []
+  expect driver.poll_once() == (none, [])
+
+  Device.send([1, 1, 0xff, 0x0f, 0, 0])
+  expect driver.poll_once() == (:decoded, [:moved_by(:x, -1), :pressed(left)])
+  expect driver.is_held(left)
+
+  Device.unplug()
+  expect driver.poll_once() == (:unplugged, [:released(left)])
+  expect driver.poll_once() == (:unplugged, [])
+  expect Device.read_report.calls.size == 3
+}
+
+test "a short report isn't filled out from the buffer, and a huge one is decoded"
+    with Device = plugged(samples.mouse(5)) {
+  var driver = attach()
+  Device.send([1, 1] + List.filled(1000, u8(0)))
+  Device.send([1, 0, 0, 0, 0])
+  expect driver.poll_once() == (:decoded, [:pressed(left)])
+  expect driver.poll_once() == (:too_short, [])
+}
+
+test "the last bit of the largest report is read" {
+  report = describe.report(255, 255, [describe.padding(2039), describe.buttons(1, 1)])
+  var device =
+    plugged(Sample { ..samples.trackball, description: describe.group(:pointer, [report]) })
+  device.send(List.filled(256, u8(255)))
+  with Device = edit device {
+    var driver = attach()
+    expect driver.poll_once() == (:decoded, [:pressed(left)])
+  }
+}
+
+test "a device that's unplugged too soon gets no driver" with Device = plugged(samples.keypad) {
+  Device.identify.answer_next(:unplugged)
+  expect attach() fails :unplugged
+
+  Device.read_description.answer_next(:chunk([1, 2]))
+  Device.read_description.answer_next(:unplugged)
+  expect attach() fails :unplugged
+}
+
+test "a description may reach the limit, but not pass it" with Device = plugged(samples.keypad) {
+  size = samples.keypad.description.size
+  expect attach(max_description_size: size).problems == []
+  expect attach(max_description_size: size - 1) fails :description_too_long(_)
 }
