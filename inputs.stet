@@ -6,6 +6,7 @@ pub module
 import ./core/compiler
 import ./core/decoder { Decoder }
 import ./core/known_quirks as known
+import ./core/listing { QuirkChoice }
 import ./device { Device, Identity }
 import ./events { Button, Event, Outcome }
 import ./problems { Problem }
@@ -35,6 +36,7 @@ AttachError is Shown {
 pub type Driver {
   pub readonly identity: Identity,
   pub readonly problems: List<Problem>,  // This is empty if the device was fully understood.
+  choice: QuirkChoice?,
   decoder: Decoder,
 }
 
@@ -67,7 +69,9 @@ pub fn Driver.new(identity: Identity, description: [u8], quirks: [Quirk] = known
   claim terminates
 
   var repaired = copy description, problems = List<Problem>()
+  var choice: QuirkChoice? = none
   if choose(quirks, identity) is some(winner) {
+    choice = name_matches(quirks, winner, identity)
     {
       repaired = quirks[winner].repair.apply(description)
     } catch mismatch {
@@ -76,7 +80,12 @@ pub fn Driver.new(identity: Identity, description: [u8], quirks: [Quirk] = known
   }
 
   compiled = compiler.compile(repaired)
-  Driver { identity, problems: problems + compiled.problems, decoder: Decoder(compiled.layouts) }
+  Driver {
+    identity,
+    problems: problems + compiled.problems,
+    choice,
+    decoder: Decoder(compiled.layouts),
+  }
 }
 
 // Decodes the current Device's next report, or returns none if it has none waiting. If the device
@@ -117,3 +126,20 @@ pub fn Driver.unplug(edit self, emit: fn(Event)) {
 }
 
 pub fn Driver.is_held(self, button: Button) -> Bool { @decoder.is_held(button) }
+
+// Says which quirk was chosen, what each report's bits mean, and what was left out and why. Each
+// "byte N" is an offset in the description, as a Patch needs it.
+pub fn Driver.listing(self) -> Text {
+  listing.text(@identity, @choice, @decoder.layouts, @problems)
+}
+
+fn name_matches(quirks: [Quirk], winner: Size, identity: Identity) -> QuirkChoice {
+  require winner < quirks.size
+
+  var outranked = List<Text>()
+  for at, quirk in quirks {
+    if at != winner and quirk.target.matches(identity) { outranked.push(quirk.name) }
+  }
+
+  QuirkChoice { winner: quirks[winner].name, outranked }
+}
