@@ -21,7 +21,7 @@ pub fn BitField.fits(self, payload_size: Size) -> Bool {
 }
 
 pub inline fn BitField.read(self, payload: [u8]) -> Int {
-  proved require @fits(payload.size)
+  require @fits(payload.size)
 
   // The result's low bits are the field's. Those above repeat its sign, or are 0 if it has none.
   claim every i in 0..64 {

@@ -66,7 +66,7 @@ pub fn Decoder.unplug(edit self, emit: fn(Event)) {
 // A keyboard lists Shift ahead of its letters, and those in the order they were struck. Pressing
 // them in the order of their codes would change what was typed.
 inline fn press_in_field_order(edit held: Held, layout: Layout, payload: [u8], emit: fn(Event)) {
-  proved require payload.size == layout.size
+  require payload.size == layout.size
 
   for extraction in layout.extractions {
     match extraction.meaning {

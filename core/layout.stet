@@ -27,23 +27,23 @@ pub type Layout {
   pub readonly extractions: List<Extraction> = [],
 }
   // Nothing that the decoder will read lies beyond the end of the payload.
-  claim every extraction in @extractions { extraction.bits.fits(@size) }
-  claim if @marker is some(marker) { marker.bits.fits(@size) }
+  where every extraction in extractions { extraction.bits.fits(size) },
+    if marker is some(present) { present.bits.fits(size) }
 
 pub fn Layout.new(id: u8, size: u8, marker: OverflowMarker?) -> Layout {
-  proved require if marker is some(present) { present.bits.fits(size) }
+  require if marker is some(present) { present.bits.fits(size) }
 
   Layout { id, size, marker }
 }
 
 pub fn Layout.add(edit self, extraction: Extraction) {
-  proved require extraction.bits.fits(@size)
+  require extraction.bits.fits(@size)
 
   @extractions.push(extraction)
 }
 
 pub inline fn Layout.is_overflow(self, payload: [u8]) -> Bool {
-  proved require payload.size == @size
+  require payload.size == @size
 
   @marker is some(marker) and marker.bits.read(payload) == marker.value
 }
