@@ -91,8 +91,6 @@ pub fn Driver.new(identity: Identity, description: [u8], quirks: [Quirk] = known
 // Decodes the current Device's next report, or returns none if it has none waiting. If the device
 // has gone, this releases its buttons and returns `:unplugged`, as does every later call.
 pub fn Driver.poll(edit self, emit: fn(Event)) -> Outcome? uses device.Device {
-  claim never panics
-
   // Any report now would be from another device, and belongs to that one's driver.
   if @decoder.is_unplugged { return :unplugged }
 
@@ -110,20 +108,12 @@ pub fn Driver.poll(edit self, emit: fn(Event)) -> Outcome? uses device.Device {
 // Calls `emit` with a report's movements, then its releases, and then its presses. The report
 // starts with its id.
 pub fn Driver.decode(edit self, report: [u8], emit: fn(Event)) -> Outcome {
-  claim never panics
-  claim never allocates
-
   @decoder.decode(report, emit)
 }
 
 // Releases every held button. Later reports are refused, so a device that comes back needs a new
 // driver.
-pub fn Driver.unplug(edit self, emit: fn(Event)) {
-  claim never panics
-  claim never allocates
-
-  @decoder.unplug(emit)
-}
+pub fn Driver.unplug(edit self, emit: fn(Event)) { @decoder.unplug(emit) }
 
 pub fn Driver.is_held(self, button: Button) -> Bool { @decoder.is_held(button) }
 

@@ -14,22 +14,38 @@ pub data BitField {
   is_inverted: Bool = false,  // Each bit is flipped before anything else is done with it.
 }
 
+// A report without its id. A 64-bit load near the end would pass it, so the last eight bytes (which
+// for most devices is all of them) are gathered into a word once, for all the fields there to
+// share.
+pub type Payload { pub readonly bytes: [u8], tail: u64 }
+  claim every i in 0..8 {
+    u8.wrap(@tail >> (8 * i)) == (@bytes.get(tail_start(@bytes) + i) else 0)
+  }
+
+pub inline fn Payload.new(bytes: [u8]) -> Payload {
+  Payload { bytes, tail: bytes[tail_start(bytes)..].load_le64_padded() }
+}
+
 pub fn BitField.fits(self, payload_size: Size) -> Bool {
   claim result == ((@offset + @width - 1) / 8 < payload_size)
 
   Int(@offset) + @width <= 8 * payload_size
 }
 
-pub inline fn BitField.read(self, payload: [u8]) -> Int {
-  require @fits(payload.size)
+pub inline fn BitField.read(self, payload: Payload) -> Int {
+  require @fits(payload.bytes.size)
 
   // The result's low bits are the field's. Those above repeat its sign, or are 0 if it has none.
   claim every i in 0..64 {
     has_bit(u64.wrap(result), i)
-      == if i < @width { @bit(payload, i) } else { @is_signed and @bit(payload, @width - 1) }
+      == if i < @width {
+        @bit(payload.bytes, i)
+      } else {
+        @is_signed and @bit(payload.bytes, @width - 1)
+      }
   }
 
-  word = load_word(payload, @offset / 8)
+  word = payload.word_at(@offset / 8)
   extend(align(word, @offset % 8, @is_inverted), @width, @is_signed)
 }
 
@@ -39,15 +55,18 @@ spec fn BitField.bit(self, payload: [u8], i: Int) -> Bool {
 }
 
 // Returns the eight bytes from `at` on, with zeros in place of any that the payload doesn't have.
-inline fn load_word(payload: [u8], at: Size) -> u64 {
-  require at < payload.size
-  claim every i in 0..8 { u8.wrap(result >> (8 * i)) == (payload.get(at + i) else 0) }
+inline fn Payload.word_at(self, at: Size) -> u64 {
+  require at < @bytes.size
+  claim every i in 0..8 { u8.wrap(result >> (8 * i)) == (@bytes.get(at + i) else 0) }
   claim every i in 0..64 {
-    has_bit(result, i) == has_bit(payload.get(at + i / 8) else 0, i % 8)
+    has_bit(result, i) == has_bit(@bytes.get(at + i / 8) else 0, i % 8)
   }
 
-  if at + 8 <= payload.size { payload.load_le64(at) } else { payload[at..].load_le64_padded() }
+  start = tail_start(@bytes)
+  if at < start { @bytes.load_le64(at) } else { @tail >> (8 * (at - start)) }
 }
+
+fn tail_start(bytes: [u8]) -> Size { max(bytes.size - 8, 0) }
 
 // Moves a field's first bit to the bottom of the word.
 inline fn align(word: u64, shift: Int, is_inverted: Bool) -> u64 {

@@ -11,7 +11,8 @@ fn read_plainly(field: BitField, payload: [u8]) -> Int {
 }
 
 test "two 12-bit numbers that share a byte" {
-  payload: List<u8> = [0xff, 0x07, 0x80]
+  bytes: List<u8> = [0xff, 0x07, 0x80]
+  payload = Payload(bytes)
   expect BitField { offset: 0, width: 12, is_signed: true }.read(payload) == 2047
   expect BitField { offset: 12, width: 12, is_signed: true }.read(payload) == -2048
   expect BitField { offset: 12, width: 12 }.read(payload) == 2048
@@ -34,10 +35,10 @@ test "every width at every offset agrees with a plain version" (
     for offset in 0..=80 - width {
       field = BitField { offset: u16(offset), width, is_signed, is_inverted }
       expected = read_plainly(field, bytes)
-      expect field.read(bytes) == expected
+      expect field.read(Payload(bytes)) == expected
 
       // The answer is the same if the payload ends with the field's last byte.
-      expect field.read(bytes[..(offset + width).ceil_div(8)]) == expected
+      expect field.read(Payload(bytes[..(offset + width).ceil_div(8)])) == expected
     }
   }
 }

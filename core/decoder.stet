@@ -1,9 +1,9 @@
 // Turns reports into events by running their layouts' extractions. All of its memory is allocated
-// when it's made.
-
-must not panic
+// when it's made. It has no `must not panic`, which would bind its callers' closures too, so
+// proved.stet rules its panics out.
 
 import ../events { Axis, Button, Event, Outcome }
+import ./bit_field { Payload }
 import ./held { ButtonSet, ButtonWord, Held }
 import ./layout { KeyRange, Layout }
 
@@ -28,13 +28,12 @@ pub fn Decoder.new(take layouts: List<Layout>) -> Decoder {
 pub fn Decoder.is_held(self, button: Button) -> Bool { @held.has(button) }
 
 pub fn Decoder.decode(edit self, report: [u8], emit: fn(Event)) -> Outcome {
-  claim never allocates
-
   if @is_unplugged { return :unplugged }
   id = report.first() else return :too_short
   index = @index_by_id[id] else return :unknown_id
   layout = @layouts[index]
-  payload = report.slice(1, 1 + Int(layout.size)) else return :too_short
+  if report.size <= layout.size { return :too_short }
+  payload = Payload(report[1..1 + Int(layout.size)])
 
   var down = ButtonSet()
   for extraction in layout.extractions {
@@ -57,16 +56,14 @@ pub fn Decoder.decode(edit self, report: [u8], emit: fn(Event)) -> Outcome {
 }
 
 pub fn Decoder.unplug(edit self, emit: fn(Event)) {
-  claim never allocates
-
   @is_unplugged = true
   @held.release_all(emit)
 }
 
 // A keyboard lists Shift ahead of its letters, and those in the order they were struck. Pressing
 // them in the order of their codes would change what was typed.
-inline fn press_in_field_order(edit held: Held, layout: Layout, payload: [u8], emit: fn(Event)) {
-  require payload.size == layout.size
+inline fn press_in_field_order(edit held: Held, layout: Layout, payload: Payload, emit: fn(Event)) {
+  require payload.bytes.size == layout.size
 
   for extraction in layout.extractions {
     match extraction.meaning {

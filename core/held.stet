@@ -1,8 +1,6 @@
 // Tracks which buttons a device holds, and turns changes into events. Several kinds of report may
 // name the same button, which is then held for as long as any of them says so.
 
-must not panic
-
 import ../events { Button, Event, Page }
 
 const words_per_page = 256 / 64
@@ -11,7 +9,10 @@ const word_count = Page.all.size * words_per_page
 type WordIndex = Int where 0 <= it < word_count
 
 // A bit for each code on each page.
-pub type ButtonSet { words: [u64; word_count] = [0; word_count] }
+pub type ButtonSet {
+  words: [u64; word_count] = [0; word_count],
+  touched: u16 = 0,  // A bit for each word that has been added to. Most reports touch just one.
+}
 
 // Some buttons that share a word of a ButtonSet.
 pub type ButtonWord { index: WordIndex, bits: u64 }
@@ -24,7 +25,10 @@ pub fn ButtonWord.new(first: Button, run: u32) -> ButtonWord {
 
 pub fn ButtonSet.new() -> ButtonSet { ButtonSet {} }
 
-pub fn ButtonSet.add(edit self, buttons: ButtonWord) { @words[buttons.index] |= buttons.bits }
+pub fn ButtonSet.add(edit self, buttons: ButtonWord) {
+  @words[buttons.index] |= buttons.bits
+  @touched |= u16(1) << buttons.index
+}
 
 pub type Held {
   by_report: List<ButtonSet>,  // What the latest report of each kind said.
@@ -48,7 +52,11 @@ pub inline fn Held.update(edit self, report: Size, down: ButtonSet, emit: fn(Eve
   require report < @report_count()
 
   var unannounced = u64(0)
-  for index, now in down.words {
+  var to_compare = down.touched | replace(edit @by_report[report].touched, down.touched)
+  while to_compare != 0 {
+    index = to_compare.trailing_zeros()
+    to_compare &= to_compare - 1
+    now = down.words[index]
     before = @by_report[report].words[index]
     if now == before { continue }
     @by_report[report].words[index] = now

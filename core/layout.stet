@@ -3,7 +3,7 @@
 must not panic
 
 import ../events { Axis, Button, Page }
-import ./bit_field { BitField }
+import ./bit_field { BitField, Payload }
 
 pub data KeyRange { page: Page, first: u8, last: u8 }
 
@@ -42,8 +42,8 @@ pub fn Layout.add(edit self, extraction: Extraction) {
   @extractions.push(extraction)
 }
 
-pub inline fn Layout.is_overflow(self, payload: [u8]) -> Bool {
-  require payload.size == @size
+pub inline fn Layout.is_overflow(self, payload: Payload) -> Bool {
+  require payload.bytes.size == @size
 
   @marker is some(marker) and marker.bits.read(payload) == marker.value
 }

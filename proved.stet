@@ -1,0 +1,44 @@
+// Laws about the driver's calls, which the package's users can't import. They're stated here, and
+// not on the calls themselves, so that a user's own `emit` is free to allocate or panic.
+
+import ./events { Button, Event, Outcome }
+import ./inputs { Driver }
+
+// Returns the last event, so that the work of making events is covered.
+pub fn decode_and_unplug(edit driver: Driver, report: [u8]) -> Event? {
+  claim never allocates
+  claim never panics
+  claim terminates
+
+  var last: Event? = none
+  _ = driver.decode(report, event => { last = event })
+  driver.unplug(event => { last = event })
+  last
+}
+
+pub fn poll_any_device(edit driver: Driver) -> Outcome? {
+  claim never panics
+
+  driver.poll(_ => {})
+}
+
+// An overflow report, like a refused one, neither releases nor presses a button.
+pub fn watch_buttons(edit driver: Driver, report: [u8], edit saw_button: Bool) -> Outcome {
+  claim if result is not :decoded { not saw_button }
+  claim if result is not :decoded {
+    every button: Button { driver.is_held(button) == (old driver).is_held(button) }
+  }
+
+  saw_button = false
+  driver.decode(report, event => {
+    if event is :pressed(_) | :released(_) { saw_button = true }
+  })
+}
+
+// Nothing is held after an unplug, even if a report was still on its way.
+pub fn unplug_then_decode(edit driver: Driver, late_report: [u8]) {
+  claim every button: Button { not driver.is_held(button) }
+
+  driver.unplug(_ => {})
+  _ = driver.decode(late_report, _ => {})
+}
