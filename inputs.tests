@@ -102,3 +102,10 @@ test "a description may reach the limit, but not pass it" with Device = plugged(
   expect attach(max_description_size: size).problems == []
   expect attach(max_description_size: size - 1) fails :description_too_long(_)
 }
+
+test "a simulated device answers nothing once it's unplugged"
+    with Device = plugged(samples.keypad) {
+  Device.unplug()
+  expect attach() fails :unplugged
+  expect Device.read_description(0) is :unplugged
+}

@@ -88,3 +88,12 @@ test "a quirk that doesn't fit is listed as a problem" {
       byte 0: the description has no usable report
     """
 }
+
+test "a lone button and a reversed position are listed" {
+  description =
+    group(:pedal, [report(1, 1, [buttons(2, 2), position(:brake, 7, is_reversed: true)])])
+  expect listing(Sample { ..samples.trackball, description }).lines()[2..] == [
+    "  byte 13: bit 0 = pedal button 2",
+    "  byte 19: bits 1-7 = brake position, unsigned, reversed",
+  ]
+}
