@@ -13,3 +13,14 @@
 5. An overflow report releases no button.
 6. Decoding a report never allocates.
 7. If part of my device's description is left out, the listing says where and why.
+
+## Other rules
+- A report that's shorter than its description says is refused whole. A longer one is decoded, and its extra bytes are ignored.
+- A button that several reports name is held until none of them holds it.
+- Releases come in order of page, and then of code.
+- Unplugging releases buttons only. It sends no position for an absolute axis, since a description doesn't say where one rests.
+- A field with an unknown page, axis, flag or width is stepped over, and the later fields still work.
+- After an unknown, malformed or cut-off item, or a report inside a report, the rest of that report's fields are left out, since their places would be guesses. Other reports still work.
+- A field that's even partly past the end of its report is left out whole.
+- A report whose overflow marker can't be read, or could never match, is left out whole, since its overflows would release buttons.
+- If two usable reports have the same id, the first counts.
