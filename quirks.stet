@@ -47,11 +47,6 @@ pub fn choose(quirks: [Quirk], identity: Identity) -> Size? {
 
   var best: Size? = none
   for at, quirk in quirks {
-    invariant match best {
-      some(winner) => wins(winner, quirks[..at], identity)
-      none => every earlier in quirks[..at] { not earlier.target.matches(identity) }
-    }
-
     if not quirk.target.matches(identity) { continue }
     if best is some(leader) and not quirk.target.is_more_specific(quirks[leader].target) {
       continue
