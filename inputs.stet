@@ -37,6 +37,7 @@ pub type Driver {
   pub readonly identity: Identity,
   pub readonly problems: List<Problem>,  // This is empty if the device was fully understood.
   choice: QuirkChoice?,
+  description: List<u8>,  // After any repair. It's smaller than the layouts that the listing needs.
   decoder: Decoder,
 }
 
@@ -84,6 +85,7 @@ pub fn Driver.new(identity: Identity, description: [u8], quirks: [Quirk] = known
     identity,
     problems: problems + compiled.problems,
     choice,
+    description: repaired,
     decoder: Decoder(compiled.layouts),
   }
 }
@@ -120,7 +122,7 @@ pub fn Driver.is_held(self, button: Button) -> Bool { @decoder.is_held(button) }
 // Says which quirk was chosen, what each report's bits mean, and what was left out and why. Each
 // "byte N" is an offset in the description, as a Patch needs it.
 pub fn Driver.listing(self) -> Text {
-  listing.text(@identity, @choice, @decoder.layouts, @problems)
+  listing.text(@identity, @choice, compiler.compile(@description).layouts, @problems)
 }
 
 fn name_matches(quirks: [Quirk], winner: Size, identity: Identity) -> QuirkChoice {

@@ -1,4 +1,5 @@
 import ../describe { Overflow, buttons, distance, group, keys, padding, position, report }
+import ../events { Page }
 import ./compiler
 
 const mouse = group(:pointer, [
@@ -87,4 +88,39 @@ test "unplugging releases every report's buttons, even in an overflow, and for g
   // A report that was still on its way would press a button that nothing could release.
   expect decoder.events([1, 1, 0, 0, 0], :unplugged) == []
   expect not decoder.is_held(left)
+}
+
+test "a button that two reports hold is pressed by the first and released by the last" {
+  mute = Button { page: :headset, code: 200 }
+  description =
+    group(:headset, [report(1, 1, [buttons(200, 200)]), report(2, 1, [buttons(200, 200)])])
+  var decoder = Decoder(compiler.compile(description).layouts)
+  expect decoder.events([1, 1]) == [:pressed(mute)]
+  expect decoder.events([2, 1]) == []
+  expect decoder.events([1, 0]) == []
+  expect decoder.is_held(mute)
+  expect decoder.events([2, 0]) == [:released(mute)]
+  expect not decoder.is_held(mute)
+}
+
+test "every button that there is can be held, and is released once" {
+  all = Page.all.flat_map(page => List.filled_by(256, code => Button { page, code: u8(code) }))
+  fields = Page.all.map(page => group(page, [buttons(0, 255)]))
+  var decoder = Decoder(compiler.compile(report(1, 128, fields) + report(2, 128, fields)).layouts)
+  ones = List.filled(128, u8(0xff))
+  expect decoder.events(concat([[1], ones])) == all.map(button => Event.pressed(button))
+  expect decoder.events(concat([[2], ones])) == []
+
+  var events = List<Event>()
+  for _ in 0..2 { decoder.unplug(event => events.push(event)) }
+  expect events == all.map(button => Event.released(button))
+}
+
+test "a device can have a kind of report for every id but one" {
+  missing = u8(each(0, 3, 255))
+  ids = List.filled_by(256, id => u8(id)).filter(id => id != missing)
+  description = group(:keyboard, ids.map(id => report(id, 1, [buttons(id, id)])))
+  var decoder = Decoder(compiler.compile(description).layouts)
+  for id in ids { expect decoder.events([id, 1]) == [:pressed(key(id))] }
+  expect decoder.events([missing, 1], :unknown_id) == []
 }

@@ -1,12 +1,12 @@
-// Tracks which buttons a device holds, and turns changes into events. Several kinds of report may
-// name the same button, which is then held for as long as any of them says so.
+// Tracks which buttons a device holds, and turns changes into events. Several fields or kinds of
+// report may name the same button, which is then held for as long as any of these holders says so.
 
 import ../events { Button, Event, Page }
 
 const words_per_page = 256 / 64
 const word_count = Page.all.size * words_per_page
 
-type WordIndex = Int where 0 <= it < word_count
+pub type WordIndex = Int where 0 <= it < word_count
 
 // A bit for each code on each page.
 pub type ButtonSet {
@@ -15,7 +15,7 @@ pub type ButtonSet {
 }
 
 // Some buttons that share a word of a ButtonSet.
-pub type ButtonWord { index: WordIndex, bits: u64 }
+pub type ButtonWord { pub readonly index: WordIndex, pub readonly bits: u64 }
 
 // Bit 0 of `run` stands for `first`, and each bit above it for the next code.
 pub fn ButtonWord.new(first: Button, run: u32) -> ButtonWord {
@@ -30,62 +30,100 @@ pub fn ButtonSet.add(edit self, buttons: ButtonWord) {
   @touched |= u16(1) << buttons.index
 }
 
+pub fn ButtonSet.word(self, index: WordIndex) -> ButtonWord {
+  ButtonWord { index, bits: @words[index] }
+}
+
+// Visits the words that may have buttons, in order of page and then of code.
+pub inline fn ButtonSet.each_word(self, visit: fn(ButtonWord)) {
+  each_index(@touched, index => visit(@word(index)))
+}
+
+// Makes this set the same as `now`, and adds the buttons that it loses to `lifted`. Returns true if
+// it gains any.
+pub inline fn ButtonSet.change_to(edit self, now: ButtonSet, edit lifted: ButtonSet) -> Bool {
+  var gained = u64(0)
+  each_index(now.touched | replace(edit @touched, now.touched), index => {
+    before = replace(edit @words[index], now.words[index])
+    gained |= now.words[index] & ~before
+    lost = before & ~now.words[index]
+    lifted.words[index] |= lost
+    lifted.touched |= u16(lost != 0) << index
+  })
+
+  gained != 0
+}
+
+inline fn each_index(indexes: u16, visit: fn(WordIndex)) {
+  var rest = indexes
+  while rest != 0 {
+    visit(rest.trailing_zeros())
+    rest &= rest - 1
+  }
+}
+
+// Which buttons of one word have at least one holder, and which have at least two.
+pub type Tally { pub readonly index: WordIndex, once: u64 = 0, twice: u64 = 0 }
+
+pub fn Tally.new(index: WordIndex) -> Tally { Tally { index } }
+
+pub fn Tally.add(edit self, buttons: ButtonWord) {
+  bits = if buttons.index == @index { buttons.bits } else { 0 }
+  @twice |= @once & bits
+  @once |= bits
+}
+
 pub type Held {
-  by_report: List<ButtonSet>,  // What the latest report of each kind said.
-  announced: ButtonSet,        // The buttons whose latest event was a press.
+  announced: [u64; word_count] = [0; word_count],  // The buttons whose latest event was a press.
+
+  // A bit for each word in which a button may have two holders. In the other words, a button can be
+  // released without asking who else holds it.
+  shared: u16 = 0,
 }
 
-pub fn Held.new(report_count: Size) -> Held {
-  Held { by_report: List.filled(report_count, ButtonSet()), announced: ButtonSet() }
-}
-
-pub fn Held.report_count(self) -> Size { @by_report.size }
+pub fn Held.new() -> Held { Held {} }
 
 pub fn Held.has(self, button: Button) -> Bool {
   word = ButtonWord(button, 1)
-  @announced.words[word.index] & word.bits != 0
+  @announced[word.index] & word.bits != 0
 }
 
-// Stores what one kind of report now says, and releases the buttons that no report holds any more.
-// Returns true if there are new buttons, which the caller then has to `press` in its own order.
-pub inline fn Held.update(edit self, report: Size, down: ButtonSet, emit: fn(Event)) -> Bool {
-  require report < @report_count()
-
-  var unannounced = u64(0)
-  var to_compare = down.touched | replace(edit @by_report[report].touched, down.touched)
-  while to_compare != 0 {
-    index = to_compare.trailing_zeros()
-    to_compare &= to_compare - 1
-    now = down.words[index]
-    before = @by_report[report].words[index]
-    if now == before { continue }
-    @by_report[report].words[index] = now
-    unannounced |= now & ~@announced.words[index]
-
-    var lifted = before & ~now
-    if lifted == 0 { continue }
-    for other in @by_report { lifted &= ~other.words[index] }
-    @announced.words[index] &= ~lifted
-    ButtonWord { index, bits: lifted }.each(button => emit(:released(button)))
-  }
-
-  unannounced != 0
-}
-
-// Announces those of the buttons that aren't held already.
+// One holder has these buttons. Announces those that aren't held already.
 pub inline fn Held.press(edit self, buttons: ButtonWord, emit: fn(Event)) {
-  fresh = ButtonWord { ..buttons, bits: buttons.bits & ~@announced.words[buttons.index] }
-  @announced.add(fresh)
+  already = @announced[buttons.index]
+  @shared |= u16(buttons.bits & already != 0) << buttons.index
+  @announced[buttons.index] = already | buttons.bits
+  fresh = ButtonWord { ..buttons, bits: buttons.bits & ~already }
   fresh.each(button => emit(:pressed(button)))
 }
 
+// One holder has let go of these buttons. Releases those that have no other, according to `tally`.
+pub inline fn Held.release(
+  edit self,
+  buttons: ButtonWord,
+  tally: fn(WordIndex) -> Tally,
+  emit: fn(Event),
+) {
+  free = ButtonWord { ..buttons, bits: buttons.bits & ~@still_held(buttons.index, tally) }
+  @announced[buttons.index] &= ~free.bits
+  free.each(button => emit(:released(button)))
+}
+
 pub fn Held.release_all(edit self, emit: fn(Event)) {
-  for index, bits in @announced.words {
+  for index, bits in @announced {
     ButtonWord { index, bits }.each(button => emit(:released(button)))
   }
 
-  @announced = ButtonSet()
-  @by_report.fill(ButtonSet())
+  self = Held()
+}
+
+// Returns buttons in a word that a holder is letting go of, but that another still has.
+inline fn Held.still_held(edit self, index: WordIndex, tally: fn(WordIndex) -> Tally) -> u64 {
+  flag = u16(1) << index
+  if @shared & flag == 0 { return 0 }
+  holders = tally(index)
+  if holders.twice == 0 { @shared &= ~flag }
+  holders.once
 }
 
 inline fn ButtonWord.each(self, visit: fn(Button)) {

@@ -42,6 +42,12 @@ pub fn Layout.add(edit self, extraction: Extraction) {
   @extractions.push(extraction)
 }
 
+// Returns none if there are too few bytes. Any extra ones are ignored.
+pub inline fn Layout.payload(self, bytes: [u8]) -> Payload? {
+  if bytes.size < @size { return none }
+  Payload(bytes[..@size])
+}
+
 pub inline fn Layout.is_overflow(self, payload: Payload) -> Bool {
   require payload.bytes.size == @size
 

@@ -1,0 +1,69 @@
+// Chooses how to decode each kind of report, and finds that plan by the report's id.
+
+import hint
+import ./general { General }
+import ./held { ButtonSet, Tally, WordIndex }
+import ./layout { Layout }
+
+// A plan also remembers which buttons its kind of report last said were down.
+pub type Plan =
+  | general(Box<General>)
+  | unknown  // The device has no such report.
+
+fn Plan.new(take layout: Layout) -> Plan { :general(Box.of(General { layout, down: ButtonSet() })) }
+
+// Few devices have more kinds of report than this, and most number them in a row.
+const near_count = 4
+
+pub type Plans {
+  // An id's remainder is its place here, so that finding a plan follows no pointer.
+  near: [Plan; near_count] = [:unknown; near_count],
+  near_ids: [u8; near_count] = [0; near_count],
+  far: Box<FarPlans>? = none,
+}
+
+// The plans whose near places were taken, of which there are at most 252. Any other id has an index
+// that's past the end.
+type FarPlans { plans: List<Plan> = [], index_by_id: [u8; 256] = [255; 256] }
+
+pub fn Plans.new(take layouts: List<Layout>) -> Plans {
+  var plans = Plans {}, far = FarPlans {}
+  for layout in take layouts {
+    id = layout.id
+    if plans.near[id % near_count] is :unknown {
+      plans.near[id % near_count] = Plan(layout)
+      plans.near_ids[id % near_count] = id
+    } else if u8.of(far.plans.size) is some(index) {
+      far.index_by_id[id] = index
+      far.plans.push(Plan(layout))
+    }
+  }
+
+  if not far.plans.is_empty() { plans.far = Box.of(far) }
+  plans
+}
+
+pub inline fn Plans.get(self, id: u8) -> edit Plan? {
+  if @near_ids[id % near_count] == id { return @near[id % near_count] }
+  edit far = @far else return none
+  far.plans.get(far.index_by_id[id])
+}
+
+pub fn Plans.tally(self, index: WordIndex) -> Tally {
+  hint.no_inline()
+
+  var tally = Tally(index)
+  for plan in @near { plan.add_to(edit tally) }
+  if @far is some(far) {
+    for plan in far.plans { plan.add_to(edit tally) }
+  }
+
+  tally
+}
+
+fn Plan.add_to(self, edit tally: Tally) {
+  match self {
+    :general(general) => tally.add(general.down.word(tally.index))
+    :unknown => {}
+  }
+}
