@@ -92,7 +92,7 @@ pub fn Driver.new(identity: Identity, description: [u8], quirks: [Quirk] = known
 
 // Decodes the current Device's next report, or returns none if it has none waiting. If the device
 // has gone, this releases its buttons and returns `:unplugged`, as does every later call.
-pub fn Driver.poll(edit self, emit: fn(Event)) -> Outcome? uses device.Device {
+pub inline fn Driver.poll(edit self, emit: fn(Event)) -> Outcome? uses device.Device {
   // Any report now would be from another device, and belongs to that one's driver.
   if @decoder.is_unplugged { return :unplugged }
 
@@ -109,7 +109,7 @@ pub fn Driver.poll(edit self, emit: fn(Event)) -> Outcome? uses device.Device {
 
 // Calls `emit` with a report's movements, then its releases, and then its presses. The report
 // starts with its id.
-pub fn Driver.decode(edit self, report: [u8], emit: fn(Event)) -> Outcome {
+pub inline fn Driver.decode(edit self, report: [u8], emit: fn(Event)) -> Outcome {
   @decoder.decode(report, emit)
 }
 

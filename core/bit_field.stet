@@ -94,3 +94,20 @@ inline fn extend(word: u64, width: Width, is_signed: Bool) -> Int {
   sign = bits & (u64(is_signed) << (width - 1))
   Int(bits) - 2 * Int(sign)
 }
+
+pub type Shift = u8 where it < 64
+
+// A field that lies within one word of a payload, and so can be read by two shifts. The first drops
+// the bits above it, and the second those below it.
+pub data WordField { up: Shift, down: Shift } where up <= down, down >= 64 - max_width
+
+// Returns none unless the field is within the eight bytes from `at` on. It's up to the reader of a
+// WordField to mind the sign and the inversion.
+pub fn BitField.in_word(self, at: Size = 0) -> WordField? {
+  offset = @offset - 8 * at
+  if offset < 0 or offset + @width > 64 { return none }
+  WordField { up: u8(64 - offset - @width), down: u8(64 - @width) }
+}
+
+pub inline fn WordField.unsigned(self, word: u64) -> Int { Int((word <<% @up) >> @down) }
+pub inline fn WordField.signed(self, word: u64) -> Int { Int.wrap(word <<% @up) >> @down }

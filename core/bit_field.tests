@@ -37,6 +37,16 @@ test "every width at every offset agrees with a plain version" (
       expected = read_plainly(field, bytes)
       expect field.read(Payload(bytes)) == expected
 
+      // A word that holds the whole field gives that answer too.
+      for at in 0..=2 {
+        cut = field.in_word(at)
+        expect (cut is not none) == (8 * at <= offset and offset + width <= 8 * at + 64)
+        word = if is_inverted { ~bytes.load_le64(at) } else { bytes.load_le64(at) }
+        if cut is some(bits) {
+          expect expected == if is_signed { bits.signed(word) } else { bits.unsigned(word) }
+        }
+      }
+
       // The answer is the same if the payload ends with the field's last byte.
       expect field.read(Payload(bytes[..(offset + width).ceil_div(8)])) == expected
     }

@@ -2,6 +2,7 @@
 // made. It has no `must not panic`, which would bind its callers' closures too, so proved.stet
 // rules its panics out.
 
+import hint
 import ../events { Button, Event, Outcome }
 import ./general { each_down, run_extractions }
 import ./held { ButtonSet, Held }
@@ -20,10 +21,24 @@ pub fn Decoder.new(take layouts: List<Layout>) -> Decoder { Decoder { plans: Pla
 
 pub fn Decoder.is_held(self, button: Button) -> Bool { @held.has(button) }
 
-pub fn Decoder.decode(edit self, report: [u8], emit: fn(Event)) -> Outcome {
+pub inline fn Decoder.decode(edit self, report: [u8], emit: fn(Event)) -> Outcome {
   if @is_unplugged { return :unplugged }
   id = report.first() else return :too_short
-  @decode_generally(id, report[1..], emit)
+  payload = report[1..]
+
+  // This goes by the report's own size, and not its plan's, so that it needn't wait for the plan.
+  word = payload.load_le64_padded()
+  edit plan = @plans.get(id) else return :unknown_id
+  match plan.step(payload, word, edit @positions, emit) {
+    :unchanged => {}
+    :pressed(button) => @held.press_one(button, emit)
+    :released(button) => @held.release_one(button, index => @plans.tally(index), emit)
+    :several => @change_several(id, payload, emit)
+    :too_short => return :too_short
+    :not_quick => return @decode_generally(id, payload, emit)
+  }
+
+  :decoded
 }
 
 pub fn Decoder.unplug(edit self, emit: fn(Event)) {
@@ -31,16 +46,35 @@ pub fn Decoder.unplug(edit self, emit: fn(Event)) {
   @held.release_all(emit)
 }
 
+fn Decoder.change_several(edit self, id: u8, payload: [u8], emit: fn(Event)) {
+  hint.no_inline()
+
+  edit plan = @plans.get(id) else return
+  var down = plan.down(), lifted = ButtonSet()
+  plan.store(payload.load_le64_padded())
+  _ = down.change_to(plan.down(), edit lifted)
+  @release(lifted, emit)
+
+  // Even with no new button, one may now be in two of the report's fields, which Held has to know.
+  if @plans.get(id) is some(stored) { stored.each_down(buttons => @held.press(buttons, emit)) }
+}
+
 fn Decoder.decode_generally(edit self, id: u8, bytes: [u8], emit: fn(Event)) -> Outcome {
+  hint.no_inline()
+
   some(:general(general)) = edit @plans.get(id) else return :unknown_id
   payload = general.layout.payload(bytes) else return :too_short
   now = run_extractions(general.layout, payload, edit @positions, emit)
   if general.layout.is_overflow(payload) { return :overflow }
   var lifted = ButtonSet()
   has_new = general.down.change_to(now, edit lifted)
-  lifted.each_word(buttons => @held.release(buttons, index => @plans.tally(index), emit))
+  @release(lifted, emit)
   if has_new { @press_in_field_order(id, bytes, emit) }
   :decoded
+}
+
+inline fn Decoder.release(edit self, lifted: ButtonSet, emit: fn(Event)) {
+  lifted.each_word(buttons => @held.release(buttons, index => @plans.tally(index), emit))
 }
 
 // A keyboard lists Shift ahead of its letters, and those in the order they were struck. Pressing

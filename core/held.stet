@@ -109,6 +109,29 @@ pub inline fn Held.release(
   free.each(button => emit(:released(button)))
 }
 
+pub inline fn Held.press_one(edit self, button: Button, emit: fn(Event)) {
+  word = ButtonWord(button, 1)
+  if @announced[word.index] & word.bits != 0 {
+    @shared |= u16(1) << word.index
+    return
+  }
+
+  @announced[word.index] |= word.bits
+  emit(:pressed(button))
+}
+
+pub inline fn Held.release_one(
+  edit self,
+  button: Button,
+  tally: fn(WordIndex) -> Tally,
+  emit: fn(Event),
+) {
+  word = ButtonWord(button, 1)
+  if @still_held(word.index, tally) & word.bits != 0 { return }
+  @announced[word.index] &= ~word.bits
+  emit(:released(button))
+}
+
 pub fn Held.release_all(edit self, emit: fn(Event)) {
   for index, bits in @announced {
     ButtonWord { index, bits }.each(button => emit(:released(button)))

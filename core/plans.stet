@@ -1,16 +1,65 @@
 // Chooses how to decode each kind of report, and finds that plan by the report's id.
 
 import hint
+import ../events { Event }
 import ./general { General }
-import ./held { ButtonSet, Tally, WordIndex }
+import ./held { ButtonSet, ButtonWord, Tally, WordIndex }
 import ./layout { Layout }
+import ./positions { Positions }
+import ./small { Panel, Pointer }
+import ./strip { Step }
 
-// A plan also remembers which buttons its kind of report last said were down.
+// A plan also remembers which buttons its kind of report last said were down. All but the last two
+// are quick plans, each of which suits one common shape of report.
 pub type Plan =
+  | pointer(Pointer)
+  | panel(Panel)
   | general(Box<General>)
   | unknown  // The device has no such report.
 
-fn Plan.new(take layout: Layout) -> Plan { :general(Box.of(General { layout, down: ButtonSet() })) }
+fn Plan.new(take layout: Layout) -> Plan {
+  if Panel.of(layout) is some(panel) { return :panel(panel) }
+  if Pointer.of(layout) is some(pointer) { return :pointer(pointer) }
+  :general(Box.of(General { layout, down: ButtonSet() }))
+}
+
+// Follows a quick plan as far as it can go. `word` is the payload's first eight bytes.
+pub inline fn Plan.step(
+  edit self,
+  payload: [u8],
+  word: u64,
+  edit positions: Positions,
+  emit: fn(Event),
+) -> Step {
+  // The commonest come first, since these tests are what a report's time mostly goes on.
+  if edit self is :pointer(pointer) { return pointer.step(payload, word, emit) }
+  if edit self is :panel(panel) { return panel.step(payload, word, edit positions, emit) }
+  :not_quick
+}
+
+// Has a quick plan remember all of a report's buttons, after its step found several changes.
+pub fn Plan.store(edit self, word: u64) {
+  match edit self {
+    :pointer(pointer) => pointer.buttons.store(word)
+    :panel(panel) => panel.buttons.store(word)
+    :general(_) | :unknown => {}
+  }
+}
+
+// Visits the buttons that a quick plan remembers, in the order of its fields.
+pub fn Plan.each_down(self, visit: fn(ButtonWord)) {
+  match self {
+    :pointer(pointer) => pointer.buttons.each_down(visit)
+    :panel(panel) => panel.buttons.each_down(visit)
+    :general(_) | :unknown => {}
+  }
+}
+
+pub fn Plan.down(self) -> ButtonSet {
+  var down = ButtonSet()
+  @each_down(buttons => down.add(buttons))
+  down
+}
 
 // Few devices have more kinds of report than this, and most number them in a row.
 const near_count = 4
@@ -62,8 +111,6 @@ pub fn Plans.tally(self, index: WordIndex) -> Tally {
 }
 
 fn Plan.add_to(self, edit tally: Tally) {
-  match self {
-    :general(general) => tally.add(general.down.word(tally.index))
-    :unknown => {}
-  }
+  if self is :general(general) { tally.add(general.down.word(tally.index)) }
+  @each_down(buttons => tally.add(buttons))
 }

@@ -1,0 +1,30 @@
+// A report that misses its quick plan is still decoded rightly, so only these tests would notice.
+
+import ../describe { buttons, distance, group, padding, position, report }
+import ./compiler
+
+fn plan_for(size: u8, fields: [List<u8>]) -> Plan {
+  compiled = compiler.compile(group(:pointer, [report(1, size, fields)]))
+  expect compiled.problems == []
+  Plan(compiled.layouts[0])
+}
+
+test "mice have a quick plan" {
+  width = u8(each(8, 12, 16))
+  wheels = distance(:wheel, 8, is_reversed: true) + distance(:pan, 8)
+  fields = [buttons(1, 5), padding(3), distance(:x, width), distance(:y, width), wheels]
+  expect plan_for(3 + width / 4, fields) is :pointer(_)
+}
+
+test "pedals and headsets have a quick plan" {
+  pedals = position(:throttle, 16) + position(:brake, 16) + position(:clutch, 16, is_signed: true)
+  expect plan_for(7, [buttons(1, 8, is_active_low: true), pedals]) is :panel(_)
+  expect plan_for(2, [buttons(24, 39)]) is :panel(_)
+}
+
+test "other reports get the general plan" {
+  expect plan_for(2, [distance(:x, 8), position(:y, 8)]) is :general(_)
+  expect plan_for(1, [distance(:x, 8, is_signed: false)]) is :general(_)
+  expect plan_for(9, [padding(57), distance(:x, 8), padding(7)]) is :general(_)
+  expect plan_for(1, [buttons(252, 255), buttons(0, 3)]) is :general(_)
+}

@@ -1,0 +1,100 @@
+// Quick plans for reports whose fields are all in the payload's first word, with at most one run of
+// buttons and no overflow marker.
+
+import ../events { Axis, Event }
+import ./bit_field { WordField }
+import ./layout { Layout }
+import ./positions { Positions }
+import ./strip { Step, Strip }
+
+const max_distances = 4
+const max_positions = 3
+
+// A mouse's report, whose axes are all signed distances.
+pub type Pointer { size: u8, distances: [Distance; max_distances], pub buttons: Strip }
+
+// `sign` is -1 for an axis that runs backward. It's 0 for a spare, which then never moves, so that
+// every pointer takes the same steps.
+data Distance { axis: Axis, bits: WordField, sign: i8 }
+
+// A pedal's or a headset's report, whose axes, if it has any, are all positions.
+pub type Panel { size: u8, positions: [Position?; max_positions], pub buttons: Strip }
+
+data Position { axis: Axis, bits: WordField, is_signed: Bool, is_inverted: Bool }
+
+pub fn Pointer.of(layout: Layout) -> Pointer? {
+  if layout.marker is not none { return none }
+  spare = Distance { axis: :x, bits: WordField { up: 63, down: 63 }, sign: 0 }
+  var distances = [spare; max_distances], count = 0, buttons = Strip()
+  for extraction in layout.extractions {
+    match extraction.meaning {
+      :buttons(first) => if not buttons.add(first, extraction.bits) { return none }
+      :distance(axis) | :reversed_distance(axis) => {
+        if count == max_distances or not extraction.bits.is_signed { return none }
+        sign: i8 = if extraction.meaning is :distance(_) { 1 } else { -1 }
+        distances[count] = Distance { axis, bits: try extraction.bits.in_word(), sign }
+        count += 1
+      }
+      :key(_) | :position(_) => return none
+    }
+  }
+
+  Pointer { size: layout.size, distances, buttons }
+}
+
+pub inline fn Pointer.step(edit self, payload: [u8], word: u64, emit: fn(Event)) -> Step {
+  if payload.size < @size { return :too_short }
+  for i in 0..max_distances {
+    moved = @distances[i].bits.signed(word) * @distances[i].sign
+    if moved != 0 { emit(:moved_by(@distances[i].axis, moved)) }
+  }
+
+  @buttons.step(word)
+}
+
+pub fn Panel.of(layout: Layout) -> Panel? {
+  if layout.marker is not none { return none }
+  var positions: [Position?; max_positions] = [none; max_positions]
+  var count = 0, buttons = Strip()
+  for extraction in layout.extractions {
+    bits = extraction.bits
+    match extraction.meaning {
+      :buttons(first) => if not buttons.add(first, bits) { return none }
+      :position(axis) => {
+        if count == max_positions { return none }
+        positions[count] = Position {
+          axis,
+          bits: try bits.in_word(),
+          is_signed: bits.is_signed,
+          is_inverted: bits.is_inverted,
+        }
+
+        count += 1
+      }
+      :key(_) | :distance(_) | :reversed_distance(_) => return none
+    }
+  }
+
+  Panel { size: layout.size, positions, buttons }
+}
+
+pub inline fn Panel.step(
+  edit self,
+  payload: [u8],
+  word: u64,
+  edit positions: Positions,
+  emit: fn(Event),
+) -> Step {
+  if payload.size < @size { return :too_short }
+  for entry in @positions {
+    position = entry else break
+    positions.update(position.axis, position.read(word), emit)
+  }
+
+  @buttons.step(word)
+}
+
+inline fn Position.read(self, word: u64) -> Int {
+  bits = if @is_inverted { ~word } else { word }
+  if @is_signed { @bits.signed(bits) } else { @bits.unsigned(bits) }
+}
