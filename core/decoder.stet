@@ -34,6 +34,7 @@ pub inline fn Decoder.decode(edit self, report: [u8], emit: fn(Event)) -> Outcom
     :pressed(button) => @held.press_one(button, emit)
     :released(button) => @held.release_one(button, index => @plans.tally(index), emit)
     :several => @change_several(id, payload, emit)
+    :overflow => return :overflow
     :too_short => return :too_short
     :not_quick => return @decode_generally(id, payload, emit)
   }

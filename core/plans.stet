@@ -6,6 +6,7 @@ import ./general { General }
 import ./held { ButtonSet, ButtonWord, Tally, WordIndex }
 import ./layout { Layout }
 import ./positions { Positions }
+import ./slots { Slots }
 import ./small { Panel, Pointer }
 import ./strip { Step }
 
@@ -14,12 +15,14 @@ import ./strip { Step }
 pub type Plan =
   | pointer(Pointer)
   | panel(Panel)
+  | slots(Slots)
   | general(Box<General>)
   | unknown  // The device has no such report.
 
 fn Plan.new(take layout: Layout) -> Plan {
   if Panel.of(layout) is some(panel) { return :panel(panel) }
   if Pointer.of(layout) is some(pointer) { return :pointer(pointer) }
+  if Slots.of(layout) is some(slots) { return :slots(slots) }
   :general(Box.of(General { layout, down: ButtonSet() }))
 }
 
@@ -33,6 +36,7 @@ pub inline fn Plan.step(
 ) -> Step {
   // The commonest come first, since these tests are what a report's time mostly goes on.
   if edit self is :pointer(pointer) { return pointer.step(payload, word, emit) }
+  if edit self is :slots(slots) { return slots.step(payload, word) }
   if edit self is :panel(panel) { return panel.step(payload, word, edit positions, emit) }
   :not_quick
 }
@@ -42,6 +46,7 @@ pub fn Plan.store(edit self, word: u64) {
   match edit self {
     :pointer(pointer) => pointer.buttons.store(word)
     :panel(panel) => panel.buttons.store(word)
+    :slots(slots) => slots.store(word)
     :general(_) | :unknown => {}
   }
 }
@@ -51,6 +56,7 @@ pub fn Plan.each_down(self, visit: fn(ButtonWord)) {
   match self {
     :pointer(pointer) => pointer.buttons.each_down(visit)
     :panel(panel) => panel.buttons.each_down(visit)
+    :slots(slots) => slots.each_down(visit)
     :general(_) | :unknown => {}
   }
 }

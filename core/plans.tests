@@ -1,10 +1,10 @@
 // A report that misses its quick plan is still decoded rightly, so only these tests would notice.
 
-import ../describe { buttons, distance, group, padding, position, report }
+import ../describe { Overflow, buttons, distance, group, keys, padding, position, report }
 import ./compiler
 
-fn plan_for(size: u8, fields: [List<u8>]) -> Plan {
-  compiled = compiler.compile(group(:pointer, [report(1, size, fields)]))
+fn plan_for(size: u8, fields: [List<u8>], overflow: Overflow? = none) -> Plan {
+  compiled = compiler.compile(group(:pointer, [report(1, size, fields, overflow)]))
   expect compiled.problems == []
   Plan(compiled.layouts[0])
 }
@@ -22,9 +22,18 @@ test "pedals and headsets have a quick plan" {
   expect plan_for(2, [buttons(24, 39)]) is :panel(_)
 }
 
+test "keyboards with slots have a quick plan" {
+  overflow = Overflow { offset: 16, width: 8, value: 1 }
+  fields = [buttons(224, 231), padding(8), keys(u8(each(0, 4)), 255, slots: 6)]
+  expect plan_for(8, fields, overflow) is :slots(_)
+  expect plan_for(3, [keys(4, 99, slots: 3)]) is :slots(_)
+}
+
 test "other reports get the general plan" {
   expect plan_for(2, [distance(:x, 8), position(:y, 8)]) is :general(_)
   expect plan_for(1, [distance(:x, 8, is_signed: false)]) is :general(_)
   expect plan_for(9, [padding(57), distance(:x, 8), padding(7)]) is :general(_)
+  expect plan_for(9, [keys(4, 99, slots: 9)]) is :general(_)
+  expect plan_for(2, [keys(4, 99, slots: 1), buttons(224, 231)]) is :general(_)
   expect plan_for(1, [buttons(252, 255), buttons(0, 3)]) is :general(_)
 }

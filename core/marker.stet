@@ -1,0 +1,15 @@
+// Recognizes an overflow report from one word of its payload.
+
+import ./bit_field { WordField }
+import ./layout { Layout }
+
+// Having no marker takes the same steps as having one, since one bit is never 2.
+pub type WordMarker { bits: WordField = WordField { up: 63, down: 63 }, value: u8 = 2 }
+
+// Returns none if the layout has a marker that's outside the word at byte `at`.
+pub fn WordMarker.of(layout: Layout, at: Size = 0) -> WordMarker? {
+  marker = layout.marker else return WordMarker {}
+  WordMarker { bits: try marker.bits.in_word(at), value: marker.value }
+}
+
+pub inline fn WordMarker.is_set(self, word: u64) -> Bool { @bits.unsigned(word) == @value }
