@@ -52,7 +52,7 @@ fn Decoder.change_several(edit self, id: u8, payload: [u8], emit: fn(Event)) {
 
   edit plan = @plans.get(id) else return
   var down = plan.down(), lifted = ButtonSet()
-  plan.store(payload.load_le64_padded())
+  plan.store(payload)
   _ = down.change_to(plan.down(), edit lifted)
   @release(lifted, emit)
 

@@ -2,6 +2,7 @@
 
 import hint
 import ../events { Event }
+import ./bitmap { Bitmap }
 import ./general { General }
 import ./held { ButtonSet, ButtonWord, Tally, WordIndex }
 import ./layout { Layout }
@@ -16,6 +17,7 @@ pub type Plan =
   | pointer(Pointer)
   | panel(Panel)
   | slots(Slots)
+  | bitmap(Box<Bitmap>)
   | general(Box<General>)
   | unknown  // The device has no such report.
 
@@ -23,6 +25,7 @@ fn Plan.new(take layout: Layout) -> Plan {
   if Panel.of(layout) is some(panel) { return :panel(panel) }
   if Pointer.of(layout) is some(pointer) { return :pointer(pointer) }
   if Slots.of(layout) is some(slots) { return :slots(slots) }
+  if Bitmap.of(layout) is some(bitmap) { return :bitmap(Box.of(bitmap)) }
   :general(Box.of(General { layout, down: ButtonSet() }))
 }
 
@@ -37,16 +40,19 @@ pub inline fn Plan.step(
   // The commonest come first, since these tests are what a report's time mostly goes on.
   if edit self is :pointer(pointer) { return pointer.step(payload, word, emit) }
   if edit self is :slots(slots) { return slots.step(payload, word) }
+  if edit self is :bitmap(bitmap) { return bitmap.step(payload) }
   if edit self is :panel(panel) { return panel.step(payload, word, edit positions, emit) }
   :not_quick
 }
 
 // Has a quick plan remember all of a report's buttons, after its step found several changes.
-pub fn Plan.store(edit self, word: u64) {
+pub fn Plan.store(edit self, payload: [u8]) {
+  word = payload.load_le64_padded()
   match edit self {
     :pointer(pointer) => pointer.buttons.store(word)
     :panel(panel) => panel.buttons.store(word)
     :slots(slots) => slots.store(word)
+    :bitmap(bitmap) => bitmap.store(payload)
     :general(_) | :unknown => {}
   }
 }
@@ -57,6 +63,7 @@ pub fn Plan.each_down(self, visit: fn(ButtonWord)) {
     :pointer(pointer) => pointer.buttons.each_down(visit)
     :panel(panel) => panel.buttons.each_down(visit)
     :slots(slots) => slots.each_down(visit)
+    :bitmap(bitmap) => bitmap.each_down(visit)
     :general(_) | :unknown => {}
   }
 }

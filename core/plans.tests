@@ -29,11 +29,19 @@ test "keyboards with slots have a quick plan" {
   expect plan_for(3, [keys(4, 99, slots: 3)]) is :slots(_)
 }
 
+test "keyboards with a bit for each key have a quick plan" {
+  overflow = Overflow { offset: 111, width: 1, value: 1 }
+  expect plan_for(14, [buttons(224, 231), buttons(4, 106), padding(1)], overflow) is :bitmap(_)
+  expect plan_for(33, [buttons(224, 231), buttons(0, 255)]) is :bitmap(_)
+  expect plan_for(32, [padding(64), buttons(1, 191), padding(1)]) is :bitmap(_)
+}
+
 test "other reports get the general plan" {
   expect plan_for(2, [distance(:x, 8), position(:y, 8)]) is :general(_)
   expect plan_for(1, [distance(:x, 8, is_signed: false)]) is :general(_)
   expect plan_for(9, [padding(57), distance(:x, 8), padding(7)]) is :general(_)
   expect plan_for(9, [keys(4, 99, slots: 9)]) is :general(_)
   expect plan_for(2, [keys(4, 99, slots: 1), buttons(224, 231)]) is :general(_)
+  expect plan_for(48, [buttons(0, 255), buttons(0, 127)]) is :general(_)
   expect plan_for(1, [buttons(252, 255), buttons(0, 3)]) is :general(_)
 }

@@ -26,13 +26,15 @@ pub type Strip {
 
 pub fn Strip.new() -> Strip { Strip {} }
 
+pub fn Strip.is_empty(self) -> Bool { @mask == 0 }
+
 // Adds the buttons in `bits`, unless they're outside the word or don't continue this strip. The
 // word starts at byte `at` of the payload.
 pub fn Strip.add(edit self, first: Button, bits: BitField, at: Size = 0) -> Bool {
   offset = bits.offset - 8 * at
   if offset < 0 or offset + bits.width > 64 { return false }
   code_of_bit_0 = u8.wrap(first.code - offset)
-  if @mask == 0 {
+  if @is_empty() {
     self = Strip {
       last: if bits.is_inverted { u64.max_value() } else { 0 },
       page: first.page,
