@@ -3,6 +3,7 @@
 
 pub module
 
+import hint
 import ./core/compiler
 import ./core/decoder { Decoder }
 import ./core/known_quirks as known
@@ -19,6 +20,10 @@ const default_max_description_size = 3 + 0xffff
 
 // An id, and the largest payload that a description can declare.
 const max_report_size = 1 + 0xff
+
+// Each poll has to clear its buffer, so it only uses the largest for a device that needs more than
+// this.
+const usual_buffer_size = 64
 
 pub type AttachError = unplugged | description_too_long(Size)
 
@@ -39,6 +44,7 @@ pub type Driver {
   choice: QuirkChoice?,
   description: List<u8>,  // After any repair. It's smaller than the layouts that the listing needs.
   decoder: Decoder,
+  has_long_reports: Bool,
 }
 
 // Fetches the description of the current Device, and makes its driver.
@@ -86,6 +92,7 @@ pub fn Driver.new(identity: Identity, description: [u8], quirks: [Quirk] = known
     problems: problems + compiled.problems,
     choice,
     description: repaired,
+    has_long_reports: compiled.layouts.any(layout => layout.size >= usual_buffer_size),
     decoder: Decoder(compiled.layouts),
   }
 }
@@ -95,8 +102,20 @@ pub fn Driver.new(identity: Identity, description: [u8], quirks: [Quirk] = known
 pub inline fn Driver.poll(edit self, emit: fn(Event)) -> Outcome? uses device.Device {
   // Any report now would be from another device, and belongs to that one's driver.
   if @decoder.is_unplugged { return :unplugged }
+  if @has_long_reports { return @poll_long(emit) }
+
+  var buffer = [u8(0); usual_buffer_size]
+  @poll_into(edit buffer, emit)
+}
+
+fn Driver.poll_long(edit self, emit: fn(Event)) -> Outcome? {
+  hint.no_inline()
 
   var buffer = [u8(0); max_report_size]
+  @poll_into(edit buffer, emit)
+}
+
+inline fn Driver.poll_into(edit self, edit buffer: [u8], emit: fn(Event)) -> Outcome? {
   match Device.read_report(edit buffer) {
     :received(size) => @decode(buffer.first_items(size), emit)
     :idle => none

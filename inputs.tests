@@ -77,11 +77,12 @@ test "a short report isn't filled out from the buffer, and a huge one is decoded
   expect driver.poll_once() == (:too_short, [])
 }
 
-test "the last bit of the largest report is read" {
-  report = describe.report(255, 255, [describe.padding(2039), describe.buttons(1, 1)])
+test "the last bit of a report of any size is read" {
+  size = u8(each(1..=255))
+  report = describe.report(255, size, [describe.padding(8 * u16(size) - 1), describe.buttons(1, 1)])
   var device =
     plugged(Sample { ..samples.trackball, description: describe.group(:pointer, [report]) })
-  device.send(List.filled(256, u8(255)))
+  device.send(List.filled(1 + Int(size), u8(255)))
   with Device = edit device {
     var driver = attach()
     expect driver.poll_once() == (:decoded, [:pressed(left)])

@@ -43,6 +43,8 @@ pub inline fn Decoder.decode(edit self, report: [u8], emit: fn(Event)) -> Outcom
 }
 
 pub fn Decoder.unplug(edit self, emit: fn(Event)) {
+  hint.no_inline()
+
   @is_unplugged = true
   @held.release_all(emit)
 }
