@@ -25,11 +25,7 @@ pub inline fn Decoder.decode(edit self, report: [u8], emit: fn(Event)) -> Outcom
   if @is_unplugged { return :unplugged }
   id = report.first() else return :too_short
   payload = report[1..]
-
-  // This goes by the report's own size, and not its plan's, so that it needn't wait for the plan.
-  word = payload.load_le64_padded()
-  edit plan = @plans.get(id) else return :unknown_id
-  match plan.step(payload, word, edit @positions, emit) {
+  match @plans.step(id, payload, edit @positions, emit) {
     :unchanged => {}
     :pressed(button) => @held.press_one(button, emit)
     :released(button) => @held.release_one(button, index => @plans.tally(index), emit)

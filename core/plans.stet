@@ -29,8 +29,8 @@ fn Plan.new(take layout: Layout) -> Plan {
   :general(Box.of(General { layout, down: ButtonSet() }))
 }
 
-// Follows a quick plan as far as it can go. `word` is the payload's first eight bytes.
-pub inline fn Plan.step(
+// `word` is the payload's first eight bytes.
+inline fn Plan.step(
   edit self,
   payload: [u8],
   word: u64,
@@ -103,6 +103,34 @@ pub fn Plans.new(take layouts: List<Layout>) -> Plans {
 
   if not far.plans.is_empty() { plans.far = Box.of(far) }
   plans
+}
+
+// Follows the quick plan for a report as far as it can go, if there is one.
+pub inline fn Plans.step(
+  edit self,
+  id: u8,
+  payload: [u8],
+  edit positions: Positions,
+  emit: fn(Event),
+) -> Step {
+  // This goes by the report's own size, and not its plan's, so that it needn't wait for the plan.
+  word = payload.load_le64_padded()
+  if @near_ids[id % near_count] != id { return @step_far(id, payload, edit positions, emit) }
+  @near[id % near_count].step(payload, word, edit positions, emit)
+}
+
+// This is apart so that callers, who have `step` inlined, only get one copy of the quick plans.
+fn Plans.step_far(
+  edit self,
+  id: u8,
+  payload: [u8],
+  edit positions: Positions,
+  emit: fn(Event),
+) -> Step {
+  hint.no_inline()
+
+  edit plan = @get(id) else return :not_quick
+  plan.step(payload, payload.load_le64_padded(), edit positions, emit)
 }
 
 pub inline fn Plans.get(self, id: u8) -> edit Plan? {
