@@ -7,10 +7,18 @@ import ./device { Device, Identity }
 // Like a slow bus, it hands over its description a few bytes at a time.
 const packet_size = 8
 
+// The oldest waiting report is kept in place if it's no longer than this, so that a device which is
+// polled in time never allocates.
+const front_capacity = 40
+
+type FrontSize = u8 where it <= front_capacity
+
 pub type SimulatedDevice {
   identity: Identity,
   description: List<u8>,
-  waiting: Deque<List<u8>> = Deque(),
+  front: [u8; front_capacity] = [0; front_capacity],
+  front_size: FrontSize? = none,
+  waiting: Deque<List<u8>> = Deque(),  // These come after the one in front.
   is_unplugged: Bool = false,
 }
 
@@ -19,7 +27,14 @@ pub fn SimulatedDevice.new(identity: Identity, take description: List<u8>) -> Si
 }
 
 // Queues a report, which starts with its id.
-pub fn SimulatedDevice.send(edit self, take report: List<u8>) { @waiting.push_back(report) }
+pub inline fn SimulatedDevice.send(edit self, report: [u8]) {
+  if @front_size is none and @waiting.is_empty() and report.size <= front_capacity {
+    @front[..report.size].copy_from(report)
+    @front_size = u8(report.size)
+  } else {
+    @waiting.push_back(report)
+  }
+}
 
 // Reports that are still waiting are lost.
 pub fn SimulatedDevice.unplug(edit self) { @is_unplugged = true }
@@ -38,9 +53,13 @@ pub SimulatedDevice is Device {
 
   fn read_report(edit self, edit buffer: [u8]) -> Device.read_report {
     if @is_unplugged { return :unplugged }
-    report = @waiting.pop_front() else return :idle
-    copied = report.first_items(buffer.size)
-    buffer[..copied.size].copy_from(copied)
-    :received(report.size)
+    if @front_size.take() is some(size) { return deliver(@front[..size], edit buffer) }
+    deliver(@waiting.pop_front() else return :idle, edit buffer)
   }
+}
+
+inline fn deliver(report: [u8], edit buffer: [u8]) -> Device.read_report {
+  copied = report.first_items(buffer.size)
+  buffer[..copied.size].copy_from(copied)
+  :received(report.size)
 }
