@@ -41,7 +41,7 @@ AttachError is Shown {
 pub type Driver {
   pub readonly identity: Identity,
   pub readonly problems: List<Problem>,  // This is empty if the device was fully understood.
-  choice: QuirkChoice?,
+  choice: Box<QuirkChoice>?,
   description: List<u8>,  // After any repair. It's smaller than the layouts that the listing needs.
   decoder: Decoder,
   has_long_reports: Bool,
@@ -76,9 +76,9 @@ pub fn Driver.new(identity: Identity, description: [u8], quirks: [Quirk] = known
   claim terminates
 
   var repaired = copy description, problems = List<Problem>()
-  var choice: QuirkChoice? = none
+  var choice: Box<QuirkChoice>? = none
   if choose(quirks, identity) is some(winner) {
-    choice = name_matches(quirks, winner, identity)
+    choice = Box.of(name_matches(quirks, winner, identity))
     {
       repaired = quirks[winner].repair.apply(description)
     } catch mismatch {

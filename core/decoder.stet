@@ -10,14 +10,17 @@ import ./layout { Layout }
 import ./plans { Plans }
 import ./positions { Positions }
 
+// The last two fields are read for every report, so they're together, to share a cache line.
 pub type Decoder {
+  held: Held = Held(),
+  positions: Positions,
   plans: Plans,
   pub readonly is_unplugged: Bool = false,
-  held: Held = Held(),
-  positions: Positions = Positions(),
 }
 
-pub fn Decoder.new(take layouts: List<Layout>) -> Decoder { Decoder { plans: Plans(layouts) } }
+pub fn Decoder.new(take layouts: List<Layout>) -> Decoder {
+  Decoder { positions: Positions(layouts), plans: Plans(layouts) }
+}
 
 pub fn Decoder.is_held(self, button: Button) -> Bool { @held.has(button) }
 

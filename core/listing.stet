@@ -10,7 +10,7 @@ pub data QuirkChoice { winner: Text, outranked: List<Text> }
 
 pub fn text(
   identity: Identity,
-  choice: QuirkChoice?,
+  choice: Box<QuirkChoice>?,
   layouts: [Layout],
   problems: [Problem],
 ) -> Text {

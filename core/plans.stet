@@ -78,10 +78,11 @@ pub fn Plan.down(self) -> ButtonSet {
 const near_count = 4
 
 pub type Plans {
+  far: Box<FarPlans>? = none,
+
   // An id's remainder is its place here, so that finding a plan follows no pointer.
   near: [Plan; near_count] = [:unknown; near_count],
   near_ids: [u8; near_count] = [0; near_count],
-  far: Box<FarPlans>? = none,
 }
 
 // The plans whose near places were taken, of which there are at most 252. Any other id has an index
