@@ -1,13 +1,14 @@
-// Times decoding, and compiling the largest descriptions.
+// Times single devices, including ones that get nothing from the quick plans, and compiling the
+// largest descriptions. office.stet has the usual load.
 
 import inputs { Driver }
 import random
-import ../describe { buttons, group, keys, report }
+import ../describe { buttons, distance, group, keys, position, report }
 import ../quirks { Quirk, Target }
 import ../samples { Sample }
 
 const distinct_reports = 4096
-const rounds = 1000
+const rounds = 200
 
 fn time_decoding(name: Str, sample: Sample, make_report: fn(Int) -> List<u8>) {
   reports = List.filled_by(distinct_reports, i => make_report(i))
@@ -35,6 +36,32 @@ fn time_compiling(name: Str, description: [u8], quirks: [Quirk] = []) {
   )
 }
 
+fn keyboard(reports: [List<u8>]) -> Sample {
+  Sample { ..samples.trackball, description: group(:keyboard, reports) }
+}
+
+fn time_unusual_devices(edit rng: random.Rng) {
+  mixed = report(1, 4, [buttons(1, 8), distance(:x, 8, is_signed: false), position(:y, 16)])
+  time_decoding("a tablet, on the general plan", keyboard([mixed]), i => {
+    concat([[1, u8(i / 64 % 2)], rng.bytes(3)])
+  })
+
+  wide = report(1, 13, [buttons(224, 231), keys(4, 99, slots: 6, width: 16)])
+  time_decoding("a keyboard, on the general plan", keyboard([wide]), i => {
+    concat([[1, 0, u8(i % 2 * (4 + rng.below(96)))], List.filled(11, u8(0))])
+  })
+
+  time_decoding("noise on 8 buttons", keyboard([report(1, 1, [buttons(1, 8)])]), _ => {
+    concat([[1], rng.bytes(1)])
+  })
+
+  time_decoding("noise in slots", samples.keypad, _ => concat([[1], rng.bytes(4)]))
+
+  bitmaps = List.filled_by(256, id => report(u8(id), 32, [buttons(0, 255)]))
+  time_decoding("noise on a bitmap", keyboard(bitmaps[1..2]), _ => concat([[1], rng.bytes(32)]))
+  time_decoding("noise on 256 bitmaps of the same keys", keyboard(bitmaps), _ => rng.bytes(33))
+}
+
 fn main() {
   var rng = random.new(1)
   time_decoding("a moving mouse", samples.mouse(1), i => {
@@ -47,11 +74,14 @@ fn main() {
 
   time_decoding("a moving pedal", samples.pedals, i => [1, 7, u8(i % 256)])
 
+  time_unusual_devices(edit rng)
+
   quirks = List.filled_by(1000, model => {
     target = Target { vendor: samples.keypad.identity.vendor, model: u16(model) }
     Quirk { name: "model {model}", target, repair: :patch([]) }
   })
 
+  time_compiling("a keypad", samples.keypad.description)
   time_compiling("a keypad among 1,000 quirks", samples.keypad.description, quirks)
 
   one_bit_slots = List.filled(8, keys(1, 1, slots: 255, width: 1))

@@ -5,7 +5,7 @@
 import hint
 import ../events { Button, Event, Outcome }
 import ./general { each_down, run_extractions }
-import ./held { ButtonSet, Held }
+import ./held { ButtonSet, ButtonWord, Held }
 import ./layout { Layout }
 import ./plans { Plans }
 import ./positions { Positions }
@@ -31,7 +31,7 @@ pub inline fn Decoder.decode(edit self, report: [u8], emit: fn(Event)) -> Outcom
   match @plans.step(id, payload, edit @positions, emit) {
     :unchanged => {}
     :pressed(button) => @held.press_one(button, emit)
-    :released(button) => @held.release_one(button, index => @plans.tally(index), emit)
+    :released(button) => @held.release_one(button, lifted => @plans.tally(lifted), emit)
     :several => @change_several(id, payload, emit)
     :overflow => return :overflow
     :too_short => return :too_short
@@ -52,10 +52,18 @@ fn Decoder.change_several(edit self, id: u8, payload: [u8], emit: fn(Event)) {
   hint.no_inline()
 
   edit plan = @plans.get(id) else return
+  if plan.only_strip() is some(before) {
+    plan.store(payload)
+    word = payload.load_le64_padded()
+    before.each_lifted_by(word, buttons => @release(buttons, emit))
+    before.each_added_by(word, buttons => @held.press(buttons, emit))
+    return
+  }
+
   var down = plan.down(), lifted = ButtonSet()
   plan.store(payload)
   _ = down.change_to(plan.down(), edit lifted)
-  @release(lifted, emit)
+  lifted.each_word(buttons => @release(buttons, emit))
 
   // Even with no new button, one may now be in two of the report's fields, which Held has to know.
   if @plans.get(id) is some(stored) { stored.each_down(buttons => @held.press(buttons, emit)) }
@@ -69,14 +77,19 @@ fn Decoder.decode_generally(edit self, id: u8, bytes: [u8], emit: fn(Event)) -> 
   now = run_extractions(general.layout, payload, edit @positions, emit)
   if general.layout.is_overflow(payload) { return :overflow }
   var lifted = ButtonSet()
-  has_new = general.down.change_to(now, edit lifted)
-  @release(lifted, emit)
-  if has_new { @press_in_field_order(id, bytes, emit) }
+  gain = general.down.change_to(now, edit lifted)
+  lifted.each_word(buttons => @release(buttons, emit))
+  match gain {
+    :nothing => {}
+    :one(button) => @held.press(button, emit)
+    :several => @press_in_field_order(id, bytes, emit)
+  }
+
   :decoded
 }
 
-inline fn Decoder.release(edit self, lifted: ButtonSet, emit: fn(Event)) {
-  lifted.each_word(buttons => @held.release(buttons, index => @plans.tally(index), emit))
+inline fn Decoder.release(edit self, buttons: ButtonWord, emit: fn(Event)) {
+  @held.release(buttons, lifted => @plans.tally(lifted), emit)
 }
 
 // A keyboard lists Shift ahead of its letters, and those in the order they were struck. Pressing

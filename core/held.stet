@@ -6,7 +6,7 @@ import ../events { Button, Event, Page }
 const words_per_page = 256 / 64
 const word_count = Page.all.size * words_per_page
 
-pub type WordIndex = Int where 0 <= it < word_count
+type WordIndex = Int where 0 <= it < word_count
 
 // A bit for each code on each page.
 pub type ButtonSet {
@@ -39,19 +39,25 @@ pub inline fn ButtonSet.each_word(self, visit: fn(ButtonWord)) {
   each_index(@touched, index => visit(@word(index)))
 }
 
-// Makes this set the same as `now`, and adds the buttons that it loses to `lifted`. Returns true if
-// it gains any.
-pub inline fn ButtonSet.change_to(edit self, now: ButtonSet, edit lifted: ButtonSet) -> Bool {
-  var gained = u64(0)
+pub type Gain = nothing | one(ButtonWord) | several
+
+// Makes this set the same as `now`, and adds the buttons that it loses to `lifted`.
+pub inline fn ButtonSet.change_to(edit self, now: ButtonSet, edit lifted: ButtonSet) -> Gain {
+  var gain = Gain.nothing
   each_index(now.touched | replace(edit @touched, now.touched), index => {
-    before = replace(edit @words[index], now.words[index])
-    gained |= now.words[index] & ~before
-    lost = before & ~now.words[index]
-    lifted.words[index] |= lost
-    lifted.touched |= u16(lost != 0) << index
+    before = @words[index]
+    after = now.words[index]
+    if before == after { return }
+    @words[index] = after
+    if before & ~after != 0 { lifted.add(ButtonWord { index, bits: before & ~after }) }
+    bits = after & ~before
+    if bits != 0 {
+      is_alone = gain is :nothing and bits & (bits - 1) == 0
+      gain = if is_alone { :one(ButtonWord { index, bits }) } else { :several }
+    }
   })
 
-  gained != 0
+  gain
 }
 
 inline fn each_index(indexes: u16, visit: fn(WordIndex)) {
@@ -62,16 +68,19 @@ inline fn each_index(indexes: u16, visit: fn(WordIndex)) {
   }
 }
 
-// Which buttons of one word have at least one holder, and which have at least two.
-pub type Tally { pub readonly index: WordIndex, once: u64 = 0, twice: u64 = 0 }
+// Counts the holders of one word's buttons, as far as two, to find out if `lifted` still have any.
+pub type Tally { pub readonly lifted: ButtonWord, once: u64 = 0, twice: u64 = 0 }
 
-pub fn Tally.new(index: WordIndex) -> Tally { Tally { index } }
+pub fn Tally.new(lifted: ButtonWord) -> Tally { Tally { lifted } }
 
 pub fn Tally.add(edit self, buttons: ButtonWord) {
-  bits = if buttons.index == @index { buttons.bits } else { 0 }
+  bits = if buttons.index == @lifted.index { buttons.bits } else { 0 }
   @twice |= @once & bits
   @once |= bits
 }
+
+// Once all of them have a holder, there's no need to count the rest.
+pub fn Tally.is_settled(self) -> Bool { @lifted.bits & ~@once == 0 }
 
 pub type Held {
   announced: [u64; word_count] = [0; word_count],  // The buttons whose latest event was a press.
@@ -101,10 +110,10 @@ pub inline fn Held.press(edit self, buttons: ButtonWord, emit: fn(Event)) {
 pub inline fn Held.release(
   edit self,
   buttons: ButtonWord,
-  tally: fn(WordIndex) -> Tally,
+  tally: fn(ButtonWord) -> Tally,
   emit: fn(Event),
 ) {
-  free = ButtonWord { ..buttons, bits: buttons.bits & ~@still_held(buttons.index, tally) }
+  free = ButtonWord { ..buttons, bits: @without_holder(buttons, tally) }
   @announced[buttons.index] &= ~free.bits
   free.each(button => emit(:released(button)))
 }
@@ -123,11 +132,11 @@ pub inline fn Held.press_one(edit self, button: Button, emit: fn(Event)) {
 pub inline fn Held.release_one(
   edit self,
   button: Button,
-  tally: fn(WordIndex) -> Tally,
+  tally: fn(ButtonWord) -> Tally,
   emit: fn(Event),
 ) {
   word = ButtonWord(button, 1)
-  if @still_held(word.index, tally) & word.bits != 0 { return }
+  if @without_holder(word, tally) == 0 { return }
   @announced[word.index] &= ~word.bits
   emit(:released(button))
 }
@@ -140,13 +149,17 @@ pub fn Held.release_all(edit self, emit: fn(Event)) {
   self = Held()
 }
 
-// Returns buttons in a word that a holder is letting go of, but that another still has.
-inline fn Held.still_held(edit self, index: WordIndex, tally: fn(WordIndex) -> Tally) -> u64 {
-  flag = u16(1) << index
-  if @shared & flag == 0 { return 0 }
-  holders = tally(index)
-  if holders.twice == 0 { @shared &= ~flag }
-  holders.once
+// Returns those of the buttons that one holder has let go of, and no other has.
+inline fn Held.without_holder(
+  edit self,
+  lifted: ButtonWord,
+  tally: fn(ButtonWord) -> Tally,
+) -> u64 {
+  flag = u16(1) << lifted.index
+  if @shared & flag == 0 { return lifted.bits }
+  holders = tally(lifted)
+  if holders.twice == 0 and not holders.is_settled() { @shared &= ~flag }
+  lifted.bits & ~holders.once
 }
 
 inline fn ButtonWord.each(self, visit: fn(Button)) {

@@ -4,12 +4,12 @@ import hint
 import ../events { Event }
 import ./bitmap { Bitmap }
 import ./general { General }
-import ./held { ButtonSet, ButtonWord, Tally, WordIndex }
+import ./held { ButtonSet, ButtonWord, Tally }
 import ./layout { Layout }
 import ./positions { Positions }
 import ./slots { Slots }
 import ./small { Panel, Pointer }
-import ./strip { Step }
+import ./strip { Step, Strip }
 
 // A plan also remembers which buttons its kind of report last said were down. All but the last two
 // are quick plans, each of which suits one common shape of report.
@@ -43,6 +43,15 @@ inline fn Plan.step(
   if edit self is :bitmap(bitmap) { return bitmap.step(payload) }
   if edit self is :panel(panel) { return panel.step(payload, word, edit positions, emit) }
   :not_quick
+}
+
+// Returns the strip that has all of a plan's buttons, if there's one.
+pub fn Plan.only_strip(self) -> Strip? {
+  match self {
+    :pointer(pointer) => pointer.buttons
+    :panel(panel) => panel.buttons
+    :slots(_) | :bitmap(_) | :general(_) | :unknown => none
+  }
 }
 
 // Has a quick plan remember all of a report's buttons, after its step found several changes.
@@ -140,19 +149,22 @@ pub inline fn Plans.get(self, id: u8) -> edit Plan? {
   far.plans.get(far.index_by_id[id])
 }
 
-pub fn Plans.tally(self, index: WordIndex) -> Tally {
+pub fn Plans.tally(self, lifted: ButtonWord) -> Tally {
   hint.no_inline()
 
-  var tally = Tally(index)
+  var tally = Tally(lifted)
   for plan in @near { plan.add_to(edit tally) }
   if @far is some(far) {
-    for plan in far.plans { plan.add_to(edit tally) }
+    for plan in far.plans {
+      if tally.is_settled() { break }
+      plan.add_to(edit tally)
+    }
   }
 
   tally
 }
 
 fn Plan.add_to(self, edit tally: Tally) {
-  if self is :general(general) { tally.add(general.down.word(tally.index)) }
+  if self is :general(general) { tally.add(general.down.word(tally.lifted.index)) }
   @each_down(buttons => tally.add(buttons))
 }

@@ -65,8 +65,22 @@ pub inline fn Strip.step(edit self, word: u64) -> Step {
 pub fn Strip.store(edit self, word: u64) { @last = word }
 
 // Visits the buttons that are down, in order.
-pub inline fn Strip.each_down(self, visit: fn(ButtonWord)) {
-  var rest = @mask & if @is_active_low { ~@last } else { @last }
+pub inline fn Strip.each_down(self, visit: fn(ButtonWord)) { @each(@down(@last), visit) }
+
+pub inline fn Strip.each_lifted_by(self, word: u64, visit: fn(ButtonWord)) {
+  @each(@changes(word) & @down(@last), visit)
+}
+
+pub inline fn Strip.each_added_by(self, word: u64, visit: fn(ButtonWord)) {
+  @each(@changes(word) & @down(word), visit)
+}
+
+inline fn Strip.down(self, word: u64) -> u64 {
+  @mask & if @is_active_low { ~word } else { word }
+}
+
+inline fn Strip.each(self, bits: u64, visit: fn(ButtonWord)) {
+  var rest = bits
   while rest != 0 {
     bit = rest.trailing_zeros()
     first = @button(bit)
