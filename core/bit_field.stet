@@ -95,6 +95,23 @@ inline fn extend(word: u64, width: Width, is_signed: Bool) -> Int {
   Int(bits) - 2 * Int(sign)
 }
 
+// Returns a payload's first eight bytes, with zeros in place of any that it doesn't have. Unlike
+// `load_le64_padded`, it's sure to be inlined. The loads of a short payload overlap.
+pub inline fn first_word(payload: [u8]) -> u64 {
+  claim every i in 0..8 { u8.wrap(result >> (8 * i)) == (payload.get(i) else 0) }
+
+  size = payload.size
+  if size >= 8 { return payload.load_le64(0) }
+  if size >= 4 {
+    return u64(payload.load_le32(0)) | (u64(payload.load_le32(size - 4)) << (8 * (size - 4)))
+  }
+
+  if size == 0 { return 0 }
+  u64(payload[0])
+    | (u64(payload[size / 2]) << (8 * (size / 2)))
+    | (u64(payload[size - 1]) << (8 * (size - 1)))
+}
+
 pub type Shift = u8 where it < 64
 
 // A field that lies within one word of a payload, and so can be read by two shifts. The first drops

@@ -52,3 +52,9 @@ test "every width at every offset agrees with a plain version" (
     }
   }
 }
+
+test "the first word of a payload of any size is padded with zeros" (bytes: [u8; 10]) {
+  for size in 0..=10 {
+    expect first_word(bytes[..size]) == bytes[..size].load_le64_padded()
+  }
+}

@@ -4,6 +4,7 @@
 
 import hint
 import ../events { Button, Event, Outcome }
+import ./bit_field { first_word }
 import ./general { each_down, run_extractions }
 import ./held { ButtonSet, ButtonWord, Held }
 import ./layout { Layout }
@@ -54,7 +55,7 @@ fn Decoder.change_several(edit self, id: u8, payload: [u8], emit: fn(Event)) {
   edit plan = @plans.get(id) else return
   if plan.only_strip() is some(before) {
     plan.store(payload)
-    word = payload.load_le64_padded()
+    word = first_word(payload)
     before.each_lifted_by(word, buttons => @release(buttons, emit))
     before.each_added_by(word, buttons => @held.press(buttons, emit))
     return

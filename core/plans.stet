@@ -2,6 +2,7 @@
 
 import hint
 import ../events { Event }
+import ./bit_field { first_word }
 import ./bitmap { Bitmap }
 import ./general { General }
 import ./held { ButtonSet, ButtonWord, Tally }
@@ -56,7 +57,7 @@ pub fn Plan.only_strip(self) -> Strip? {
 
 // Has a quick plan remember all of a report's buttons, after its step found several changes.
 pub fn Plan.store(edit self, payload: [u8]) {
-  word = payload.load_le64_padded()
+  word = first_word(payload)
   match edit self {
     :pointer(pointer) => pointer.buttons.store(word)
     :panel(panel) => panel.buttons.store(word)
@@ -124,7 +125,7 @@ pub inline fn Plans.step(
   emit: fn(Event),
 ) -> Step {
   // This goes by the report's own size, and not its plan's, so that it needn't wait for the plan.
-  word = payload.load_le64_padded()
+  word = first_word(payload)
   if @near_ids[id % near_count] != id { return @step_far(id, payload, edit positions, emit) }
   @near[id % near_count].step(payload, word, edit positions, emit)
 }
@@ -140,7 +141,7 @@ fn Plans.step_far(
   hint.no_inline()
 
   edit plan = @get(id) else return :not_quick
-  plan.step(payload, payload.load_le64_padded(), edit positions, emit)
+  plan.step(payload, first_word(payload), edit positions, emit)
 }
 
 pub inline fn Plans.get(self, id: u8) -> edit Plan? {
