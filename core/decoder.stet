@@ -11,11 +11,10 @@ import ./layout { Layout }
 import ./plans { Plans }
 import ./positions { Positions }
 
-// The last two fields are read for every report, so they're together, to share a cache line.
 pub type Decoder {
+  plans: Plans,
   held: Held = Held(),
   positions: Positions,
-  plans: Plans,
   pub readonly is_unplugged: Bool = false,
 }
 

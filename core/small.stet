@@ -2,7 +2,7 @@
 // buttons and no overflow marker.
 
 import ../events { Axis, Event }
-import ./bit_field { WordField }
+import ./bit_field { Shift, WordField }
 import ./layout { Layout }
 import ./positions { Positions }
 import ./strip { Step, Strip }
@@ -11,7 +11,16 @@ const max_distances = 4
 const max_positions = 3
 
 // A mouse's report, whose axes are all signed distances.
-pub type Pointer { size: u8, distances: [Distance; max_distances], pub buttons: Strip }
+pub type Pointer {
+  size: u8,
+  distances: [Distance; max_distances],
+  pub buttons: Strip,
+
+  // The distances after the first two are mostly wheels, and mostly still. These two shifts cut out
+  // the bits that they span, so that one test can skip them.
+  wheels_up: Shift,
+  wheels_down: Shift,
+}
 
 // `sign` is -1 for an axis that runs backward. It's 0 for a spare, which then never moves, so that
 // every pointer takes the same steps.
@@ -24,7 +33,7 @@ data Position { axis: Axis, bits: WordField, is_signed: Bool, is_inverted: Bool 
 
 pub fn Pointer.of(layout: Layout) -> Pointer? {
   if layout.marker is not none { return none }
-  spare = Distance { axis: :x, bits: WordField { up: 63, down: 63 }, sign: 0 }
+  spare = Distance { axis: :x, bits: WordField { up: 0, down: 63 }, sign: 0 }
   var distances = [spare; max_distances], count = 0, buttons = Strip()
   for extraction in layout.extractions {
     match extraction.meaning {
@@ -39,17 +48,26 @@ pub fn Pointer.of(layout: Layout) -> Pointer? {
     }
   }
 
-  Pointer { size: layout.size, distances, buttons }
+  first = distances[2].bits
+  last = distances[max(count - 1, 2)].bits
+  wheels_down = try Shift.of(Int(last.up) + first.down - first.up)
+  Pointer { size: layout.size, distances, buttons, wheels_up: last.up, wheels_down }
 }
 
 pub inline fn Pointer.step(edit self, payload: [u8], word: u64, emit: fn(Event)) -> Step {
   if payload.size < @size { return :too_short }
-  for i in 0..max_distances {
-    moved = @distances[i].bits.signed(word) * @distances[i].sign
-    if moved != 0 { emit(:moved_by(@distances[i].axis, moved)) }
+  @distances[0].announce(word, emit)
+  @distances[1].announce(word, emit)
+  if (word <<% @wheels_up) >> @wheels_down != 0 {
+    for i in 2..max_distances { @distances[i].announce(word, emit) }
   }
 
   @buttons.step(word)
+}
+
+inline fn Distance.announce(self, word: u64, emit: fn(Event)) {
+  moved = @bits.signed(word) * @sign
+  if moved != 0 { emit(:moved_by(@axis, moved)) }
 }
 
 pub fn Panel.of(layout: Layout) -> Panel? {
