@@ -99,6 +99,9 @@ inline fn extend(word: u64, width: Width, is_signed: Bool) -> Int {
 // `load_le64_padded`, it's sure to be inlined. The loads of a short payload overlap.
 pub inline fn first_word(payload: [u8]) -> u64 {
   claim every i in 0..8 { u8.wrap(result >> (8 * i)) == (payload.get(i) else 0) }
+  claim every i in 0..64 {
+    has_bit(result, i) == has_bit(payload.get(i / 8) else 0, i % 8)
+  }
 
   size = payload.size
   if size >= 8 { return payload.load_le64(0) }
@@ -126,5 +129,31 @@ pub fn BitField.in_word(self, at: Size = 0) -> WordField? {
   WordField { up: u8(64 - offset - @width), down: u8(64 - @width) }
 }
 
-pub inline fn WordField.unsigned(self, word: u64) -> Int { Int((word <<% @up) >> @down) }
-pub inline fn WordField.signed(self, word: u64) -> Int { Int.wrap(word <<% @up) >> @down }
+// Says whether the field is within the first `size` bytes of its word.
+pub spec fn WordField.fits(self, size: Int) -> Bool { 64 - @up <= 8 * size }
+
+pub inline fn WordField.unsigned(self, word: u64) -> Int {
+  claim every i in 0..64 {
+    has_bit(u64.wrap(result), i) == (i < 64 - @down and has_bit(word, @down - @up + i))
+  } by bits
+
+  Int((word <<% @up) >> @down)
+}
+
+pub inline fn WordField.signed(self, word: u64) -> Int {
+  claim -(1 << 31) <= result < 1 << 31 by bits
+  claim every i in 0..64 {
+    has_bit(u64.wrap(result), i) == has_bit(word, min(@down - @up + i, 63 - @up))
+  } by bits
+
+  Int.wrap(word <<% @up) >> @down
+}
+
+// Reading a field from the first word gives exactly its bits, as `read` does.
+pub proof fn word_field_is_exact(field: BitField, payload: [u8], cut: WordField, i: Int) {
+  require field.fits(payload.size), not field.is_inverted, field.in_word() == cut, 0 <= i < 64
+  claim has_bit(u64.wrap(cut.unsigned(first_word(payload))), i)
+    == (i < field.width and field.bit(payload, i))
+  claim has_bit(u64.wrap(cut.signed(first_word(payload))), i)
+    == field.bit(payload, min(i, field.width - 1))
+}

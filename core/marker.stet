@@ -12,4 +12,6 @@ pub fn WordMarker.of(layout: Layout, at: Size = 0) -> WordMarker? {
   WordMarker { bits: try marker.bits.in_word(at), value: marker.value }
 }
 
+pub spec fn WordMarker.fits(self, size: Int) -> Bool { self == WordMarker {} or @bits.fits(size) }
+
 pub inline fn WordMarker.is_set(self, word: u64) -> Bool { @bits.unsigned(word) == @value }

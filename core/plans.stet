@@ -59,8 +59,8 @@ pub fn Plan.only_strip(self) -> Strip? {
 pub fn Plan.store(edit self, payload: [u8]) {
   word = first_word(payload)
   match edit self {
-    :pointer(pointer) => pointer.buttons.store(word)
-    :panel(panel) => panel.buttons.store(word)
+    :pointer(pointer) => pointer.store(word)
+    :panel(panel) => panel.store(word)
     :slots(slots) => slots.store(word)
     :bitmap(bitmap) => bitmap.store(payload)
     :general(_) | :unknown => {}

@@ -20,6 +20,8 @@ pub type Slots {
   down: Shift,
   last: u64? = none,  // The slots as they last were, with the first in the lowest byte.
 }
+  // No field lies beyond the end of the payload.
+  claim @marker.fits(@size), @modifiers.fits(@size), 64 - @up <= 8 * @size
 
 pub fn Slots.of(layout: Layout) -> Slots? {
   var modifiers = Strip(), range: KeyRange? = none
@@ -48,15 +50,18 @@ pub fn Slots.of(layout: Layout) -> Slots? {
 }
 
 pub inline fn Slots.step(edit self, payload: [u8], word: u64) -> Step {
+  claim (result is :too_short) == (payload.size < @size)
+
   if payload.size < @size { return :too_short }
   if @marker.is_set(word) { return :overflow }
   now = @slots(word)
   before = @last else return :several
-  if now == before { return @modifiers.step(word) }
+  changes = now ^ before
+  if changes == 0 { return @modifiers.step(word) }
 
   // One key can change in two ways. Either its slot is overwritten, or the later slots move down
   // over it and a 0 fills the last. These are the slots from the first that differs.
-  at = (now ^ before).trailing_zeros() / 8 * 8
+  at = changes.trailing_zeros() / 8 * 8
   (rest_now, rest_before) = (now >> at, before >> at)
   is_overwritten = rest_now ^ rest_before <= 0xff
   has_moved_down = rest_now == rest_before >> 8

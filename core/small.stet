@@ -14,20 +14,26 @@ const max_positions = 3
 pub type Pointer {
   size: u8,
   distances: [Distance; max_distances],
-  pub buttons: Strip,
+  pub readonly buttons: Strip,
 
   // The distances after the first two are mostly wheels, and mostly still. These two shifts cut out
   // the bits that they span, so that one test can skip them.
   wheels_up: Shift,
   wheels_down: Shift,
 }
+  // No field lies beyond the end of the payload.
+  claim @buttons.fits(@size), every each in @distances { each.sign == 0 or each.bits.fits(@size) }
 
 // `sign` is -1 for an axis that runs backward. It's 0 for a spare, which then never moves, so that
 // every pointer takes the same steps.
 data Distance { axis: Axis, bits: WordField, sign: i8 }
 
 // A pedal's or a headset's report, whose axes, if it has any, are all positions.
-pub type Panel { size: u8, positions: [Position?; max_positions], pub buttons: Strip }
+pub type Panel { size: u8, positions: [Position?; max_positions], pub readonly buttons: Strip }
+  claim @buttons.fits(@size)
+  claim every entry in @positions {
+    if entry is some(position) { position.bits.fits(@size) }
+  }
 
 data Position { axis: Axis, bits: WordField, is_signed: Bool, is_inverted: Bool }
 
@@ -55,6 +61,8 @@ pub fn Pointer.of(layout: Layout) -> Pointer? {
 }
 
 pub inline fn Pointer.step(edit self, payload: [u8], word: u64, emit: fn(Event)) -> Step {
+  claim (result is :too_short) == (payload.size < @size)
+
   if payload.size < @size { return :too_short }
   @distances[0].announce(word, emit)
   @distances[1].announce(word, emit)
@@ -64,6 +72,8 @@ pub inline fn Pointer.step(edit self, payload: [u8], word: u64, emit: fn(Event))
 
   @buttons.step(word)
 }
+
+pub fn Pointer.store(edit self, word: u64) { @buttons.store(word) }
 
 inline fn Distance.announce(self, word: u64, emit: fn(Event)) {
   moved = @bits.signed(word) * @sign
@@ -103,6 +113,8 @@ pub inline fn Panel.step(
   edit positions: Positions,
   emit: fn(Event),
 ) -> Step {
+  claim (result is :too_short) == (payload.size < @size)
+
   if payload.size < @size { return :too_short }
   for entry in @positions {
     position = entry else break
@@ -111,6 +123,8 @@ pub inline fn Panel.step(
 
   @buttons.step(word)
 }
+
+pub fn Panel.store(edit self, word: u64) { @buttons.store(word) }
 
 inline fn Position.read(self, word: u64) -> Int {
   bits = if @is_inverted { ~word } else { word }

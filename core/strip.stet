@@ -28,9 +28,14 @@ pub fn Strip.new() -> Strip { Strip {} }
 
 pub fn Strip.is_empty(self) -> Bool { @mask == 0 }
 
+// Says whether the buttons are within the first `size` bytes of their word.
+pub spec fn Strip.fits(self, size: Int) -> Bool { @mask.bit_width() <= 8 * size }
+
 // Adds the buttons in `bits`, unless they're outside the word or don't continue this strip. The
 // word starts at byte `at` of the payload.
 pub fn Strip.add(edit self, first: Button, bits: BitField, at: Size = 0) -> Bool {
+  claim @mask.bit_width() <= max((old @mask).bit_width(), bits.offset + bits.width - 8 * at)
+
   offset = bits.offset - 8 * at
   if offset < 0 or offset + bits.width > 64 { return false }
   code_of_bit_0 = u8.wrap(first.code - offset)
