@@ -73,7 +73,7 @@ pub inline fn Bitmap.step(edit self, payload: [u8]) -> Step {
 }
 
 pub fn Bitmap.store(edit self, payload: [u8]) {
-  if payload.size < @size { return }
+  if payload.size < @size { return }  // The step has already refused such a report.
   for i in 0..strip_count { @strips[i].store(payload.load_le64(@starts[i])) }
 }
 

@@ -51,7 +51,7 @@ pub fn Decoder.unplug(edit self, emit: fn(Event)) {
 fn Decoder.change_several(edit self, id: u8, payload: [u8], emit: fn(Event)) {
   hint.no_inline()
 
-  edit plan = @plans.get(id) else return
+  edit plan = @plans.get(id) else return  // The step has just found it.
   if plan.only_strip() is some(before) {
     plan.store(payload)
     word = first_word(payload)

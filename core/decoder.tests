@@ -124,3 +124,14 @@ test "a device can have a kind of report for every id but one" {
   for id in ids { expect decoder.events([id, 1]) == [:pressed(key(id))] }
   expect decoder.events([missing, 1], :unknown_id) == []
 }
+
+test "letting go of two buttons at once spares the one that another report holds" {
+  first = u8(each(30, 62))
+  run = buttons(first, first + 3)
+  description = group(:keyboard, [report(1, 1, [run]), report(2, 1, [run])])
+  var decoder = Decoder(compiler.compile(description).layouts)
+  expect decoder.events([1, 0b1001]) == [:pressed(key(first)), :pressed(key(first + 3))]
+  expect decoder.events([2, 0b1000]) == []
+  expect decoder.events([1, 0]) == [:released(key(first))]
+  expect decoder.events([2, 0]) == [:released(key(first + 3))]
+}

@@ -24,7 +24,7 @@ pub inline fn run_extractions(
   for extraction in layout.extractions {
     value = extraction.bits.read(payload)
     match extraction.meaning {
-      :buttons(first) => down.add(ButtonWord(first, u32(value)))
+      :buttons(first) => down.add(ButtonWord(first, u64(value)))
       :key(range) => if key_in_slot(range, value) is some(key) { down.add(key) }
       :distance(axis) => if value != 0 { emit(:moved_by(axis, value)) }
       :reversed_distance(axis) => if value != 0 { emit(:moved_by(axis, -value)) }
@@ -41,7 +41,7 @@ pub inline fn each_down(layout: Layout, payload: Payload, visit: fn(ButtonWord))
 
   for extraction in layout.extractions {
     match extraction.meaning {
-      :buttons(first) => visit(ButtonWord(first, u32(extraction.bits.read(payload))))
+      :buttons(first) => visit(ButtonWord(first, u64(extraction.bits.read(payload))))
       :key(range) => if key_in_slot(range, extraction.bits.read(payload)) is some(key) {
         visit(key)
       }

@@ -17,10 +17,11 @@ pub type ButtonSet {
 // Some buttons that share a word of a ButtonSet.
 pub type ButtonWord { pub readonly index: WordIndex, pub readonly bits: u64 }
 
-// Bit 0 of `run` stands for `first`, and each bit above it for the next code.
-pub fn ButtonWord.new(first: Button, run: u32) -> ButtonWord {
+// Bit 0 of `run` stands for `first`, and each bit above it for the next code. Those that are past
+// the end of the word are left out.
+pub fn ButtonWord.new(first: Button, run: u64) -> ButtonWord {
   index = Int(first.page) * words_per_page + first.code / 64
-  ButtonWord { index, bits: u64(run) <<% (first.code % 64) }
+  ButtonWord { index, bits: run <<% (first.code % 64) }
 }
 
 pub fn ButtonSet.new() -> ButtonSet { ButtonSet {} }
@@ -107,6 +108,8 @@ pub inline fn Held.press(edit self, buttons: ButtonWord, emit: fn(Event)) {
 }
 
 // One holder has let go of these buttons. Releases those that have no other, according to `tally`.
+// All that a report lets go of in one word have to come in one call, since a tally already leaves
+// them all out, and so may find that the word is no longer shared.
 pub inline fn Held.release(
   edit self,
   buttons: ButtonWord,

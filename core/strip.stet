@@ -84,16 +84,15 @@ inline fn Strip.down(self, word: u64) -> u64 {
   @mask & if @is_active_low { ~word } else { word }
 }
 
+// Visits each word of a ButtonSet just once, as `Held.release` needs.
 inline fn Strip.each(self, bits: u64, visit: fn(ButtonWord)) {
   var rest = bits
   while rest != 0 {
     bit = rest.trailing_zeros()
     first = @button(bit)
-
-    // This takes the codes up to the next multiple of 32, which share a word.
-    count = 32 - first.code % 32
-    run = (rest >> bit) & ((u64(1) << count) - 1)
-    visit(ButtonWord(first, u32(run)))
+    buttons = ButtonWord(first, rest >> bit)
+    visit(buttons)
+    run = buttons.bits >> (first.code % 64)
     rest &= (rest - 1) & ~(run <<% bit)
   }
 }

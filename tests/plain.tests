@@ -120,13 +120,15 @@ fn Draft.add(edit self, edit rng: Rng, item: List<u8>, bit_count: Int) {
   @bit_count += gap + bit_count
 }
 
-// Most codes are low, and on one page, so that fields and reports often share a button.
+// Most codes are on one page, and start at 0 or just before a multiple of 32, so that fields and
+// reports often share a button, and often cross from one word to the next.
 fn any_page(edit rng: Rng) -> Page {
   Page.all[if rng.chance(0.8) { 1 } else { rng.below(4) }]
 }
 
 fn any_first_code(edit rng: Rng, count: Int) -> u8 {
-  u8(rng.below(if rng.chance(0.7) { min(3, 257 - count) } else { 257 - count }))
+  favorite = [0, 0, 29, 61][rng.below(4)] + rng.below(3)
+  u8(if rng.chance(0.8) { min(favorite, 256 - count) } else { rng.below(257 - count) })
 }
 
 fn Draft.add_buttons(edit self, edit rng: Rng, count: Int) {
@@ -234,5 +236,7 @@ fn compare_on_any_device(seed: u64) {
 test "the driver agrees with the plain decoder on everyday devices, and ones nearly like them" (
   seed: u64,
 ) {
-  compare_on_any_device(seed)
+  for i in 0..10 {
+    compare_on_any_device(seed +% u64(i) *% 0x9e37_79b9_7f4a_7c15)
+  }
 }
