@@ -16,6 +16,7 @@
 
 ## Other rules
 - A report that's shorter than its description says is refused whole. A longer one is decoded, and its extra bytes are ignored.
+- `poll` offers a device a buffer of 64 bytes, or of 256 if it describes a report that needs more. A device copies as much as fits.
 - A button that several reports name is held until none of them holds it.
 - Releases come in order of page, and then of code.
 - Unplugging releases buttons only. It sends no position for an absolute axis, since a description doesn't say where one rests.

@@ -35,7 +35,19 @@ fn main() {
 
 Each device needs its own driver. A report's movements come first, then its releases, and then its presses, in the order of its fields. An overflow report moves axes, but changes no button.
 
-demo/main.stet plugs in five faulty devices (`stet run demo/main.stet`). bench/main.stet times the driver: a report takes 10 to 50 ns, and the most demanding description compiles in about 10 ms.
+demo/main.stet plugs in five faulty devices (`stet run demo/main.stet`).
+
+## Speed
+bench/office.stet mixes the reports of 500 mice, keyboards, pedals and headsets, and polls for half of them. A report takes 15 to 18 ns there, including the caller's own work, and a driver keeps about 600 bytes. bench/main.stet times single and unusual devices: a lone mouse's report takes about 3 ns, and the most demanding description compiles in about 5 ms.
+
+These shapes of report get a quick plan. Any other has its extractions run one by one, which gives the same events and takes three to five times as long.
+
+| Shape | Its fields | Where they are |
+|-|-|-|
+| Mouse | A run of buttons, and up to four signed distances | In the payload's first 8 bytes |
+| Pedal or headset | A run of buttons, and up to three positions | In the first 8 bytes |
+| Keyboard with slots | A run of modifiers, and then slots of 8 bits. It may have an overflow marker | In the first 8 bytes |
+| Keyboard with a bitmap | Only buttons, in up to five runs of 64 bits. It may have an overflow marker | In a payload of 8 bytes or more |
 
 ## When a device is only partly understood
 The driver keeps what it can be sure of, and the listing explains the rest. Each "byte" is an offset in the description, after any repair.
@@ -78,7 +90,7 @@ fn main() {
 
 ## What's proved
 - No field is read beyond the end of its report, and no description or report can make attaching, polling, decoding or unplugging panic. That `poll` passes on just the bytes that arrived is only tested.
-- The number that's read from a field is exactly its bits, with the sign extended, at every offset and every width from 1 to 32.
+- The number that's read from a field is exactly its bits, with the sign extended, at every offset and every width from 1 to 32. That a quick plan picks the signed or the unsigned reading rightly, and reverses a backward axis, is only tested.
 - A quirk is chosen whenever one matches, and no matching quirk is more specific. One that was written for only some of another's devices never loses to that other. Which devices a quirk matches, and how it's applied, are only tested.
 - A report that's recognized as an overflow, or is refused, neither releases nor presses a button. Recognizing an overflow is only tested.
 - No button counts as held after an unplug, even if a late report arrives. That each one gets exactly one release event is only tested.
@@ -86,4 +98,4 @@ fn main() {
 
 These don't cover what your own `emit` or `Device` does.
 
-The rest is only tested, including where each field is placed, which events a report produces, and the listing. The tests compare the driver with a plain interpreter on generated devices, and check that no button sticks when their descriptions are damaged. The size of an item that you write with `describe`, the order of a target's revisions and the equal sizes of a patch's two halves are checked at run time.
+The rest is only tested, including where each field is placed, which events a report produces, and the listing. The tests compare the driver with a plain interpreter on generated devices, and with a plain decoder on the benchmark's office and on devices in and near each quick shape. They also check that no button sticks when their descriptions are damaged. The size of an item that you write with `describe`, the order of a target's revisions and the equal sizes of a patch's two halves are checked at run time.
