@@ -38,7 +38,7 @@ Each device needs its own driver. A report's movements come first, then its rele
 demo/main.stet plugs in five faulty devices (`stet run demo/main.stet`).
 
 ## Speed
-bench/office.stet mixes the reports of 500 mice, keyboards, pedals and headsets, and polls for half of them. A report takes 15 to 18 ns there, including the caller's own work, and a driver keeps about 600 bytes. bench/main.stet times single and unusual devices: a lone mouse's report takes about 3 ns, and the most demanding description compiles in about 5 ms.
+bench/office.stet mixes the reports of 500 mice, keyboards, pedals and headsets, and polls for half of them. A report takes 15 to 20 ns there, including the caller's own work, and a driver keeps about 600 bytes. bench/main.stet times single and unusual devices: a lone mouse's report takes about 3 ns, and the most demanding description compiles in about 5 ms.
 
 These shapes of report get a quick plan. Any other has its extractions run one by one, which gives the same events and takes three to five times as long.
 

@@ -3,7 +3,6 @@
 
 pub module
 
-import hint
 import ./core/compiler
 import ./core/decoder { Decoder }
 import ./core/known_quirks as known
@@ -109,8 +108,6 @@ pub inline fn Driver.poll(edit self, emit: fn(Event)) -> Outcome? uses device.De
 }
 
 fn Driver.poll_long(edit self, emit: fn(Event)) -> Outcome? {
-  hint.no_inline()
-
   var buffer = [u8(0); max_report_size]
   @poll_into(edit buffer, emit)
 }

@@ -2,7 +2,6 @@
 // made. It has no `must not panic`, which would bind its callers' closures too, so proved.stet
 // rules its panics out.
 
-import hint
 import ../events { Button, Event, Outcome }
 import ./bit_field { first_word }
 import ./general { each_down, run_extractions }
@@ -42,15 +41,11 @@ pub inline fn Decoder.decode(edit self, report: [u8], emit: fn(Event)) -> Outcom
 }
 
 pub fn Decoder.unplug(edit self, emit: fn(Event)) {
-  hint.no_inline()
-
   @is_unplugged = true
   @held.release_all(emit)
 }
 
 fn Decoder.change_several(edit self, id: u8, payload: [u8], emit: fn(Event)) {
-  hint.no_inline()
-
   edit plan = @plans.get(id) else return  // The step has just found it.
   if plan.only_strip() is some(before) {
     plan.store(payload)
@@ -70,8 +65,6 @@ fn Decoder.change_several(edit self, id: u8, payload: [u8], emit: fn(Event)) {
 }
 
 fn Decoder.decode_generally(edit self, id: u8, bytes: [u8], emit: fn(Event)) -> Outcome {
-  hint.no_inline()
-
   some(:general(general)) = edit @plans.get(id) else return :unknown_id
   payload = general.layout.payload(bytes) else return :too_short
   now = run_extractions(general.layout, payload, edit @positions, emit)

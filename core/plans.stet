@@ -1,6 +1,5 @@
 // Chooses how to decode each kind of report, and finds that plan by the report's id.
 
-import hint
 import ../events { Event }
 import ./bit_field { first_word }
 import ./bitmap { Bitmap }
@@ -138,8 +137,6 @@ fn Plans.step_far(
   edit positions: Positions,
   emit: fn(Event),
 ) -> Step {
-  hint.no_inline()
-
   edit plan = @get(id) else return :not_quick
   plan.step(payload, first_word(payload), edit positions, emit)
 }
@@ -151,8 +148,6 @@ pub inline fn Plans.get(self, id: u8) -> edit Plan? {
 }
 
 pub fn Plans.tally(self, lifted: ButtonWord) -> Tally {
-  hint.no_inline()
-
   var tally = Tally(lifted)
   for plan in @near { plan.add_to(edit tally) }
   if @far is some(far) {
