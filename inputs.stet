@@ -10,7 +10,7 @@ import ./core/listing { QuirkChoice }
 import ./device { Device, Identity }
 import ./events { Button, Event, Outcome }
 import ./problems { Problem }
-import ./quirks { Quirk, choose }
+import ./quirks { Quirk, choose, is_for, wins }
 
 pub const known_quirks: List<Quirk> = known.all
 
@@ -73,6 +73,20 @@ pub fn attach(
 pub fn Driver.new(identity: Identity, description: [u8], quirks: [Quirk] = known_quirks) -> Driver {
   claim never panics
   claim terminates
+
+  // The winning quirk is applied whole. If it doesn't fit, or none matches, nothing is changed.
+  claim every at, quirk in quirks {
+    if wins(at, quirks, identity) {
+      result.description
+        == if quirk.repair.fits(description) {
+          quirk.repair.applied(description)
+        } else {
+          description
+        }
+    }
+  }
+
+  claim result.description == description or any quirk in quirks { is_for(quirk.target, identity) }
 
   var repaired = copy description, problems = List<Problem>()
   var choice: Box<QuirkChoice>? = none

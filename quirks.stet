@@ -29,6 +29,8 @@ pub data Patch { at: Size, expected: List<u8>, replacement: List<u8> }
 pub data Mismatch { at: Size }
 
 pub fn Target.matches(self, identity: Identity) -> Bool {
+  claim result == is_for(self, identity)
+
   @vendor == identity.vendor
     and (@model is none or @model == identity.model)
     and @first_revision <= identity.revision <= @last_revision
@@ -36,13 +38,15 @@ pub fn Target.matches(self, identity: Identity) -> Bool {
 
 // Naming a model counts first, and then covering fewer revisions.
 pub fn Target.is_more_specific(self, other: Target) -> Bool {
+  claim result == (breadth(self) < breadth(other))
+
   if (@model is none) != (other.model is none) { return other.model is none }
   @last_revision - @first_revision < other.last_revision - other.first_revision
 }
 
 // Returns the position of the most specific quirk that matches. The earliest wins a tie.
 pub fn choose(quirks: [Quirk], identity: Identity) -> Size? {
-  claim (result is none) == every quirk in quirks { not quirk.target.matches(identity) }
+  claim (result is none) == every quirk in quirks { not is_for(quirk.target, identity) }
   claim if result is some(winner) { wins(winner, quirks, identity) }
 
   var best: Size? = none
@@ -58,11 +62,25 @@ pub fn choose(quirks: [Quirk], identity: Identity) -> Size? {
   best
 }
 
-spec fn wins(winner: Size, quirks: [Quirk], identity: Identity) -> Bool {
-  winner < quirks.size and quirks[winner].target.matches(identity) and every at, rival in quirks {
-    if rival.target.matches(identity) {
-      not rival.target.is_more_specific(quirks[winner].target)
-        and (at >= winner or quirks[winner].target.is_more_specific(rival.target))
+// The claims' own words for matching and ranking. They mustn't call the code that they judge.
+pub spec fn is_for(target: Target, identity: Identity) -> Bool {
+  if identity.revision < target.first_revision { return false }
+  if identity.revision > target.last_revision { return false }
+  (identity.vendor, identity.model) == (target.vendor, target.model else identity.model)
+}
+
+// Leaving out the model makes a target broader than any number of revisions could.
+spec fn breadth(target: Target) -> Int {
+  revisions = target.last_revision - target.first_revision + 1
+  if target.model is none { 0x1_0000 + revisions } else { revisions }
+}
+
+pub spec fn wins(winner: Int, quirks: [Quirk], identity: Identity) -> Bool {
+  target = quirks.get(winner)?.target else return false
+  is_for(target, identity) and every at, rival in quirks {
+    if is_for(rival.target, identity) {
+      breadth(target) < breadth(rival.target)
+        or (breadth(target) == breadth(rival.target) and winner <= at)
     }
   }
 }
@@ -76,7 +94,7 @@ pub proof fn exception_beats_rule(
   rule: Size,
 ) {
   require exception < quirks.size, rule < quirks.size
-  require quirks[exception].target.matches(identity)
+  require is_for(quirks[exception].target, identity)
   require is_strictly_within(quirks[exception].target, quirks[rule].target)
   claim choose(quirks, identity) != rule
 }
@@ -92,11 +110,16 @@ spec fn is_strictly_within(inner: Target, outer: Target) -> Bool {
 // Returns the repaired description. If any patch doesn't fit, the quirk was written for some other
 // firmware, and its other patches can't be trusted either.
 pub fn Repair.apply(self, description: [u8]) -> List<u8> fails Mismatch {
+  claim succeeds == @fits(description)
+  claim if succeeds { result == @applied(description) }
+
   match self {
     :replace(replacement) => replacement
     :patch(patches) => {
       var repaired = copy description
-      for patch in patches {
+      for done, patch in patches {
+        invariant repaired == patched(description, patches[..done])
+
         end = patch.at + patch.expected.size
         if end > description.size or description[patch.at..end] != patch.expected {
           fail Mismatch { at: patch.at }
@@ -108,4 +131,25 @@ pub fn Repair.apply(self, description: [u8]) -> List<u8> fails Mismatch {
       repaired
     }
   }
+}
+
+pub spec fn Repair.fits(self, description: [u8]) -> Bool {
+  :patch(patches) = self else return true
+  every patch in patches { appears_at(description, patch.expected, patch.at) }
+}
+
+pub spec fn Repair.applied(self, description: [u8]) -> [u8] {
+  match self {
+    :replace(replacement) => replacement
+    :patch(patches) => patched(description, patches)
+  }
+}
+
+spec fn patched(description: [u8], patches: [Patch]) -> [u8] {
+  claim result.size == description.size
+
+  last = patches.last() else return description
+  before = patched(description, patches[..patches.size - 1])
+  end = last.at + last.replacement.size
+  if end > before.size { before } else { before[..last.at] + last.replacement + before[end..] }
 }
