@@ -42,7 +42,7 @@ pub type Driver {
   pub readonly problems: List<Problem>,  // This is empty if the device was fully understood.
   choice: Box<QuirkChoice>?,
   description: List<u8>,  // After any repair. It's smaller than the layouts that the listing needs.
-  decoder: Decoder,
+  internal readonly decoder: Decoder,
   has_long_reports: Bool,
 }
 

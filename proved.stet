@@ -42,3 +42,22 @@ pub fn unplug_then_decode(edit driver: Driver, late_report: [u8]) {
   driver.unplug(_ => {})
   _ = driver.decode(late_report, _ => {})
 }
+
+// An unplug emits one release for each button that was held, and nothing else.
+pub fn unplug_events(edit driver: Driver) -> List<Event> {
+  claim every button: Button {
+    result.count_of(:released(button)) == Int((old driver).is_held(button))
+  }
+
+  claim every event in result { event is :released(_) }
+
+  spec earlier = driver.decoder.held.history.events
+  var events = List<Event>()
+  driver.unplug(event => {
+    invariant driver.decoder.held.history.events == earlier + events
+
+    events.push(event)
+  })
+
+  events
+}

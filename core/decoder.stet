@@ -12,7 +12,7 @@ import ./positions { Positions }
 
 pub type Decoder {
   plans: Plans,
-  held: Held = Held(),
+  pub readonly held: Held = Held(),
   positions: Positions,
   pub readonly is_unplugged: Bool = false,
 }

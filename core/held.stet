@@ -2,6 +2,7 @@
 // report may name the same button, which is then held for as long as any of these holders says so.
 
 import ../events { Button, Event, Page }
+import ./history { History }
 
 const words_per_page = 256 / 64
 const word_count = Page.all.size * words_per_page
@@ -16,6 +17,12 @@ pub type ButtonSet {
 
 // Some buttons that share a word of a ButtonSet.
 pub type ButtonWord { pub readonly index: WordIndex, pub readonly bits: u64 }
+
+pub spec fn word_of(button: Button) -> Int { Int(button.page) * words_per_page + button.code / 64 }
+
+pub spec fn ButtonWord.has(self, button: Button) -> Bool {
+  @index == word_of(button) and has_bit(@bits, button.code % 64)
+}
 
 // Bit 0 of `run` stands for `first`, and each bit above it for the next code. Those that are past
 // the end of the word are left out.
@@ -89,11 +96,18 @@ pub type Held {
   // A bit for each word in which a button may have two holders. In the other words, a button can be
   // released without asking who else holds it.
   shared: u16 = 0,
+  pub readonly history: History = History(),
 }
 
 pub fn Held.new() -> Held { Held {} }
 
+pub spec fn Held.is_down(self, button: Button) -> Bool {
+  has_bit(@announced[word_of(button)], button.code % 64)
+}
+
 pub fn Held.has(self, button: Button) -> Bool {
+  claim result == @is_down(button)
+
   word = ButtonWord(button, 1)
   @announced[word.index] & word.bits != 0
 }
@@ -104,7 +118,7 @@ pub inline fn Held.press(edit self, buttons: ButtonWord, emit: fn(Event)) {
   @shared |= u16(buttons.bits & already != 0) << buttons.index
   @announced[buttons.index] = already | buttons.bits
   fresh = ButtonWord { ..buttons, bits: buttons.bits & ~already }
-  fresh.each(button => emit(:pressed(button)))
+  fresh.send(:press, edit @history, emit)
 }
 
 // One holder has let go of these buttons. Releases those that have no other, according to `tally`.
@@ -118,7 +132,7 @@ pub inline fn Held.release(
 ) {
   free = ButtonWord { ..buttons, bits: @without_holder(buttons, tally) }
   @announced[buttons.index] &= ~free.bits
-  free.each(button => emit(:released(button)))
+  free.send(:release, edit @history, emit)
 }
 
 pub inline fn Held.press_one(edit self, button: Button, emit: fn(Event)) {
@@ -129,7 +143,7 @@ pub inline fn Held.press_one(edit self, button: Button, emit: fn(Event)) {
   }
 
   @announced[word.index] |= word.bits
-  emit(:pressed(button))
+  @history.send(:pressed(button), emit)
 }
 
 pub inline fn Held.release_one(
@@ -141,15 +155,32 @@ pub inline fn Held.release_one(
   word = ButtonWord(button, 1)
   if @without_holder(word, tally) == 0 { return }
   @announced[word.index] &= ~word.bits
-  emit(:released(button))
+  @history.send(:released(button), emit)
 }
 
 pub fn Held.release_all(edit self, emit: fn(Event)) {
+  claim every button: Button { not @is_down(button) and @tells_change(old self, button) }
+
   for index, bits in @announced {
-    ButtonWord { index, bits }.each(button => emit(:released(button)))
+    invariant every button: Button {
+      @history.adds(
+        old @history,
+        button,
+        false,
+        word_of(button) < index and (old self).is_down(button),
+      )
+    }
+
+    ButtonWord { index, bits }.send(:release, edit @history, emit)
   }
 
-  self = Held()
+  self = Held { history: @history }
+}
+
+// Since `before`, a button has had one event if it has changed, and none if it hasn't.
+pub spec fn Held.tells_change(self, before: Held, button: Button) -> Bool {
+  (was, now) = (before.is_down(button), @is_down(button))
+  @history.adds(before.history, button, now and not was, was and not now)
 }
 
 // Returns those of the buttons that one holder has let go of, and no other has.
@@ -165,11 +196,47 @@ inline fn Held.without_holder(
   lifted.bits & ~holders.once
 }
 
-inline fn ButtonWord.each(self, visit: fn(Button)) {
-  page = Page.all[@index / words_per_page]
-  var rest = @bits
-  while rest != 0 {
-    visit(Button { page, code: u8(@index % words_per_page * 64 + rest.trailing_zeros()) })
-    rest &= rest - 1
+type Change = press | release
+
+inline fn ButtonWord.send(self, change: Change, edit history: History, emit: fn(Event)) {
+  claim every button: Button {
+    history.adds(
+      old history,
+      button,
+      change is :press and @has(button),
+      change is :release and @has(button),
+    )
   }
+
+  var rest = self
+  while rest.bits != 0 {
+    invariant every button: Button { @has(button) or not rest.has(button) }
+    invariant every button: Button {
+      is_sent = @has(button) and not rest.has(button)
+      history.adds(
+        old history,
+        button,
+        change is :press and is_sent,
+        change is :release and is_sent,
+      )
+    }
+
+    decreases rest.bits
+
+    next = rest.pop()
+    history.send(if change is :press { :pressed(next) } else { :released(next) }, emit)
+  }
+}
+
+// Removes the button with the lowest code.
+inline fn ButtonWord.pop(edit self) -> Button {
+  require @bits != 0
+  claim (old self).has(result), @bits < old @bits
+  claim every button: Button {
+    @has(button) == (button != result and (old self).has(button))
+  }
+
+  code = u8(@index % words_per_page * 64 + @bits.trailing_zeros())
+  @bits &= @bits - 1
+  Button { page: Page.all[@index / words_per_page], code }
 }
