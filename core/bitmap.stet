@@ -2,7 +2,7 @@
 
 import ../events { Button }
 import ./bit_field { BitField }
-import ./held { ButtonWord }
+import ./buttons { ButtonWord }
 import ./layout { Layout }
 import ./marker { WordMarker }
 import ./strip { Step, Strip }

@@ -5,7 +5,8 @@
 import ../events { Button, Event, Outcome }
 import ./bit_field { first_word }
 import ./general { each_down, run_extractions }
-import ./held { ButtonSet, ButtonWord, Held }
+import ./buttons { ButtonSet, ButtonWord }
+import ./held { Held }
 import ./layout { Layout }
 import ./plans { Plans }
 import ./positions { Positions }
@@ -58,7 +59,7 @@ fn Decoder.change_several(edit self, id: u8, payload: [u8], emit: fn(Event)) {
   var down = plan.down(), lifted = ButtonSet()
   plan.store(payload)
   _ = down.change_to(plan.down(), edit lifted)
-  lifted.each_word(buttons => @release(buttons, emit))
+  while lifted.touched != 0 { @release(lifted.pop(), emit) }
 
   // Even with no new button, one may now be in two of the report's fields, which Held has to know.
   if @plans.get(id) is some(stored) { stored.each_down(buttons => @held.press(buttons, emit)) }
@@ -71,7 +72,7 @@ fn Decoder.decode_generally(edit self, id: u8, bytes: [u8], emit: fn(Event)) -> 
   if general.layout.is_overflow(payload) { return :overflow }
   var lifted = ButtonSet()
   gain = general.down.change_to(now, edit lifted)
-  lifted.each_word(buttons => @release(buttons, emit))
+  while lifted.touched != 0 { @release(lifted.pop(), emit) }
   match gain {
     :nothing => {}
     :one(button) => @held.press(button, emit)

@@ -2,7 +2,7 @@
 
 import ../events { Button, Event }
 import ./bit_field { Payload }
-import ./held { ButtonSet, ButtonWord }
+import ./buttons { ButtonSet, ButtonWord }
 import ./layout { KeyRange, Layout }
 import ./positions { Positions }
 

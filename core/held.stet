@@ -1,80 +1,9 @@
 // Tracks which buttons a device holds, and turns changes into events. Several fields or kinds of
 // report may name the same button, which is then held for as long as any of these holders says so.
 
-import ../events { Button, Event, Page }
+import ../events { Button, Event }
+import ./buttons { ButtonWord, word_count, word_of }
 import ./history { History }
-
-const words_per_page = 256 / 64
-const word_count = Page.all.size * words_per_page
-
-type WordIndex = Int where 0 <= it < word_count
-
-// A bit for each code on each page.
-pub type ButtonSet {
-  words: [u64; word_count] = [0; word_count],
-  touched: u16 = 0,  // A bit for each word that has been added to. Most reports touch just one.
-}
-
-// Some buttons that share a word of a ButtonSet.
-pub type ButtonWord { pub readonly index: WordIndex, pub readonly bits: u64 }
-
-pub spec fn word_of(button: Button) -> Int { Int(button.page) * words_per_page + button.code / 64 }
-
-pub spec fn ButtonWord.has(self, button: Button) -> Bool {
-  @index == word_of(button) and has_bit(@bits, button.code % 64)
-}
-
-// Bit 0 of `run` stands for `first`, and each bit above it for the next code. Those that are past
-// the end of the word are left out.
-pub fn ButtonWord.new(first: Button, run: u64) -> ButtonWord {
-  index = Int(first.page) * words_per_page + first.code / 64
-  ButtonWord { index, bits: run <<% (first.code % 64) }
-}
-
-pub fn ButtonSet.new() -> ButtonSet { ButtonSet {} }
-
-pub fn ButtonSet.add(edit self, buttons: ButtonWord) {
-  @words[buttons.index] |= buttons.bits
-  @touched |= u16(1) << buttons.index
-}
-
-pub fn ButtonSet.word(self, index: WordIndex) -> ButtonWord {
-  ButtonWord { index, bits: @words[index] }
-}
-
-// Visits the words that may have buttons, in order of page and then of code.
-pub inline fn ButtonSet.each_word(self, visit: fn(ButtonWord)) {
-  each_index(@touched, index => visit(@word(index)))
-}
-
-pub type Gain = nothing | one(ButtonWord) | several
-
-// Makes this set the same as `now`, and adds the buttons that it loses to `lifted`.
-pub inline fn ButtonSet.change_to(edit self, now: ButtonSet, edit lifted: ButtonSet) -> Gain {
-  var gain = Gain.nothing
-  each_index(now.touched | replace(edit @touched, now.touched), index => {
-    before = @words[index]
-    after = now.words[index]
-    if before == after { return }
-    @words[index] = after
-    if before & ~after != 0 { lifted.add(ButtonWord { index, bits: before & ~after }) }
-    bits = after & ~before
-    if bits != 0 {
-      is_alone = gain is :nothing and bits & (bits - 1) == 0
-      gain = if is_alone { :one(ButtonWord { index, bits }) } else { :several }
-    }
-  })
-
-  gain
-}
-
-inline fn each_index(indexes: u16, visit: fn(WordIndex)) {
-  var rest = indexes
-  while rest != 0 {
-    visit(rest.trailing_zeros())
-    rest &= rest - 1
-  }
-}
 
 // Counts the holders of one word's buttons, as far as two, to find out if `lifted` still have any.
 pub type Tally { pub readonly lifted: ButtonWord, once: u64 = 0, twice: u64 = 0 }
@@ -108,7 +37,7 @@ pub spec fn Held.is_down(self, button: Button) -> Bool {
 pub fn Held.has(self, button: Button) -> Bool {
   claim result == @is_down(button)
 
-  word = ButtonWord(button, 1)
+  word = ButtonWord.of(button)
   @announced[word.index] & word.bits != 0
 }
 
@@ -118,7 +47,7 @@ pub inline fn Held.press(edit self, buttons: ButtonWord, emit: fn(Event)) {
   @shared |= u16(buttons.bits & already != 0) << buttons.index
   @announced[buttons.index] = already | buttons.bits
   fresh = ButtonWord { ..buttons, bits: buttons.bits & ~already }
-  fresh.send(:press, edit @history, emit)
+  announce(fresh, :press, edit @history, emit)
 }
 
 // One holder has let go of these buttons. Releases those that have no other, according to `tally`.
@@ -132,11 +61,11 @@ pub inline fn Held.release(
 ) {
   free = ButtonWord { ..buttons, bits: @without_holder(buttons, tally) }
   @announced[buttons.index] &= ~free.bits
-  free.send(:release, edit @history, emit)
+  announce(free, :release, edit @history, emit)
 }
 
 pub inline fn Held.press_one(edit self, button: Button, emit: fn(Event)) {
-  word = ButtonWord(button, 1)
+  word = ButtonWord.of(button)
   if @announced[word.index] & word.bits != 0 {
     @shared |= u16(1) << word.index
     return
@@ -152,7 +81,7 @@ pub inline fn Held.release_one(
   tally: fn(ButtonWord) -> Tally,
   emit: fn(Event),
 ) {
-  word = ButtonWord(button, 1)
+  word = ButtonWord.of(button)
   if @without_holder(word, tally) == 0 { return }
   @announced[word.index] &= ~word.bits
   @history.send(:released(button), emit)
@@ -171,7 +100,7 @@ pub fn Held.release_all(edit self, emit: fn(Event)) {
       )
     }
 
-    ButtonWord { index, bits }.send(:release, edit @history, emit)
+    announce(ButtonWord { index, bits }, :release, edit @history, emit)
   }
 
   self = Held { history: @history }
@@ -198,21 +127,21 @@ inline fn Held.without_holder(
 
 type Change = press | release
 
-inline fn ButtonWord.send(self, change: Change, edit history: History, emit: fn(Event)) {
+inline fn announce(buttons: ButtonWord, change: Change, edit history: History, emit: fn(Event)) {
   claim every button: Button {
     history.adds(
       old history,
       button,
-      change is :press and @has(button),
-      change is :release and @has(button),
+      change is :press and buttons.has(button),
+      change is :release and buttons.has(button),
     )
   }
 
-  var rest = self
+  var rest = buttons
   while rest.bits != 0 {
-    invariant every button: Button { @has(button) or not rest.has(button) }
+    invariant every button: Button { buttons.has(button) or not rest.has(button) }
     invariant every button: Button {
-      is_sent = @has(button) and not rest.has(button)
+      is_sent = buttons.has(button) and not rest.has(button)
       history.adds(
         old history,
         button,
@@ -226,17 +155,4 @@ inline fn ButtonWord.send(self, change: Change, edit history: History, emit: fn(
     next = rest.pop()
     history.send(if change is :press { :pressed(next) } else { :released(next) }, emit)
   }
-}
-
-// Removes the button with the lowest code.
-inline fn ButtonWord.pop(edit self) -> Button {
-  require @bits != 0
-  claim (old self).has(result), @bits < old @bits
-  claim every button: Button {
-    @has(button) == (button != result and (old self).has(button))
-  }
-
-  code = u8(@index % words_per_page * 64 + @bits.trailing_zeros())
-  @bits &= @bits - 1
-  Button { page: Page.all[@index / words_per_page], code }
 }

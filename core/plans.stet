@@ -4,7 +4,8 @@ import ../events { Event }
 import ./bit_field { first_word }
 import ./bitmap { Bitmap }
 import ./general { General }
-import ./held { ButtonSet, ButtonWord, Tally }
+import ./buttons { ButtonSet, ButtonWord }
+import ./held { Tally }
 import ./layout { Layout }
 import ./positions { Positions }
 import ./slots { Slots }

@@ -3,7 +3,7 @@
 
 import ../events { Button }
 import ./bit_field { Shift }
-import ./held { ButtonWord }
+import ./buttons { ButtonWord }
 import ./layout { KeyRange, Layout }
 import ./marker { WordMarker }
 import ./strip { Step, Strip }

@@ -2,7 +2,7 @@
 
 import ../events { Button, Page }
 import ./bit_field { BitField }
-import ./held { ButtonWord }
+import ./buttons { ButtonWord }
 
 // How far a quick plan got with a report. It has emitted any movements.
 pub type Step =
