@@ -2,7 +2,8 @@
 
 import ../events { Button }
 import ./bit_field { BitField }
-import ./buttons { ButtonWord }
+import ./buttons { ButtonList }
+import ./held { Tally }
 import ./layout { Layout }
 import ./marker { WordMarker }
 import ./strip { Step, Strip }
@@ -20,15 +21,27 @@ pub type Bitmap {
   // No word reaches past the end of the payload.
   where marker_start + 8 <= size, every start in starts { start + 8 <= size }
 
+pub spec fn Bitmap.holders(self, button: Button) -> Int {
+  @strips.count(strip => strip.holds(button))
+}
+
 pub fn Bitmap.of(layout: Layout) -> Bitmap? {
+  claim if result is some(plan) {
+    every button: Button { plan.holders(button) == 0 }
+  }
+
   if layout.size < 8 { return none }
   var starts = [u8(0); strip_count], strips = [Strip(); strip_count], last = 0
   for extraction in layout.extractions {
+    invariant every strip in strips { strip.is_at_rest() }
+
     :buttons(first) = extraction.meaning else return none
     if strips[last].add(first, extraction.bits, starts[last]) { continue }
 
     // The run doesn't fit whole, so it fills this strip a button at a time, and then the next.
     for i in 0..extraction.bits.width {
+      invariant every strip in strips { strip.is_at_rest() }
+
       button = Button { ..first, code: u8(first.code + i) }
       bit = BitField { ..extraction.bits, offset: u16(extraction.bits.offset + i), width: 1 }
       if strips[last].add(button, bit, starts[last]) { continue }
@@ -57,6 +70,10 @@ fn word_start(bits: BitField, size: u8) -> u8 {
 }
 
 pub inline fn Bitmap.step(edit self, payload: [u8]) -> Step {
+  claim every button: Button {
+    @holders(button) == (old self).holders(button) + result.adds(button)
+  }
+
   if payload.size < @size { return :too_short }
   if @marker.is_set(payload.load_le64(@marker_start)) { return :overflow }
 
@@ -77,6 +94,21 @@ pub fn Bitmap.store(edit self, payload: [u8]) {
   for i in 0..strip_count { @strips[i].store(payload.load_le64(@starts[i])) }
 }
 
-pub inline fn Bitmap.each_down(self, visit: fn(ButtonWord)) {
-  for strip in @strips { strip.each_down(visit) }
+pub inline fn Bitmap.list_down(self, edit list: ButtonList) {
+  require list.size == 0
+  claim every button: Button { list.count(button) == @holders(button) }
+
+  for done, strip in @strips {
+    invariant list.size <= 2 * done
+    invariant every button: Button {
+      list.count(button) == @strips[..done].count(each => each.holds(button))
+    }
+
+    strip.list_down(edit list)
+  }
+}
+
+// This is quicker than counting what `list_down` gives.
+pub inline fn Bitmap.add_to(self, edit tally: Tally) {
+  for strip in @strips { tally.add(strip.down_in(tally.lifted.index)) }
 }

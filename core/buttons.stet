@@ -8,7 +8,7 @@ import ../events { Button, Page }
 const words_per_page = 256 / 64
 pub const word_count = Page.all.size * words_per_page
 
-type WordIndex = Int where 0 <= it < word_count
+pub type WordIndex = Int where 0 <= it < word_count
 
 pub spec fn word_of(button: Button) -> Int { Int(button.page) * words_per_page + button.code / 64 }
 
@@ -75,6 +75,14 @@ pub fn ButtonSet.add(edit self, buttons: ButtonWord) {
 
   @words[buttons.index] |= buttons.bits
   @touched |= u16(1) << buttons.index
+}
+
+pub fn ButtonSet.remove(edit self, buttons: ButtonWord) {
+  claim every button: Button {
+    @has(button) == ((old self).has(button) and not buttons.has(button))
+  }
+
+  @words[buttons.index] &= ~buttons.bits
 }
 
 pub fn ButtonSet.word(self, index: WordIndex) -> ButtonWord {
@@ -154,4 +162,63 @@ inline fn pop_index(edit indexes: u16) -> WordIndex {
   index = indexes.trailing_zeros()
   indexes &= indexes - 1
   index
+}
+
+// A bitmap's five strips have two words each, and a keyboard has two of modifiers and eight slots.
+pub const list_capacity = 10
+
+type ListSize = Int where 0 <= it <= list_capacity
+
+// The buttons that a quick plan holds, in the order of its fields. A button may be there twice.
+pub type ButtonList {
+  room: [ButtonWord; list_capacity] = [ButtonWord { index: 0, bits: 0 }; list_capacity],
+  pub readonly size: ListSize = 0,
+}
+
+pub fn ButtonList.new() -> ButtonList { ButtonList {} }
+pub fn ButtonList.words(self) -> [ButtonWord] { @room[..@size] }
+
+pub spec fn ButtonList.count(self, button: Button) -> Int { count_in(@room[..@size], button) }
+
+// Says that a button is listed at least once for each of its holders, and never if it has none.
+pub spec fn ButtonList.covers(self, button: Button, holders: Int) -> Bool {
+  if holders == 0 { @count(button) == 0 } else { @count(button) >= holders }
+}
+
+pub inline fn ButtonList.add(edit self, buttons: ButtonWord) {
+  require @size < list_capacity
+  claim @size <= old @size + 1
+  claim every button: Button {
+    @count(button) == (old self).count(button) + Int(buttons.has(button))
+  }
+
+  @room[@size] = buttons
+  @size += Int(buttons.bits != 0)
+}
+
+pub inline fn ButtonList.without(self, other: ButtonList) -> ButtonSet {
+  claim every button: Button {
+    result.has(button) == (@count(button) > 0 and other.count(button) == 0)
+  }
+
+  var set = ButtonSet()
+  for done, buttons in @words() {
+    invariant every button: Button { set.has(button) == (count_in(@room[..done], button) > 0) }
+
+    set.add(buttons)
+  }
+
+  for done, buttons in other.words() {
+    invariant every button: Button {
+      set.has(button) == (@count(button) > 0 and count_in(other.room[..done], button) == 0)
+    }
+
+    set.remove(buttons)
+  }
+
+  set
+}
+
+pub spec fn count_in(words: [ButtonWord], button: Button) -> Int {
+  words.count(word => word.has(button))
 }

@@ -51,18 +51,22 @@ fn Decoder.change_several(edit self, id: u8, payload: [u8], emit: fn(Event)) {
   if plan.only_strip() is some(before) {
     plan.store(payload)
     word = first_word(payload)
-    before.each_lifted_by(word, buttons => @release(buttons, emit))
-    before.each_added_by(word, buttons => @held.press(buttons, emit))
+    (lifted, added) = (before.lifted_by(word), before.added_by(word))
+    @release(lifted.0, emit)
+    @release(lifted.1, emit)
+    @held.press(added.0, emit)
+    if added.1.bits != 0 { @held.press(added.1, emit) }
     return
   }
 
-  var down = plan.down(), lifted = ButtonSet()
+  before = plan.list_down()
   plan.store(payload)
-  _ = down.change_to(plan.down(), edit lifted)
+  now = plan.list_down()
+  var lifted = before.without(now)
   while lifted.touched != 0 { @release(lifted.pop(), emit) }
 
   // Even with no new button, one may now be in two of the report's fields, which Held has to know.
-  if @plans.get(id) is some(stored) { stored.each_down(buttons => @held.press(buttons, emit)) }
+  for buttons in now.words() { @held.press(buttons, emit) }
 }
 
 fn Decoder.decode_generally(edit self, id: u8, bytes: [u8], emit: fn(Event)) -> Outcome {
@@ -83,7 +87,7 @@ fn Decoder.decode_generally(edit self, id: u8, bytes: [u8], emit: fn(Event)) -> 
 }
 
 inline fn Decoder.release(edit self, buttons: ButtonWord, emit: fn(Event)) {
-  @held.release(buttons, lifted => @plans.tally(lifted), emit)
+  if buttons.bits != 0 { @held.release(buttons, lifted => @plans.tally(lifted), emit) }
 }
 
 // A keyboard lists Shift ahead of its letters, and those in the order they were struck. Pressing

@@ -1,10 +1,10 @@
 // Chooses how to decode each kind of report, and finds that plan by the report's id.
 
-import ../events { Event }
+import ../events { Button, Event }
 import ./bit_field { first_word }
 import ./bitmap { Bitmap }
 import ./general { General }
-import ./buttons { ButtonSet, ButtonWord }
+import ./buttons { ButtonList, ButtonSet, ButtonWord }
 import ./held { Tally }
 import ./layout { Layout }
 import ./positions { Positions }
@@ -22,7 +22,23 @@ pub type Plan =
   | general(Box<General>)
   | unknown  // The device has no such report.
 
+// How many parts of a plan, each of which presses and releases by itself, are holding a button.
+pub spec fn Plan.holders(self, button: Button) -> Int {
+  claim result >= 0
+
+  match self {
+    :pointer(pointer) => Int(pointer.buttons.holds(button))
+    :panel(panel) => Int(panel.buttons.holds(button))
+    :slots(slots) => slots.holders(button)
+    :bitmap(bitmap) => bitmap.holders(button)
+    :general(general) => Int(general.down.has(button))
+    :unknown => 0
+  }
+}
+
 fn Plan.new(take layout: Layout) -> Plan {
+  claim every button: Button { result.holders(button) == 0 }
+
   if Panel.of(layout) is some(panel) { return :panel(panel) }
   if Pointer.of(layout) is some(pointer) { return :pointer(pointer) }
   if Slots.of(layout) is some(slots) { return :slots(slots) }
@@ -38,6 +54,10 @@ inline fn Plan.step(
   edit positions: Positions,
   emit: fn(Event),
 ) -> Step {
+  claim every button: Button {
+    @holders(button) == (old self).holders(button) + result.adds(button)
+  }
+
   // The commonest come first, since these tests are what a report's time mostly goes on.
   if edit self is :pointer(pointer) { return pointer.step(payload, word, emit) }
   if edit self is :slots(slots) { return slots.step(payload, word) }
@@ -67,21 +87,22 @@ pub fn Plan.store(edit self, payload: [u8]) {
   }
 }
 
-// Visits the buttons that a quick plan remembers, in the order of its fields.
-pub fn Plan.each_down(self, visit: fn(ButtonWord)) {
+// Lists the buttons that a quick plan remembers, in the order of its fields.
+pub inline fn Plan.list_down(self) -> ButtonList {
+  claim every button: Button {
+    result.covers(button, if self is :general(_) { 0 } else { @holders(button) })
+  }
+
+  var list = ButtonList()
   match self {
-    :pointer(pointer) => pointer.buttons.each_down(visit)
-    :panel(panel) => panel.buttons.each_down(visit)
-    :slots(slots) => slots.each_down(visit)
-    :bitmap(bitmap) => bitmap.each_down(visit)
+    :pointer(pointer) => pointer.buttons.list_down(edit list)
+    :panel(panel) => panel.buttons.list_down(edit list)
+    :slots(slots) => slots.list_down(edit list)
+    :bitmap(bitmap) => bitmap.list_down(edit list)
     :general(_) | :unknown => {}
   }
-}
 
-pub fn Plan.down(self) -> ButtonSet {
-  var down = ButtonSet()
-  @each_down(buttons => down.add(buttons))
-  down
+  list
 }
 
 // Few devices have more kinds of report than this, and most number them in a row.
@@ -162,6 +183,13 @@ pub fn Plans.tally(self, lifted: ButtonWord) -> Tally {
 }
 
 fn Plan.add_to(self, edit tally: Tally) {
-  if self is :general(general) { tally.add(general.down.word(tally.lifted.index)) }
-  @each_down(buttons => tally.add(buttons))
+  index = tally.lifted.index
+  match self {
+    :pointer(pointer) => tally.add(pointer.buttons.down_in(index))
+    :panel(panel) => tally.add(panel.buttons.down_in(index))
+    :slots(slots) => slots.add_to(edit tally)
+    :bitmap(bitmap) => bitmap.add_to(edit tally)
+    :general(general) => tally.add(general.down.word(index))
+    :unknown => {}
+  }
 }

@@ -3,7 +3,8 @@
 
 import ../events { Button }
 import ./bit_field { Shift }
-import ./buttons { ButtonWord }
+import ./buttons { ButtonList, ButtonWord }
+import ./held { Tally }
 import ./layout { KeyRange, Layout }
 import ./marker { WordMarker }
 import ./strip { Step, Strip }
@@ -22,11 +23,39 @@ pub type Slots {
 }
   // No field lies beyond the end of the payload.
   claim @marker.fits(@size), @modifiers.fits(@size), 64 - @up <= 8 * @size
+  claim @down % 8 == 0, if @last is some(last) { last <= u64.max_value() >> @down }
+
+// The modifiers are one holder, and all of the slots are another.
+pub spec fn Slots.holders(self, button: Button) -> Int {
+  Int(@modifiers.holds(button)) + Int(@last is some(last) and @shows(last, button))
+}
+
+spec fn Slots.shows(self, slots: u64, button: Button) -> Bool {
+  button.page == @range.page
+    and @range.first <= button.code <= @range.last
+    and has_byte(slots, 8 - @down / 8, button.code)
+}
+
+spec fn has_byte(word: u64, count: Int, byte: u8) -> Bool {
+  any i in 0..8 { i < count and byte_at(word, i) == byte }
+}
+
+spec fn byte_at(word: u64, i: Int) -> u8 {
+  require 0 <= i < 8
+
+  u8.wrap(word >> (8 * i))
+}
 
 pub fn Slots.of(layout: Layout) -> Slots? {
+  claim if result is some(plan) {
+    every button: Button { plan.holders(button) == 0 }
+  }
+
   var modifiers = Strip(), range: KeyRange? = none
   var start = 0, end = 0
   for extraction in layout.extractions {
+    invariant modifiers.is_at_rest(), (end - start) % 8 == 0
+
     bits = extraction.bits
     match extraction.meaning {
       :buttons(first) => if range is not none or not modifiers.add(first, bits) { return none }
@@ -51,6 +80,9 @@ pub fn Slots.of(layout: Layout) -> Slots? {
 
 pub inline fn Slots.step(edit self, payload: [u8], word: u64) -> Step {
   claim (result is :too_short) == (payload.size < @size)
+  claim every button: Button {
+    @holders(button) == (old self).holders(button) + result.adds(button)
+  }
 
   if payload.size < @size { return :too_short }
   if @marker.is_set(word) { return :overflow }
@@ -68,6 +100,7 @@ pub inline fn Slots.step(edit self, payload: [u8], word: u64) -> Step {
   if not (is_overwritten | has_moved_down) or @modifiers.changes(word) != 0 { return :several }
   gone = u8.wrap(rest_before)
   come = if is_overwritten { u8.wrap(rest_now) } else { 0 }
+  proof one_slot_changes(before, now, 8 - @down / 8, at / 8)
 
   is_released = @is_key(gone) & (not @lists(now, gone))
   is_pressed = @is_key(come) & (not @lists(before, come))
@@ -82,13 +115,29 @@ pub fn Slots.store(edit self, word: u64) {
   @last = @slots(word)
 }
 
-pub inline fn Slots.each_down(self, visit: fn(ButtonWord)) {
-  @modifiers.each_down(visit)
+pub inline fn Slots.list_down(self, edit list: ButtonList) {
+  require list.size == 0
+  claim every button: Button { list.covers(button, @holders(button)) }
+
+  @modifiers.list_down(edit list)
   last = @last else return
-  for at in 0..64 - Int(@down) by 8 {
-    code = u8.wrap(last >> at)
-    if @is_key(code) { visit(ButtonWord(@key(code), 1)) }
+  for slot in 0..8 - Int(@down) / 8 {
+    invariant list.size <= 2 + slot
+    invariant every button: Button {
+      is_listed =
+        button.page == @range.page and @is_key(button.code) and has_byte(last, slot, button.code)
+      list.covers(button, Int(@modifiers.holds(button)) + Int(is_listed))
+    }
+
+    code = u8.wrap(last >> (8 * slot))
+    if @is_key(code) { list.add(ButtonWord.of(@key(code))) }
   }
+}
+
+pub fn Slots.add_to(self, edit tally: Tally) {
+  var list = ButtonList()
+  @list_down(edit list)
+  for buttons in list.words() { tally.add(buttons) }
 }
 
 inline fn Slots.slots(self, word: u64) -> u64 { (word <<% @up) >> @down }
@@ -98,6 +147,37 @@ inline fn Slots.is_key(self, code: u8) -> Bool { (code >= @range.first) & (code 
 // Says whether any slot holds a code. Only a byte that's 0 gains a high bit by losing 1, apart from
 // those above it that the borrow reaches.
 inline fn Slots.lists(self, slots: u64, code: u8) -> Bool {
+  claim result == has_byte(slots, 8 - @down / 8, code) by bits
+
   differences = slots ^ (low_bits * code)
   (differences -% low_bits) & ~differences & (high_bits >> @down) != 0
+}
+
+// In either of the two ways that `step` knows, one code goes and one comes, and no other changes.
+proof fn one_slot_changes(before: u64, now: u64, count: Int, slot: Int) {
+  spec is_overwritten = (now >> (8 * slot)) ^ (before >> (8 * slot)) <= 0xff
+  spec gone = byte_at(before, slot)
+  spec come = if is_overwritten { byte_at(now, slot) } else { 0 }
+
+  require 1 <= count <= 8, max(before, now) <= u64.max_value() >> (64 - 8 * count)
+  require now != before, slot == (now ^ before).trailing_zeros() / 8
+  require is_overwritten or now >> (8 * slot) == (before >> (8 * slot)) >> 8
+
+  claim has_byte(before, count, gone), has_byte(now, count, come)
+  claim every code: u8 {
+    code == gone or code == come or has_byte(now, count, code) == has_byte(before, count, code)
+  }
+
+  prove slot < count by bits
+  prove every i in 0..8 { i >= slot or byte_at(now, i) == byte_at(before, i) } by bits
+  if is_overwritten {
+    prove every i in 0..8 { i <= slot or byte_at(now, i) == byte_at(before, i) } by { cases slot }
+  } else {
+    prove every i in 0..7 { i < slot or byte_at(now, i) == byte_at(before, i + 1) } by {
+      cases slot
+    }
+
+    prove every i in 1..8 { i <= slot or byte_at(now, i - 1) == byte_at(before, i) }
+    prove byte_at(now, count - 1) == 0 by { cases slot, count }
+  }
 }

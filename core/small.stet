@@ -1,7 +1,7 @@
 // Quick plans for reports whose fields are all in the payload's first word, with at most one run of
 // buttons and no overflow marker.
 
-import ../events { Axis, Event }
+import ../events { Axis, Button, Event }
 import ./bit_field { Shift, WordField }
 import ./layout { Layout }
 import ./positions { Positions }
@@ -38,6 +38,8 @@ pub type Panel { size: u8, positions: [Position?; max_positions], pub readonly b
 data Position { axis: Axis, bits: WordField, is_signed: Bool, is_inverted: Bool }
 
 pub fn Pointer.of(layout: Layout) -> Pointer? {
+  claim if result is some(plan) { plan.buttons.is_at_rest() }
+
   if layout.marker is not none { return none }
   spare = Distance { axis: :x, bits: WordField { up: 0, down: 63 }, sign: 0 }
   var distances = [spare; max_distances], count = 0, buttons = Strip()
@@ -62,6 +64,9 @@ pub fn Pointer.of(layout: Layout) -> Pointer? {
 
 pub inline fn Pointer.step(edit self, payload: [u8], word: u64, emit: fn(Event)) -> Step {
   claim (result is :too_short) == (payload.size < @size)
+  claim every button: Button {
+    Int(@buttons.holds(button)) == Int((old @buttons).holds(button)) + result.adds(button)
+  }
 
   if payload.size < @size { return :too_short }
   @distances[0].announce(word, emit)
@@ -81,6 +86,8 @@ inline fn Distance.announce(self, word: u64, emit: fn(Event)) {
 }
 
 pub fn Panel.of(layout: Layout) -> Panel? {
+  claim if result is some(plan) { plan.buttons.is_at_rest() }
+
   if layout.marker is not none { return none }
   var positions: [Position?; max_positions] = [none; max_positions]
   var count = 0, buttons = Strip()
@@ -114,6 +121,9 @@ pub inline fn Panel.step(
   emit: fn(Event),
 ) -> Step {
   claim (result is :too_short) == (payload.size < @size)
+  claim every button: Button {
+    Int(@buttons.holds(button)) == Int((old @buttons).holds(button)) + result.adds(button)
+  }
 
   if payload.size < @size { return :too_short }
   for entry in @positions {

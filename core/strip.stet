@@ -2,7 +2,7 @@
 
 import ../events { Button, Page }
 import ./bit_field { BitField }
-import ./buttons { ButtonWord }
+import ./buttons { ButtonList, ButtonWord, WordIndex, list_capacity, word_of }
 
 // How far a quick plan got with a report. It has emitted any movements.
 pub type Step =
@@ -13,6 +13,11 @@ pub type Step =
   | overflow
   | too_short
   | not_quick
+
+// How many more holders a button has after this step than before it.
+pub spec fn Step.adds(self, button: Button) -> Int {
+  Int(self == :pressed(button)) - Int(self == :released(button))
+}
 
 // Each bit of the word stands for the code after that of the bit below it. An empty strip has no
 // buttons, and so never changes.
@@ -28,6 +33,20 @@ pub fn Strip.new() -> Strip { Strip {} }
 
 pub fn Strip.is_empty(self) -> Bool { @mask == 0 }
 
+pub spec fn Strip.holds(self, button: Button) -> Bool { @shows(@last, button) }
+
+// Says whether a word has a button down.
+pub spec fn Strip.shows(self, word: u64, button: Button) -> Bool { @names(@down(word), button) }
+
+spec fn Strip.names(self, bits: u64, button: Button) -> Bool {
+  button.page == @page and has_bit(bits, button.code -% @code_of_bit_0)
+}
+
+// Says that no button is held, and that none would be if the strip grew.
+pub spec fn Strip.is_at_rest(self) -> Bool {
+  @last == if @is_active_low { u64.max_value() } else { 0 }
+}
+
 // Says whether the buttons are within the first `size` bytes of their word.
 pub spec fn Strip.fits(self, size: Int) -> Bool { @mask.bit_width() <= 8 * size }
 
@@ -35,6 +54,7 @@ pub spec fn Strip.fits(self, size: Int) -> Bool { @mask.bit_width() <= 8 * size 
 // word starts at byte `at` of the payload.
 pub fn Strip.add(edit self, first: Button, bits: BitField, at: Size = 0) -> Bool {
   claim @mask.bit_width() <= max((old @mask).bit_width(), bits.offset + bits.width - 8 * at)
+  claim if (old self).is_at_rest() { @is_at_rest() }
 
   offset = bits.offset - 8 * at
   if offset < 0 or offset + bits.width > 64 { return false }
@@ -59,9 +79,14 @@ pub fn Strip.add(edit self, first: Button, bits: BitField, at: Size = 0) -> Bool
 pub inline fn Strip.changes(self, word: u64) -> u64 { (word ^ @last) & @mask }
 
 pub inline fn Strip.step(edit self, word: u64) -> Step {
+  claim every button: Button {
+    Int(@holds(button)) == Int((old self).holds(button)) + result.adds(button)
+  }
+
   changes = @changes(word)
   if changes == 0 { return :unchanged }
   if changes & (changes - 1) != 0 { return :several }
+  proof one_change(self, word)
   @last = word
   button = @button(changes.trailing_zeros())
   if (word & changes == 0) == @is_active_low { :pressed(button) } else { :released(button) }
@@ -69,36 +94,93 @@ pub inline fn Strip.step(edit self, word: u64) -> Step {
 
 pub fn Strip.store(edit self, word: u64) { @last = word }
 
-// Visits the buttons that are down, in order.
-pub inline fn Strip.each_down(self, visit: fn(ButtonWord)) { @each(@down(@last), visit) }
+pub inline fn Strip.list_down(self, edit list: ButtonList) {
+  require list.size + 2 <= list_capacity
+  claim list.size <= old list.size + 2
+  claim every button: Button {
+    list.count(button) == (old list).count(button) + Int(@holds(button))
+  }
 
-pub inline fn Strip.each_lifted_by(self, word: u64, visit: fn(ButtonWord)) {
-  @each(@changes(word) & @down(@last), visit)
+  (low, high) = @buttons(@down(@last))
+  list.add(low)
+  list.add(high)
 }
 
-pub inline fn Strip.each_added_by(self, word: u64, visit: fn(ButtonWord)) {
-  @each(@changes(word) & @down(word), visit)
+// Returns the held buttons that are in one word of a ButtonSet.
+pub inline fn Strip.down_in(self, index: WordIndex) -> ButtonWord {
+  claim every button: Button {
+    result.has(button) == (@holds(button) and word_of(button) == index)
+  }
+
+  (low, high) = @buttons(@down(@last))
+  ButtonWord {
+    index,
+    bits: if low.index == index { low.bits } else if high.index == index { high.bits } else { 0 },
+  }
+}
+
+pub inline fn Strip.lifted_by(self, word: u64) -> (ButtonWord, ButtonWord) {
+  claim result.0.index != result.1.index
+  claim every button: Button {
+    (result.0.has(button) or result.1.has(button)) == (@holds(button) and not @shows(word, button))
+  }
+
+  @buttons(@changes(word) & @down(@last))
+}
+
+pub inline fn Strip.added_by(self, word: u64) -> (ButtonWord, ButtonWord) {
+  claim every button: Button {
+    (result.0.has(button) or result.1.has(button)) == (@shows(word, button) and not @holds(button))
+  }
+
+  @buttons(@changes(word) & @down(word))
 }
 
 inline fn Strip.down(self, word: u64) -> u64 {
   @mask & if @is_active_low { ~word } else { word }
 }
 
-// Visits each word of a ButtonSet just once, as `Held.release` needs.
-inline fn Strip.each(self, bits: u64, visit: fn(ButtonWord)) {
-  var rest = bits
-  while rest != 0 {
-    bit = rest.trailing_zeros()
-    first = @button(bit)
-    buttons = ButtonWord(first, rest >> bit)
-    visit(buttons)
-    run = buttons.bits >> (first.code % 64)
-    rest &= (rest - 1) & ~(run <<% bit)
+// Returns the buttons that some bits stand for, which lie in at most two words of a ButtonSet.
+inline fn Strip.buttons(self, bits: u64) -> (ButtonWord, ButtonWord) {
+  claim result.0.index != result.1.index
+  claim every button: Button {
+    (result.0.has(button) or result.1.has(button)) == @names(bits, button)
   }
+
+  low_count = 64 - @code_of_bit_0 % 64
+  next = Button { page: @page, code: @code_of_bit_0 +% low_count }
+  (ButtonWord(@button(0), bits), ButtonWord(next, (bits >> 1) >> (low_count - 1)))
 }
 
 inline fn Strip.button(self, bit: Int) -> Button {
   require 0 <= bit < 64
 
   Button { page: @page, code: @code_of_bit_0 +% u8(bit) }
+}
+
+// If just one bit has changed, so has just its button.
+proof fn one_change(strip: Strip, word: u64) {
+  spec changes = strip.changes(word)
+  spec bit = changes.trailing_zeros()
+  spec is_down = (word & changes == 0) == strip.is_active_low
+
+  require changes != 0, changes & (changes - 1) == 0
+
+  claim strip.shows(word, strip.button(bit)) == is_down, strip.holds(strip.button(bit)) != is_down
+  claim every other: Button {
+    other == strip.button(bit) or strip.shows(word, other) == strip.holds(other)
+  }
+
+  lone_bit(changes, word)
+  prove every i in 0..64 {
+    has_bit(changes, i) == (has_bit(strip.down(word), i) != has_bit(strip.down(strip.last), i))
+  }
+
+  prove has_bit(strip.down(word), bit) == is_down
+}
+
+proof fn lone_bit(bits: u64, word: u64) {
+  require bits != 0, bits & (bits - 1) == 0
+  claim every i in 0..64 { has_bit(bits, i) == (i == bits.trailing_zeros()) } by bits
+  claim (word & bits != 0) == has_bit(word, bits.trailing_zeros()) by bits
 }
