@@ -2,6 +2,8 @@
 
 must not panic
 
+import lemmas
+
 pub const max_width = 32
 
 pub type Width = Int where 1 <= it <= max_width
@@ -34,24 +36,67 @@ pub fn BitField.fits(self, payload_size: Size) -> Bool {
 
 pub inline fn BitField.read(self, payload: Payload) -> Int {
   require @fits(payload.bytes.size)
-
-  // The result's low bits are the field's. Those above repeat its sign, or are 0 if it has none.
-  claim every i in 0..64 {
-    has_bit(u64.wrap(result), i)
-      == if i < @width {
-        @bit(payload.bytes, i)
-      } else {
-        @is_signed and @bit(payload.bytes, @width - 1)
-      }
-  }
+  claim result == @number(payload.bytes)
+  claim @has_bits_of(payload.bytes, u64.wrap(result))
 
   word = payload.word_at(@offset / 8)
-  extend(align(word, @offset % 8, @is_inverted), @width, @is_signed)
+  value = extend(align(word, @offset % 8, @is_inverted), @width, @is_signed)
+  proof bits_give_number(self, payload.bytes, value)
+  value
 }
 
-spec fn BitField.bit(self, payload: [u8], i: Int) -> Bool {
+pub spec fn BitField.bit(self, payload: [u8], i: Int) -> Bool {
   at = @offset + i
-  has_bit(payload[at / 8], at % 8) != @is_inverted
+  has_bit(payload.get(at / 8) else 0, at % 8) != @is_inverted
+}
+
+// The number that a field stands for. The top bit of a signed one has a negative weight.
+pub spec fn BitField.number(self, payload: [u8]) -> Int {
+  opaque
+
+  is_negative = @is_signed and @bit(payload, @width - 1)
+  @low_bits(payload, @width) - if is_negative { 1 << @width } else { 0 }
+}
+
+spec fn BitField.low_bits(self, payload: [u8], count: Int) -> Int {
+  if count <= 0 { return 0 }
+  @low_bits(payload, count - 1) + if @bit(payload, count - 1) { 1 << (count - 1) } else { 0 }
+}
+
+// A word's low bits are the field's. Those above repeat its sign, or are 0 if it has none.
+spec fn BitField.has_bits_of(self, payload: [u8], word: u64) -> Bool {
+  every i in 0..64 {
+    has_bit(word, i)
+      == if i < @width { @bit(payload, i) } else { @is_signed and @bit(payload, @width - 1) }
+  }
+}
+
+proof fn bits_give_number(field: BitField, payload: [u8], value: Int) {
+  require Int.min_value() <= value <= Int.max_value(), field.has_bits_of(payload, u64.wrap(value))
+  claim value == field.number(payload)
+
+  low_bits_are_remainder(field, payload, u64.wrap(value), field.width)
+  lemmas.same_bits_are_equal(
+    u64.wrap(value),
+    u64.wrap(extend(u64.wrap(value), field.width, field.is_signed)),
+  )
+  prove value == extend(u64.wrap(value), field.width, field.is_signed)
+  low_bits_are_remainder(field, payload, u64.wrap(value), field.width - 1)
+  unfold field.number(payload)
+}
+
+proof fn low_bits_are_remainder(field: BitField, payload: [u8], word: u64, count: Int) {
+  require 0 <= count <= max_width, every i in 0..count { has_bit(word, i) == field.bit(payload, i) }
+  claim field.low_bits(payload, count) == word % (1 << count)
+
+  if count > 0 {
+    low_bits_are_remainder(field, payload, word, count - 1)
+    prove word % (1 << count)
+        == word % (1 << (count - 1))
+          + if has_bit(word, count - 1) { 1 << (count - 1) } else { 0 } by {
+      cases count
+    }
+  }
 }
 
 // Returns the eight bytes from `at` on, with zeros in place of any that the payload doesn't have.

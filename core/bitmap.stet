@@ -110,5 +110,14 @@ pub inline fn Bitmap.list_down(self, edit list: ButtonList) {
 
 // This is quicker than counting what `list_down` gives.
 pub inline fn Bitmap.add_to(self, edit tally: Tally) {
-  for strip in @strips { tally.add(strip.down_in(tally.lifted.index)) }
+  claim tally.lifted == old tally.lifted
+  claim every button: Button { tally.adds(old tally, button, @holders(button)) }
+
+  for done, strip in @strips {
+    invariant every button: Button {
+      tally.adds(old tally, button, @strips[..done].count(each => each.holds(button)))
+    }
+
+    tally.add(strip.down_in(tally.lifted.index))
+  }
 }

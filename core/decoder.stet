@@ -4,12 +4,13 @@
 
 import ../events { Button, Event, Outcome }
 import ./bit_field { first_word }
-import ./general { each_down, run_extractions }
-import ./buttons { ButtonSet, ButtonWord }
+import ./general { press_each, run_extractions }
+import ./buttons { ButtonList, ButtonSet, ButtonWord, count_in, word_of }
 import ./held { Held }
 import ./layout { Layout }
 import ./plans { Plans }
 import ./positions { Positions }
+import ./strip { Strip }
 
 pub type Decoder {
   plans: Plans,
@@ -17,6 +18,15 @@ pub type Decoder {
   positions: Positions,
   pub readonly is_unplugged: Bool = false,
 }
+  // What has been announced agrees with what the plans remember.
+  claim every button: Button {
+    @held.agrees(button, if @is_unplugged { 0 } else { @plans.holders(button) })
+  }
+
+  // A call sends one event for each button that it changes, and none for any other.
+  claim every method {
+    every button: Button { @held.tells_change(old @held, button) }
+  }
 
 pub fn Decoder.new(take layouts: List<Layout>) -> Decoder {
   Decoder { positions: Positions(layouts), plans: Plans(layouts) }
@@ -47,53 +57,131 @@ pub fn Decoder.unplug(edit self, emit: fn(Event)) {
 }
 
 fn Decoder.change_several(edit self, id: u8, payload: [u8], emit: fn(Event)) {
+  proved require not @is_unplugged, @plans.get(id) is not some(:general(_))
+
   edit plan = @plans.get(id) else return  // The step has just found it.
+  spec was = plan
+  prove every button: Button { (old @plans).holders(button) >= was.holders(button) }
   if plan.only_strip() is some(before) {
     plan.store(payload)
-    word = first_word(payload)
-    (lifted, added) = (before.lifted_by(word), before.added_by(word))
-    @release(lifted.0, emit)
-    @release(lifted.1, emit)
-    @held.press(added.0, emit)
-    if added.1.bits != 0 { @held.press(added.1, emit) }
+    change_strip(before, first_word(payload), @plans, edit @held, emit)
     return
   }
 
   before = plan.list_down()
   plan.store(payload)
   now = plan.list_down()
-  var lifted = before.without(now)
-  while lifted.touched != 0 { @release(lifted.pop(), emit) }
+  spec stored = plan
+  prove every button: Button {
+    @plans.holders(button)
+      == (old @plans).holders(button) - was.holders(button) + stored.holders(button)
+  }
+
+  prove every button: Button {
+    before.covers(button, was.holders(button)) and now.covers(button, stored.holders(button))
+  }
+
+  release_set(before.without(now), @plans, edit @held, emit)
 
   // Even with no new button, one may now be in two of the report's fields, which Held has to know.
-  for buttons in now.words() { @held.press(buttons, emit) }
+  press_list(now, edit @held, emit)
 }
 
 fn Decoder.decode_generally(edit self, id: u8, bytes: [u8], emit: fn(Event)) -> Outcome {
+  proved require not @is_unplugged
+
   some(:general(general)) = edit @plans.get(id) else return :unknown_id
   payload = general.layout.payload(bytes) else return :too_short
   now = run_extractions(general.layout, payload, edit @positions, emit)
   if general.layout.is_overflow(payload) { return :overflow }
   var lifted = ButtonSet()
+  spec was = general.down
+  spec layout = general.layout
+  prove every button: Button { (old @plans).holders(button) >= Int(was.has(button)) }
   gain = general.down.change_to(now, edit lifted)
-  while lifted.touched != 0 { @release(lifted.pop(), emit) }
+  prove every button: Button {
+    @plans.holders(button)
+      == (old @plans).holders(button) - Int(was.has(button)) + Int(now.has(button))
+  }
+
+  prove @plans.get(id) is some(:general(same)) and same.layout == layout
+  release_set(lifted, @plans, edit @held, emit)
+  spec released = @held
+  prove every button: Button {
+    is_new = now.has(button) and not was.has(button)
+    released.agrees(button, @plans.holders(button) - Int(is_new))
+  }
+
   match gain {
     :nothing => {}
     :one(button) => @held.press(button, emit)
-    :several => @press_in_field_order(id, bytes, emit)
+    :several => if @plans.get(id) is some(:general(same)) {
+      press_each(same.layout, payload, edit @held, emit)
+    }
   }
 
   :decoded
 }
 
-inline fn Decoder.release(edit self, buttons: ButtonWord, emit: fn(Event)) {
-  if buttons.bits != 0 { @held.release(buttons, lifted => @plans.tally(lifted), emit) }
+// `plans` already remember the strip's new word.
+inline fn change_strip(before: Strip, word: u64, plans: Plans, edit held: Held, emit: fn(Event)) {
+  claim every button: Button {
+    holders = plans.holders(button)
+    others = holders - Int(before.shows(word, button))
+    if others >= 0 and (old held).agrees(button, others + Int(before.holds(button))) {
+      held.agrees(button, holders) and held.tells_change(old held, button)
+    }
+  }
+
+  (lifted, added) = (before.lifted_by(word), before.added_by(word))
+  release(lifted.0, plans, edit held, emit)
+  release(lifted.1, plans, edit held, emit)
+  held.press(added.0, emit)
+  if added.1.bits != 0 { held.press(added.1, emit) }
 }
 
-// A keyboard lists Shift ahead of its letters, and those in the order they were struck. Pressing
-// them in the order of their codes would change what was typed.
-inline fn Decoder.press_in_field_order(edit self, id: u8, bytes: [u8], emit: fn(Event)) {
-  if @plans.get(id) is some(:general(general)) and general.layout.payload(bytes) is some(payload) {
-    each_down(general.layout, payload, buttons => @held.press(buttons, emit))
+// `plans` already remember that one holder has let go of these buttons.
+inline fn release(lifted: ButtonWord, plans: Plans, edit held: Held, emit: fn(Event)) {
+  claim every button: Button {
+    held.lets_go(old held, button, lifted.has(button), plans.holders(button))
+  }
+
+  claim every button: Button {
+    word_of(button) == lifted.index or held.gains(old held, button, 0)
+  }
+
+  if lifted.bits != 0 { held.release(lifted, buttons => plans.tally(buttons), emit) }
+}
+
+inline fn release_set(lifted: ButtonSet, plans: Plans, edit held: Held, emit: fn(Event)) {
+  claim every button: Button {
+    held.lets_go(old held, button, lifted.has(button), plans.holders(button))
+  }
+
+  var rest = lifted
+  while rest.touched != 0 {
+    invariant every button: Button {
+      if rest.has(button) {
+        lifted.has(button) and held.gains(old held, button, 0)
+      } else {
+        held.lets_go(old held, button, lifted.has(button), plans.holders(button))
+      }
+    }
+
+    decreases rest.touched
+
+    release(rest.pop(), plans, edit held, emit)
+  }
+}
+
+inline fn press_list(list: ButtonList, edit held: Held, emit: fn(Event)) {
+  claim every button: Button { held.gains(old held, button, list.count(button)) }
+
+  for done, buttons in list.words() {
+    invariant every button: Button {
+      held.gains(old held, button, count_in(list.words()[..done], button))
+    }
+
+    held.press(buttons, emit)
   }
 }

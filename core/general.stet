@@ -3,7 +3,8 @@
 import ../events { Button, Event }
 import ./bit_field { Payload }
 import ./buttons { ButtonSet, ButtonWord }
-import ./layout { KeyRange, Layout }
+import ./held { Held }
+import ./layout { Extraction, KeyRange, Layout, any_shows }
 import ./positions { Positions }
 
 pub data General {
@@ -19,9 +20,17 @@ pub inline fn run_extractions(
   emit: fn(Event),
 ) -> ButtonSet {
   require payload.bytes.size == layout.size
+  claim every button: Button {
+    result.has(button) == any_shows(layout.extractions, payload.bytes, button)
+  }
 
   var down = ButtonSet()
-  for extraction in layout.extractions {
+  for done, extraction in layout.extractions {
+    invariant every button: Button {
+      down.has(button) == any_shows(layout.extractions[..done], payload.bytes, button)
+    }
+
+    proof reading_shows(extraction, payload)
     value = extraction.bits.read(payload)
     match extraction.meaning {
       :buttons(first) => down.add(ButtonWord(first, u64(value)))
@@ -35,15 +44,29 @@ pub inline fn run_extractions(
   down
 }
 
-// Visits the buttons that a report says are down, in the order of its fields.
-pub inline fn each_down(layout: Layout, payload: Payload, visit: fn(ButtonWord)) {
+// Presses the buttons that a report says are down, in the order of its fields. A keyboard lists
+// Shift ahead of its letters, and those in the order they were struck. Pressing them in the order
+// of their codes would change what was typed.
+pub inline fn press_each(layout: Layout, payload: Payload, edit held: Held, emit: fn(Event)) {
   require payload.bytes.size == layout.size
+  claim every button: Button {
+    held.gains(old held, button, Int(any_shows(layout.extractions, payload.bytes, button)))
+  }
 
-  for extraction in layout.extractions {
+  for done, extraction in layout.extractions {
+    invariant every button: Button {
+      held.gains(
+        old held,
+        button,
+        Int(any_shows(layout.extractions[..done], payload.bytes, button)),
+      )
+    }
+
+    proof reading_shows(extraction, payload)
     match extraction.meaning {
-      :buttons(first) => visit(ButtonWord(first, u64(extraction.bits.read(payload))))
+      :buttons(first) => held.press(ButtonWord(first, u64(extraction.bits.read(payload))), emit)
       :key(range) => if key_in_slot(range, extraction.bits.read(payload)) is some(key) {
-        visit(key)
+        held.press(key, emit)
       }
       :distance(_) | :reversed_distance(_) | :position(_) => {}
     }
@@ -53,5 +76,29 @@ pub inline fn each_down(layout: Layout, payload: Payload, visit: fn(ButtonWord))
 // Returns none for an empty slot.
 inline fn key_in_slot(range: KeyRange, value: Int) -> ButtonWord? {
   if value < range.first or value > range.last { return none }
-  ButtonWord(Button { page: range.page, code: u8(value) }, 1)
+  ButtonWord.of(Button { page: range.page, code: u8(value) })
+}
+
+// The buttons that are made from an extraction's number are the ones that it shows.
+proof fn reading_shows(extraction: Extraction, payload: Payload) {
+  spec value = extraction.bits.read(payload)
+
+  require extraction.bits.fits(payload.bytes.size)
+
+  claim if extraction.meaning is :buttons(first) {
+    every button: Button {
+      ButtonWord(first, u64(value)).has(button) == extraction.shows(payload.bytes, button)
+    }
+  }
+
+  claim if extraction.meaning is :key(range) {
+    every button: Button {
+      (key_in_slot(range, value) is some(key) and key.has(button))
+        == extraction.shows(payload.bytes, button)
+    }
+  }
+
+  claim if extraction.meaning is not :buttons(_) | :key(_) {
+    every button: Button { not extraction.shows(payload.bytes, button) }
+  }
 }

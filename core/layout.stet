@@ -53,3 +53,23 @@ pub inline fn Layout.is_overflow(self, payload: Payload) -> Bool {
 
   @marker is some(marker) and marker.bits.read(payload) == marker.value
 }
+
+// Says whether any of these extractions finds a button down in a payload, as FORMAT.md has it.
+pub spec fn any_shows(extractions: [Extraction], payload: [u8], button: Button) -> Bool {
+  extractions.count(extraction => extraction.shows(payload, button)) > 0
+}
+
+pub spec fn Extraction.shows(self, payload: [u8], button: Button) -> Bool {
+  opaque
+
+  match @meaning {
+    :buttons(first) => {
+      i = button.code - first.code
+      button.page == first.page and 0 <= i < @bits.width and @bits.bit(payload, i)
+    }
+    :key(range) => button.page == range.page
+      and range.first <= button.code <= range.last
+      and @bits.number(payload) == button.code
+    :distance(_) | :reversed_distance(_) | :position(_) => false
+  }
+}

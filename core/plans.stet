@@ -24,6 +24,8 @@ pub type Plan =
 
 // How many parts of a plan, each of which presses and releases by itself, are holding a button.
 pub spec fn Plan.holders(self, button: Button) -> Int {
+  opaque
+
   claim result >= 0
 
   match self {
@@ -58,6 +60,8 @@ inline fn Plan.step(
     @holders(button) == (old self).holders(button) + result.adds(button)
   }
 
+  claim if result is :several { self is not :general(_) }
+
   // The commonest come first, since these tests are what a report's time mostly goes on.
   if edit self is :pointer(pointer) { return pointer.step(payload, word, emit) }
   if edit self is :slots(slots) { return slots.step(payload, word) }
@@ -68,6 +72,10 @@ inline fn Plan.step(
 
 // Returns the strip that has all of a plan's buttons, if there's one.
 pub fn Plan.only_strip(self) -> Strip? {
+  claim if result is some(strip) {
+    every button: Button { @holders(button) == Int(strip.holds(button)) }
+  }
+
   match self {
     :pointer(pointer) => pointer.buttons
     :panel(panel) => panel.buttons
@@ -77,6 +85,13 @@ pub fn Plan.only_strip(self) -> Strip? {
 
 // Has a quick plan remember all of a report's buttons, after its step found several changes.
 pub fn Plan.store(edit self, payload: [u8]) {
+  claim (self is :general(_)) == (old self is :general(_))
+  claim if (old self).only_strip() is some(strip) {
+    every button: Button {
+      @holders(button) == Int(strip.shows(first_word(payload), button))
+    }
+  }
+
   word = first_word(payload)
   match edit self {
     :pointer(pointer) => pointer.store(word)
@@ -120,9 +135,27 @@ pub type Plans {
 // that's past the end.
 type FarPlans { plans: List<Plan> = [], index_by_id: [u8; 256] = [255; 256] }
 
+pub spec fn Plans.holders(self, button: Button) -> Int {
+  claim result >= 0
+
+  holders_in(@near, button) + if @far is some(far) { holders_in(far.plans, button) } else { 0 }
+}
+
+spec fn holders_in(plans: [Plan], button: Button) -> Int {
+  claim result >= 0
+
+  plans.sum(plan => plan.holders(button))
+}
+
 pub fn Plans.new(take layouts: List<Layout>) -> Plans {
+  claim every button: Button { result.holders(button) == 0 }
+
   var plans = Plans {}, far = FarPlans {}
   for layout in take layouts {
+    invariant every button: Button {
+      holders_in(plans.near, button) == 0 and holders_in(far.plans, button) == 0
+    }
+
     id = layout.id
     if plans.near[id % near_count] is :unknown {
       plans.near[id % near_count] = Plan(layout)
@@ -145,6 +178,11 @@ pub inline fn Plans.step(
   edit positions: Positions,
   emit: fn(Event),
 ) -> Step {
+  claim if result is :several { @get(id) is not some(:general(_)) }
+  claim every button: Button {
+    @holders(button) == (old self).holders(button) + result.adds(button)
+  }
+
   // This goes by the report's own size, and not its plan's, so that it needn't wait for the plan.
   word = first_word(payload)
   if @near_ids[id % near_count] != id { return @step_far(id, payload, edit positions, emit) }
@@ -159,6 +197,11 @@ fn Plans.step_far(
   edit positions: Positions,
   emit: fn(Event),
 ) -> Step {
+  claim if result is :several { @get(id) is not some(:general(_)) }
+  claim every button: Button {
+    @holders(button) == (old self).holders(button) + result.adds(button)
+  }
+
   edit plan = @get(id) else return :not_quick
   plan.step(payload, first_word(payload), edit positions, emit)
 }
@@ -170,19 +213,39 @@ pub inline fn Plans.get(self, id: u8) -> edit Plan? {
 }
 
 pub fn Plans.tally(self, lifted: ButtonWord) -> Tally {
+  claim result.lifted == lifted
+  claim every button: Button { result.knows(button, @holders(button)) }
+
   var tally = Tally(lifted)
-  for plan in @near { plan.add_to(edit tally) }
-  if @far is some(far) {
-    for plan in far.plans {
-      if tally.is_settled() { break }
-      plan.add_to(edit tally)
+  for done, plan in @near {
+    invariant every button: Button {
+      tally.adds(Tally(lifted), button, holders_in(@near[..done], button))
     }
+
+    plan.add_to(edit tally)
+  }
+
+  far = @far else return tally
+  for done, plan in far.plans {
+    invariant every button: Button {
+      tally.adds(
+        Tally(lifted),
+        button,
+        holders_in(@near, button) + holders_in(far.plans[..done], button),
+      )
+    }
+
+    if tally.is_settled() { break }
+    plan.add_to(edit tally)
   }
 
   tally
 }
 
 fn Plan.add_to(self, edit tally: Tally) {
+  claim tally.lifted == old tally.lifted
+  claim every button: Button { tally.adds(old tally, button, @holders(button)) }
+
   index = tally.lifted.index
   match self {
     :pointer(pointer) => tally.add(pointer.buttons.down_in(index))

@@ -3,7 +3,7 @@
 
 import ../events { Button }
 import ./bit_field { Shift }
-import ./buttons { ButtonList, ButtonWord }
+import ./buttons { ButtonList, ButtonWord, count_in }
 import ./held { Tally }
 import ./layout { KeyRange, Layout }
 import ./marker { WordMarker }
@@ -135,9 +135,18 @@ pub inline fn Slots.list_down(self, edit list: ButtonList) {
 }
 
 pub fn Slots.add_to(self, edit tally: Tally) {
+  claim tally.lifted == old tally.lifted
+  claim every button: Button { tally.adds(old tally, button, @holders(button)) }
+
   var list = ButtonList()
   @list_down(edit list)
-  for buttons in list.words() { tally.add(buttons) }
+  for done, buttons in list.words() {
+    invariant every button: Button {
+      tally.adds(old tally, button, count_in(list.words()[..done], button))
+    }
+
+    tally.add(buttons)
+  }
 }
 
 inline fn Slots.slots(self, word: u64) -> u64 { (word <<% @up) >> @down }
