@@ -45,6 +45,10 @@ pub type Driver {
   internal readonly decoder: Decoder,
   has_long_reports: Bool,
 }
+  // A call sends one event for each button that it changes, and none for any other.
+  claim every method {
+    if (old @decoder).is_sound() { @decoder.follows(old @decoder) }
+  }
 
 // Fetches the description of the current Device, and makes its driver.
 pub fn attach(
@@ -73,6 +77,7 @@ pub fn attach(
 pub fn Driver.new(identity: Identity, description: [u8], quirks: [Quirk] = known_quirks) -> Driver {
   claim never panics
   claim terminates
+  claim result.decoder.is_sound(), every button: Button { not result.is_held(button) }
 
   // The winning quirk is applied whole. If it doesn't fit, or none matches, nothing is changed.
   claim every at, quirk in quirks {

@@ -51,13 +51,28 @@ pub fn unplug_events(edit driver: Driver) -> List<Event> {
 
   claim every event in result { event is :released(_) }
 
-  spec earlier = driver.decoder.held.history.events
   var events = List<Event>()
   driver.unplug(event => {
-    invariant driver.decoder.held.history.events == earlier + events
+    invariant button_history(driver) == button_history(old driver) + events
 
     events.push(event)
   })
 
   events
 }
+
+// Driver's claims speak of its history. `emit` gets just the presses and releases that are in it.
+pub fn decode_buttons(edit driver: Driver, report: [u8]) -> List<Event> {
+  claim button_history(driver) == button_history(old driver) + result
+
+  var events = List<Event>()
+  _ = driver.decode(report, event => {
+    invariant button_history(driver) == button_history(old driver) + events
+
+    if event is :pressed(_) | :released(_) { events.push(event) }
+  })
+
+  events
+}
+
+spec fn button_history(driver: Driver) -> [Event] { driver.decoder.held.history.events }

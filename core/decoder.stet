@@ -18,17 +18,26 @@ pub type Decoder {
   positions: Positions,
   pub readonly is_unplugged: Bool = false,
 }
-  // What has been announced agrees with what the plans remember.
-  claim every button: Button {
-    @held.agrees(button, if @is_unplugged { 0 } else { @plans.holders(button) })
-  }
-
   // A call sends one event for each button that it changes, and none for any other.
   claim every method {
-    every button: Button { @held.tells_change(old @held, button) }
+    if (old self).is_sound() { @follows(old self) }
   }
 
+// What has been announced agrees with what the plans remember. This isn't a claim on the type,
+// which would be proved all over again wherever proved.stet follows a closure through the decoder.
+pub spec fn Decoder.is_sound(self) -> Bool {
+  every button: Button {
+    @held.agrees(button, if @is_unplugged { 0 } else { @plans.holders(button) })
+  }
+}
+
+pub spec fn Decoder.follows(self, before: Decoder) -> Bool {
+  @is_sound() and every button: Button { @held.tells_change(before.held, button) }
+}
+
 pub fn Decoder.new(take layouts: List<Layout>) -> Decoder {
+  claim result.is_sound(), every button: Button { not result.is_held(button) }
+
   Decoder { positions: Positions(layouts), plans: Plans(layouts) }
 }
 
@@ -106,10 +115,9 @@ fn Decoder.decode_generally(edit self, id: u8, bytes: [u8], emit: fn(Event)) -> 
 
   prove @plans.get(id) is some(:general(same)) and same.layout == layout
   release_set(lifted, @plans, edit @held, emit)
-  spec released = @held
   prove every button: Button {
     is_new = now.has(button) and not was.has(button)
-    released.agrees(button, @plans.holders(button) - Int(is_new))
+    if (old self).is_sound() { @held.agrees(button, @plans.holders(button) - Int(is_new)) }
   }
 
   match gain {
