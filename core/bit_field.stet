@@ -28,6 +28,8 @@ pub inline fn Payload.new(bytes: [u8]) -> Payload {
   Payload { bytes, tail: bytes[tail_start(bytes)..].load_le64_padded() }
 }
 
+pub spec fn BitField.end(self) -> Int { @offset + @width }
+
 pub fn BitField.fits(self, payload_size: Size) -> Bool {
   claim result == ((@offset + @width - 1) / 8 < payload_size)
 

@@ -7,21 +7,26 @@ import ../problems { Problem, Reason }
 import ./bit_field { BitField, Width }
 import ./fields { Place }
 import ./format { Field, Item, ReportHeader }
-import ./layout { Layout, OverflowMarker }
+import ./layout { Layout, OverflowMarker, have_distinct_ids }
+import ./placement { bits_between, field_at, is_described, is_item_at, width_of }
 
 pub data Compiled { layouts: List<Layout>, problems: List<Problem> }
 
 pub fn compile(description: [u8]) -> Compiled {
   claim terminates
+  claim every layout in result.layouts { is_described(layout, description) }
+  claim have_distinct_ids(result.layouts)
 
-  var compiler = Compiler {}
+  var compiler = Compiler { description: proof_only(description) }
   var at: Size = 0
   loop {
     invariant every scope in compiler.scopes { scope.end <= description.size }
+    invariant compiler.description == description, compiler.is_right(), compiler.has_counted_to(at)
     decreases (description.size - at, compiler.scopes.size)
 
     end = compiler.scopes.last()?.end else description.size
     if at < end {
+      prove is_item_at(format.read_item(description[at..end]), description, at)
       at += compiler.accept(format.read_item(description[at..end]), at)
     } else {
       scope = compiler.scopes.pop() else break
@@ -35,6 +40,7 @@ pub fn compile(description: [u8]) -> Compiled {
 }
 
 type Compiler {
+  description: ProofOnly<List<u8>>,
   scopes: List<Scope> = [],  // These are on the heap, so that no depth can overflow the stack.
   report: OpenReport? = none,
   layouts: List<Layout> = [],
@@ -49,8 +55,33 @@ type OpenReport { layout: Layout, next: NextField }
 // Where a report's next field starts.
 type NextField = at_bit(u16) | past_end | unknown_since(Size)
 
+// Each layout so far is as the description says, and has an id of its own.
+spec fn Compiler.is_right(self) -> Bool {
+  have_distinct_ids(@layouts)
+    and (every layout in @layouts { is_described(layout, @description) })
+    and if @report is some(open) {
+      is_described(open.layout, @description)
+        and every layout in @layouts { layout.id != open.layout.id }
+    }
+}
+
+// If the next field's place is known, it's just after all of the fields before `at`.
+spec fn Compiler.has_counted_to(self, at: Int) -> Bool {
+  if @report is some(open) and open.next is :at_bit(bit) {
+    open.layout.is_free_from(bit)
+      and bits_between(@description, open.layout.source + 9, at) == Int(bit)
+  }
+}
+
 // Returns how many bytes to move on, which either enters the item or passes over it.
 fn Compiler.accept(edit self, item: Item, at: Size) -> Size {
+  proved require is_item_at(item, @description, at), @is_right(), @has_counted_to(at)
+  claim @is_right(), @has_counted_to(at + result)
+
+  proof if @report is some(open) {
+    placement.one_more_item(@description, open.layout.source + 9, at)
+  }
+
   match item.content {
     :group(page) => return @enter(item, at, page)
     :report(header) => if @open_report(header, at) { return @enter(item, at, @page()) }
@@ -86,7 +117,7 @@ fn Compiler.page(self) -> u8? { (try @scopes.last()).page }
 
 // Returns false if the report has to be left out.
 fn Compiler.open_report(edit self, header: ReportHeader, at: Size) -> Bool {
-  layout = @new_layout(header) catch reason {
+  layout = @new_layout(header, at) catch reason {
     @lose_place(at, reason)
     return false
   }
@@ -95,14 +126,14 @@ fn Compiler.open_report(edit self, header: ReportHeader, at: Size) -> Bool {
   true
 }
 
-fn Compiler.new_layout(self, header: ReportHeader) -> Layout fails Reason {
+fn Compiler.new_layout(self, header: ReportHeader, at: Size) -> Layout fails Reason {
   if @report is not none { fail :nested_report(header.id) }
   if @layouts.any(layout => layout.id == header.id) { fail :duplicate_report(header.id) }
-  if header.marker_width == 0 { return Layout(header.id, header.size, none) }
+  if header.marker_width == 0 { return Layout(header.id, header.size, none, at) }
 
   // Without its marker, an overflow would pass for a real report, and release the held buttons.
   marker = usable_marker(header) else fail :unusable_marker(header.id)
-  Layout(header.id, header.size, marker)
+  Layout(header.id, header.size, marker, at)
 }
 
 fn usable_marker(header: ReportHeader) -> OverflowMarker? {
@@ -113,6 +144,16 @@ fn usable_marker(header: ReportHeader) -> OverflowMarker? {
 
 // A field that isn't understood still takes its bits, so that the later ones stay in place.
 fn Compiler.add_field(edit self, field: Field, at: Size) fails Reason {
+  proved require field_at(@description, at) == field, @is_right(), @has_counted_to(at)
+  claim @is_right()
+  claim if @report is some(open) and open.next is :at_bit(end) {
+    old @report is some(before)
+      and before.next is :at_bit(start)
+      and end == start + width_of(field)
+      and open.layout.is_free_from(end)
+      and open.layout.source == before.layout.source
+  }
+
   page = @page()
   edit report = @report else fail :outside_report
   offset = match report.next {

@@ -7,6 +7,7 @@ import ../problems { Reason }
 import ./bit_field { BitField, Width, max_width }
 import ./format { AxisField, ButtonsField, Field, KeysField }
 import ./layout { Extraction, KeyRange, Layout, Meaning }
+import ./placement { comes_from, width_of }
 
 pub data Place {
   source: Size,  // The field's offset in the description, in bytes.
@@ -16,6 +17,8 @@ pub data Place {
 
 // How many bits of the payload a field takes, whether or not it's understood.
 pub fn bit_count(field: Field) -> u16 {
+  claim result == width_of(field)
+
   match field {
     :padding(bits) => bits
     :buttons(buttons) => u16(buttons.last - buttons.first) + 1
@@ -27,6 +30,12 @@ pub fn bit_count(field: Field) -> u16 {
 // Adds all of a field's extractions to the layout, or fails and adds none.
 pub fn add(edit layout: Layout, field: Field, place: Place) fails Reason {
   proved require place.offset + bit_count(field) <= 8 * layout.size
+  proved require layout.is_free_from(place.offset)
+  claim if succeeds {
+    has_added(layout, old layout, field, place, width_of(field))
+  } else {
+    layout == old layout
+  }
 
   match field {
     :padding(_) => {}
@@ -36,9 +45,33 @@ pub fn add(edit layout: Layout, field: Field, place: Place) fails Reason {
   }
 }
 
+// Says that a layout has gained extractions for a field's first `count` bits, and nothing else.
+spec fn has_added(layout: Layout, before: Layout, field: Field, place: Place, count: Int) -> Bool {
+  (layout.id, layout.size, layout.marker) == (before.id, before.size, before.marker)
+    and layout.source == before.source
+    and layout.is_free_from(place.offset + count)
+    and bits_read(layout) == bits_read(before) + (if field is :padding(_) { 0 } else { count })
+    and layout.extractions.size >= before.extractions.size
+    and every i, extraction in layout.extractions {
+      if i < before.extractions.size {
+        extraction == before.extractions[i]
+      } else {
+        extraction.source == place.source and comes_from(extraction, field, place.offset)
+      }
+    }
+}
+
+spec fn bits_read(layout: Layout) -> Int { layout.extractions.sum(each => each.bits.width) }
+
 // Splits the buttons into runs that the decoder can each read, and store, as one number.
 fn add_buttons(edit layout: Layout, field: ButtonsField, place: Place) fails Reason {
   proved require place.offset + field.last - field.first < 8 * layout.size
+  proved require layout.is_free_from(place.offset)
+  claim if succeeds {
+    has_added(layout, old layout, :buttons(field), place, width_of(:buttons(field)))
+  } else {
+    layout == old layout
+  }
 
   page = known_page(place)
   check_flags(field.flags, format.active_low_flag)
@@ -46,6 +79,9 @@ fn add_buttons(edit layout: Layout, field: ButtonsField, place: Place) fails Rea
 
   var code = Int(field.first)
   while code <= field.last {
+    invariant field.first <= code <= field.last + 1
+    invariant has_added(layout, old layout, :buttons(field), place, code - field.first)
+
     width = min(Int(field.last) + 1 - code, max_width - code % max_width)
     bits = BitField { offset: u16(place.offset + code - field.first), width, is_inverted }
     meaning = Meaning.buttons(Button { page, code: u8(code) })
@@ -56,10 +92,18 @@ fn add_buttons(edit layout: Layout, field: ButtonsField, place: Place) fails Rea
 
 fn add_keys(edit layout: Layout, field: KeysField, place: Place) fails Reason {
   proved require place.offset + field.slots * field.width <= 8 * layout.size
+  proved require layout.is_free_from(place.offset)
+  claim if succeeds {
+    has_added(layout, old layout, :keys(field), place, width_of(:keys(field)))
+  } else {
+    layout == old layout
+  }
 
   range = KeyRange { page: known_page(place), first: field.first, last: field.last }
   width = supported_width(field.width)
   for slot in 0..Int(field.slots) {
+    invariant has_added(layout, old layout, :keys(field), place, slot * width)
+
     bits = BitField { offset: u16(place.offset + slot * width), width }
     layout.add(Extraction { bits, meaning: :key(range), source: place.source })
   }
@@ -67,6 +111,12 @@ fn add_keys(edit layout: Layout, field: KeysField, place: Place) fails Reason {
 
 fn add_axis(edit layout: Layout, field: AxisField, place: Place) fails Reason {
   proved require place.offset + field.width <= 8 * layout.size
+  proved require layout.is_free_from(place.offset)
+  claim if succeeds {
+    has_added(layout, old layout, :axis(field), place, width_of(:axis(field)))
+  } else {
+    layout == old layout
+  }
 
   axis = Axis.all.get(field.number) else fail :unknown_axis(field.number)
   width = supported_width(field.width)

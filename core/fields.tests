@@ -1,6 +1,6 @@
 // Compiles a field that starts at bit 3 of a large report.
 fn compiled(field: Field, page: u8? = 0) -> List<Extraction> {
-  var layout = Layout(1, 255, none)
+  var layout = Layout(1, 255, none, 0)
   add(edit layout, field, Place { source: 0, offset: 3, page })
   layout.extractions
 }

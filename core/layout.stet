@@ -24,20 +24,30 @@ pub type Layout {
   pub readonly id: u8,
   pub readonly size: u8,
   pub readonly marker: OverflowMarker?,
+  pub readonly source: Size,  // The offset of the report's header in the description.
   pub readonly extractions: List<Extraction> = [],
 }
   // Nothing that the decoder will read lies beyond the end of the payload.
   where every extraction in extractions { extraction.bits.fits(size) },
     if marker is some(present) { present.bits.fits(size) }
+  // The extractions are in order, and none overlap.
+  claim every j, later in @extractions {
+    every i in 0..j { @extractions[i].bits.end() <= later.bits.offset }
+  }
 
-pub fn Layout.new(id: u8, size: u8, marker: OverflowMarker?) -> Layout {
+pub spec fn Layout.is_free_from(self, bit: Int) -> Bool {
+  every extraction in @extractions { extraction.bits.end() <= bit }
+}
+
+pub fn Layout.new(id: u8, size: u8, marker: OverflowMarker?, source: Size) -> Layout {
   require if marker is some(present) { present.bits.fits(size) }
 
-  Layout { id, size, marker }
+  Layout { id, size, marker, source }
 }
 
 pub fn Layout.add(edit self, extraction: Extraction) {
   require extraction.bits.fits(@size)
+  proved require @is_free_from(extraction.bits.offset)
 
   @extractions.push(extraction)
 }
@@ -71,5 +81,11 @@ pub spec fn Extraction.shows(self, payload: [u8], button: Button) -> Bool {
       and range.first <= button.code <= range.last
       and @bits.number(payload) == button.code
     :distance(_) | :reversed_distance(_) | :position(_) => false
+  }
+}
+
+pub spec fn have_distinct_ids(layouts: [Layout]) -> Bool {
+  every j, later in layouts {
+    every i in 0..j { layouts[i].id != later.id }
   }
 }
