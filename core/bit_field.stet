@@ -56,11 +56,15 @@ pub spec fn BitField.bit(self, payload: [u8], i: Int) -> Bool {
 pub spec fn BitField.number(self, payload: [u8]) -> Int {
   opaque
 
+  claim -(1 << max_width) <= result <= 1 << max_width
+
   is_negative = @is_signed and @bit(payload, @width - 1)
   @low_bits(payload, @width) - if is_negative { 1 << @width } else { 0 }
 }
 
 spec fn BitField.low_bits(self, payload: [u8], count: Int) -> Int {
+  claim 0 <= result < 1 << max(count, 0)
+
   if count <= 0 { return 0 }
   @low_bits(payload, count - 1) + if @bit(payload, count - 1) { 1 << (count - 1) } else { 0 }
 }
@@ -196,11 +200,43 @@ pub inline fn WordField.signed(self, word: u64) -> Int {
   Int.wrap(word <<% @up) >> @down
 }
 
-// Reading a field from the first word gives exactly its bits, as `read` does.
-pub proof fn word_field_is_exact(field: BitField, payload: [u8], cut: WordField, i: Int) {
-  require field.fits(payload.size), not field.is_inverted, field.in_word() == cut, 0 <= i < 64
-  claim has_bit(u64.wrap(cut.unsigned(first_word(payload))), i)
-    == (i < field.width and field.bit(payload, i))
-  claim has_bit(u64.wrap(cut.signed(first_word(payload))), i)
-    == field.bit(payload, min(i, field.width - 1))
+// Says that a word is a payload's eight bytes from `at` on, with zeros for any that it doesn't
+// have.
+pub spec fn is_word_at(word: u64, payload: [u8], at: Int) -> Bool {
+  every i in 0..64 {
+    has_bit(word, i) == has_bit(payload.get(at + i / 8) else 0, i % 8)
+  }
+}
+
+// Reading a field from a word gives exactly its number, as `read` does.
+pub proof fn word_field_is_exact(
+  field: BitField,
+  cut: WordField,
+  word: u64,
+  payload: [u8],
+  at: Size,
+) {
+  spec bits = if field.is_inverted { ~word } else { word }
+  spec value = if field.is_signed { cut.signed(bits) } else { cut.unsigned(bits) }
+
+  require field.in_word(at) == cut, is_word_at(word, payload, at)
+
+  claim value == field.number(payload)
+
+  prove every i in 0..field.width {
+    has_bit(bits, field.offset - 8 * at + i) == field.bit(payload, i)
+  }
+
+  bits_give_number(field, payload, value)
+}
+
+// Bytes beyond the end of a report make no difference to its fields.
+pub proof fn extra_bytes_are_ignored(field: BitField, payload: [u8], size: Size) {
+  require size <= payload.size, field.fits(size)
+  claim every i in 0..field.width { field.bit(payload[..size], i) == field.bit(payload, i) }
+  claim field.number(payload[..size]) == field.number(payload)
+
+  prove every count in 0..=field.width {
+    field.low_bits(payload[..size], count) == field.low_bits(payload, count)
+  }
 }

@@ -9,13 +9,13 @@ import ./buttons { ButtonList, ButtonSet, ButtonWord, count_in, word_of }
 import ./held { Held }
 import ./layout { Layout }
 import ./plans { Plans }
-import ./positions { Positions }
+import ./axes { Axes }
 import ./strip { Strip }
 
 pub type Decoder {
   plans: Plans,
   pub readonly held: Held = Held(),
-  positions: Positions,
+  axes: Axes,
   pub readonly is_unplugged: Bool = false,
 }
   // A call sends one event for each button that it changes, and none for any other.
@@ -38,7 +38,7 @@ pub spec fn Decoder.follows(self, before: Decoder) -> Bool {
 pub fn Decoder.new(take layouts: List<Layout>) -> Decoder {
   claim result.is_sound(), every button: Button { not result.is_held(button) }
 
-  Decoder { positions: Positions(layouts), plans: Plans(layouts) }
+  Decoder { axes: Axes(layouts), plans: Plans(layouts) }
 }
 
 pub fn Decoder.is_held(self, button: Button) -> Bool { @held.has(button) }
@@ -47,7 +47,7 @@ pub inline fn Decoder.decode(edit self, report: [u8], emit: fn(Event)) -> Outcom
   if @is_unplugged { return :unplugged }
   id = report.first() else return :too_short
   payload = report[1..]
-  match @plans.step(id, payload, edit @positions, emit) {
+  match @plans.step(id, payload, edit @axes, emit) {
     :unchanged => {}
     :pressed(button) => @held.press_one(button, emit)
     :released(button) => @held.release_one(button, lifted => @plans.tally(lifted), emit)
@@ -101,7 +101,7 @@ fn Decoder.decode_generally(edit self, id: u8, bytes: [u8], emit: fn(Event)) -> 
 
   some(:general(general)) = edit @plans.get(id) else return :unknown_id
   payload = general.layout.payload(bytes) else return :too_short
-  now = run_extractions(general.layout, payload, edit @positions, emit)
+  now = run_extractions(general.layout, payload, edit @axes, emit)
   if general.layout.is_overflow(payload) { return :overflow }
   var lifted = ButtonSet()
   spec was = general.down

@@ -4,8 +4,8 @@ import ../events { Button, Event }
 import ./bit_field { Payload }
 import ./buttons { ButtonSet, ButtonWord }
 import ./held { Held }
-import ./layout { Extraction, KeyRange, Layout, any_shows }
-import ./positions { Positions }
+import ./layout { Extraction, KeyRange, Layout, any_shows, axes_in }
+import ./axes { Axes, with_moves }
 
 pub data General {
   layout: Layout,
@@ -16,7 +16,7 @@ pub data General {
 pub inline fn run_extractions(
   layout: Layout,
   payload: Payload,
-  edit positions: Positions,
+  edit axes: Axes,
   emit: fn(Event),
 ) -> ButtonSet {
   require payload.bytes.size == layout.size
@@ -24,8 +24,15 @@ pub inline fn run_extractions(
     result.has(button) == any_shows(layout.extractions, payload.bytes, button)
   }
 
+  claim axes.follows(old axes, layout, payload.bytes)
+
   var down = ButtonSet()
   for done, extraction in layout.extractions {
+    invariant if axes.has_table() or not layout.has_position() {
+      axes.history.events
+        == with_moves(old axes.history.events, axes_in(layout.extractions[..done]), payload.bytes)
+    }
+
     invariant every button: Button {
       down.has(button) == any_shows(layout.extractions[..done], payload.bytes, button)
     }
@@ -35,9 +42,9 @@ pub inline fn run_extractions(
     match extraction.meaning {
       :buttons(first) => down.add(ButtonWord(first, u64(value)))
       :key(range) => if key_in_slot(range, value) is some(key) { down.add(key) }
-      :distance(axis) => if value != 0 { emit(:moved_by(axis, value)) }
-      :reversed_distance(axis) => if value != 0 { emit(:moved_by(axis, -value)) }
-      :position(axis) => positions.update(axis, value, emit)
+      :distance(axis) => axes.move_by(axis, value, emit)
+      :reversed_distance(axis) => axes.move_by(axis, -value, emit)
+      :position(axis) => axes.move_to(axis, value, emit)
     }
   }
 

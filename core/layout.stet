@@ -16,7 +16,14 @@ pub type Meaning =
 
 // `source` is the offset in the description of the field that this came from.
 pub data Extraction { bits: BitField, meaning: Meaning, source: Size }
-  where if meaning is :buttons(first) { not bits.is_signed and first.code % 32 + bits.width <= 32 }
+  where if meaning is :buttons(first) { not bits.is_signed and first.code % 32 + bits.width <= 32 },
+    // The quick plans take these for granted.
+    if meaning is :key(_) { not bits.is_signed },
+    if bits.is_inverted { meaning is :buttons(_) | :position(_) }
+
+pub spec fn axes_in(extractions: [Extraction]) -> [Extraction] {
+  extractions.filter(each => each.meaning is :distance(_) | :reversed_distance(_) | :position(_))
+}
 
 pub data OverflowMarker { bits: BitField, value: u8 }
 
@@ -51,6 +58,10 @@ pub fn Layout.add(edit self, extraction: Extraction) {
 
   @extractions.push(extraction)
 }
+
+pub spec fn Layout.axes(self) -> [Extraction] { axes_in(@extractions) }
+
+pub fn Layout.has_position(self) -> Bool { @extractions.any(each => each.meaning is :position(_)) }
 
 // Returns none if there are too few bytes. Any extra ones are ignored.
 pub inline fn Layout.payload(self, bytes: [u8]) -> Payload? {

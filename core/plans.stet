@@ -1,13 +1,13 @@
 // Chooses how to decode each kind of report, and finds that plan by the report's id.
 
 import ../events { Button, Event }
-import ./bit_field { first_word }
+import ./bit_field { first_word, is_word_at }
 import ./bitmap { Bitmap }
 import ./general { General }
 import ./buttons { ButtonList, ButtonSet, ButtonWord }
 import ./held { Tally }
 import ./layout { Layout }
-import ./positions { Positions }
+import ./axes { Axes }
 import ./slots { Slots }
 import ./small { Panel, Pointer }
 import ./strip { Step, Strip }
@@ -49,13 +49,8 @@ fn Plan.new(take layout: Layout) -> Plan {
 }
 
 // `word` is the payload's first eight bytes.
-inline fn Plan.step(
-  edit self,
-  payload: [u8],
-  word: u64,
-  edit positions: Positions,
-  emit: fn(Event),
-) -> Step {
+inline fn Plan.step(edit self, payload: [u8], word: u64, edit axes: Axes, emit: fn(Event)) -> Step {
+  proved require is_word_at(word, payload, 0)
   claim every button: Button {
     @holders(button) == (old self).holders(button) + result.adds(button)
   }
@@ -63,10 +58,10 @@ inline fn Plan.step(
   claim if result is :several { self is not :general(_) }
 
   // The commonest come first, since these tests are what a report's time mostly goes on.
-  if edit self is :pointer(pointer) { return pointer.step(payload, word, emit) }
+  if edit self is :pointer(pointer) { return pointer.step(payload, word, edit axes, emit) }
   if edit self is :slots(slots) { return slots.step(payload, word) }
   if edit self is :bitmap(bitmap) { return bitmap.step(payload) }
-  if edit self is :panel(panel) { return panel.step(payload, word, edit positions, emit) }
+  if edit self is :panel(panel) { return panel.step(payload, word, edit axes, emit) }
   :not_quick
 }
 
@@ -175,7 +170,7 @@ pub inline fn Plans.step(
   edit self,
   id: u8,
   payload: [u8],
-  edit positions: Positions,
+  edit axes: Axes,
   emit: fn(Event),
 ) -> Step {
   claim if result is :several { @get(id) is not some(:general(_)) }
@@ -185,25 +180,19 @@ pub inline fn Plans.step(
 
   // This goes by the report's own size, and not its plan's, so that it needn't wait for the plan.
   word = first_word(payload)
-  if @near_ids[id % near_count] != id { return @step_far(id, payload, edit positions, emit) }
-  @near[id % near_count].step(payload, word, edit positions, emit)
+  if @near_ids[id % near_count] != id { return @step_far(id, payload, edit axes, emit) }
+  @near[id % near_count].step(payload, word, edit axes, emit)
 }
 
 // This is apart so that callers, who have `step` inlined, only get one copy of the quick plans.
-fn Plans.step_far(
-  edit self,
-  id: u8,
-  payload: [u8],
-  edit positions: Positions,
-  emit: fn(Event),
-) -> Step {
+fn Plans.step_far(edit self, id: u8, payload: [u8], edit axes: Axes, emit: fn(Event)) -> Step {
   claim if result is :several { @get(id) is not some(:general(_)) }
   claim every button: Button {
     @holders(button) == (old self).holders(button) + result.adds(button)
   }
 
   edit plan = @get(id) else return :not_quick
-  plan.step(payload, first_word(payload), edit positions, emit)
+  plan.step(payload, first_word(payload), edit axes, emit)
 }
 
 pub inline fn Plans.get(self, id: u8) -> edit Plan? {

@@ -2,9 +2,9 @@
 // buttons and no overflow marker.
 
 import ../events { Axis, Button, Event }
-import ./bit_field { Shift, WordField }
-import ./layout { Layout }
-import ./positions { Positions }
+import ./bit_field { Shift, WordField, is_word_at, word_field_is_exact }
+import ./layout { Extraction, Layout, axes_in }
+import ./axes { Axes, with_distance, with_moves }
 import ./strip { Step, Strip }
 
 const max_distances = 4
@@ -12,6 +12,7 @@ const max_positions = 3
 
 // A mouse's report, whose axes are all signed distances.
 pub type Pointer {
+  pub readonly layout: ProofOnly<Layout>,
   size: u8,
   distances: [Distance; max_distances],
   pub readonly buttons: Strip,
@@ -24,18 +25,69 @@ pub type Pointer {
   // No field lies beyond the end of the payload.
   claim @buttons.fits(@size), every each in @distances { each.sign == 0 or each.bits.fits(@size) }
 
+  claim @size == @layout.size, @layout.marker is none, are_distances(@distances, @layout.axes())
+  claim every i in 2..max_distances {
+    @distances[i].sign == 0 or is_within(@distances[i].bits, @wheels_up, @wheels_down)
+  }
+
 // `sign` is -1 for an axis that runs backward. It's 0 for a spare, which then never moves, so that
 // every pointer takes the same steps.
 data Distance { axis: Axis, bits: WordField, sign: i8 }
 
+spec fn are_distances(distances: [Distance], axes: [Extraction]) -> Bool {
+  axes.size <= distances.size and every i, distance in distances {
+    if i < axes.size { distance.stands_for(axes[i]) } else { distance.sign == 0 }
+  }
+}
+
+spec fn Distance.stands_for(self, field: Extraction) -> Bool {
+  field.bits.is_signed
+    and field.bits.in_word() == @bits
+    and ((@sign == 1 and field.meaning == :distance(@axis))
+      or (@sign == -1 and field.meaning == :reversed_distance(@axis)))
+}
+
+// Says whether a field is among the bits that two shifts cut out.
+spec fn is_within(field: WordField, up: Shift, down: Shift) -> Bool {
+  up <= field.up and down - up <= field.down - field.up
+}
+
+proof fn still_wheel(field: WordField, up: Shift, down: Shift, word: u64) {
+  claim if is_within(field, up, down) and (word <<% up) >> down == 0 {
+    field.signed(word) == 0
+  } by bits
+}
+
 // A pedal's or a headset's report, whose axes, if it has any, are all positions.
-pub type Panel { size: u8, positions: [Position?; max_positions], pub readonly buttons: Strip }
+pub type Panel {
+  pub readonly layout: ProofOnly<Layout>,
+  size: u8,
+  positions: [Position?; max_positions],
+  pub readonly buttons: Strip,
+}
   claim @buttons.fits(@size)
   claim every entry in @positions {
     if entry is some(position) { position.bits.fits(@size) }
   }
+  claim @size == @layout.size, @layout.marker is none, are_positions(@positions, @layout.axes())
 
 data Position { axis: Axis, bits: WordField, is_signed: Bool, is_inverted: Bool }
+
+spec fn are_positions(positions: [Position?], axes: [Extraction]) -> Bool {
+  axes.size <= positions.size and every i, entry in positions {
+    if entry is some(position) {
+      i < axes.size and position.stands_for(axes[i])
+    } else {
+      i >= axes.size
+    }
+  }
+}
+
+spec fn Position.stands_for(self, field: Extraction) -> Bool {
+  field.meaning == :position(@axis)
+    and field.bits.in_word() == @bits
+    and (field.bits.is_signed, field.bits.is_inverted) == (@is_signed, @is_inverted)
+}
 
 pub fn Pointer.of(layout: Layout) -> Pointer? {
   claim if result is some(plan) { plan.buttons.is_at_rest() }
@@ -43,7 +95,16 @@ pub fn Pointer.of(layout: Layout) -> Pointer? {
   if layout.marker is not none { return none }
   spare = Distance { axis: :x, bits: WordField { up: 0, down: 63 }, sign: 0 }
   var distances = [spare; max_distances], count = 0, buttons = Strip()
-  for extraction in layout.extractions {
+  for done, extraction in layout.extractions {
+    spec found = axes_in(layout.extractions[..done])
+
+    invariant count == found.size, are_distances(distances, found)
+    invariant if count > 0 and done < layout.extractions.size {
+      found[count - 1].bits.end() <= layout.extractions[done].bits.offset
+    }
+
+    invariant if count == max_distances { found[2].bits.end() <= found[3].bits.offset }
+
     match extraction.meaning {
       :buttons(first) => if not buttons.add(first, extraction.bits) { return none }
       :distance(axis) | :reversed_distance(axis) => {
@@ -59,20 +120,46 @@ pub fn Pointer.of(layout: Layout) -> Pointer? {
   first = distances[2].bits
   last = distances[max(count - 1, 2)].bits
   wheels_down = try Shift.of(Int(last.up) + first.down - first.up)
-  Pointer { size: layout.size, distances, buttons, wheels_up: last.up, wheels_down }
+  Pointer {
+    layout: proof_only(layout),
+    size: layout.size,
+    distances,
+    buttons,
+    wheels_up: last.up,
+    wheels_down,
+  }
 }
 
-pub inline fn Pointer.step(edit self, payload: [u8], word: u64, emit: fn(Event)) -> Step {
+pub inline fn Pointer.step(
+  edit self,
+  payload: [u8],
+  word: u64,
+  edit axes: Axes,
+  emit: fn(Event),
+) -> Step {
+  proved require is_word_at(word, payload, 0)
   claim (result is :too_short) == (payload.size < @size)
+  claim if result is :too_short {
+    axes == old axes
+  } else {
+    axes.follows(old axes, @layout, payload)
+  }
+
   claim every button: Button {
     Int(@buttons.holds(button)) == Int((old @buttons).holds(button)) + result.adds(button)
   }
 
   if payload.size < @size { return :too_short }
-  @distances[0].announce(word, emit)
-  @distances[1].announce(word, emit)
+  proof distances_are_moves(self, axes.history.events, word, payload)
+  proof {
+    still_wheel(@distances[2].bits, @wheels_up, @wheels_down, word)
+    still_wheel(@distances[3].bits, @wheels_up, @wheels_down, word)
+  }
+
+  @distances[0].announce(word, edit axes, emit)
+  @distances[1].announce(word, edit axes, emit)
   if (word <<% @wheels_up) >> @wheels_down != 0 {
-    for i in 2..max_distances { @distances[i].announce(word, emit) }
+    for i in 2..max_distances { @distances[i].announce(word, edit axes, emit) }
   }
 
   @buttons.step(word)
@@ -80,9 +167,38 @@ pub inline fn Pointer.step(edit self, payload: [u8], word: u64, emit: fn(Event))
 
 pub fn Pointer.store(edit self, word: u64) { @buttons.store(word) }
 
-inline fn Distance.announce(self, word: u64, emit: fn(Event)) {
-  moved = @bits.signed(word) * @sign
-  if moved != 0 { emit(:moved_by(@axis, moved)) }
+inline fn Distance.announce(self, word: u64, edit axes: Axes, emit: fn(Event)) {
+  claim axes.history.events == @added_to(old axes.history.events, word)
+
+  axes.move_by(@axis, @bits.signed(word) * @sign, emit)
+}
+
+spec fn Distance.added_to(self, events: [Event], word: u64) -> [Event] {
+  opaque
+
+  claim if @sign == 0 or @bits.signed(word) == 0 { result == events }
+
+  with_distance(events, @axis, @bits.signed(word) * @sign)
+}
+
+// Announcing all four distances, spares and all, gives the events of the layout's axes.
+proof fn distances_are_moves(pointer: Pointer, events: [Event], word: u64, payload: [u8]) {
+  spec fields = pointer.layout.axes()
+  spec all = pointer.distances
+  spec two = all[1].added_to(all[0].added_to(events, word), word)
+
+  require is_word_at(word, payload, 0)
+
+  claim with_moves(events, fields, payload) == all[3].added_to(all[2].added_to(two, word), word)
+
+  prove every i in 0..max_distances {
+    with_moves(events, fields[..min(i + 1, fields.size)], payload)
+      == all[i].added_to(with_moves(events, fields[..min(i, fields.size)], payload), word)
+  } by {
+    if i < fields.size {
+      word_field_is_exact(fields[i].bits, all[i].bits, word, payload, 0)
+    }
+  }
 }
 
 pub fn Panel.of(layout: Layout) -> Panel? {
@@ -91,7 +207,11 @@ pub fn Panel.of(layout: Layout) -> Panel? {
   if layout.marker is not none { return none }
   var positions: [Position?; max_positions] = [none; max_positions]
   var count = 0, buttons = Strip()
-  for extraction in layout.extractions {
+  for done, extraction in layout.extractions {
+    spec found = axes_in(layout.extractions[..done])
+
+    invariant count == found.size, are_positions(positions, found)
+
     bits = extraction.bits
     match extraction.meaning {
       :buttons(first) => if not buttons.add(first, bits) { return none }
@@ -110,25 +230,38 @@ pub fn Panel.of(layout: Layout) -> Panel? {
     }
   }
 
-  Panel { size: layout.size, positions, buttons }
+  Panel { layout: proof_only(layout), size: layout.size, positions, buttons }
 }
 
 pub inline fn Panel.step(
   edit self,
   payload: [u8],
   word: u64,
-  edit positions: Positions,
+  edit axes: Axes,
   emit: fn(Event),
 ) -> Step {
+  proved require is_word_at(word, payload, 0)
   claim (result is :too_short) == (payload.size < @size)
+  claim if result is :too_short {
+    axes == old axes
+  } else {
+    axes.follows(old axes, @layout, payload)
+  }
+
   claim every button: Button {
     Int(@buttons.holds(button)) == Int((old @buttons).holds(button)) + result.adds(button)
   }
 
   if payload.size < @size { return :too_short }
-  for entry in @positions {
+  spec fields = @layout.axes()
+  for done, entry in @positions {
+    invariant done <= fields.size
+        and axes.history.events == with_moves(old axes.history.events, fields[..done], payload)
+      or not axes.has_table()
+
     position = entry else break
-    positions.update(position.axis, position.read(word), emit)
+    proof word_field_is_exact(fields[done].bits, position.bits, word, payload, 0)
+    axes.move_to(position.axis, position.read(word), emit)
   }
 
   @buttons.step(word)
