@@ -166,6 +166,14 @@ pub inline fn first_word(payload: [u8]) -> u64 {
     | (u64(payload[size - 1]) << (8 * (size - 1)))
 }
 
+pub inline fn word_at(payload: [u8], at: Size) -> u64 {
+  require at + 8 <= payload.size
+  claim every i in 0..8 { u8.wrap(result >> (8 * i)) == payload[at + i] }
+  claim is_word_at(result, payload, at)
+
+  payload.load_le64(at)
+}
+
 pub type Shift = u8 where it < 64
 
 // A field that lies within one word of a payload, and so can be read by two shifts. The first drops

@@ -1,17 +1,18 @@
 // The quick plan for a keyboard that has a bit for each key, in a payload of at least one word.
 
 import ../events { Button }
-import ./bit_field { BitField }
+import ./bit_field { BitField, word_at }
 import ./buttons { ButtonList }
 import ./held { Tally }
-import ./layout { Layout }
-import ./marker { WordMarker }
+import ./layout { Layout, axes_in }
+import ./marker { WordMarker, marker_is_exact }
 import ./strip { Step, Strip }
 
 // That's enough for the modifiers and a whole page of keys.
 const strip_count = 5
 
 pub type Bitmap {
+  pub readonly layout: ProofOnly<Layout>,
   size: u8,
   marker_start: u8,
   marker: WordMarker,
@@ -20,6 +21,8 @@ pub type Bitmap {
 }
   // No word reaches past the end of the payload.
   where marker_start + 8 <= size, every start in starts { start + 8 <= size }
+  claim @size == @layout.size, @layout.axes().is_empty()
+  claim WordMarker.of(@layout, @marker_start) == @marker
 
 pub spec fn Bitmap.holders(self, button: Button) -> Int {
   @strips.count(strip => strip.holds(button))
@@ -32,7 +35,8 @@ pub fn Bitmap.of(layout: Layout) -> Bitmap? {
 
   if layout.size < 8 { return none }
   var starts = [u8(0); strip_count], strips = [Strip(); strip_count], last = 0
-  for extraction in layout.extractions {
+  for done, extraction in layout.extractions {
+    invariant axes_in(layout.extractions[..done]).is_empty()
     invariant every strip in strips { strip.is_at_rest() }
 
     :buttons(first) = extraction.meaning else return none
@@ -59,7 +63,7 @@ pub fn Bitmap.of(layout: Layout) -> Bitmap? {
   }
 
   marker = try WordMarker.of(layout, marker_start)
-  Bitmap { size: layout.size, marker_start, marker, starts, strips }
+  Bitmap { layout: proof_only(layout), size: layout.size, marker_start, marker, starts, strips }
 }
 
 // Returns the start of the last word of the payload that has the field's first bit.
@@ -70,12 +74,15 @@ fn word_start(bits: BitField, size: u8) -> u8 {
 }
 
 pub inline fn Bitmap.step(edit self, payload: [u8]) -> Step {
+  claim result.outcome() == @layout.outcome(payload)
   claim every button: Button {
     @holders(button) == (old self).holders(button) + result.adds(button)
   }
 
   if payload.size < @size { return :too_short }
-  if @marker.is_set(payload.load_le64(@marker_start)) { return :overflow }
+  marker_word = word_at(payload, @marker_start)
+  proof marker_is_exact(@marker, @layout, marker_word, payload, @marker_start)
+  if @marker.is_set(marker_word) { return :overflow }
 
   // Which strip has changed can't be predicted, so it's found without a branch.
   var changed_count = 0, changed = 0

@@ -2,7 +2,7 @@
 
 must not panic
 
-import ../events { Axis, Button, Page }
+import ../events { Axis, Button, Outcome, Page }
 import ./bit_field { BitField, Payload }
 
 pub data KeyRange { page: Page, first: u8, last: u8 }
@@ -25,7 +25,7 @@ pub spec fn axes_in(extractions: [Extraction]) -> [Extraction] {
   extractions.filter(each => each.meaning is :distance(_) | :reversed_distance(_) | :position(_))
 }
 
-pub data OverflowMarker { bits: BitField, value: u8 }
+pub data OverflowMarker { bits: BitField, value: u8 } where not bits.is_signed, not bits.is_inverted
 
 pub type Layout {
   pub readonly id: u8,
@@ -69,8 +69,19 @@ pub inline fn Layout.payload(self, bytes: [u8]) -> Payload? {
   Payload(bytes[..@size])
 }
 
+// What should become of a report with this payload, as FORMAT.md has it.
+pub spec fn Layout.outcome(self, payload: [u8]) -> Outcome {
+  if payload.size < @size { return :too_short }
+  if @is_marked(payload) { :overflow } else { :decoded }
+}
+
+pub spec fn Layout.is_marked(self, payload: [u8]) -> Bool {
+  @marker is some(marker) and marker.bits.number(payload) == marker.value
+}
+
 pub inline fn Layout.is_overflow(self, payload: Payload) -> Bool {
   require payload.bytes.size == @size
+  claim result == @is_marked(payload.bytes)
 
   @marker is some(marker) and marker.bits.read(payload) == marker.value
 }

@@ -2,17 +2,18 @@
 // the payload's first word.
 
 import ../events { Button }
-import ./bit_field { Shift }
+import ./bit_field { Shift, is_word_at }
 import ./buttons { ButtonList, ButtonWord, count_in }
 import ./held { Tally }
-import ./layout { KeyRange, Layout }
-import ./marker { WordMarker }
+import ./layout { KeyRange, Layout, axes_in }
+import ./marker { WordMarker, marker_is_exact }
 import ./strip { Step, Strip }
 
 const low_bits: u64 = 0x0101_0101_0101_0101
 const high_bits: u64 = 0x8080_8080_8080_8080
 
 pub type Slots {
+  pub readonly layout: ProofOnly<Layout>,
   size: u8,
   marker: WordMarker,
   modifiers: Strip,
@@ -23,6 +24,7 @@ pub type Slots {
 }
   // No field lies beyond the end of the payload.
   claim @marker.fits(@size), @modifiers.fits(@size), 64 - @up <= 8 * @size
+  claim @size == @layout.size, WordMarker.of(@layout) == @marker, @layout.axes().is_empty()
   claim @down % 8 == 0, if @last is some(last) { last <= u64.max_value() >> @down }
 
 // The modifiers are one holder, and all of the slots are another.
@@ -53,7 +55,8 @@ pub fn Slots.of(layout: Layout) -> Slots? {
 
   var modifiers = Strip(), range: KeyRange? = none
   var start = 0, end = 0
-  for extraction in layout.extractions {
+  for done, extraction in layout.extractions {
+    invariant axes_in(layout.extractions[..done]).is_empty()
     invariant modifiers.is_at_rest(), (end - start) % 8 == 0
 
     bits = extraction.bits
@@ -69,6 +72,7 @@ pub fn Slots.of(layout: Layout) -> Slots? {
   }
 
   Slots {
+    layout: proof_only(layout),
     size: layout.size,
     marker: try WordMarker.of(layout),
     modifiers,
@@ -79,12 +83,15 @@ pub fn Slots.of(layout: Layout) -> Slots? {
 }
 
 pub inline fn Slots.step(edit self, payload: [u8], word: u64) -> Step {
+  proved require is_word_at(word, payload, 0)
   claim (result is :too_short) == (payload.size < @size)
+  claim result.outcome() == @layout.outcome(payload)
   claim every button: Button {
     @holders(button) == (old self).holders(button) + result.adds(button)
   }
 
   if payload.size < @size { return :too_short }
+  proof marker_is_exact(@marker, @layout, word, payload, 0)
   if @marker.is_set(word) { return :overflow }
   now = @slots(word)
   before = @last else return :several

@@ -139,6 +139,7 @@ pub inline fn Pointer.step(
 ) -> Step {
   proved require is_word_at(word, payload, 0)
   claim (result is :too_short) == (payload.size < @size)
+  claim result.outcome() == @layout.outcome(payload)
   claim if result is :too_short {
     axes == old axes
   } else {
@@ -242,6 +243,7 @@ pub inline fn Panel.step(
 ) -> Step {
   proved require is_word_at(word, payload, 0)
   claim (result is :too_short) == (payload.size < @size)
+  claim result.outcome() == @layout.outcome(payload)
   claim if result is :too_short {
     axes == old axes
   } else {

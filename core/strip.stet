@@ -1,6 +1,6 @@
 // Watches a run of buttons in one word of a payload, by comparing the word with the one before.
 
-import ../events { Button, Page }
+import ../events { Button, Outcome, Page }
 import ./bit_field { BitField }
 import ./buttons { ButtonList, ButtonWord, WordIndex, list_capacity, word_of }
 
@@ -13,6 +13,15 @@ pub type Step =
   | overflow
   | too_short
   | not_quick
+
+pub spec fn Step.outcome(self) -> Outcome? {
+  match self {
+    :unchanged | :pressed(_) | :released(_) | :several => :decoded
+    :overflow => :overflow
+    :too_short => :too_short
+    :not_quick => none
+  }
+}
 
 // How many more holders a button has after this step than before it.
 pub spec fn Step.adds(self, button: Button) -> Int {
@@ -79,6 +88,7 @@ pub fn Strip.add(edit self, first: Button, bits: BitField, at: Size = 0) -> Bool
 pub inline fn Strip.changes(self, word: u64) -> u64 { (word ^ @last) & @mask }
 
 pub inline fn Strip.step(edit self, word: u64) -> Step {
+  claim result.outcome() == :decoded
   claim every button: Button {
     Int(@holds(button)) == Int((old self).holds(button)) + result.adds(button)
   }
