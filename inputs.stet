@@ -7,6 +7,7 @@ import ./core/compiler
 import ./core/decoder { Decoder }
 import ./core/known_quirks as known
 import ./core/listing { QuirkChoice }
+import ./core/placement { is_described }
 import ./device { Device, Identity }
 import ./events { Button, Event, Outcome }
 import ./problems { Problem }
@@ -47,8 +48,20 @@ pub type Driver {
 }
   // A call sends one event for each button that it changes, and none for any other.
   claim every method {
-    if (old @decoder).is_sound() { @decoder.follows(old @decoder) }
+    if (old self).is_sound() { @is_sound() and @decoder.follows(old @decoder) }
   }
+
+// This is true of a new driver, and every call keeps it true.
+internal spec fn Driver.is_sound(self) -> Bool {
+  @decoder.is_sound() and every id: u8 {
+    if @decoder.layout(id) is some(layout) {
+      layout.id == id
+        and is_described(layout, @description)
+        and (@decoder.axes.has_table() or not layout.has_position())
+        and (@has_long_reports or 1 + layout.size <= usual_buffer_size)
+    }
+  }
+}
 
 // Fetches the description of the current Device, and makes its driver.
 pub fn attach(
@@ -77,7 +90,7 @@ pub fn attach(
 pub fn Driver.new(identity: Identity, description: [u8], quirks: [Quirk] = known_quirks) -> Driver {
   claim never panics
   claim terminates
-  claim result.decoder.is_sound(), every button: Button { not result.is_held(button) }
+  claim result.is_sound(), every button: Button { not result.is_held(button) }
 
   // The winning quirk is applied whole. If it doesn't fit, or none matches, nothing is changed.
   claim every at, quirk in quirks {
@@ -145,6 +158,9 @@ inline fn Driver.poll_into(edit self, edit buffer: [u8], emit: fn(Event)) -> Out
 // Calls `emit` with a report's movements, then its releases, and then its presses. The report
 // starts with its id.
 pub inline fn Driver.decode(edit self, report: [u8], emit: fn(Event)) -> Outcome {
+  // Only the report's size and its marker decide the outcome, and its movements are its fields'.
+  claim @decoder.has_decoded(old @decoder, report, result)
+
   @decoder.decode(report, emit)
 }
 

@@ -24,6 +24,12 @@ pub fn poll_any_device(edit driver: Driver) -> Outcome? {
 
 // An overflow report, like a refused one, neither releases nor presses a button.
 pub fn watch_buttons(edit driver: Driver, report: [u8], edit saw_button: Bool) -> Outcome {
+  claim if report.first() is some(id)
+      and (old driver).decoder.layout(id) is some(layout)
+      and layout.is_marked(report[1..]) {
+    result is not :decoded
+  }
+
   claim if result is not :decoded { not saw_button }
   claim if result is not :decoded {
     every button: Button { driver.is_held(button) == (old driver).is_held(button) }
@@ -61,18 +67,30 @@ pub fn unplug_events(edit driver: Driver) -> List<Event> {
   events
 }
 
-// Driver's claims speak of its history. `emit` gets just the presses and releases that are in it.
-pub fn decode_buttons(edit driver: Driver, report: [u8]) -> List<Event> {
-  claim button_history(driver) == button_history(old driver) + result
+// Driver's claims speak of its histories. `emit` gets just the events that are added to them.
+pub fn decode_events(edit driver: Driver, report: [u8]) -> Seen {
+  claim result.is_added(old driver, driver)
 
-  var events = List<Event>()
+  var seen = Seen {}
   _ = driver.decode(report, event => {
-    invariant button_history(driver) == button_history(old driver) + events
+    invariant seen.is_added(old driver, driver)
 
-    if event is :pressed(_) | :released(_) { events.push(event) }
+    seen.add(event)
   })
 
-  events
+  seen
+}
+
+pub type Seen { buttons: List<Event> = [], moves: List<Event> = [] }
+
+fn Seen.add(edit self, event: Event) {
+  if event is :pressed(_) | :released(_) { @buttons.push(event) } else { @moves.push(event) }
+}
+
+spec fn Seen.is_added(self, before: Driver, after: Driver) -> Bool {
+  button_history(after) == button_history(before) + @buttons
+    and move_history(after) == move_history(before) + @moves
 }
 
 spec fn button_history(driver: Driver) -> [Event] { driver.decoder.held.history.events }
+spec fn move_history(driver: Driver) -> [Event] { driver.decoder.axes.history.events }

@@ -29,6 +29,7 @@ pub spec fn Bitmap.holders(self, button: Button) -> Int {
 }
 
 pub fn Bitmap.of(layout: Layout) -> Bitmap? {
+  claim if result is some(plan) { plan.layout == layout }
   claim if result is some(plan) {
     every button: Button { plan.holders(button) == 0 }
   }

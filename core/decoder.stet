@@ -4,10 +4,10 @@
 
 import ../events { Button, Event, Outcome }
 import ./bit_field { first_word }
-import ./general { press_each, run_extractions }
+import ./general { cutting_changes_nothing, press_each, run_extractions }
 import ./buttons { ButtonList, ButtonSet, ButtonWord, count_in, word_of }
 import ./held { Held }
-import ./layout { Layout }
+import ./layout { Layout, have_distinct_ids, layout_for }
 import ./plans { Plans }
 import ./axes { Axes }
 import ./strip { Strip }
@@ -15,9 +15,13 @@ import ./strip { Strip }
 pub type Decoder {
   plans: Plans,
   pub readonly held: Held = Held(),
-  axes: Axes,
+  pub readonly axes: Axes,
   pub readonly is_unplugged: Bool = false,
 }
+  claim every method {
+    @plans.has_layouts_of(old @plans) and @axes.has_table() == (old @axes).has_table()
+  }
+
   // A call sends one event for each button that it changes, and none for any other.
   claim every method {
     if (old self).is_sound() { @follows(old self) }
@@ -35,7 +39,30 @@ pub spec fn Decoder.follows(self, before: Decoder) -> Bool {
   @is_sound() and every button: Button { @held.tells_change(before.held, button) }
 }
 
+pub spec fn Decoder.layout(self, id: u8) -> Layout? { @plans.plan(id).layout() }
+
+// Says that a report has had the outcome and the movements that its layout calls for.
+pub spec fn Decoder.has_decoded(self, before: Decoder, report: [u8], outcome: Outcome) -> Bool {
+  if before.is_unplugged { return outcome is :unplugged and @axes == before.axes }
+  id = report.first() else return outcome is :too_short and @axes == before.axes
+  @has_decoded_payload(before, id, report[1..], outcome)
+}
+
+spec fn Decoder.has_decoded_payload(
+  self,
+  before: Decoder,
+  id: u8,
+  payload: [u8],
+  outcome: Outcome,
+) -> Bool {
+  layout = before.layout(id) else return outcome is :unknown_id and @axes == before.axes
+  outcome == layout.outcome(payload) and @axes.follows(before.axes, layout, payload)
+}
+
 pub fn Decoder.new(take layouts: List<Layout>) -> Decoder {
+  proved require have_distinct_ids(layouts)
+  claim every id: u8 { result.layout(id) == layout_for(layouts, id) }
+  claim result.axes.has_table() or every layout in layouts { not layout.has_position() }
   claim result.is_sound(), every button: Button { not result.is_held(button) }
 
   Decoder { axes: Axes(layouts), plans: Plans(layouts) }
@@ -44,6 +71,8 @@ pub fn Decoder.new(take layouts: List<Layout>) -> Decoder {
 pub fn Decoder.is_held(self, button: Button) -> Bool { @held.has(button) }
 
 pub inline fn Decoder.decode(edit self, report: [u8], emit: fn(Event)) -> Outcome {
+  claim @has_decoded(old self, report, result)
+
   if @is_unplugged { return :unplugged }
   id = report.first() else return :too_short
   payload = report[1..]
@@ -66,7 +95,8 @@ pub fn Decoder.unplug(edit self, emit: fn(Event)) {
 }
 
 fn Decoder.change_several(edit self, id: u8, payload: [u8], emit: fn(Event)) {
-  proved require not @is_unplugged, @plans.get(id) is not some(:general(_))
+  proved require not @is_unplugged, @plans.plan(id) is not :general(_)
+  claim @axes == old @axes
 
   edit plan = @plans.get(id) else return  // The step has just found it.
   spec was = plan
@@ -97,10 +127,13 @@ fn Decoder.change_several(edit self, id: u8, payload: [u8], emit: fn(Event)) {
 }
 
 fn Decoder.decode_generally(edit self, id: u8, bytes: [u8], emit: fn(Event)) -> Outcome {
-  proved require not @is_unplugged
+  proved require not @is_unplugged, @plans.plan(id) is :general(_) | :unknown
+  claim @has_decoded_payload(old self, id, bytes, result)
 
   some(:general(general)) = edit @plans.get(id) else return :unknown_id
   payload = general.layout.payload(bytes) else return :too_short
+  prove (old self).layout(id) == general.layout
+  proof cutting_changes_nothing(general.layout, bytes, @axes.history.events)
   now = run_extractions(general.layout, payload, edit @axes, emit)
   if general.layout.is_overflow(payload) { return :overflow }
   var lifted = ButtonSet()

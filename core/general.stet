@@ -1,7 +1,7 @@
 // Decodes any kind of report, by running its layout's extractions one by one.
 
 import ../events { Button, Event }
-import ./bit_field { Payload }
+import ./bit_field { Payload, extra_bytes_are_ignored }
 import ./buttons { ButtonSet, ButtonWord }
 import ./held { Held }
 import ./layout { Extraction, KeyRange, Layout, any_shows, axes_in }
@@ -107,5 +107,28 @@ proof fn reading_shows(extraction: Extraction, payload: Payload) {
 
   claim if extraction.meaning is not :buttons(_) | :key(_) {
     every button: Button { not extraction.shows(payload.bytes, button) }
+  }
+}
+
+// The general plan cuts off a report's extra bytes, which changes nothing that its layout finds.
+pub proof fn cutting_changes_nothing(layout: Layout, bytes: [u8], events: [Event]) {
+  spec cut = bytes[..layout.size]
+
+  require layout.size <= bytes.size
+
+  claim layout.is_marked(cut) == layout.is_marked(bytes)
+  claim with_moves(events, layout.axes(), cut) == with_moves(events, layout.axes(), bytes)
+
+  if layout.marker is some(marker) { extra_bytes_are_ignored(marker.bits, bytes, layout.size) }
+  same_moves(layout.axes(), bytes, layout.size, events)
+}
+
+proof fn same_moves(axes: [Extraction], bytes: [u8], size: Size, events: [Event]) {
+  require size <= bytes.size, every axis in axes { axis.bits.fits(size) }
+  claim with_moves(events, axes, bytes[..size]) == with_moves(events, axes, bytes)
+
+  if axes.last() is some(last) {
+    extra_bytes_are_ignored(last.bits, bytes, size)
+    same_moves(axes[..axes.size - 1], bytes, size, events)
   }
 }

@@ -111,3 +111,14 @@ pub spec fn have_distinct_ids(layouts: [Layout]) -> Bool {
     every i in 0..j { layouts[i].id != later.id }
   }
 }
+
+pub spec fn layout_for(layouts: [Layout], id: u8) -> Layout? {
+  claim if result is some(layout) {
+    layout.id == id and layouts.has(layout)
+  } else {
+    every layout in layouts { layout.id != id }
+  }
+
+  last = try layouts.last()
+  if last.id == id { last } else { layout_for(layouts[..layouts.size - 1], id) }
+}

@@ -6,7 +6,7 @@ import ./bitmap { Bitmap }
 import ./general { General }
 import ./buttons { ButtonList, ButtonSet, ButtonWord }
 import ./held { Tally }
-import ./layout { Layout }
+import ./layout { Layout, have_distinct_ids, layout_for }
 import ./axes { Axes }
 import ./slots { Slots }
 import ./small { Panel, Pointer }
@@ -38,7 +38,30 @@ pub spec fn Plan.holders(self, button: Button) -> Int {
   }
 }
 
+pub spec fn Plan.layout(self) -> Layout? {
+  opaque
+
+  match self {
+    :pointer(pointer) => pointer.layout
+    :panel(panel) => panel.layout
+    :slots(slots) => slots.layout
+    :bitmap(bitmap) => bitmap.layout
+    :general(general) => general.layout
+    :unknown => none
+  }
+}
+
+// Says that a step has the outcome and the movements that the plan's layout calls for, or else has
+// left the whole report to the general plan.
+pub spec fn Plan.calls_for(self, payload: [u8], step: Step, before: Axes, after: Axes) -> Bool {
+  if self is :general(_) | :unknown { return step is :not_quick and after == before }
+  @layout() is some(layout)
+    and step.outcome() == layout.outcome(payload)
+    and after.follows(before, layout, payload)
+}
+
 fn Plan.new(take layout: Layout) -> Plan {
+  claim result.layout() == layout
   claim every button: Button { result.holders(button) == 0 }
 
   if Panel.of(layout) is some(panel) { return :panel(panel) }
@@ -55,7 +78,8 @@ inline fn Plan.step(edit self, payload: [u8], word: u64, edit axes: Axes, emit: 
     @holders(button) == (old self).holders(button) + result.adds(button)
   }
 
-  claim if result is :several { self is not :general(_) }
+  claim @layout() == (old self).layout(), (self is :general(_)) == (old self is :general(_))
+  claim (old self).calls_for(payload, result, old axes, axes)
 
   // The commonest come first, since these tests are what a report's time mostly goes on.
   if edit self is :pointer(pointer) { return pointer.step(payload, word, edit axes, emit) }
@@ -80,7 +104,7 @@ pub fn Plan.only_strip(self) -> Strip? {
 
 // Has a quick plan remember all of a report's buttons, after its step found several changes.
 pub fn Plan.store(edit self, payload: [u8]) {
-  claim (self is :general(_)) == (old self is :general(_))
+  claim @layout() == (old self).layout(), (self is :general(_)) == (old self is :general(_))
   claim if (old self).only_strip() is some(strip) {
     every button: Button {
       @holders(button) == Int(strip.shows(first_word(payload), button))
@@ -130,6 +154,12 @@ pub type Plans {
 // that's past the end.
 type FarPlans { plans: List<Plan> = [], index_by_id: [u8; 256] = [255; 256] }
 
+pub spec fn Plans.plan(self, id: u8) -> Plan { @get(id) else :unknown }
+
+pub spec fn Plans.has_layouts_of(self, before: Plans) -> Bool {
+  every id: u8 { @plan(id).layout() == before.plan(id).layout() }
+}
+
 pub spec fn Plans.holders(self, button: Button) -> Int {
   claim result >= 0
 
@@ -143,10 +173,30 @@ spec fn holders_in(plans: [Plan], button: Button) -> Int {
 }
 
 pub fn Plans.new(take layouts: List<Layout>) -> Plans {
+  proved require have_distinct_ids(layouts)
+  claim every id: u8 { result.plan(id).layout() == layout_for(layouts, id) }
   claim every button: Button { result.holders(button) == 0 }
 
   var plans = Plans {}, far = FarPlans {}
-  for layout in take layouts {
+  proof pigeonhole_in_range(layouts, layout => Int(layout.id), 0, 256)
+  for done, layout in take layouts {
+    invariant plans.far is none, far.plans.size < max(done, 1)
+    invariant done > 0 or every plan in plans.near { plan is :unknown }
+    invariant every id: u8 {
+      (place, index) = (id % near_count, far.index_by_id[id])
+      index == 255 or (index < far.plans.size and plans.near[place] is not :unknown)
+    }
+
+    invariant every id: u8 {
+      plan = if plans.near_ids[id % near_count] == id {
+        plans.near[id % near_count]
+      } else {
+        far.plans.get(far.index_by_id[id]) else :unknown
+      }
+
+      plan.layout() == layout_for((old layouts)[..done], id)
+    }
+
     invariant every button: Button {
       holders_in(plans.near, button) == 0 and holders_in(far.plans, button) == 0
     }
@@ -173,7 +223,9 @@ pub inline fn Plans.step(
   edit axes: Axes,
   emit: fn(Event),
 ) -> Step {
-  claim if result is :several { @get(id) is not some(:general(_)) }
+  claim (old self).plan(id).calls_for(payload, result, old axes, axes)
+  claim @has_layouts_of(old self)
+  claim (@plan(id) is :general(_)) == ((old self).plan(id) is :general(_))
   claim every button: Button {
     @holders(button) == (old self).holders(button) + result.adds(button)
   }
@@ -186,7 +238,9 @@ pub inline fn Plans.step(
 
 // This is apart so that callers, who have `step` inlined, only get one copy of the quick plans.
 fn Plans.step_far(edit self, id: u8, payload: [u8], edit axes: Axes, emit: fn(Event)) -> Step {
-  claim if result is :several { @get(id) is not some(:general(_)) }
+  claim (old self).plan(id).calls_for(payload, result, old axes, axes)
+  claim @has_layouts_of(old self)
+  claim (@plan(id) is :general(_)) == ((old self).plan(id) is :general(_))
   claim every button: Button {
     @holders(button) == (old self).holders(button) + result.adds(button)
   }

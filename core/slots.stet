@@ -49,6 +49,7 @@ spec fn byte_at(word: u64, i: Int) -> u8 {
 }
 
 pub fn Slots.of(layout: Layout) -> Slots? {
+  claim if result is some(plan) { plan.layout == layout }
   claim if result is some(plan) {
     every button: Button { plan.holders(button) == 0 }
   }

@@ -90,7 +90,7 @@ spec fn Position.stands_for(self, field: Extraction) -> Bool {
 }
 
 pub fn Pointer.of(layout: Layout) -> Pointer? {
-  claim if result is some(plan) { plan.buttons.is_at_rest() }
+  claim if result is some(plan) { plan.layout == layout and plan.buttons.is_at_rest() }
 
   if layout.marker is not none { return none }
   spare = Distance { axis: :x, bits: WordField { up: 0, down: 63 }, sign: 0 }
@@ -140,11 +140,7 @@ pub inline fn Pointer.step(
   proved require is_word_at(word, payload, 0)
   claim (result is :too_short) == (payload.size < @size)
   claim result.outcome() == @layout.outcome(payload)
-  claim if result is :too_short {
-    axes == old axes
-  } else {
-    axes.follows(old axes, @layout, payload)
-  }
+  claim axes.follows(old axes, @layout, payload)
 
   claim every button: Button {
     Int(@buttons.holds(button)) == Int((old @buttons).holds(button)) + result.adds(button)
@@ -203,7 +199,7 @@ proof fn distances_are_moves(pointer: Pointer, events: [Event], word: u64, paylo
 }
 
 pub fn Panel.of(layout: Layout) -> Panel? {
-  claim if result is some(plan) { plan.buttons.is_at_rest() }
+  claim if result is some(plan) { plan.layout == layout and plan.buttons.is_at_rest() }
 
   if layout.marker is not none { return none }
   var positions: [Position?; max_positions] = [none; max_positions]
@@ -244,11 +240,7 @@ pub inline fn Panel.step(
   proved require is_word_at(word, payload, 0)
   claim (result is :too_short) == (payload.size < @size)
   claim result.outcome() == @layout.outcome(payload)
-  claim if result is :too_short {
-    axes == old axes
-  } else {
-    axes.follows(old axes, @layout, payload)
-  }
+  claim axes.follows(old axes, @layout, payload)
 
   claim every button: Button {
     Int(@buttons.holds(button)) == Int((old @buttons).holds(button)) + result.adds(button)
