@@ -1,6 +1,8 @@
 // Laws about the driver's calls, which the package's users can't import. They're stated here, and
 // not on the calls themselves, so that a user's own `emit` is free to allocate or panic.
 
+import ./core/decoder { Decoder }
+import ./device { Device }
 import ./events { Button, Event, Outcome }
 import ./inputs { Driver }
 
@@ -18,6 +20,34 @@ pub fn decode_and_unplug(edit driver: Driver, report: [u8]) -> Event? {
 
 pub fn poll_any_device(edit driver: Driver) -> Outcome? {
   claim never panics
+  claim Device.read_report.calls.size == Int(not (old driver).decoder.is_unplugged)
+
+  // The buffer has room for every report that the device describes.
+  claim before Device.read_report(buffer) {
+    every id: u8 {
+      if (old driver).is_sound() and (old driver).decoder.layout(id) is some(layout) {
+        1 + layout.size <= buffer.size
+      }
+    }
+  }
+
+  // What's decoded is just the bytes that arrived, or as many as fit.
+  claim before Decoder.decode(_, report, _) {
+    any Device.read_report(buffer) returned :received(size) {
+      report == buffer[..min(size, buffer.size)]
+    }
+  }
+
+  // Each report is decoded once, and a device that has gone is unplugged.
+  claim Decoder.decode.calls.size <= 1
+  claim after Device.read_report returned :received(_) {
+    any Decoder.decode returned outcome { result == outcome }
+  }
+
+  claim if Device.read_report returned :idle { result is none and driver == old driver }
+  claim if Device.read_report returned :unplugged {
+    result == :unplugged and every button: Button { not driver.is_held(button) }
+  }
 
   driver.poll(_ => {})
 }
@@ -73,6 +103,19 @@ pub fn decode_events(edit driver: Driver, report: [u8]) -> Seen {
 
   var seen = Seen {}
   _ = driver.decode(report, event => {
+    invariant seen.is_added(old driver, driver)
+
+    seen.add(event)
+  })
+
+  seen
+}
+
+pub fn poll_events(edit driver: Driver) -> Seen {
+  claim result.is_added(old driver, driver)
+
+  var seen = Seen {}
+  _ = driver.poll(event => {
     invariant seen.is_added(old driver, driver)
 
     seen.add(event)
