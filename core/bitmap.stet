@@ -4,9 +4,9 @@ import ../events { Button }
 import ./bit_field { BitField, word_at }
 import ./buttons { ButtonList }
 import ./held { Tally }
-import ./layout { Layout, axes_in }
+import ./layout { Layout, any_shows, axes_in, run_shows }
 import ./marker { WordMarker, marker_is_exact }
-import ./strip { Step, Strip }
+import ./strip { Step, Strip, word_shows }
 
 // That's enough for the modifiers and a whole page of keys.
 const strip_count = 5
@@ -23,6 +23,20 @@ pub type Bitmap {
   where marker_start + 8 <= size, every start in starts { start + 8 <= size }
   claim @size == @layout.size, @layout.axes().is_empty()
   claim WordMarker.of(@layout, @marker_start) == @marker
+  claim every payload: List<u8> {
+    every button: Button {
+      any_finds(@strips, @starts, payload, button) == @layout.shows(payload, button)
+    }
+  }
+
+spec fn any_finds(
+  strips: [Strip; strip_count],
+  starts: [u8; strip_count],
+  payload: [u8],
+  button: Button,
+) -> Bool {
+  any i in 0..strip_count { strips[i].finds(payload, starts[i], button) }
+}
 
 pub spec fn Bitmap.holders(self, button: Button) -> Int {
   @strips.count(strip => strip.holds(button))
@@ -38,6 +52,14 @@ pub fn Bitmap.of(layout: Layout) -> Bitmap? {
   var starts = [u8(0); strip_count], strips = [Strip(); strip_count], last = 0
   for done, extraction in layout.extractions {
     invariant axes_in(layout.extractions[..done]).is_empty()
+    invariant every later in last + 1..strip_count { strips[later].is_empty() }
+    invariant every payload: List<u8> {
+      every button: Button {
+        any_finds(strips, starts, payload, button)
+          == any_shows(layout.extractions[..done], payload, button)
+      }
+    }
+
     invariant every strip in strips { strip.is_at_rest() }
 
     :buttons(first) = extraction.meaning else return none
@@ -45,6 +67,15 @@ pub fn Bitmap.of(layout: Layout) -> Bitmap? {
 
     // The run doesn't fit whole, so it fills this strip a button at a time, and then the next.
     for i in 0..extraction.bits.width {
+      invariant every later in last + 1..strip_count { strips[later].is_empty() }
+      invariant every payload: List<u8> {
+        every each: Button {
+          is_added = each.code < first.code + i and run_shows(first, extraction.bits, payload, each)
+          any_finds(strips, starts, payload, each)
+            == (is_added or any_shows(layout.extractions[..done], payload, each))
+        }
+      }
+
       invariant every strip in strips { strip.is_at_rest() }
 
       button = Button { ..first, code: u8(first.code + i) }
@@ -76,6 +107,10 @@ fn word_start(bits: BitField, size: u8) -> u8 {
 
 pub inline fn Bitmap.step(edit self, payload: [u8]) -> Step {
   claim result.outcome() == @layout.outcome(payload)
+  claim if result.is_remembered() {
+    every button: Button { (@holders(button) > 0) == @layout.shows(payload, button) }
+  }
+
   claim every button: Button {
     @holders(button) == (old self).holders(button) + result.adds(button)
   }
@@ -84,22 +119,53 @@ pub inline fn Bitmap.step(edit self, payload: [u8]) -> Step {
   marker_word = word_at(payload, @marker_start)
   proof marker_is_exact(@marker, @layout, marker_word, payload, @marker_start)
   if @marker.is_set(marker_word) { return :overflow }
+  proof strips_show(self, payload)
 
   // Which strip has changed can't be predicted, so it's found without a branch.
   var changed_count = 0, changed = 0
   for i in 0..strip_count {
-    has_changed = @strips[i].changes(payload.load_le64(@starts[i])) != 0
+    invariant every j in 0..i {
+      changed_count > 1
+        or (changed_count == 1 and j == changed)
+        or @strips[j].changes(word_at(payload, @starts[j])) == 0
+    }
+
+    has_changed = @strips[i].changes(word_at(payload, @starts[i])) != 0
     changed_count += Int(has_changed)
     changed = if has_changed { i } else { changed }
   }
 
   if changed_count > 1 { return :several }
-  @strips[changed].step(payload.load_le64(@starts[changed]))
+  step = @strips[changed].step(word_at(payload, @starts[changed]))
+  prove if step.is_remembered() { @has_stored(old self, payload) }
+  step
 }
 
 pub fn Bitmap.store(edit self, payload: [u8]) {
+  claim if payload.size >= @size {
+    every button: Button { (@holders(button) > 0) == @layout.shows(payload, button) }
+  }
+
   if payload.size < @size { return }  // The step has already refused such a report.
-  for i in 0..strip_count { @strips[i].store(payload.load_le64(@starts[i])) }
+  proof strips_show(self, payload)
+  for i in 0..strip_count {
+    invariant every j in 0..strip_count { @strips[j].is_like((old @strips)[j]) }
+    invariant every j in 0..i {
+      every button: Button {
+        @strips[j].holds(button) == (old @strips)[j].shows(word_at(payload, @starts[j]), button)
+      }
+    }
+
+    @strips[i].store(word_at(payload, @starts[i]))
+  }
+}
+
+spec fn Bitmap.has_stored(self, before: Bitmap, payload: [u8]) -> Bool {
+  payload.size >= before.size and every i in 0..strip_count {
+    every button: Button {
+      @strips[i].holds(button) == before.strips[i].shows(word_at(payload, before.starts[i]), button)
+    }
+  }
 }
 
 pub inline fn Bitmap.list_down(self, edit list: ButtonList) {
@@ -127,5 +193,24 @@ pub inline fn Bitmap.add_to(self, edit tally: Tally) {
     }
 
     tally.add(strip.down_in(tally.lifted.index))
+  }
+}
+
+// The buttons that the strips find in their words are the ones that the layout shows.
+proof fn strips_show(plan: Bitmap, payload: [u8]) {
+  require payload.size >= plan.size
+  claim every button: Button {
+    plan.layout.shows(payload, button) == any i in 0..strip_count {
+      plan.strips[i].shows(word_at(payload, plan.starts[i]), button)
+    }
+  }
+
+  prove every i in 0..strip_count {
+    every button: Button {
+      plan.strips[i].shows(word_at(payload, plan.starts[i]), button)
+        == plan.strips[i].finds(payload, plan.starts[i], button)
+    }
+  } by {
+    word_shows(plan.strips[i], word_at(payload, plan.starts[i]), payload, plan.starts[i])
   }
 }

@@ -7,6 +7,10 @@ import ./bit_field { BitField, Payload }
 
 pub data KeyRange { page: Page, first: u8, last: u8 }
 
+pub spec fn KeyRange.has(self, button: Button) -> Bool {
+  button.page == @page and @first <= button.code <= @last
+}
+
 pub type Meaning =
   | buttons(Button)  // A bit for each code from this one up, never crossing a multiple of 32.
   | key(KeyRange)
@@ -59,6 +63,10 @@ pub fn Layout.add(edit self, extraction: Extraction) {
   @extractions.push(extraction)
 }
 
+pub spec fn Layout.shows(self, payload: [u8], button: Button) -> Bool {
+  any_shows(@extractions, payload, button)
+}
+
 pub spec fn Layout.axes(self) -> [Extraction] { axes_in(@extractions) }
 
 pub fn Layout.has_position(self) -> Bool { @extractions.any(each => each.meaning is :position(_)) }
@@ -95,15 +103,15 @@ pub spec fn Extraction.shows(self, payload: [u8], button: Button) -> Bool {
   opaque
 
   match @meaning {
-    :buttons(first) => {
-      i = button.code - first.code
-      button.page == first.page and 0 <= i < @bits.width and @bits.bit(payload, i)
-    }
-    :key(range) => button.page == range.page
-      and range.first <= button.code <= range.last
-      and @bits.number(payload) == button.code
+    :buttons(first) => run_shows(first, @bits, payload, button)
+    :key(range) => range.has(button) and @bits.number(payload) == button.code
     :distance(_) | :reversed_distance(_) | :position(_) => false
   }
+}
+
+pub spec fn run_shows(first: Button, bits: BitField, payload: [u8], button: Button) -> Bool {
+  i = button.code - first.code
+  button.page == first.page and 0 <= i < bits.width and bits.bit(payload, i)
 }
 
 pub spec fn have_distinct_ids(layouts: [Layout]) -> Bool {

@@ -111,11 +111,10 @@ pub fn Plan.store(edit self, payload: [u8]) {
     }
   }
 
-  word = first_word(payload)
   match edit self {
-    :pointer(pointer) => pointer.store(word)
-    :panel(panel) => panel.store(word)
-    :slots(slots) => slots.store(word)
+    :pointer(pointer) => pointer.store(payload)
+    :panel(panel) => panel.store(payload)
+    :slots(slots) => slots.store(payload)
     :bitmap(bitmap) => bitmap.store(payload)
     :general(_) | :unknown => {}
   }

@@ -1,13 +1,14 @@
 // The quick plan for a keyboard that lists its keys in slots of 8 bits, after any modifiers, all in
 // the payload's first word.
 
+import lemmas
 import ../events { Button }
-import ./bit_field { Shift, is_word_at }
+import ./bit_field { BitField, Shift, WordField, first_word, is_word_at, word_field_is_exact }
 import ./buttons { ButtonList, ButtonWord, count_in }
 import ./held { Tally }
-import ./layout { KeyRange, Layout, axes_in }
+import ./layout { Extraction, KeyRange, Layout, any_shows, axes_in }
 import ./marker { WordMarker, marker_is_exact }
-import ./strip { Step, Strip }
+import ./strip { Step, Strip, word_shows }
 
 const low_bits: u64 = 0x0101_0101_0101_0101
 const high_bits: u64 = 0x8080_8080_8080_8080
@@ -25,7 +26,36 @@ pub type Slots {
   // No field lies beyond the end of the payload.
   claim @marker.fits(@size), @modifiers.fits(@size), 64 - @up <= 8 * @size
   claim @size == @layout.size, WordMarker.of(@layout) == @marker, @layout.axes().is_empty()
+  claim @up <= @down, stand_for(@modifiers, @range, @down - @up, 64 - @up, @layout.extractions)
   claim @down % 8 == 0, if @last is some(last) { last <= u64.max_value() >> @down }
+
+// Says that some modifiers, and the slots between two bits, have just these extractions' buttons.
+spec fn stand_for(
+  modifiers: Strip,
+  range: KeyRange?,
+  start: Int,
+  end: Int,
+  extractions: [Extraction],
+) -> Bool {
+  every payload: List<u8> {
+    every button: Button {
+      is_listed = range is some(keys)
+        and keys.has(button)
+        and any_slot_has(payload, start, (end - start) / 8, button.code)
+      (modifiers.finds(payload, 0, button) or is_listed) == any_shows(extractions, payload, button)
+    }
+  }
+}
+
+spec fn any_slot_has(payload: [u8], start: Int, count: Int, code: u8) -> Bool {
+  if count <= 0 { return false }
+  slot_at(start + 8 * (count - 1)).number(payload) == code
+    or any_slot_has(payload, start, count - 1, code)
+}
+
+spec fn slot_at(bit: Int) -> BitField {
+  BitField { offset: u16(max(0, min(bit, 0xffff))), width: 8 }
+}
 
 // The modifiers are one holder, and all of the slots are another.
 pub spec fn Slots.holders(self, button: Button) -> Int {
@@ -33,9 +63,7 @@ pub spec fn Slots.holders(self, button: Button) -> Int {
 }
 
 spec fn Slots.shows(self, slots: u64, button: Button) -> Bool {
-  button.page == @range.page
-    and @range.first <= button.code <= @range.last
-    and has_byte(slots, 8 - @down / 8, button.code)
+  @range.has(button) and has_byte(slots, 8 - @down / 8, button.code)
 }
 
 spec fn has_byte(word: u64, count: Int, byte: u8) -> Bool {
@@ -58,6 +86,7 @@ pub fn Slots.of(layout: Layout) -> Slots? {
   var start = 0, end = 0
   for done, extraction in layout.extractions {
     invariant axes_in(layout.extractions[..done]).is_empty()
+    invariant stand_for(modifiers, range, start, end, layout.extractions[..done]), 0 <= start <= end
     invariant modifiers.is_at_rest(), (end - start) % 8 == 0
 
     bits = extraction.bits
@@ -87,6 +116,10 @@ pub inline fn Slots.step(edit self, payload: [u8], word: u64) -> Step {
   proved require is_word_at(word, payload, 0)
   claim (result is :too_short) == (payload.size < @size)
   claim result.outcome() == @layout.outcome(payload)
+  claim if result.is_remembered() {
+    every button: Button { (@holders(button) > 0) == @layout.shows(payload, button) }
+  }
+
   claim every button: Button {
     @holders(button) == (old self).holders(button) + result.adds(button)
   }
@@ -94,6 +127,7 @@ pub inline fn Slots.step(edit self, payload: [u8], word: u64) -> Step {
   if payload.size < @size { return :too_short }
   proof marker_is_exact(@marker, @layout, word, payload, 0)
   if @marker.is_set(word) { return :overflow }
+  proof slots_show(self, word, payload)
   now = @slots(word)
   before = @last else return :several
   changes = now ^ before
@@ -118,7 +152,11 @@ pub inline fn Slots.step(edit self, payload: [u8], word: u64) -> Step {
   if is_released { :released(@key(gone)) } else { :unchanged }
 }
 
-pub fn Slots.store(edit self, word: u64) {
+pub fn Slots.store(edit self, payload: [u8]) {
+  claim every button: Button { (@holders(button) > 0) == @layout.shows(payload, button) }
+
+  word = first_word(payload)
+  proof slots_show(self, word, payload)
   @modifiers.store(word)
   @last = @slots(word)
 }
@@ -196,5 +234,53 @@ proof fn one_slot_changes(before: u64, now: u64, count: Int, slot: Int) {
 
     prove every i in 1..8 { i <= slot or byte_at(now, i - 1) == byte_at(before, i) }
     prove byte_at(now, count - 1) == 0 by { cases slot, count }
+  }
+}
+
+// The buttons that the plan finds in a payload's first word are the ones that its layout shows.
+proof fn slots_show(plan: Slots, word: u64, payload: [u8]) {
+  require is_word_at(word, payload, 0)
+  claim every button: Button {
+    (plan.modifiers.shows(word, button) or plan.shows(plan.slots(word), button))
+      == plan.layout.shows(payload, button)
+  }
+
+  word_shows(plan.modifiers, word, payload, 0)
+  first_slots_show(plan, word, payload, 8 - plan.down / 8)
+}
+
+proof fn first_slots_show(plan: Slots, word: u64, payload: [u8], count: Int) {
+  spec start = plan.down - plan.up
+
+  require is_word_at(word, payload, 0), 0 <= count <= 8 - plan.down / 8
+
+  claim every code: u8 {
+    has_byte(plan.slots(word), count, code) == any_slot_has(payload, start, count, code)
+  }
+
+  if count > 0 {
+    first_slots_show(plan, word, payload, count - 1)
+    cut = WordField { up: u8(64 - start - 8 * count), down: 56 }
+    word_field_is_exact(slot_at(start + 8 * (count - 1)), cut, word, payload, 0)
+    slot_bits(word, plan.up, plan.down, count - 1)
+    lemmas.same_bits_are_equal(u64.wrap(cut.unsigned(word)), byte_at(plan.slots(word), count - 1))
+  }
+}
+
+proof fn slot_bits(word: u64, up: Shift, down: Shift, slot: Int) {
+  spec slots = (word <<% up) >> down
+
+  require up <= down, 0 <= 8 * slot <= 56 - down
+
+  claim every i in 0..64 {
+    has_bit(byte_at(slots, slot), i) == (i < 8 and has_bit(word, down - up + 8 * slot + i))
+  }
+
+  prove every i in 0..64 {
+    has_bit(slots, i) == (i < 64 - down and has_bit(word, down - up + i))
+  } by bits
+
+  prove every i in 0..64 {
+    has_bit(byte_at(slots, slot), i) == (i < 8 and has_bit(slots, 8 * slot + i))
   }
 }

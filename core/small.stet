@@ -2,10 +2,10 @@
 // buttons and no overflow marker.
 
 import ../events { Axis, Button, Event }
-import ./bit_field { Shift, WordField, is_word_at, word_field_is_exact }
+import ./bit_field { Shift, WordField, first_word, is_word_at, word_field_is_exact }
 import ./layout { Extraction, Layout, axes_in }
 import ./axes { Axes, with_distance, with_moves }
-import ./strip { Step, Strip }
+import ./strip { Step, Strip, word_shows }
 
 const max_distances = 4
 const max_positions = 3
@@ -26,6 +26,7 @@ pub type Pointer {
   claim @buttons.fits(@size), every each in @distances { each.sign == 0 or each.bits.fits(@size) }
 
   claim @size == @layout.size, @layout.marker is none, are_distances(@distances, @layout.axes())
+  claim @buttons.stands_for(@layout.extractions)
   claim every i in 2..max_distances {
     @distances[i].sign == 0 or is_within(@distances[i].bits, @wheels_up, @wheels_down)
   }
@@ -70,6 +71,7 @@ pub type Panel {
     if entry is some(position) { position.bits.fits(@size) }
   }
   claim @size == @layout.size, @layout.marker is none, are_positions(@positions, @layout.axes())
+  claim @buttons.stands_for(@layout.extractions)
 
 data Position { axis: Axis, bits: WordField, is_signed: Bool, is_inverted: Bool }
 
@@ -98,6 +100,7 @@ pub fn Pointer.of(layout: Layout) -> Pointer? {
   for done, extraction in layout.extractions {
     spec found = axes_in(layout.extractions[..done])
 
+    invariant buttons.stands_for(layout.extractions[..done])
     invariant count == found.size, are_distances(distances, found)
     invariant if count > 0 and done < layout.extractions.size {
       found[count - 1].bits.end() <= layout.extractions[done].bits.offset
@@ -140,6 +143,10 @@ pub inline fn Pointer.step(
   proved require is_word_at(word, payload, 0)
   claim (result is :too_short) == (payload.size < @size)
   claim result.outcome() == @layout.outcome(payload)
+  claim if result.is_remembered() {
+    every button: Button { @buttons.holds(button) == @layout.shows(payload, button) }
+  }
+
   claim axes.follows(old axes, @layout, payload)
 
   claim every button: Button {
@@ -159,10 +166,17 @@ pub inline fn Pointer.step(
     for i in 2..max_distances { @distances[i].announce(word, edit axes, emit) }
   }
 
+  proof word_shows(@buttons, word, payload, 0)
   @buttons.step(word)
 }
 
-pub fn Pointer.store(edit self, word: u64) { @buttons.store(word) }
+pub fn Pointer.store(edit self, payload: [u8]) {
+  claim every button: Button { @buttons.holds(button) == @layout.shows(payload, button) }
+
+  word = first_word(payload)
+  proof word_shows(@buttons, word, payload, 0)
+  @buttons.store(word)
+}
 
 inline fn Distance.announce(self, word: u64, edit axes: Axes, emit: fn(Event)) {
   claim axes.history.events == @added_to(old axes.history.events, word)
@@ -207,6 +221,7 @@ pub fn Panel.of(layout: Layout) -> Panel? {
   for done, extraction in layout.extractions {
     spec found = axes_in(layout.extractions[..done])
 
+    invariant buttons.stands_for(layout.extractions[..done])
     invariant count == found.size, are_positions(positions, found)
 
     bits = extraction.bits
@@ -240,6 +255,10 @@ pub inline fn Panel.step(
   proved require is_word_at(word, payload, 0)
   claim (result is :too_short) == (payload.size < @size)
   claim result.outcome() == @layout.outcome(payload)
+  claim if result.is_remembered() {
+    every button: Button { @buttons.holds(button) == @layout.shows(payload, button) }
+  }
+
   claim axes.follows(old axes, @layout, payload)
 
   claim every button: Button {
@@ -258,10 +277,17 @@ pub inline fn Panel.step(
     axes.move_to(position.axis, position.read(word), emit)
   }
 
+  proof word_shows(@buttons, word, payload, 0)
   @buttons.step(word)
 }
 
-pub fn Panel.store(edit self, word: u64) { @buttons.store(word) }
+pub fn Panel.store(edit self, payload: [u8]) {
+  claim every button: Button { @buttons.holds(button) == @layout.shows(payload, button) }
+
+  word = first_word(payload)
+  proof word_shows(@buttons, word, payload, 0)
+  @buttons.store(word)
+}
 
 inline fn Position.read(self, word: u64) -> Int {
   bits = if @is_inverted { ~word } else { word }

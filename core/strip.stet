@@ -1,8 +1,9 @@
 // Watches a run of buttons in one word of a payload, by comparing the word with the one before.
 
 import ../events { Button, Outcome, Page }
-import ./bit_field { BitField }
+import ./bit_field { BitField, is_word_at }
 import ./buttons { ButtonList, ButtonWord, WordIndex, list_capacity, word_of }
+import ./layout { Extraction, any_shows, run_shows }
 
 // How far a quick plan got with a report. It has emitted any movements.
 pub type Step =
@@ -22,6 +23,8 @@ pub spec fn Step.outcome(self) -> Outcome? {
     :not_quick => none
   }
 }
+
+pub spec fn Step.is_remembered(self) -> Bool { self is :unchanged | :pressed(_) | :released(_) }
 
 // How many more holders a button has after this step than before it.
 pub spec fn Step.adds(self, button: Button) -> Int {
@@ -47,6 +50,26 @@ pub spec fn Strip.holds(self, button: Button) -> Bool { @shows(@last, button) }
 // Says whether a word has a button down.
 pub spec fn Strip.shows(self, word: u64, button: Button) -> Bool { @names(@down(word), button) }
 
+// The same, of the word at byte `at` of a payload.
+pub spec fn Strip.finds(self, payload: [u8], at: Int, button: Button) -> Bool {
+  opaque
+
+  bit = button.code -% @code_of_bit_0
+  @names(@mask, button) and has_bit(payload.get(at + bit / 8) else 0, bit % 8) != @is_active_low
+}
+
+// Says that a strip in the first word has just the buttons of these extractions.
+pub spec fn Strip.stands_for(self, extractions: [Extraction]) -> Bool {
+  every payload: List<u8> {
+    every button: Button {
+      @finds(payload, 0, button) == any_shows(extractions, payload, button)
+    }
+  }
+}
+
+// Says that two strips differ only in what they remember.
+pub spec fn Strip.is_like(self, other: Strip) -> Bool { self == Strip { ..other, last: @last } }
+
 spec fn Strip.names(self, bits: u64, button: Button) -> Bool {
   button.page == @page and has_bit(bits, button.code -% @code_of_bit_0)
 }
@@ -62,6 +85,16 @@ pub spec fn Strip.fits(self, size: Int) -> Bool { @mask.bit_width() <= 8 * size 
 // Adds the buttons in `bits`, unless they're outside the word or don't continue this strip. The
 // word starts at byte `at` of the payload.
 pub fn Strip.add(edit self, first: Button, bits: BitField, at: Size = 0) -> Bool {
+  proved require first.code + bits.width <= 256
+  claim result or self == old self
+  claim every payload: List<u8> {
+    every button: Button {
+      @finds(payload, at, button)
+        == ((old self).finds(payload, at, button)
+          or (result and run_shows(first, bits, payload, button)))
+    }
+  }
+
   claim @mask.bit_width() <= max((old @mask).bit_width(), bits.offset + bits.width - 8 * at)
   claim if (old self).is_at_rest() { @is_at_rest() }
 
@@ -81,14 +114,20 @@ pub fn Strip.add(edit self, first: Button, bits: BitField, at: Size = 0) -> Bool
     return false
   }
 
-  @mask |= ((u64(1) << bits.width) - 1) <<% offset
+  run = ((u64(1) << bits.width) - 1) <<% offset
+  prove every i in 0..64 { has_bit(run, i) == (offset <= i < offset + bits.width) } by bits
+  @mask |= run
   true
 }
 
 pub inline fn Strip.changes(self, word: u64) -> u64 { (word ^ @last) & @mask }
 
 pub inline fn Strip.step(edit self, word: u64) -> Step {
-  claim result.outcome() == :decoded
+  claim result.outcome() == :decoded, @is_like(old self)
+  claim if result.is_remembered() {
+    every button: Button { @holds(button) == @shows(word, button) }
+  }
+
   claim every button: Button {
     Int(@holds(button)) == Int((old self).holds(button)) + result.adds(button)
   }
@@ -193,4 +232,11 @@ proof fn lone_bit(bits: u64, word: u64) {
   require bits != 0, bits & (bits - 1) == 0
   claim every i in 0..64 { has_bit(bits, i) == (i == bits.trailing_zeros()) } by bits
   claim (word & bits != 0) == has_bit(word, bits.trailing_zeros()) by bits
+}
+
+pub proof fn word_shows(strip: Strip, word: u64, payload: [u8], at: Int) {
+  require is_word_at(word, payload, at)
+  claim every button: Button {
+    strip.shows(word, button) == strip.finds(payload, at, button)
+  }
 }
