@@ -160,6 +160,7 @@ inline fn Driver.poll_into(edit self, edit buffer: [u8], emit: fn(Event)) -> Out
 pub inline fn Driver.decode(edit self, report: [u8], emit: fn(Event)) -> Outcome {
   // Only the report's size and its marker decide the outcome, and its movements are its fields'.
   claim @decoder.has_decoded(old @decoder, report, result)
+  claim if (old self).is_sound() { @decoder.has_noted(old @decoder, report, result) }
 
   @decoder.decode(report, emit)
 }

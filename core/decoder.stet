@@ -8,7 +8,7 @@ import ./general { cutting_changes_nothing, press_each, run_extractions }
 import ./buttons { ButtonList, ButtonSet, ButtonWord, count_in, word_of }
 import ./held { Held }
 import ./layout { Layout, have_distinct_ids, layout_for }
-import ./plans { Plans }
+import ./plans { Plans, holders_have_ids }
 import ./axes { Axes }
 import ./strip { Strip }
 
@@ -30,7 +30,7 @@ pub type Decoder {
 // What has been announced agrees with what the plans remember. This isn't a claim on the type,
 // which would be proved all over again wherever proved.stet follows a closure through the decoder.
 pub spec fn Decoder.is_sound(self) -> Bool {
-  every button: Button {
+  @plans.is_indexed() and every button: Button {
     @held.agrees(button, if @is_unplugged { 0 } else { @plans.holders(button) })
   }
 }
@@ -40,6 +40,33 @@ pub spec fn Decoder.follows(self, before: Decoder) -> Bool {
 }
 
 pub spec fn Decoder.layout(self, id: u8) -> Layout? { @plans.plan(id).layout() }
+
+// Says whether the latest decoded report with this id showed a button down.
+pub spec fn Decoder.last_showed(self, id: u8, button: Button) -> Bool {
+  @plans.plan(id).holders(button) > 0
+}
+
+// A decoded report replaces what its id last showed. Nothing else changes what any id did.
+pub spec fn Decoder.has_noted(self, before: Decoder, report: [u8], outcome: Outcome) -> Bool {
+  every id: u8 {
+    every button: Button {
+      @last_showed(id, button)
+        == if outcome is :decoded and report.first() == id {
+          before.layout(id) is some(layout) and layout.shows(report[1..], button)
+        } else {
+          before.last_showed(id, button)
+        }
+    }
+  }
+}
+
+// Until an unplug, a button is held just while the latest report of some kind showed it down.
+pub proof fn held_while_shown(decoder: Decoder, button: Button) {
+  require decoder.is_sound(), not decoder.is_unplugged
+  claim decoder.is_held(button) == any id: u8 { decoder.last_showed(id, button) }
+
+  holders_have_ids(decoder.plans, button)
+}
 
 // Says that a report has had the outcome and the movements that its layout calls for.
 pub spec fn Decoder.has_decoded(self, before: Decoder, report: [u8], outcome: Outcome) -> Bool {
@@ -72,6 +99,8 @@ pub fn Decoder.is_held(self, button: Button) -> Bool { @held.has(button) }
 
 pub inline fn Decoder.decode(edit self, report: [u8], emit: fn(Event)) -> Outcome {
   claim @has_decoded(old self, report, result)
+  claim if (old self).is_sound() { @has_noted(old self, report, result) }
+  claim @is_unplugged == old @is_unplugged
 
   if @is_unplugged { return :unplugged }
   id = report.first() else return :too_short
@@ -96,31 +125,29 @@ pub fn Decoder.unplug(edit self, emit: fn(Event)) {
 
 fn Decoder.change_several(edit self, id: u8, payload: [u8], emit: fn(Event)) {
   proved require not @is_unplugged, @plans.plan(id) is not :general(_)
-  claim @axes == old @axes
+  claim @axes == old @axes, @plans.differs_only_in(old @plans, id)
+  claim if @layout(id) is some(layout) and payload.size >= layout.size {
+    @plans.plan(id).remembers(payload)
+  }
 
-  edit plan = @plans.get(id) else return  // The step has just found it.
-  spec was = plan
-  prove every button: Button { (old @plans).holders(button) >= was.holders(button) }
-  if plan.only_strip() is some(before) {
-    plan.store(payload)
+  if @plans.only_strip(id) is some(before) {
+    @plans.store(id, payload)
     change_strip(before, first_word(payload), @plans, edit @held, emit)
     return
   }
 
-  before = plan.list_down()
-  plan.store(payload)
-  now = plan.list_down()
-  spec stored = plan
-  prove every button: Button {
-    @plans.holders(button)
-      == (old @plans).holders(button) - was.holders(button) + stored.holders(button)
-  }
-
-  prove every button: Button {
-    before.covers(button, was.holders(button)) and now.covers(button, stored.holders(button))
-  }
-
+  before = @plans.list_down(id)
+  @plans.store(id, payload)
+  now = @plans.list_down(id)
   release_set(before.without(now), @plans, edit @held, emit)
+
+  // Nothing that's about to be pressed has just been released.
+  prove every button: Button {
+    if (old self).is_sound() {
+      @held.tells_change(old @held, button)
+        and @held.is_down(button) == ((old @held).is_down(button) and @plans.holders(button) > 0)
+    }
+  }
 
   // Even with no new button, one may now be in two of the report's fields, which Held has to know.
   press_list(now, edit @held, emit)
@@ -128,7 +155,8 @@ fn Decoder.change_several(edit self, id: u8, payload: [u8], emit: fn(Event)) {
 
 fn Decoder.decode_generally(edit self, id: u8, bytes: [u8], emit: fn(Event)) -> Outcome {
   proved require not @is_unplugged, @plans.plan(id) is :general(_) | :unknown
-  claim @has_decoded_payload(old self, id, bytes, result)
+  claim @has_decoded_payload(old self, id, bytes, result), @plans.differs_only_in(old @plans, id)
+  claim if result is :decoded { @plans.plan(id).remembers(bytes) } else { @plans == old @plans }
 
   some(:general(general)) = edit @plans.get(id) else return :unknown_id
   payload = general.layout.payload(bytes) else return :too_short

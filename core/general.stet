@@ -117,9 +117,16 @@ pub proof fn cutting_changes_nothing(layout: Layout, bytes: [u8], events: [Event
   require layout.size <= bytes.size
 
   claim layout.is_marked(cut) == layout.is_marked(bytes)
+  claim every button: Button { layout.shows(cut, button) == layout.shows(bytes, button) }
   claim with_moves(events, layout.axes(), cut) == with_moves(events, layout.axes(), bytes)
 
   if layout.marker is some(marker) { extra_bytes_are_ignored(marker.bits, bytes, layout.size) }
+  prove every each in layout.extractions {
+    every button: Button { each.shows(cut, button) == each.shows(bytes, button) }
+  } by {
+    extra_bytes_are_ignored(each.bits, bytes, layout.size)
+  }
+
   same_moves(layout.axes(), bytes, layout.size, events)
 }
 

@@ -51,6 +51,11 @@ pub spec fn Plan.layout(self) -> Layout? {
   }
 }
 
+pub spec fn Plan.remembers(self, payload: [u8]) -> Bool {
+  @layout() is some(layout)
+    and every button: Button { (@holders(button) > 0) == layout.shows(payload, button) }
+}
+
 // Says that a step has the outcome and the movements that the plan's layout calls for, or else has
 // left the whole report to the general plan.
 pub spec fn Plan.calls_for(self, payload: [u8], step: Step, before: Axes, after: Axes) -> Bool {
@@ -80,6 +85,7 @@ inline fn Plan.step(edit self, payload: [u8], word: u64, edit axes: Axes, emit: 
 
   claim @layout() == (old self).layout(), (self is :general(_)) == (old self is :general(_))
   claim (old self).calls_for(payload, result, old axes, axes)
+  claim if result.is_remembered() { @remembers(payload) }
 
   // The commonest come first, since these tests are what a report's time mostly goes on.
   if edit self is :pointer(pointer) { return pointer.step(payload, word, edit axes, emit) }
@@ -103,8 +109,12 @@ pub fn Plan.only_strip(self) -> Strip? {
 }
 
 // Has a quick plan remember all of a report's buttons, after its step found several changes.
-pub fn Plan.store(edit self, payload: [u8]) {
+fn Plan.store(edit self, payload: [u8]) {
   claim @layout() == (old self).layout(), (self is :general(_)) == (old self is :general(_))
+  claim if @layout() is some(layout) and payload.size >= layout.size and self is not :general(_) {
+    @remembers(payload)
+  }
+
   claim if (old self).only_strip() is some(strip) {
     every button: Button {
       @holders(button) == Int(strip.shows(first_word(payload), button))
@@ -121,12 +131,10 @@ pub fn Plan.store(edit self, payload: [u8]) {
 }
 
 // Lists the buttons that a quick plan remembers, in the order of its fields.
-pub inline fn Plan.list_down(self) -> ButtonList {
-  claim every button: Button {
-    result.covers(button, if self is :general(_) { 0 } else { @holders(button) })
-  }
+inline fn Plan.list_down(self, edit list: ButtonList) {
+  require list.size == 0
+  claim every button: Button { self is :general(_) or list.covers(button, @holders(button)) }
 
-  var list = ButtonList()
   match self {
     :pointer(pointer) => pointer.buttons.list_down(edit list)
     :panel(panel) => panel.buttons.list_down(edit list)
@@ -134,8 +142,6 @@ pub inline fn Plan.list_down(self) -> ButtonList {
     :bitmap(bitmap) => bitmap.list_down(edit list)
     :general(_) | :unknown => {}
   }
-
-  list
 }
 
 // Few devices have more kinds of report than this, and most number them in a row.
@@ -151,15 +157,46 @@ pub type Plans {
 
 // The plans whose near places were taken, of which there are at most 252. Any other id has an index
 // that's past the end.
-type FarPlans { plans: List<Plan> = [], index_by_id: [u8; 256] = [255; 256] }
+type FarPlans {
+  plans: List<Plan> = [],
+  index_by_id: [u8; 256] = [255; 256],
+  ids: ProofOnly<List<u8>> = proof_only([]),
+}
 
 pub spec fn Plans.plan(self, id: u8) -> Plan { @get(id) else :unknown }
+
+// Each plan is found by exactly one id.
+pub spec fn Plans.is_indexed(self) -> Bool {
+  opaque
+
+  are_near(@near, @near_ids) and if @far is some(far) { are_far(far, @near_ids) }
+}
+
+spec fn are_near(near: [Plan; near_count], ids: [u8; near_count]) -> Bool {
+  every place, plan in near { ids[place] % near_count == place or plan is :unknown }
+}
+
+spec fn are_far(far: FarPlans, near_ids: [u8; near_count]) -> Bool {
+  far.ids.size == far.plans.size
+    and (every index, id in far.ids {
+      far.index_by_id[id] == index and near_ids[id % near_count] != id
+    })
+    and every id, index in far.index_by_id { index >= far.ids.size or far.ids[index] == id }
+}
+
+pub spec fn Plans.differs_only_in(self, before: Plans, id: u8) -> Bool {
+  if before.is_indexed() {
+    @is_indexed() and every other: u8 { other == id or @plan(other) == before.plan(other) }
+  }
+}
 
 pub spec fn Plans.has_layouts_of(self, before: Plans) -> Bool {
   every id: u8 { @plan(id).layout() == before.plan(id).layout() }
 }
 
 pub spec fn Plans.holders(self, button: Button) -> Int {
+  opaque
+
   claim result >= 0
 
   holders_in(@near, button) + if @far is some(far) { holders_in(far.plans, button) } else { 0 }
@@ -173,6 +210,7 @@ spec fn holders_in(plans: [Plan], button: Button) -> Int {
 
 pub fn Plans.new(take layouts: List<Layout>) -> Plans {
   proved require have_distinct_ids(layouts)
+  claim result.is_indexed()
   claim every id: u8 { result.plan(id).layout() == layout_for(layouts, id) }
   claim every button: Button { result.holders(button) == 0 }
 
@@ -180,6 +218,9 @@ pub fn Plans.new(take layouts: List<Layout>) -> Plans {
   proof pigeonhole_in_range(layouts, layout => Int(layout.id), 0, 256)
   for done, layout in take layouts {
     invariant plans.far is none, far.plans.size < max(done, 1)
+    invariant are_near(plans.near, plans.near_ids)
+    invariant are_far(far, plans.near_ids)
+    invariant every plan in far.plans { plan.layout() is not none }
     invariant done > 0 or every plan in plans.near { plan is :unknown }
     invariant every id: u8 {
       (place, index) = (id % near_count, far.index_by_id[id])
@@ -205,8 +246,11 @@ pub fn Plans.new(take layouts: List<Layout>) -> Plans {
       plans.near[id % near_count] = Plan(layout)
       plans.near_ids[id % near_count] = id
     } else if u8.of(far.plans.size) is some(index) {
+      prove layout_for((old layouts)[..done], id) is none
+      prove plans.near_ids[id % near_count] != id, not far.ids.has(id)
       far.index_by_id[id] = index
       far.plans.push(Plan(layout))
+      far.ids = proof_only(far.ids + [id])
     }
   }
 
@@ -223,7 +267,15 @@ pub inline fn Plans.step(
   emit: fn(Event),
 ) -> Step {
   claim (old self).plan(id).calls_for(payload, result, old axes, axes)
-  claim @has_layouts_of(old self)
+  claim @has_layouts_of(old self), @differs_only_in(old self, id)
+  claim if result.is_remembered() {
+    @plan(id).remembers(payload)
+  } else {
+    every button: Button {
+      @plan(id).holders(button) == (old self).plan(id).holders(button)
+    }
+  }
+
   claim (@plan(id) is :general(_)) == ((old self).plan(id) is :general(_))
   claim every button: Button {
     @holders(button) == (old self).holders(button) + result.adds(button)
@@ -238,7 +290,15 @@ pub inline fn Plans.step(
 // This is apart so that callers, who have `step` inlined, only get one copy of the quick plans.
 fn Plans.step_far(edit self, id: u8, payload: [u8], edit axes: Axes, emit: fn(Event)) -> Step {
   claim (old self).plan(id).calls_for(payload, result, old axes, axes)
-  claim @has_layouts_of(old self)
+  claim @has_layouts_of(old self), @differs_only_in(old self, id)
+  claim if result.is_remembered() {
+    @plan(id).remembers(payload)
+  } else {
+    every button: Button {
+      @plan(id).holders(button) == (old self).plan(id).holders(button)
+    }
+  }
+
   claim (@plan(id) is :general(_)) == ((old self).plan(id) is :general(_))
   claim every button: Button {
     @holders(button) == (old self).holders(button) + result.adds(button)
@@ -246,6 +306,44 @@ fn Plans.step_far(edit self, id: u8, payload: [u8], edit axes: Axes, emit: fn(Ev
 
   edit plan = @get(id) else return :not_quick
   plan.step(payload, first_word(payload), edit axes, emit)
+}
+
+pub inline fn Plans.only_strip(self, id: u8) -> Strip? {
+  claim result == @plan(id).only_strip()
+
+  (try @get(id)).only_strip()
+}
+
+pub inline fn Plans.list_down(self, id: u8) -> ButtonList {
+  proved require @plan(id) is not :general(_)
+  claim every button: Button { result.covers(button, @plan(id).holders(button)) }
+
+  var list = ButtonList()
+  if @get(id) is some(plan) { plan.list_down(edit list) }
+  list
+}
+
+pub inline fn Plans.store(edit self, id: u8, payload: [u8]) {
+  spec before = (old self).plan(id)
+
+  proved require before is not :general(_)
+  claim @plan(id) is not :general(_), @has_layouts_of(old self), @differs_only_in(old self, id)
+  claim if before.layout() is some(layout) and payload.size >= layout.size {
+    @plan(id).remembers(payload)
+  }
+
+  claim if before.only_strip() is some(strip) {
+    every button: Button {
+      @plan(id).holders(button) == Int(strip.shows(first_word(payload), button))
+    }
+  }
+
+  claim every button: Button {
+    others = (old self).holders(button) - before.holders(button)
+    others >= 0 and @holders(button) == others + @plan(id).holders(button)
+  }
+
+  if edit @get(id) is some(plan) { plan.store(payload) }
 }
 
 pub inline fn Plans.get(self, id: u8) -> edit Plan? {
@@ -296,5 +394,23 @@ fn Plan.add_to(self, edit tally: Tally) {
     :bitmap(bitmap) => bitmap.add_to(edit tally)
     :general(general) => tally.add(general.down.word(index))
     :unknown => {}
+  }
+}
+
+pub proof fn holders_have_ids(plans: Plans, button: Button) {
+  require plans.is_indexed()
+  claim (plans.holders(button) > 0) == any id: u8 { plans.plan(id).holders(button) > 0 }
+
+  prove every id: u8 { plans.holders(button) >= plans.plan(id).holders(button) }
+
+  if plans.near.find_where(plan => plan.holders(button) > 0) is some(place) {
+    prove plans.plan(plans.near_ids[place]).holders(button) > 0
+  } else if plans.far is some(far)
+      and far.plans.find_where(plan => plan.holders(button) > 0) is some(index) {
+    prove any id: u8 {
+      far.index_by_id[id] == index and plans.near_ids[id % near_count] != id
+    }
+
+    prove any id: u8 { plans.plan(id) == far.plans[index] }
   }
 }
