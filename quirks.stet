@@ -117,9 +117,7 @@ pub fn Repair.apply(self, description: [u8]) -> List<u8> fails Mismatch {
     :replace(replacement) => replacement
     :patch(patches) => {
       var repaired = copy description
-      for done, patch in patches {
-        invariant repaired == patched(description, patches[..done])
-
+      for patch in patches {
         end = patch.at + patch.expected.size
         if end > description.size or description[patch.at..end] != patch.expected {
           fail Mismatch { at: patch.at }

@@ -2,8 +2,6 @@
 
 must not panic
 
-import lemmas
-
 pub const max_width = 32
 
 pub type Width = Int where 1 <= it <= max_width
@@ -82,13 +80,13 @@ proof fn bits_give_number(field: BitField, payload: [u8], value: Int) {
   claim value == field.number(payload)
 
   low_bits_are_remainder(field, payload, u64.wrap(value), field.width)
-  lemmas.same_bits_are_equal(
-    u64.wrap(value),
-    u64.wrap(extend(u64.wrap(value), field.width, field.is_signed)),
-  )
+  equal_by_bits(u64.wrap(value), u64.wrap(extend(u64.wrap(value), field.width, field.is_signed)))
   prove value == extend(u64.wrap(value), field.width, field.is_signed)
-  low_bits_are_remainder(field, payload, u64.wrap(value), field.width - 1)
-  unfold field.number(payload)
+}
+
+pub proof fn equal_by_bits(a: u64, b: u64) {
+  require every i in 0..64 { has_bit(a, i) == has_bit(b, i) }
+  claim a == b by bits
 }
 
 proof fn low_bits_are_remainder(field: BitField, payload: [u8], word: u64, count: Int) {
@@ -98,10 +96,7 @@ proof fn low_bits_are_remainder(field: BitField, payload: [u8], word: u64, count
   if count > 0 {
     low_bits_are_remainder(field, payload, word, count - 1)
     prove word % (1 << count)
-        == word % (1 << (count - 1))
-          + if has_bit(word, count - 1) { 1 << (count - 1) } else { 0 } by {
-      cases count
-    }
+      == word % (1 << (count - 1)) + if has_bit(word, count - 1) { 1 << (count - 1) } else { 0 }
   }
 }
 
@@ -231,20 +226,5 @@ pub proof fn word_field_is_exact(
 
   claim value == field.number(payload)
 
-  prove every i in 0..field.width {
-    has_bit(bits, field.offset - 8 * at + i) == field.bit(payload, i)
-  }
-
   bits_give_number(field, payload, value)
-}
-
-// Bytes beyond the end of a report make no difference to its fields.
-pub proof fn extra_bytes_are_ignored(field: BitField, payload: [u8], size: Size) {
-  require size <= payload.size, field.fits(size)
-  claim every i in 0..field.width { field.bit(payload[..size], i) == field.bit(payload, i) }
-  claim field.number(payload[..size]) == field.number(payload)
-
-  prove every count in 0..=field.width {
-    field.low_bits(payload[..size], count) == field.low_bits(payload, count)
-  }
 }

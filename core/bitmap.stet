@@ -6,7 +6,7 @@ import ./buttons { ButtonList }
 import ./held { Tally }
 import ./layout { Layout, any_shows, axes_in, run_shows }
 import ./marker { WordMarker, marker_is_exact }
-import ./strip { Step, Strip, word_shows }
+import ./strip { Step, Strip }
 
 // That's enough for the modifiers and a whole page of keys.
 const strip_count = 5
@@ -173,7 +173,6 @@ pub inline fn Bitmap.list_down(self, edit list: ButtonList) {
   claim every button: Button { list.count(button) == @holders(button) }
 
   for done, strip in @strips {
-    invariant list.size <= 2 * done
     invariant every button: Button {
       list.count(button) == @strips[..done].count(each => each.holds(button))
     }
@@ -210,7 +209,5 @@ proof fn strips_show(plan: Bitmap, payload: [u8]) {
       plan.strips[i].shows(word_at(payload, plan.starts[i]), button)
         == plan.strips[i].finds(payload, plan.starts[i], button)
     }
-  } by {
-    word_shows(plan.strips[i], word_at(payload, plan.starts[i]), payload, plan.starts[i])
   }
 }

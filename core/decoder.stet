@@ -3,13 +3,13 @@
 // rules its panics out.
 
 import ../events { Button, Event, Outcome }
+import ./axes { Axes }
 import ./bit_field { first_word }
-import ./general { cutting_changes_nothing, press_each, run_extractions }
 import ./buttons { ButtonList, ButtonSet, ButtonWord, count_in, word_of }
+import ./general { cutting_changes_nothing, press_each, run_extractions }
 import ./held { Held }
 import ./layout { Layout, have_distinct_ids, layout_for }
 import ./plans { Plans, holders_have_ids }
-import ./axes { Axes }
 import ./strip { Strip }
 
 pub type Decoder {
@@ -176,6 +176,8 @@ fn Decoder.decode_generally(edit self, id: u8, bytes: [u8], emit: fn(Event)) -> 
 
   prove @plans.get(id) is some(:general(same)) and same.layout == layout
   release_set(lifted, @plans, edit @held, emit)
+
+  // Only the report's new buttons are left to announce.
   prove every button: Button {
     is_new = now.has(button) and not was.has(button)
     if (old self).is_sound() { @held.agrees(button, @plans.holders(button) - Int(is_new)) }

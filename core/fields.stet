@@ -79,7 +79,6 @@ fn add_buttons(edit layout: Layout, field: ButtonsField, place: Place) fails Rea
 
   var code = Int(field.first)
   while code <= field.last {
-    invariant field.first <= code <= field.last + 1
     invariant has_added(layout, old layout, :buttons(field), place, code - field.first)
 
     width = min(Int(field.last) + 1 - code, max_width - code % max_width)

@@ -1,11 +1,11 @@
 // Decodes any kind of report, by running its layout's extractions one by one.
 
 import ../events { Button, Event }
-import ./bit_field { Payload, extra_bytes_are_ignored }
+import ./axes { Axes, with_moves }
+import ./bit_field { Payload }
 import ./buttons { ButtonSet, ButtonWord }
 import ./held { Held }
 import ./layout { Extraction, KeyRange, Layout, any_shows, axes_in }
-import ./axes { Axes, with_moves }
 
 pub data General {
   layout: Layout,
@@ -28,13 +28,14 @@ pub inline fn run_extractions(
 
   var down = ButtonSet()
   for done, extraction in layout.extractions {
+    // `down` has the buttons of the extractions so far, and `axes` has sent their movements.
+    invariant every button: Button {
+      down.has(button) == any_shows(layout.extractions[..done], payload.bytes, button)
+    }
+
     invariant if axes.has_table() or not layout.has_position() {
       axes.history.events
         == with_moves(old axes.history.events, axes_in(layout.extractions[..done]), payload.bytes)
-    }
-
-    invariant every button: Button {
-      down.has(button) == any_shows(layout.extractions[..done], payload.bytes, button)
     }
 
     proof reading_shows(extraction, payload)
@@ -60,15 +61,7 @@ pub inline fn press_each(layout: Layout, payload: Payload, edit held: Held, emit
     held.gains(old held, button, Int(any_shows(layout.extractions, payload.bytes, button)))
   }
 
-  for done, extraction in layout.extractions {
-    invariant every button: Button {
-      held.gains(
-        old held,
-        button,
-        Int(any_shows(layout.extractions[..done], payload.bytes, button)),
-      )
-    }
-
+  for extraction in layout.extractions {
     proof reading_shows(extraction, payload)
     match extraction.meaning {
       :buttons(first) => held.press(ButtonWord(first, u64(extraction.bits.read(payload))), emit)
@@ -120,11 +113,8 @@ pub proof fn cutting_changes_nothing(layout: Layout, bytes: [u8], events: [Event
   claim every button: Button { layout.shows(cut, button) == layout.shows(bytes, button) }
   claim with_moves(events, layout.axes(), cut) == with_moves(events, layout.axes(), bytes)
 
-  if layout.marker is some(marker) { extra_bytes_are_ignored(marker.bits, bytes, layout.size) }
   prove every each in layout.extractions {
     every button: Button { each.shows(cut, button) == each.shows(bytes, button) }
-  } by {
-    extra_bytes_are_ignored(each.bits, bytes, layout.size)
   }
 
   same_moves(layout.axes(), bytes, layout.size, events)
@@ -134,8 +124,5 @@ proof fn same_moves(axes: [Extraction], bytes: [u8], size: Size, events: [Event]
   require size <= bytes.size, every axis in axes { axis.bits.fits(size) }
   claim with_moves(events, axes, bytes[..size]) == with_moves(events, axes, bytes)
 
-  if axes.last() is some(last) {
-    extra_bytes_are_ignored(last.bits, bytes, size)
-    same_moves(axes[..axes.size - 1], bytes, size, events)
-  }
+  if axes.last() is some(last) { same_moves(axes[..axes.size - 1], bytes, size, events) }
 }

@@ -1,13 +1,13 @@
 // Chooses how to decode each kind of report, and finds that plan by the report's id.
 
 import ../events { Button, Event }
+import ./axes { Axes }
 import ./bit_field { first_word, is_word_at }
 import ./bitmap { Bitmap }
-import ./general { General }
 import ./buttons { ButtonList, ButtonSet, ButtonWord }
+import ./general { General }
 import ./held { Tally }
 import ./layout { Layout, have_distinct_ids, layout_for }
-import ./axes { Axes }
 import ./slots { Slots }
 import ./small { Panel, Pointer }
 import ./strip { Step, Strip }
@@ -218,7 +218,6 @@ pub fn Plans.new(take layouts: List<Layout>) -> Plans {
   proof pigeonhole_in_range(layouts, layout => Int(layout.id), 0, 256)
   for done, layout in take layouts {
     invariant plans.far is none, far.plans.size < max(done, 1)
-    invariant are_near(plans.near, plans.near_ids)
     invariant are_far(far, plans.near_ids)
     invariant every plan in far.plans { plan.layout() is not none }
     invariant done > 0 or every plan in plans.near { plan is :unknown }
@@ -235,10 +234,6 @@ pub fn Plans.new(take layouts: List<Layout>) -> Plans {
       }
 
       plan.layout() == layout_for((old layouts)[..done], id)
-    }
-
-    invariant every button: Button {
-      holders_in(plans.near, button) == 0 and holders_in(far.plans, button) == 0
     }
 
     id = layout.id
@@ -401,8 +396,6 @@ pub proof fn holders_have_ids(plans: Plans, button: Button) {
   require plans.is_indexed()
   claim (plans.holders(button) > 0) == any id: u8 { plans.plan(id).holders(button) > 0 }
 
-  prove every id: u8 { plans.holders(button) >= plans.plan(id).holders(button) }
-
   if plans.near.find_where(plan => plan.holders(button) > 0) is some(place) {
     prove plans.plan(plans.near_ids[place]).holders(button) > 0
   } else if plans.far is some(far)
@@ -410,7 +403,5 @@ pub proof fn holders_have_ids(plans: Plans, button: Button) {
     prove any id: u8 {
       far.index_by_id[id] == index and plans.near_ids[id % near_count] != id
     }
-
-    prove any id: u8 { plans.plan(id) == far.plans[index] }
   }
 }

@@ -1,14 +1,13 @@
 // The quick plan for a keyboard that lists its keys in slots of 8 bits, after any modifiers, all in
 // the payload's first word.
 
-import lemmas
 import ../events { Button }
 import ./bit_field { BitField, Shift, WordField, first_word, is_word_at, word_field_is_exact }
 import ./buttons { ButtonList, ButtonWord, count_in }
 import ./held { Tally }
 import ./layout { Extraction, KeyRange, Layout, any_shows, axes_in }
 import ./marker { WordMarker, marker_is_exact }
-import ./strip { Step, Strip, word_shows }
+import ./strip { Step, Strip }
 
 const low_bits: u64 = 0x0101_0101_0101_0101
 const high_bits: u64 = 0x8080_8080_8080_8080
@@ -168,7 +167,6 @@ pub inline fn Slots.list_down(self, edit list: ButtonList) {
   @modifiers.list_down(edit list)
   last = @last else return
   for slot in 0..8 - Int(@down) / 8 {
-    invariant list.size <= 2 + slot
     invariant every button: Button {
       is_listed =
         button.page == @range.page and @is_key(button.code) and has_byte(last, slot, button.code)
@@ -226,14 +224,11 @@ proof fn one_slot_changes(before: u64, now: u64, count: Int, slot: Int) {
   prove slot < count by bits
   prove every i in 0..8 { i >= slot or byte_at(now, i) == byte_at(before, i) } by bits
   if is_overwritten {
-    prove every i in 0..8 { i <= slot or byte_at(now, i) == byte_at(before, i) } by { cases slot }
+    prove every i in 0..8 { i <= slot or byte_at(now, i) == byte_at(before, i) }
   } else {
-    prove every i in 0..7 { i < slot or byte_at(now, i) == byte_at(before, i + 1) } by {
-      cases slot
-    }
+    prove every i in 0..7 { i < slot or byte_at(now, i) == byte_at(before, i + 1) }
 
-    prove every i in 1..8 { i <= slot or byte_at(now, i - 1) == byte_at(before, i) }
-    prove byte_at(now, count - 1) == 0 by { cases slot, count }
+    prove byte_at(now, count - 1) == 0
   }
 }
 
@@ -245,7 +240,6 @@ proof fn slots_show(plan: Slots, word: u64, payload: [u8]) {
       == plan.layout.shows(payload, button)
   }
 
-  word_shows(plan.modifiers, word, payload, 0)
   first_slots_show(plan, word, payload, 8 - plan.down / 8)
 }
 
@@ -262,25 +256,6 @@ proof fn first_slots_show(plan: Slots, word: u64, payload: [u8], count: Int) {
     first_slots_show(plan, word, payload, count - 1)
     cut = WordField { up: u8(64 - start - 8 * count), down: 56 }
     word_field_is_exact(slot_at(start + 8 * (count - 1)), cut, word, payload, 0)
-    slot_bits(word, plan.up, plan.down, count - 1)
-    lemmas.same_bits_are_equal(u64.wrap(cut.unsigned(word)), byte_at(plan.slots(word), count - 1))
-  }
-}
-
-proof fn slot_bits(word: u64, up: Shift, down: Shift, slot: Int) {
-  spec slots = (word <<% up) >> down
-
-  require up <= down, 0 <= 8 * slot <= 56 - down
-
-  claim every i in 0..64 {
-    has_bit(byte_at(slots, slot), i) == (i < 8 and has_bit(word, down - up + 8 * slot + i))
-  }
-
-  prove every i in 0..64 {
-    has_bit(slots, i) == (i < 64 - down and has_bit(word, down - up + i))
-  } by bits
-
-  prove every i in 0..64 {
-    has_bit(byte_at(slots, slot), i) == (i < 8 and has_bit(slots, 8 * slot + i))
+    bit_field.equal_by_bits(u64.wrap(cut.unsigned(word)), byte_at(plan.slots(word), count - 1))
   }
 }

@@ -2,9 +2,9 @@
 // buttons and no overflow marker.
 
 import ../events { Axis, Button, Event }
+import ./axes { Axes, with_distance, with_moves }
 import ./bit_field { Shift, WordField, first_word, is_word_at, word_field_is_exact }
 import ./layout { Extraction, Layout, axes_in }
-import ./axes { Axes, with_distance, with_moves }
 import ./strip { Step, Strip, word_shows }
 
 const max_distances = 4
@@ -102,10 +102,8 @@ pub fn Pointer.of(layout: Layout) -> Pointer? {
 
     invariant buttons.stands_for(layout.extractions[..done])
     invariant count == found.size, are_distances(distances, found)
-    invariant if count > 0 and done < layout.extractions.size {
-      found[count - 1].bits.end() <= layout.extractions[done].bits.offset
-    }
 
+    // A layout's fields are in order, so the wheels span from the third distance to the last.
     invariant if count == max_distances { found[2].bits.end() <= found[3].bits.offset }
 
     match extraction.meaning {
@@ -174,7 +172,6 @@ pub fn Pointer.store(edit self, payload: [u8]) {
   claim every button: Button { @buttons.holds(button) == @layout.shows(payload, button) }
 
   word = first_word(payload)
-  proof word_shows(@buttons, word, payload, 0)
   @buttons.store(word)
 }
 
@@ -277,7 +274,6 @@ pub inline fn Panel.step(
     axes.move_to(position.axis, position.read(word), emit)
   }
 
-  proof word_shows(@buttons, word, payload, 0)
   @buttons.step(word)
 }
 
@@ -285,7 +281,6 @@ pub fn Panel.store(edit self, payload: [u8]) {
   claim every button: Button { @buttons.holds(button) == @layout.shows(payload, button) }
 
   word = first_word(payload)
-  proof word_shows(@buttons, word, payload, 0)
   @buttons.store(word)
 }
 

@@ -221,11 +221,6 @@ proof fn one_change(strip: Strip, word: u64) {
   }
 
   lone_bit(changes, word)
-  prove every i in 0..64 {
-    has_bit(changes, i) == (has_bit(strip.down(word), i) != has_bit(strip.down(strip.last), i))
-  }
-
-  prove has_bit(strip.down(word), bit) == is_down
 }
 
 proof fn lone_bit(bits: u64, word: u64) {
