@@ -6,6 +6,7 @@ pub module
 import ./core/compiler
 import ./core/decoder { Decoder }
 import ./core/known_quirks as known
+import ./core/layout { layout_for }
 import ./core/listing { QuirkChoice }
 import ./core/placement { is_described }
 import ./device { Device, Identity }
@@ -91,6 +92,14 @@ pub fn Driver.new(identity: Identity, description: [u8], quirks: [Quirk] = known
   claim never panics
   claim terminates
   claim result.is_sound(), every button: Button { not result.is_held(button) }
+  claim not result.decoder.is_unplugged
+
+  // It decodes by the layouts that its listing shows, and has all of the compiler's problems.
+  claim if compiler.compile(result.description) returns compiled {
+    (every id: u8 {
+      result.decoder.layout(id) == layout_for(compiled.layouts, id)
+    }) and every problem in compiled.problems { result.problems.has(problem) }
+  }
 
   // The winning quirk is applied whole. If it doesn't fit, or none matches, nothing is changed.
   claim every at, quirk in quirks {

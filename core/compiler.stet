@@ -5,7 +5,7 @@ must not panic
 
 import ../problems { Problem, Reason }
 import ./bit_field { BitField, Width }
-import ./fields { Place }
+import ./fields { Place, bits_read }
 import ./format { Field, Item, ReportHeader }
 import ./layout { Layout, OverflowMarker, have_distinct_ids }
 import ./placement { bits_between, field_at, is_described, is_item_at, width_of }
@@ -73,10 +73,35 @@ spec fn Compiler.has_counted_to(self, at: Int) -> Bool {
   }
 }
 
+spec fn Compiler.has_used(self, before: Compiler, item: Item, at: Int) -> Bool {
+  @problems == before.problems and match item.content {
+    :group(_) | :note => true
+    :report(_) => before.report is none and @report is some(open) and open.layout.source == at
+    :field(field) => @has_read(before, field)
+    :unknown(_) | :malformed(_) | :incomplete => false
+  }
+}
+
+spec fn Compiler.has_read(self, before: Compiler, field: Field) -> Bool {
+  bits = if field is :padding(_) { 0 } else { width_of(field) }
+  before.report is some(was)
+    and @report is some(now)
+    and bits_read(now.layout) == bits_read(was.layout) + bits
+}
+
+spec fn Compiler.has_recorded(self, before: Compiler, at: Int) -> Bool {
+  @problems.last() is some(problem)
+    and problem.at == at
+    and @problems == before.problems + [problem]
+}
+
 // Returns how many bytes to move on, which either enters the item or passes over it.
 fn Compiler.accept(edit self, item: Item, at: Size) -> Size {
   proved require is_item_at(item, @description, at), @is_right(), @has_counted_to(at)
   claim @is_right(), @has_counted_to(at + result)
+
+  // An item is either used whole, or has a problem to say that it wasn't.
+  claim @has_used(old self, item, at) or @has_recorded(old self, at)
 
   proof if @report is some(open) {
     placement.one_more_item(@description, open.layout.source + 9, at)
@@ -146,6 +171,8 @@ fn usable_marker(header: ReportHeader) -> OverflowMarker? {
 fn Compiler.add_field(edit self, field: Field, at: Size) fails Reason {
   proved require field_at(@description, at) == field, @is_right(), @has_counted_to(at)
   claim @is_right()
+  claim @problems == old @problems
+  claim if succeeds { @has_read(old self, field) }
   claim if @report is some(open) and open.next is :at_bit(end) {
     old @report is some(before)
       and before.next is :at_bit(start)

@@ -61,7 +61,7 @@ spec fn has_added(layout: Layout, before: Layout, field: Field, place: Place, co
     }
 }
 
-spec fn bits_read(layout: Layout) -> Int { layout.extractions.sum(each => each.bits.width) }
+pub spec fn bits_read(layout: Layout) -> Int { layout.extractions.sum(each => each.bits.width) }
 
 // Splits the buttons into runs that the decoder can each read, and store, as one number.
 fn add_buttons(edit layout: Layout, field: ButtonsField, place: Place) fails Reason {
