@@ -110,3 +110,26 @@ test "a simulated device answers nothing once it's unplugged"
   expect attach() fails :unplugged
   expect Device.read_description(0) is :unplugged
 }
+
+test "either buffer refuses a report that's a byte short, and takes one that's too long" {
+  size = u8(each(1, 62, 63, 64, 65, 254, 255))
+  report = describe.report(1, size, [describe.buttons(1, 1)])
+  var device =
+    plugged(Sample { ..samples.trackball, description: describe.group(:pointer, [report]) })
+  device.send(List.filled(size, u8(1)))
+  device.send(List.filled(Int(size) + each(2, 300), u8(1)))
+  with Device = edit device {
+    var driver = attach()
+    expect driver.poll_once() == (:too_short, [])
+    expect driver.poll_once() == (:decoded, [:pressed(left)])
+  }
+}
+
+test "a description may come in chunks of any size" with Device = plugged(samples.trackball) {
+  whole = samples.trackball.description
+  for chunk in whole.chunks(each(1..=whole.size)) {
+    Device.read_description.answer_next(:chunk(chunk))
+  }
+
+  expect attach().description == whole
+}

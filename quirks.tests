@@ -41,3 +41,11 @@ test "patches apply only if they all find what they expect" {
 }
 
 expect Repair.replace([5]).apply([1, 2]) == [5]
+
+test "patches that overlap each expect the original bytes, and the later one wins" {
+  first = Patch { at: 0, expected: [1, 2], replacement: [7, 7] }
+  second = Patch { at: 1, expected: [2, 3], replacement: [8, 8] }
+  expect Repair.patch([first, second]).apply([1, 2, 3]) == [7, 8, 8]
+  expect Repair.patch([first, Patch { ..second, expected: [7, 3] }])
+    .apply([1, 2, 3]) fails Mismatch { at: 1 }
+}

@@ -1,5 +1,5 @@
 import ../describe { Overflow, buttons, distance, group, item, note, padding, report }
-import ../events { Button }
+import ../events { Button, Page }
 
 // Each extraction's report and first bit.
 fn places(compiled: Compiled) -> List<(Int, Int)> {
@@ -96,4 +96,24 @@ test "groups can be nested as deep as a length allows" {
 
   compiled = compile(description + inner)
   expect places(compiled) == [(1, 0)] and compiled.problems == []
+}
+
+type Nesting = List<Page> where it.size <= 20
+
+test "buttons before and after a group have the page around it, at any depth" (
+  pages: Nesting,
+  outer: Page,
+) {
+  var inner = buttons(1, 1), expected = List<Page>()
+  innermost = pages.first() else outer
+  expected.push(innermost)
+  for depth, page in pages {
+    around = pages.get(depth + 1) else outer
+    inner = concat([buttons(1, 1), group(page, [inner]), buttons(1, 1)])
+    expected = [around] + expected + [around]
+  }
+
+  compiled = compile(group(outer, [report(1, 6, [inner])]))
+  expect compiled.layouts[0].extractions.map(extraction => extraction.meaning)
+    == expected.map(page => layout.Meaning.buttons(Button { page, code: 1 }))
 }
