@@ -1,5 +1,8 @@
 // Laws about the driver's calls, which the package's users can't import. They're stated here, and
 // not on the calls themselves, so that a user's own `emit` is free to allocate or panic.
+//
+// The package has no `proved require`. Even one would have each importer prove all of its types'
+// claims again, which takes about a minute. Write `claim if`, or a plain `require`.
 
 import ./core/decoder { Decoder }
 import ./device { Device }

@@ -51,6 +51,7 @@ type Compiler {
 type Scope { at: Size, end: Int, page: u8?, is_report: Bool, is_cut_off: Bool }
 
 type OpenReport { layout: Layout, next: NextField }
+  claim if @next is :at_bit(bit) { @layout.is_free_from(bit) }
 
 // Where a report's next field starts.
 type NextField = at_bit(u16) | past_end | unknown_since(Size)
@@ -68,8 +69,7 @@ spec fn Compiler.is_right(self) -> Bool {
 // If the next field's place is known, it's just after all of the fields before `at`.
 spec fn Compiler.has_counted_to(self, at: Int) -> Bool {
   if @report is some(open) and open.next is :at_bit(bit) {
-    open.layout.is_free_from(bit)
-      and bits_between(@description, open.layout.source + 9, at) == Int(bit)
+    bits_between(@description, open.layout.source + 9, at) == Int(bit)
   }
 }
 
@@ -97,8 +97,11 @@ spec fn Compiler.has_recorded(self, before: Compiler, at: Int) -> Bool {
 
 // Returns how many bytes to move on, which either enters the item or passes over it.
 fn Compiler.accept(edit self, item: Item, at: Size) -> Size {
-  proved require is_item_at(item, @description, at), @is_right(), @has_counted_to(at)
-  claim @is_right(), @has_counted_to(at + result)
+  claim if is_item_at(item, @description, at)
+      and (old self).is_right()
+      and (old self).has_counted_to(at) {
+    @is_right() and @has_counted_to(at + result)
+  }
 
   // An item is either used whole, or has a problem to say that it wasn't.
   claim @has_used(old self, item, at) or @has_recorded(old self, at)
@@ -169,15 +172,18 @@ fn usable_marker(header: ReportHeader) -> OverflowMarker? {
 
 // A field that isn't understood still takes its bits, so that the later ones stay in place.
 fn Compiler.add_field(edit self, field: Field, at: Size) fails Reason {
-  proved require field_at(@description, at) == field, @is_right(), @has_counted_to(at)
-  claim @is_right()
+  claim if field_at(@description, at) == field
+      and (old self).is_right()
+      and (old self).has_counted_to(at) {
+    @is_right()
+  }
+
   claim @problems == old @problems
   claim if succeeds { @has_read(old self, field) }
   claim if @report is some(open) and open.next is :at_bit(end) {
     old @report is some(before)
       and before.next is :at_bit(start)
       and end == start + width_of(field)
-      and open.layout.is_free_from(end)
       and open.layout.source == before.layout.source
   }
 

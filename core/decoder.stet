@@ -23,7 +23,7 @@ pub type Decoder {
   }
 
   // A call sends one event for each button that it changes, and none for any other.
-  claim every method {
+  claim every pub method {
     if (old self).is_sound() { @follows(old self) }
   }
 
@@ -87,10 +87,12 @@ spec fn Decoder.has_decoded_payload(
 }
 
 pub fn Decoder.new(take layouts: List<Layout>) -> Decoder {
-  proved require have_distinct_ids(layouts)
-  claim every id: u8 { result.layout(id) == layout_for(layouts, id) }
+  claim if have_distinct_ids(layouts) {
+    result.is_sound() and every id: u8 { result.layout(id) == layout_for(layouts, id) }
+  }
+
   claim result.axes.has_table() or every layout in layouts { not layout.has_position() }
-  claim result.is_sound(), every button: Button { not result.is_held(button) }
+  claim every button: Button { not result.is_held(button) }
 
   Decoder { axes: Axes(layouts), plans: Plans(layouts) }
 }
@@ -124,9 +126,12 @@ pub fn Decoder.unplug(edit self, emit: fn(Event)) {
 }
 
 fn Decoder.change_several(edit self, id: u8, payload: [u8], emit: fn(Event)) {
-  proved require not @is_unplugged, @plans.plan(id) is not :general(_)
+  spec is_quick = (old @plans).plan(id) is not :general(_)
+  spec is_ready = is_quick and (old self).is_sound() and not old @is_unplugged
+
+  claim if is_ready { @follows(old self) }
   claim @axes == old @axes, @plans.differs_only_in(old @plans, id)
-  claim if @layout(id) is some(layout) and payload.size >= layout.size {
+  claim if is_quick and @layout(id) is some(layout) and payload.size >= layout.size {
     @plans.plan(id).remembers(payload)
   }
 
@@ -143,7 +148,7 @@ fn Decoder.change_several(edit self, id: u8, payload: [u8], emit: fn(Event)) {
 
   // Nothing that's about to be pressed has just been released.
   prove every button: Button {
-    if (old self).is_sound() {
+    if is_ready {
       @held.tells_change(old @held, button)
         and @held.is_down(button) == ((old @held).is_down(button) and @plans.holders(button) > 0)
     }
@@ -154,8 +159,14 @@ fn Decoder.change_several(edit self, id: u8, payload: [u8], emit: fn(Event)) {
 }
 
 fn Decoder.decode_generally(edit self, id: u8, bytes: [u8], emit: fn(Event)) -> Outcome {
-  proved require not @is_unplugged, @plans.plan(id) is :general(_) | :unknown
-  claim @has_decoded_payload(old self, id, bytes, result), @plans.differs_only_in(old @plans, id)
+  spec is_ready = (old self).is_sound() and not old @is_unplugged
+
+  claim if is_ready { @follows(old self) }
+  claim if (old @plans).plan(id) is :general(_) | :unknown {
+    @has_decoded_payload(old self, id, bytes, result)
+  }
+
+  claim @plans.differs_only_in(old @plans, id)
   claim if result is :decoded { @plans.plan(id).remembers(bytes) } else { @plans == old @plans }
 
   some(:general(general)) = edit @plans.get(id) else return :unknown_id
@@ -180,7 +191,7 @@ fn Decoder.decode_generally(edit self, id: u8, bytes: [u8], emit: fn(Event)) -> 
   // Only the report's new buttons are left to announce.
   prove every button: Button {
     is_new = now.has(button) and not was.has(button)
-    if (old self).is_sound() { @held.agrees(button, @plans.holders(button) - Int(is_new)) }
+    if is_ready { @held.agrees(button, @plans.holders(button) - Int(is_new)) }
   }
 
   match gain {

@@ -29,8 +29,8 @@ pub fn bit_count(field: Field) -> u16 {
 
 // Adds all of a field's extractions to the layout, or fails and adds none.
 pub fn add(edit layout: Layout, field: Field, place: Place) fails Reason {
-  proved require place.offset + bit_count(field) <= 8 * layout.size
-  proved require layout.is_free_from(place.offset)
+  require place.offset + bit_count(field) <= 8 * layout.size
+  require layout.is_free_from(place.offset)
   claim if succeeds {
     has_added(layout, old layout, field, place, width_of(field))
   } else {
@@ -65,8 +65,8 @@ pub spec fn bits_read(layout: Layout) -> Int { layout.extractions.sum(each => ea
 
 // Splits the buttons into runs that the decoder can each read, and store, as one number.
 fn add_buttons(edit layout: Layout, field: ButtonsField, place: Place) fails Reason {
-  proved require place.offset + field.last - field.first < 8 * layout.size
-  proved require layout.is_free_from(place.offset)
+  require place.offset + field.last - field.first < 8 * layout.size
+  require layout.is_free_from(place.offset)
   claim if succeeds {
     has_added(layout, old layout, :buttons(field), place, width_of(:buttons(field)))
   } else {
@@ -90,8 +90,8 @@ fn add_buttons(edit layout: Layout, field: ButtonsField, place: Place) fails Rea
 }
 
 fn add_keys(edit layout: Layout, field: KeysField, place: Place) fails Reason {
-  proved require place.offset + field.slots * field.width <= 8 * layout.size
-  proved require layout.is_free_from(place.offset)
+  require place.offset + field.slots * field.width <= 8 * layout.size
+  require layout.is_free_from(place.offset)
   claim if succeeds {
     has_added(layout, old layout, :keys(field), place, width_of(:keys(field)))
   } else {
@@ -109,8 +109,8 @@ fn add_keys(edit layout: Layout, field: KeysField, place: Place) fails Reason {
 }
 
 fn add_axis(edit layout: Layout, field: AxisField, place: Place) fails Reason {
-  proved require place.offset + field.width <= 8 * layout.size
-  proved require layout.is_free_from(place.offset)
+  require place.offset + field.width <= 8 * layout.size
+  require layout.is_free_from(place.offset)
   claim if succeeds {
     has_added(layout, old layout, :axis(field), place, width_of(:axis(field)))
   } else {

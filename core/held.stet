@@ -125,7 +125,11 @@ pub inline fn Held.release_one(
   claim every other: Button { @loses(old self, other, lifted, tally(lifted)) }
 
   word = ButtonWord.of(button)
-  if @without_holder(word, tally) == 0 { return }
+  free = @without_holder(word, tally)
+  if free == 0 { return }
+
+  // The word has only one button that could be free.
+  prove free == word.bits
   @announced[word.index] &= ~word.bits
   @history.send(:released(button), emit)
 }
@@ -208,7 +212,7 @@ inline fn Held.without_holder(
 ) -> u64 {
   spec counted = tally(lifted)
 
-  claim @announced == old @announced, @history == old @history
+  claim @announced == old @announced, @history == old @history, result & ~lifted.bits == 0
   claim every button: Button {
     ButtonWord { ..lifted, bits: result }.has(button) == (old self).frees(button, lifted, counted)
   }

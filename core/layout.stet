@@ -46,8 +46,11 @@ pub type Layout {
     every i in 0..j { @extractions[i].bits.end() <= later.bits.offset }
   }
 
-pub spec fn Layout.is_free_from(self, bit: Int) -> Bool {
-  every extraction in @extractions { extraction.bits.end() <= bit }
+pub fn Layout.is_free_from(self, bit: Int) -> Bool {
+  claim result == every extraction in @extractions { extraction.bits.end() <= bit }
+
+  last = @extractions.last() else return true
+  last.bits.offset + last.bits.width <= bit
 }
 
 pub fn Layout.new(id: u8, size: u8, marker: OverflowMarker?, source: Size) -> Layout {
@@ -58,7 +61,7 @@ pub fn Layout.new(id: u8, size: u8, marker: OverflowMarker?, source: Size) -> La
 
 pub fn Layout.add(edit self, extraction: Extraction) {
   require extraction.bits.fits(@size)
-  proved require @is_free_from(extraction.bits.offset)
+  require @is_free_from(extraction.bits.offset)
 
   @extractions.push(extraction)
 }

@@ -78,14 +78,15 @@ fn Plan.new(take layout: Layout) -> Plan {
 
 // `word` is the payload's first eight bytes.
 inline fn Plan.step(edit self, payload: [u8], word: u64, edit axes: Axes, emit: fn(Event)) -> Step {
-  proved require is_word_at(word, payload, 0)
+  spec is_first_word = is_word_at(word, payload, 0)
+
   claim every button: Button {
     @holders(button) == (old self).holders(button) + result.adds(button)
   }
 
   claim @layout() == (old self).layout(), (self is :general(_)) == (old self is :general(_))
-  claim (old self).calls_for(payload, result, old axes, axes)
-  claim if result.is_remembered() { @remembers(payload) }
+  claim if is_first_word { (old self).calls_for(payload, result, old axes, axes) }
+  claim if is_first_word and result.is_remembered() { @remembers(payload) }
 
   // The commonest come first, since these tests are what a report's time mostly goes on.
   if edit self is :pointer(pointer) { return pointer.step(payload, word, edit axes, emit) }
@@ -209,31 +210,40 @@ spec fn holders_in(plans: [Plan], button: Button) -> Int {
 }
 
 pub fn Plans.new(take layouts: List<Layout>) -> Plans {
-  proved require have_distinct_ids(layouts)
-  claim result.is_indexed()
-  claim every id: u8 { result.plan(id).layout() == layout_for(layouts, id) }
+  claim if have_distinct_ids(layouts) {
+    result.is_indexed() and every id: u8 { result.plan(id).layout() == layout_for(layouts, id) }
+  }
+
   claim every button: Button { result.holders(button) == 0 }
 
   var plans = Plans {}, far = FarPlans {}
-  proof pigeonhole_in_range(layouts, layout => Int(layout.id), 0, 256)
+  spec is_valid = have_distinct_ids(layouts)
+  proof if is_valid {
+    pigeonhole_in_range(layouts, layout => Int(layout.id), 0, 256)
+  }
+
   for done, layout in take layouts {
     invariant plans.far is none, far.plans.size < max(done, 1)
-    invariant are_far(far, plans.near_ids)
-    invariant every plan in far.plans { plan.layout() is not none }
     invariant done > 0 or every plan in plans.near { plan is :unknown }
-    invariant every id: u8 {
-      (place, index) = (id % near_count, far.index_by_id[id])
-      index == 255 or (index < far.plans.size and plans.near[place] is not :unknown)
+    invariant every plan in far.plans { plan.layout() is not none }
+    invariant if is_valid { are_far(far, plans.near_ids) }
+    invariant if is_valid {
+      every id: u8 {
+        (place, index) = (id % near_count, far.index_by_id[id])
+        index == 255 or (index < far.plans.size and plans.near[place] is not :unknown)
+      }
     }
 
-    invariant every id: u8 {
-      plan = if plans.near_ids[id % near_count] == id {
-        plans.near[id % near_count]
-      } else {
-        far.plans.get(far.index_by_id[id]) else :unknown
-      }
+    invariant if is_valid {
+      every id: u8 {
+        plan = if plans.near_ids[id % near_count] == id {
+          plans.near[id % near_count]
+        } else {
+          far.plans.get(far.index_by_id[id]) else :unknown
+        }
 
-      plan.layout() == layout_for((old layouts)[..done], id)
+        plan.layout() == layout_for((old layouts)[..done], id)
+      }
     }
 
     id = layout.id
@@ -241,8 +251,11 @@ pub fn Plans.new(take layouts: List<Layout>) -> Plans {
       plans.near[id % near_count] = Plan(layout)
       plans.near_ids[id % near_count] = id
     } else if u8.of(far.plans.size) is some(index) {
-      prove layout_for((old layouts)[..done], id) is none
-      prove plans.near_ids[id % near_count] != id, not far.ids.has(id)
+      prove if is_valid { layout_for((old layouts)[..done], id) is none }
+      prove if is_valid {
+        plans.near_ids[id % near_count] != id and not far.ids.has(id)
+      }
+
       far.index_by_id[id] = index
       far.plans.push(Plan(layout))
       far.ids = proof_only(far.ids + [id])
@@ -310,8 +323,9 @@ pub inline fn Plans.only_strip(self, id: u8) -> Strip? {
 }
 
 pub inline fn Plans.list_down(self, id: u8) -> ButtonList {
-  proved require @plan(id) is not :general(_)
-  claim every button: Button { result.covers(button, @plan(id).holders(button)) }
+  claim every button: Button {
+    @plan(id) is :general(_) or result.covers(button, @plan(id).holders(button))
+  }
 
   var list = ButtonList()
   if @get(id) is some(plan) { plan.list_down(edit list) }
@@ -321,10 +335,10 @@ pub inline fn Plans.list_down(self, id: u8) -> ButtonList {
 pub inline fn Plans.store(edit self, id: u8, payload: [u8]) {
   spec before = (old self).plan(id)
 
-  proved require before is not :general(_)
-  claim @plan(id) is not :general(_), @has_layouts_of(old self), @differs_only_in(old self, id)
+  claim (@plan(id) is :general(_)) == (before is :general(_))
+  claim @has_layouts_of(old self), @differs_only_in(old self, id)
   claim if before.layout() is some(layout) and payload.size >= layout.size {
-    @plan(id).remembers(payload)
+    before is :general(_) or @plan(id).remembers(payload)
   }
 
   claim if before.only_strip() is some(strip) {

@@ -112,10 +112,11 @@ pub fn Slots.of(layout: Layout) -> Slots? {
 }
 
 pub inline fn Slots.step(edit self, payload: [u8], word: u64) -> Step {
-  proved require is_word_at(word, payload, 0)
+  spec is_first_word = is_word_at(word, payload, 0)
+
   claim (result is :too_short) == (payload.size < @size)
-  claim result.outcome() == @layout.outcome(payload)
-  claim if result.is_remembered() {
+  claim if is_first_word { result.outcome() == @layout.outcome(payload) }
+  claim if is_first_word and result.is_remembered() {
     every button: Button { (@holders(button) > 0) == @layout.shows(payload, button) }
   }
 
@@ -124,9 +125,9 @@ pub inline fn Slots.step(edit self, payload: [u8], word: u64) -> Step {
   }
 
   if payload.size < @size { return :too_short }
-  proof marker_is_exact(@marker, @layout, word, payload, 0)
+  proof if is_first_word { marker_is_exact(@marker, @layout, word, payload, 0) }
   if @marker.is_set(word) { return :overflow }
-  proof slots_show(self, word, payload)
+  proof if is_first_word { slots_show(self, word, payload) }
   now = @slots(word)
   before = @last else return :several
   changes = now ^ before

@@ -138,21 +138,25 @@ pub inline fn Pointer.step(
   edit axes: Axes,
   emit: fn(Event),
 ) -> Step {
-  proved require is_word_at(word, payload, 0)
+  spec is_first_word = is_word_at(word, payload, 0)
+
   claim (result is :too_short) == (payload.size < @size)
   claim result.outcome() == @layout.outcome(payload)
-  claim if result.is_remembered() {
+  claim if is_first_word and result.is_remembered() {
     every button: Button { @buttons.holds(button) == @layout.shows(payload, button) }
   }
 
-  claim axes.follows(old axes, @layout, payload)
+  claim if is_first_word { axes.follows(old axes, @layout, payload) }
 
   claim every button: Button {
     Int(@buttons.holds(button)) == Int((old @buttons).holds(button)) + result.adds(button)
   }
 
   if payload.size < @size { return :too_short }
-  proof distances_are_moves(self, axes.history.events, word, payload)
+  proof if is_first_word {
+    distances_are_moves(self, axes.history.events, word, payload)
+  }
+
   proof {
     still_wheel(@distances[2].bits, @wheels_up, @wheels_down, word)
     still_wheel(@distances[3].bits, @wheels_up, @wheels_down, word)
@@ -164,7 +168,7 @@ pub inline fn Pointer.step(
     for i in 2..max_distances { @distances[i].announce(word, edit axes, emit) }
   }
 
-  proof word_shows(@buttons, word, payload, 0)
+  proof if is_first_word { word_shows(@buttons, word, payload, 0) }
   @buttons.step(word)
 }
 
@@ -249,14 +253,15 @@ pub inline fn Panel.step(
   edit axes: Axes,
   emit: fn(Event),
 ) -> Step {
-  proved require is_word_at(word, payload, 0)
+  spec is_first_word = is_word_at(word, payload, 0)
+
   claim (result is :too_short) == (payload.size < @size)
   claim result.outcome() == @layout.outcome(payload)
-  claim if result.is_remembered() {
+  claim if is_first_word and result.is_remembered() {
     every button: Button { @buttons.holds(button) == @layout.shows(payload, button) }
   }
 
-  claim axes.follows(old axes, @layout, payload)
+  claim if is_first_word { axes.follows(old axes, @layout, payload) }
 
   claim every button: Button {
     Int(@buttons.holds(button)) == Int((old @buttons).holds(button)) + result.adds(button)
@@ -266,11 +271,15 @@ pub inline fn Panel.step(
   spec fields = @layout.axes()
   for done, entry in @positions {
     invariant done <= fields.size
-        and axes.history.events == with_moves(old axes.history.events, fields[..done], payload)
-      or not axes.has_table()
+    invariant if is_first_word and axes.has_table() {
+      axes.history.events == with_moves(old axes.history.events, fields[..done], payload)
+    }
 
     position = entry else break
-    proof word_field_is_exact(fields[done].bits, position.bits, word, payload, 0)
+    proof if is_first_word {
+      word_field_is_exact(fields[done].bits, position.bits, word, payload, 0)
+    }
+
     axes.move_to(position.axis, position.read(word), emit)
   }
 

@@ -85,7 +85,7 @@ pub spec fn Strip.fits(self, size: Int) -> Bool { @mask.bit_width() <= 8 * size 
 // Adds the buttons in `bits`, unless they're outside the word or don't continue this strip. The
 // word starts at byte `at` of the payload.
 pub fn Strip.add(edit self, first: Button, bits: BitField, at: Size = 0) -> Bool {
-  proved require first.code + bits.width <= 256
+  require first.code + bits.width <= 256
   claim result or self == old self
   claim every payload: List<u8> {
     every button: Button {
