@@ -25,3 +25,4 @@
 - A field that's even partly past the end of its report is left out whole.
 - A report whose overflow marker can't be read, or could never match, is left out whole, since its overflows would release buttons.
 - If two usable reports have the same id, the first counts.
+- If two of a quirk's patches overlap, both expect the original bytes, and the later one's replacement wins.
