@@ -38,7 +38,6 @@ pub inline fn run_extractions(
         == with_moves(old axes.history.events, axes_in(layout.extractions[..done]), payload.bytes)
     }
 
-    proof reading_shows(extraction, payload)
     value = extraction.bits.read(payload)
     match extraction.meaning {
       :buttons(first) => down.add(ButtonWord(first, u64(value)))

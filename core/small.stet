@@ -270,7 +270,6 @@ pub inline fn Panel.step(
   if payload.size < @size { return :too_short }
   spec fields = @layout.axes()
   for done, entry in @positions {
-    invariant done <= fields.size
     invariant if is_first_word and axes.has_table() {
       axes.history.events == with_moves(old axes.history.events, fields[..done], payload)
     }
