@@ -135,3 +135,18 @@ test "letting go of two buttons at once spares the one that another report holds
   expect decoder.events([1, 0]) == [:released(key(first))]
   expect decoder.events([2, 0]) == [:released(key(first + 3))]
 }
+
+test "a report that's left out isn't decoded as a later one that has its id" {
+  fields = [keys(4, 99, slots: 5)]
+  left_out = each(
+    report(1, 5, fields, Overflow { offset: 0, width: 40, value: 1 }),
+    report(2, 1, [report(1, 5, fields, Overflow { offset: 0, width: 8, value: 1 })]),
+  )
+
+  var decoder =
+    Decoder(compiler.compile(group(:keyboard, [left_out, report(1, 5, fields)])).layouts)
+  _ = decoder.decode([1, 4, 5, 0, 0, 0], _ => {})
+
+  // Both markers say that this is an overflow.
+  expect decoder.events([1, 1, 0, 0, 0, 0], :unknown_id) == []
+}
