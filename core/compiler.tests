@@ -117,3 +117,32 @@ test "buttons before and after a group have the page around it, at any depth" (
   expect compiled.layouts[0].extractions.map(extraction => extraction.meaning)
     == expected.map(page => layout.Meaning.buttons(Button { page, code: 1 }))
 }
+
+// Ids are few, so that they're often repeated.
+type FewIds = u8 where it < 3
+type Fate = usable | cut_off | unusable_marker | nested
+type Drafts = List<(FewIds, Fate)> where it.size <= 8
+
+test "an id means what its first report says, or else nothing" (drafts: Drafts) {
+  var description = List<u8>(), firsts = Map<u8, Int?>()
+  for number, (id, fate) in drafts {
+    // Each report has a size of its own, to be recognized by.
+    size = u8(1 + number)
+    whole = report(id, size, [x])
+    description.extend(match fate {
+      :usable => whole
+      :cut_off => group(:pointer, [whole[..whole.size - 1]])
+      :unusable_marker => report(id, size, [x], Overflow { offset: 0, width: 33, value: 1 })
+      :nested => report(u8(100 + number), 0, [whole])
+    })
+
+    if not firsts.has(id) {
+      firsts[id] = if fate is :usable | :cut_off { Int(size) } else { none }
+    }
+  }
+
+  layouts = compile(description).layouts
+  for id, size in firsts {
+    expect layouts.first_where(layout => layout.id == id).map(layout => Int(layout.size)) == size
+  }
+}
