@@ -24,5 +24,5 @@
 - After an unknown, malformed or cut-off item, or a report inside a report, the rest of that report's fields are left out, since their places would be guesses. Other reports still work.
 - A field that's even partly past the end of its report is left out whole.
 - A report whose overflow marker can't be read, or could never match, is left out whole, since its overflows would release buttons.
-- If two usable reports have the same id, the first counts.
+- If two reports have the same id, the first counts. If it's left out, so is the second, and that id isn't decoded.
 - If two of a quirk's patches overlap, both expect the original bytes, and the later one's replacement wins.

@@ -43,6 +43,7 @@ type Compiler {
   description: ProofOnly<List<u8>>,
   scopes: List<Scope> = [],  // These are on the heap, so that no depth can overflow the stack.
   report: OpenReport? = none,
+  is_id_taken: [Bool; 256] = [false; 256],
   layouts: List<Layout> = [],
   problems: List<Problem> = [],
 }
@@ -59,9 +60,12 @@ type NextField = at_bit(u16) | past_end | unknown_since(Size)
 // Each layout so far is as the description says, and has an id of its own.
 spec fn Compiler.is_right(self) -> Bool {
   have_distinct_ids(@layouts)
-    and (every layout in @layouts { is_described(layout, @description) })
+    and (every layout in @layouts {
+      is_described(layout, @description) and @is_id_taken[layout.id]
+    })
     and if @report is some(open) {
       is_described(open.layout, @description)
+        and @is_id_taken[open.layout.id]
         and every layout in @layouts { layout.id != open.layout.id }
     }
 }
@@ -145,7 +149,10 @@ fn Compiler.page(self) -> u8? { (try @scopes.last()).page }
 
 // Returns false if the report has to be left out.
 fn Compiler.open_report(edit self, header: ReportHeader, at: Size) -> Bool {
-  layout = @new_layout(header, at) catch reason {
+  // Even a report that's left out keeps its id. The device still sends it, and a later report's
+  // layout would misread its fields and miss its overflows.
+  is_repeat = replace(edit @is_id_taken[header.id], true)
+  layout = @new_layout(header, at, is_repeat) catch reason {
     @lose_place(at, reason)
     return false
   }
@@ -154,9 +161,10 @@ fn Compiler.open_report(edit self, header: ReportHeader, at: Size) -> Bool {
   true
 }
 
-fn Compiler.new_layout(self, header: ReportHeader, at: Size) -> Layout fails Reason {
+fn Compiler.new_layout(self, header: ReportHeader, at: Size, is_repeat: Bool) -> Layout
+    fails Reason {
   if @report is not none { fail :nested_report(header.id) }
-  if @layouts.any(layout => layout.id == header.id) { fail :duplicate_report(header.id) }
+  if is_repeat { fail :duplicate_report(header.id) }
   if header.marker_width == 0 { return Layout(header.id, header.size, none, at) }
 
   // Without its marker, an overflow would pass for a real report, and release the held buttons.
