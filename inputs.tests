@@ -133,3 +133,18 @@ test "a description may come in chunks of any size" with Device = plugged(sample
 
   expect attach().description == whole
 }
+
+// It pads its description with zeros, for as long as it's asked.
+type EndlessDevice { identity: Identity }
+
+EndlessDevice is Device {
+  fn identify(self) -> Device.identify { :found(@identity) }
+  fn read_description(self, _offset: Size) -> Device.read_description { :chunk([0; 64]) }
+  fn read_report(self, edit _buffer: [u8]) -> Device.read_report { :idle }
+}
+
+test "a quirk can replace a description that never ends"
+    with Device = EndlessDevice { identity: samples.headset.identity } {
+  expect attach(quirks: []) fails :description_too_long(_)
+  expect attach().listing() == Driver(samples.headset.identity, []).listing()
+}
