@@ -72,6 +72,15 @@ pub fn attach(
   claim never panics
   claim terminates
 
+  // A device that stays plugged in gets the replacement that wins for it, whatever it sends.
+  claim after Device.identify returned :found(found) {
+    Device.read_description returned :unplugged or every at, quirk in quirks {
+      if wins(at, quirks, found) and quirk.repair is :replace(replacement) {
+        succeeds and result.description == replacement
+      }
+    }
+  }
+
   :found(identity) = Device.identify() else fail :unplugged
   var description = List<u8>()
   loop {
