@@ -25,7 +25,7 @@ fn main() {
 
 | Call | What it does |
 |-|-|
-| `attach()` | Fetches the current `Device`'s description, and returns its driver. It fails if the device is unplugged, or sends more than `max_description_size`, which is 65,538 bytes by default. |
+| `attach()` | Fetches the current `Device`'s description, and returns its driver. It fails if the device is unplugged, or sends more than `max_description_size`, which is 65,538 bytes by default. A description that a quirk replaces isn't fetched, and so may be any size. |
 | `Driver(identity, description)` | Makes a driver from bytes that you already have. |
 | `driver.poll(emit)` | Decodes the device's next report, or returns none if there isn't one. If the device has gone, it releases its buttons and returns `:unplugged`. |
 | `driver.decode(report, emit)` | Decodes a report that you already have, and returns `:decoded`, `:overflow`, `:too_short`, `:unknown_id` or `:unplugged`. |

@@ -82,6 +82,13 @@ pub fn attach(
   }
 
   :found(identity) = Device.identify() else fail :unplugged
+
+  // A description that's going to be replaced isn't fetched, since its fault may be that it's too
+  // long.
+  if choose(quirks, identity) is some(winner) and quirks[winner].repair is :replace(_) {
+    return Driver(identity, [], quirks)
+  }
+
   var description = List<u8>()
   loop {
     decreases max_description_size - description.size
