@@ -72,6 +72,20 @@ pub fn attach(
   claim never panics
   claim terminates
 
+  // It only says that a device has gone if it has.
+  claim if fails :unplugged {
+    Device.identify returned :unplugged or Device.read_description returned :unplugged
+  }
+
+  // The driver is made for this device, with the caller's whole table of quirks.
+  claim if succeeds {
+    any Driver.new returned driver { identical(result, driver) }
+  }
+
+  claim before Driver.new(found, _, quirk_table) {
+    Device.identify returned :found(found) and quirk_table == quirks
+  }
+
   // A device that stays plugged in gets the replacement that wins for it, whatever it sends.
   claim after Device.identify returned :found(found) {
     Device.read_description returned :unplugged or every at, quirk in quirks {
@@ -108,7 +122,7 @@ pub fn Driver.new(identity: Identity, description: [u8], quirks: [Quirk] = known
   claim never panics
   claim terminates
   claim result.is_sound(), every button: Button { not result.is_held(button) }
-  claim not result.decoder.is_unplugged
+  claim result.identity == identity, not result.decoder.is_unplugged
 
   // It decodes by the layouts that its listing shows, and has all of the compiler's problems.
   claim if compiler.compile(result.description) returns compiled {

@@ -148,3 +148,10 @@ test "a quirk can replace a description that never ends"
   expect attach(quirks: []) fails :description_too_long(_)
   expect attach().listing() == Driver(samples.headset.identity, []).listing()
 }
+
+test "attach applies the caller's own quirks" with Device = plugged(samples.trackball) {
+  target = Target { vendor: samples.trackball.identity.vendor }
+  patch = quirks.Patch { at: 25, expected: [0x44], replacement: [0x80] }
+  driver = attach(known_quirks + [Quirk { name: "it's a note", target, repair: :patch([patch]) }])
+  expect driver.listing().contains("byte 29: bits 16-23 = y distance, signed")
+}
