@@ -55,6 +55,26 @@ pub fn poll_any_device(edit driver: Driver) -> Outcome? {
   driver.poll(_ => {})
 }
 
+// A real Device may allocate, so this one stands in for it. It can give any answer.
+pub type StubDevice { answer: Device.read_report }
+
+StubDevice is Device {
+  fn identify(self) -> Device.identify { :unplugged }
+  fn read_description(self, _offset: Size) -> Device.read_description { :unplugged }
+  fn read_report(self, edit _buffer: [u8]) -> Device.read_report { @answer }
+}
+
+pub fn poll_without_allocating(edit driver: Driver, stub: StubDevice) -> Event? {
+  claim never allocates
+
+  var last: Event? = none
+  _ = with Device = stub {
+    driver.poll(event => { last = event })
+  }
+
+  last
+}
+
 // An overflow report, like a refused one, neither releases nor presses a button.
 pub fn watch_buttons(edit driver: Driver, report: [u8], edit saw_button: Bool) -> Outcome {
   claim if report.first() is some(id)
