@@ -13,3 +13,8 @@ test "a length covers the items inside" {
   expect group(:pedal, [report(7, 40, [padding(8)], overflow)])
     == [0x01, 15, 0, 3, 0x02, 11, 0, 7, 40, 3, 1, 1, 1, 0x10, 2, 0, 8, 0]
 }
+
+test "pages have the numbers that FORMAT.md gives" {
+  pages: List<Page> = [:keyboard, :pointer, :headset, :pedal]
+  for number, page in pages { expect group(page, []) == [0x01, 1, 0, u8(number)] }
+}

@@ -1,6 +1,7 @@
 // What FORMAT.md says about where fields are, for the compiler's claims. It reads a description's
 // own bytes, and spells out the format's numbers, so that it shares no slip with the compiler.
 
+import ../events { Axis }
 import ./format { AxisField, ButtonsField, Field, Item, KeysField, ReportHeader }
 import ./layout { Extraction, Layout }
 
@@ -45,13 +46,15 @@ pub spec fn comes_from(extraction: Extraction, field: Field, start: Int) -> Bool
   }
 }
 
+const numbered_axes: [Axis; 9] = [:x, :y, :z, :wheel, :pan, :dial, :throttle, :brake, :clutch]
+
 spec fn is_axis(extraction: Extraction, field: AxisField) -> Bool {
+  named = numbered_axes.get(field.number) else return false
   kind = field.flags - Int(extraction.bits.is_signed)
   match extraction.meaning {
-    :distance(axis) => Int(axis) == field.number and kind == 0
-    :reversed_distance(axis) => Int(axis) == field.number and kind == 4
-    :position(axis) =>
-      Int(axis) == field.number and kind == 2 + 4 * Int(extraction.bits.is_inverted)
+    :distance(axis) => axis == named and kind == 0
+    :reversed_distance(axis) => axis == named and kind == 4
+    :position(axis) => axis == named and kind == 2 + 4 * Int(extraction.bits.is_inverted)
     :buttons(_) | :key(_) => false
   }
 }
