@@ -3,7 +3,12 @@
 ## Open questions
 - **Which quirk wins a tie?** SPEC.md doesn't say. The earlier one in the table does, so a site can put its own quirks ahead of the known ones. The listing names those that lost.
 - **May an overflow report press a button?** SPEC.md only says that it releases none. It presses none either, since a keypad that has lost count can show keys that nobody touched. Its movement still counts.
-- **What if the winning quirk doesn't fit the description?** None of it is applied, no broader quirk takes its place, and the listing says so.
+- **Should an axis move when it holds the overflow marker?** It does, so a pedal that marks an overflow with a throttle of 255 reports full throttle. The alternative is to skip any axis that the marker overlaps.
+- **What if the winning quirk doesn't fit the description?** None of it is applied, no broader quirk takes its place, and the listing says so. The device then runs unrepaired, so a keypad whose quirk adds an overflow marker releases keys in an overflow. A device whose maker has mended its description is listed as partly understood. The alternatives are to refuse the first, and to accept bytes that already equal a patch's replacement.
+- **What if two reports have the same id?** The first counts. If it's left out, so is the second, and that id isn't decoded. If only the second has an overflow marker, those overflows release buttons. The alternative is to leave out both.
+- **Should unplugging put an absolute axis at rest?** It only releases buttons, since a description doesn't say where an axis rests. So a pedal that's pulled out at full throttle stays there, unless the caller resets it.
+- **May a report have two positions for one axis?** They share one last position, so if they differ, every report announces both again. The alternative is to leave out the second as a problem.
+- **Is a list of keys malformed if its first code is above its last?** FORMAT.md doesn't say. It's taken to be, as such a run of buttons is, which costs the rest of its report. Its size is known, so it could be stepped over.
 
 ## Rules that must always hold
 1. No field is ever read beyond the end of its report, and nothing that a device sends can crash the driver.
@@ -19,10 +24,9 @@
 - `poll` offers a device a buffer of 64 bytes, or of 256 if it describes a report that needs more. A device copies as much as fits.
 - A button that several reports name is held until none of them holds it.
 - Releases come in order of page, and then of code.
-- Unplugging releases buttons only. It sends no position for an absolute axis, since a description doesn't say where one rests.
 - A field with an unknown page, axis, flag or width is stepped over, and the later fields still work.
 - After an unknown, malformed or cut-off item, or a report inside a report, the rest of that report's fields are left out, since their places would be guesses. Other reports still work.
 - A field that's even partly past the end of its report is left out whole.
 - A report whose overflow marker can't be read, or could never match, is left out whole, since its overflows would release buttons.
-- If two reports have the same id, the first counts. If it's left out, so is the second, and that id isn't decoded.
+- Nothing inside a report that's left out is looked at, or listed.
 - If two of a quirk's patches overlap, both expect the original bytes, and the later one's replacement wins.

@@ -27,7 +27,7 @@ fn main() {
 |-|-|
 | `attach()` | Fetches the current `Device`'s description, and returns its driver. It fails if the device is unplugged, or sends more than `max_description_size`, which is 65,538 bytes by default. A description that a quirk replaces isn't fetched, and so may be any size. |
 | `Driver(identity, description)` | Makes a driver from bytes that you already have. |
-| `driver.poll(emit)` | Decodes the device's next report, or returns none if there isn't one. If the device has gone, it releases its buttons and returns `:unplugged`. |
+| `driver.poll(emit)` | Decodes the device's next report, or returns none if there isn't one. If the device has gone, it releases its buttons and returns `:unplugged`, as does every later call. |
 | `driver.decode(report, emit)` | Decodes a report that you already have, and returns `:decoded`, `:overflow`, `:too_short`, `:unknown_id` or `:unplugged`. |
 | `driver.unplug(emit)` | Releases every held button, and refuses later reports. |
 | `driver.is_held(button)` | Says whether a button is down. |
@@ -89,18 +89,18 @@ fn main() {
 `attach` takes a table of quirks too. Only the most specific match is applied: one that names the model beats one for the whole vendor, then the one with fewer revisions wins, and then the earlier one. The known quirks are in core/known_quirks.stet.
 
 ## What's proved
-These hold for every description and report, with a quick plan or without. The claims are on `Driver` in inputs.stet, and in proved.stet, quirks.stet, core/compiler.stet and core/decoder.stet.
+These hold for every description and report, with a quick plan or without. The claims are in inputs.stet, proved.stet, quirks.stet, core/compiler.stet and core/decoder.stet.
 
-- **Safety.** No field is read beyond the end of its report, and no description or report can make attaching, polling, decoding or unplugging panic. `decode` and `unplug` never allocate, and always finish.
-- **Placement.** Each report that's kept has the id, the size and the overflow marker that its header gives. Each field that's kept starts where the ones before it end, and has its description's width, codes, axis and flags. Which page a button is on, and where a group or a report ends, are only tested.
+- **Safety.** No field is read beyond the end of its report, and no description or report can make attaching, polling, decoding or unplugging panic. `poll`, `decode` and `unplug` never allocate, and the last two always finish.
+- **Placement.** Each report that's kept has the id, the size and the overflow marker that its header gives. Each field that's kept starts where the ones before it end, and has its description's width, codes, axis and flags. Which page a button is on, where a group or a report ends, and which of two reports with one id counts, are only tested.
 - **Movements.** A report's movements are exactly its fields' numbers, in order, at every offset and every width from 1 to 32. A signed one has its sign extended, a backward distance is negated, and a backward position has its bits flipped, which mirrors it. Only a distance of 0, or a position that hasn't changed, has no event.
 - **Buttons.** Until an unplug, a button is held just while the latest decoded report of some kind shows it down. A call emits one press or release for each button that it changes, and none for any other. The order of those events, and that movements come before them, are only tested.
 - **Overflows.** A report is an overflow just when it's long enough and its marker matches. Such a report, like one that's refused, neither releases nor presses a button. A report is only refused if it's too short, its id isn't one that was kept, or the device has been unplugged.
 - **Unplugging.** `unplug` emits one release for each held button, and nothing else. No button is held afterward, even if a late report arrives. `poll` releases them too when it finds that the device has gone.
 - **Polling.** `poll` offers a buffer with room for any of the device's reports, and decodes just the bytes that arrived, or as many as fit.
-- **Quirks.** A quirk is chosen whenever one matches, no matching quirk is more specific, and the earlier one wins a tie. One that was written for only some of another's devices never loses to that other. The winner is applied whole, or not at all if it doesn't fit.
-- **Problems.** Each item that the compiler comes to is either used whole, or has a problem recorded at its offset. That every usable item is used, that a problem's reason is right, and that it reaches the listing, are only tested.
+- **Quirks.** A quirk is chosen whenever one matches, no matching quirk is more specific, and the earlier one wins a tie. One that was written for only some of another's devices never loses to that other. The winner is applied whole, or not at all if it doesn't fit. `attach` uses the table that you give it, and a replacement works however long the device's own description is.
+- **Problems.** When the compiler comes to an item, it either takes it whole or records a problem at its offset. That it takes every usable item, that what it took reaches the driver, and that each problem reaches the listing with the right reason, are only tested.
 
-These don't cover what your own `emit` or `Device` does. The tests also cover how `attach` joins a description's chunks, the known quirks, `describe` and the simulator, none of which has a claim about its results.
+These don't cover what your own `emit` or `Device` does. How `attach` joins a description's chunks, the known quirks, `describe` and the simulator are only tested.
 
 The tests compare the driver with a plain interpreter on generated devices, and with a plain decoder on the benchmark's office and on devices in and near each quick shape. They try short histories of shared buttons for every pair of shapes, and check that no button sticks when a description is damaged. The size of an item that you write with `describe`, the order of a target's revisions and the equal sizes of a patch's two halves are checked at run time.
