@@ -150,3 +150,33 @@ test "a report that's left out isn't decoded as a later one that has its id" {
   // Both markers say that this is an overflow.
   expect decoder.events([1, 1, 0, 0, 0, 0], :unknown_id) == []
 }
+
+fn decoder_of(page: Page, reports: [List<u8>]) -> Decoder {
+  Decoder(compiler.compile(group(page, reports)).layouts)
+}
+
+test "a position that holds the overflow marker stays where it was" {
+  fields = [buttons(1, 3), padding(5), position(:throttle, 8), position(:brake, 8)]
+  marker = Overflow { offset: 8, width: 8, value: 255 }
+  var decoder = decoder_of(:pedal, [report(1, 3, fields, marker)])
+  expect decoder.events([1, 1, 0x14, 0])
+    == [:moved_to(:throttle, 20), :moved_to(:brake, 0), :pressed(Button { page: :pedal, code: 1 })]
+  expect decoder.events([1, 0, 0xff, 0x28], :overflow) == [:moved_to(:brake, 40)]
+  expect decoder.events([1, 1, 0x14, 0x28]) == []
+}
+
+const three_distances: List<List<u8>> = [distance(:x, 8), distance(:y, 8), distance(:wheel, 8)]
+
+test "a distance that shares one bit with the marker is only read outside an overflow" {
+  marker = Overflow { offset: 15, width: 1, value: 1 }
+  var decoder = decoder_of(:pointer, [report(1, 3, three_distances, marker)])
+  expect decoder.events([1, 1, 0x81, 3], :overflow) == [:moved_by(:x, 1), :moved_by(:wheel, 3)]
+  expect decoder.events([1, 1, 0x7f, 3])
+    == [:moved_by(:x, 1), :moved_by(:y, 127), :moved_by(:wheel, 3)]
+}
+
+test "a marker that straddles two distances moves neither" {
+  marker = Overflow { offset: 4, width: 8, value: 255 }
+  var decoder = decoder_of(:pointer, [report(1, 3, three_distances, marker)])
+  expect decoder.events([1, 0xf0, 0x0f, 3], :overflow) == [:moved_by(:wheel, 3)]
+}
