@@ -42,9 +42,10 @@ pub inline fn Axes.move_to(edit self, axis: Axis, position: Int, emit: fn(Event)
 // Says that the movements since `before` are just those that a layout finds in a payload.
 pub spec fn Axes.follows(self, before: Axes, layout: Layout, payload: [u8]) -> Bool {
   if payload.size < layout.size { return self == before }
+  axes = layout.movable(layout.axes(), payload)
   @has_table() == before.has_table()
     and if @has_table() or not layout.has_position() {
-      @history.events == with_moves(before.history.events, layout.axes(), payload)
+      @history.events == with_moves(before.history.events, axes, payload)
     }
 }
 

@@ -180,3 +180,19 @@ test "a marker that straddles two distances moves neither" {
   var decoder = decoder_of(:pointer, [report(1, 3, three_distances, marker)])
   expect decoder.events([1, 0xf0, 0x0f, 3], :overflow) == [:moved_by(:wheel, 3)]
 }
+
+// The harm to rule out, whatever the rule: a device writes its marker over what its user did.
+test "wherever its marker is, an overflow only reports what the user did" (done: [u8; 3]) {
+  fields = [distance(:x, 8), position(:throttle, 8), distance(:y, 8, is_reversed: true)]
+  truth = decoder_of(:pedal, [report(1, 3, fields)]).events(concat([[1], done]))
+  for width in 1..=24 {
+    for offset in 0..=24 - width {
+      marker = Overflow { offset: u16(offset), width: u8(width), value: 1 }
+      mask = ((u32(1) << width) - 1) << offset
+      sent = (u32(done.load_le64_padded()) & ~mask) | (u32(1) << offset)
+      var decoder = decoder_of(:pedal, [report(1, 3, fields, marker)])
+      events = decoder.events(concat([[1], sent.le_bytes()]), :overflow)
+      expect events.all(event => truth.has(event))
+    }
+  }
+}

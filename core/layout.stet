@@ -90,6 +90,16 @@ pub spec fn Layout.is_marked(self, payload: [u8]) -> Bool {
   @marker is some(marker) and marker.bits.number(payload) == marker.value
 }
 
+// Those of some axes that a payload can move. In an overflow, the marker's bits aren't an axis's.
+pub spec fn Layout.movable(self, axes: [Extraction], payload: [u8]) -> [Extraction] {
+  if @is_marked(payload) { axes.filter(axis => not @marks_any_of(axis.bits)) } else { axes }
+}
+
+pub spec fn Layout.marks_any_of(self, bits: BitField) -> Bool {
+  @marker is some(marker)
+    and max(bits.offset, marker.bits.offset) < min(bits.end(), marker.bits.end())
+}
+
 pub inline fn Layout.is_overflow(self, payload: Payload) -> Bool {
   require payload.bytes.size == @size
   claim result == @is_marked(payload.bytes)

@@ -44,6 +44,13 @@ fn number(payload: [u8], at: Int, width: Int) -> Int {
   value
 }
 
+// The bits that mark a payload as an overflow, if it's one.
+fn Kind.marked_bits(self, payload: [u8]) -> List<Int> {
+  marker = @overflow else return []
+  if number(payload, marker.offset, marker.width) != marker.value { return [] }
+  List.filled_by(marker.width, i => marker.offset + i)
+}
+
 type Model {
   kinds: List<Kind>,
   down: Map<Int, List<Button>> = Map(),
@@ -61,11 +68,14 @@ fn Model.decode(edit self, report: [u8]) -> Outcome {
   payload = report[1..]
   if payload.size < kind.size { return :too_short }
 
+  marked = kind.marked_bits(payload)
   var down = List<Button>()
   for (at, part) in kind.placed_parts() {
     match part {
       :gap(_) | :mystery => {}
-      :motion(motion) => @move(motion, number(payload, at, motion.width))
+      :motion(motion) => if not marked.any(bit => at <= bit < at + motion.width) {
+        @move(motion, number(payload, at, motion.width))
+      }
       :bitmap(bitmap) => for code in bitmap.first..=bitmap.last {
         is_one = number(payload, at + code - bitmap.first, 1) == 1
         if is_one != bitmap.is_active_low {
@@ -81,10 +91,7 @@ fn Model.decode(edit self, report: [u8]) -> Outcome {
     }
   }
 
-  if kind.overflow is some(marker)
-      and number(payload, marker.offset, marker.width) == marker.value {
-    return :overflow
-  }
+  if not marked.is_empty() { return :overflow }
 
   before = @held()
   @down[id] = down

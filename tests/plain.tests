@@ -39,8 +39,14 @@ fn PlainDecoder.decode(edit self, bytes: [u8], edit events: List<Event>) -> Outc
   payload = bytes[1..]
   if payload.size < layout.size { return :too_short }
 
+  var marked = List<Int>()
+  if layout.marker is some(marker) and read_plainly(marker.bits, payload) == marker.value {
+    marked = List.filled_by(marker.bits.width, i => marker.bits.offset + i)
+  }
+
   var down = List<Button>()
   for extraction in layout.extractions {
+    if marked.any(bit => 0 <= bit - extraction.bits.offset < extraction.bits.width) { continue }
     value = read_plainly(extraction.bits, payload)
     match extraction.meaning {
       :buttons(first) => for i in 0..Int(extraction.bits.width) {
@@ -58,9 +64,7 @@ fn PlainDecoder.decode(edit self, bytes: [u8], edit events: List<Event>) -> Outc
     }
   }
 
-  if layout.marker is some(marker) and read_plainly(marker.bits, payload) == marker.value {
-    return :overflow
-  }
+  if not marked.is_empty() { return :overflow }
 
   before = @held()
   @down[id] = down
