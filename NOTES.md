@@ -3,7 +3,6 @@
 ## Open questions
 - **Which quirk wins a tie?** SPEC.md doesn't say. The earlier one in the table does, so a site can put its own quirks ahead of the known ones. The listing names those that lost.
 - **May an overflow report press a button?** SPEC.md only says that it releases none. It presses none either, since a keypad that has lost count can show keys that nobody touched. Its movement still counts.
-- **Should an axis move when it holds the overflow marker?** It does, so a pedal that marks an overflow with a throttle of 255 reports full throttle. The alternative is to skip any axis that the marker overlaps.
 - **What if the winning quirk doesn't fit the description?** None of it is applied, no broader quirk takes its place, and the listing says so. The device then runs unrepaired, so a keypad whose quirk adds an overflow marker releases keys in an overflow. A device whose maker has mended its description is listed as partly understood. The alternatives are to refuse the first, and to accept bytes that already equal a patch's replacement.
 - **What if two reports have the same id?** The first counts. If it's left out, so is the second, and that id isn't decoded. If only the second has an overflow marker, those overflows release buttons. The alternative is to leave out both.
 - **Should unplugging put an absolute axis at rest?** It only releases buttons, since a description doesn't say where an axis rests. So a pedal that's pulled out at full throttle stays there, unless the caller resets it.
@@ -12,7 +11,7 @@
 
 ## Rules that must always hold
 1. No field is ever read beyond the end of its report, and nothing that a device sends can crash the driver.
-2. A movement is exactly the number that the device sent, with its sign, at any width and position.
+2. A movement is exactly the number that the device sent, with its sign, at any width and position. The bits that mark an overflow never move an axis in that overflow.
 3. The most specific quirk that matches my device is the one that's used.
 4. No button sticks: unplugging a device releases every button that it held, once each.
 5. An overflow report releases no button.

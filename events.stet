@@ -30,7 +30,7 @@ Event is Shown {
 // What became of a report. Only the first two produce events or change anything.
 pub type Outcome =
   | decoded
-  | overflow  // Its movement counted, and its buttons didn't.
+  | overflow  // Its buttons didn't count, and nor did an axis that shares a bit with its marker.
   | too_short
   | unknown_id
   | unplugged

@@ -170,15 +170,16 @@ fn Decoder.decode_generally(edit self, id: u8, bytes: [u8], emit: fn(Event)) -> 
   claim if result is :decoded { @plans.plan(id).remembers(bytes) } else { @plans == old @plans }
 
   some(:general(general)) = edit @plans.get(id) else return :unknown_id
+  spec was = general.down
+  prove every button: Button { (old @plans).holders(button) >= Int(was.has(button)) }
   payload = general.layout.payload(bytes) else return :too_short
   prove (old self).layout(id) == general.layout
   proof cutting_changes_nothing(general.layout, bytes, @axes.history.events)
-  now = run_extractions(general.layout, payload, edit @axes, emit)
-  if general.layout.is_overflow(payload) { return :overflow }
+  is_overflow = general.layout.is_overflow(payload)
+  now = run_extractions(general.layout, payload, is_overflow, edit @axes, emit)
+  if is_overflow { return :overflow }
   var lifted = ButtonSet()
-  spec was = general.down
   spec layout = general.layout
-  prove every button: Button { (old @plans).holders(button) >= Int(was.has(button)) }
   gain = general.down.change_to(now, edit lifted)
   prove every button: Button {
     @plans.holders(button)

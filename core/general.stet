@@ -12,32 +12,40 @@ pub data General {
   down: ButtonSet,  // What the latest report said, apart from overflows.
 }
 
-// Emits a report's movements, and returns the buttons that it says are down.
+// Emits a report's movements, and returns the buttons that it says are down. In an overflow, it
+// skips each field that the marker overlaps, since those bits aren't what the user did.
 pub inline fn run_extractions(
   layout: Layout,
   payload: Payload,
+  is_overflow: Bool,
   edit axes: Axes,
   emit: fn(Event),
 ) -> ButtonSet {
   require payload.bytes.size == layout.size
   claim every button: Button {
-    result.has(button) == any_shows(layout.extractions, payload.bytes, button)
+    is_overflow or result.has(button) == any_shows(layout.extractions, payload.bytes, button)
   }
 
-  claim axes.follows(old axes, layout, payload.bytes)
+  claim if is_overflow == layout.is_marked(payload.bytes) {
+    axes.follows(old axes, layout, payload.bytes)
+  }
 
   var down = ButtonSet()
   for done, extraction in layout.extractions {
+    spec moved = layout.movable(axes_in(layout.extractions[..done]), payload.bytes)
+
     // `down` has the buttons of the extractions so far, and `axes` has sent their movements.
     invariant every button: Button {
-      down.has(button) == any_shows(layout.extractions[..done], payload.bytes, button)
+      is_overflow
+        or down.has(button) == any_shows(layout.extractions[..done], payload.bytes, button)
     }
 
-    invariant if axes.has_table() or not layout.has_position() {
-      axes.history.events
-        == with_moves(old axes.history.events, axes_in(layout.extractions[..done]), payload.bytes)
+    invariant if is_overflow == layout.is_marked(payload.bytes)
+        and (axes.has_table() or not layout.has_position()) {
+      axes.history.events == with_moves(old axes.history.events, moved, payload.bytes)
     }
 
+    if is_overflow and layout.overlaps_marker(extraction.bits) { continue }
     value = extraction.bits.read(payload)
     match extraction.meaning {
       :buttons(first) => down.add(ButtonWord(first, u64(value)))
@@ -105,18 +113,19 @@ proof fn reading_shows(extraction: Extraction, payload: Payload) {
 // The general plan cuts off a report's extra bytes, which changes nothing that its layout finds.
 pub proof fn cutting_changes_nothing(layout: Layout, bytes: [u8], events: [Event]) {
   spec cut = bytes[..layout.size]
+  spec axes = layout.movable(layout.axes(), bytes)
 
   require layout.size <= bytes.size
 
   claim layout.is_marked(cut) == layout.is_marked(bytes)
   claim every button: Button { layout.shows(cut, button) == layout.shows(bytes, button) }
-  claim with_moves(events, layout.axes(), cut) == with_moves(events, layout.axes(), bytes)
+  claim with_moves(events, axes, cut) == with_moves(events, axes, bytes)
 
   prove every each in layout.extractions {
     every button: Button { each.shows(cut, button) == each.shows(bytes, button) }
   }
 
-  same_moves(layout.axes(), bytes, layout.size, events)
+  same_moves(axes, bytes, layout.size, events)
 }
 
 proof fn same_moves(axes: [Extraction], bytes: [u8], size: Size, events: [Event]) {

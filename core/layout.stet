@@ -107,6 +107,14 @@ pub inline fn Layout.is_overflow(self, payload: Payload) -> Bool {
   @marker is some(marker) and marker.bits.read(payload) == marker.value
 }
 
+pub inline fn Layout.overlaps_marker(self, bits: BitField) -> Bool {
+  claim result == @marks_any_of(bits)
+
+  marker = @marker else return false
+  bits.offset < marker.bits.offset + marker.bits.width
+    and marker.bits.offset < bits.offset + bits.width
+}
+
 // Says whether any of these extractions finds a button down in a payload, as FORMAT.md has it.
 pub spec fn any_shows(extractions: [Extraction], payload: [u8], button: Button) -> Bool {
   extractions.count(extraction => extraction.shows(payload, button)) > 0
