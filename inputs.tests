@@ -32,6 +32,26 @@ test "the other known quirks repair their devices" {
   expect play(samples.headset, [[1, 4]]) == ["headset button 3 pressed"]
 }
 
+test "pedals that their maker has mended are fully understood" {
+  switches = describe.buttons(1, 3, is_active_low: true)
+  fields = [switches, describe.padding(3), describe.position(:throttle, 10)]
+  sample = Sample {
+    identity: Identity { vendor: 0x2b20, model: 0x0004, revision: 1 },
+    description: describe.group(:pedal, [describe.report(1, 2, fields)]),
+  }
+
+  expect play(sample, [[1, 6, 0]]) == ["throttle moved to 0", "pedal button 1 pressed"]
+  expect Driver(sample.identity, sample.description).listing().lines()[..2] == [
+    "Device 2b20:0004 revision 1: fully understood",
+    "Quirk chosen: Treadle pedals: a switch opens when it's pressed",
+  ]
+}
+
+test "a mouse with one of its two faults mended still has the other repaired" {
+  sample = Sample { ..samples.mouse(2), description: samples.mouse(5).description }
+  expect play(sample, [left_and_scroll]) == ["x moved by -1", "wheel moved by -1"]
+}
+
 test "a quirk that half fits isn't applied, and no broader one takes its place" {
   var sample = samples.mouse(2), events = List<Event>()
   sample.description[39] = 4  // The wheel becomes a pan axis.
