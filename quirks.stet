@@ -113,6 +113,21 @@ pub fn Repair.apply(self, description: [u8]) -> List<u8> fails Mismatch {
   claim succeeds == @fits(description)
   claim if succeeds { result == @applied(description) }
 
+  // The harm to rule out: firmware that already has all of the repairs is refused, or changed.
+  claim if self is :patch(patches)
+      and every patch in patches { appears_at(description, patch.replacement, patch.at) } {
+    succeeds and result == description
+  }
+
+  // It's the first patch that doesn't fit that gets the blame.
+  claim if fails Mismatch { at } {
+    self is :patch(patches) and any i, patch in patches {
+      patch.at == at
+        and not patch.fits(description)
+        and every earlier in patches[..i] { earlier.fits(description) }
+    }
+  }
+
   match self {
     :replace(replacement) => replacement
     :patch(patches) => {
@@ -133,7 +148,11 @@ pub fn Repair.apply(self, description: [u8]) -> List<u8> fails Mismatch {
 
 pub spec fn Repair.fits(self, description: [u8]) -> Bool {
   :patch(patches) = self else return true
-  every patch in patches { appears_at(description, patch.expected, patch.at) }
+  every patch in patches { patch.fits(description) }
+}
+
+spec fn Patch.fits(self, description: [u8]) -> Bool {
+  appears_at(description, @expected, @at) or appears_at(description, @replacement, @at)
 }
 
 pub spec fn Repair.applied(self, description: [u8]) -> [u8] {

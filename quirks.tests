@@ -49,3 +49,32 @@ test "patches that overlap each expect the original bytes, and the later one win
   expect Repair.patch([first, Patch { ..second, expected: [7, 3] }])
     .apply([1, 2, 3]) fails Mismatch { at: 1 }
 }
+
+type Faults = List<(u8, u8, Bool)> where it.size <= 8
+
+test "whichever of its faults a maker has mended, a device gets the same repair" (faults: Faults) {
+  var patches = List<Patch>(), sent = List<u8>(), right = List<u8>()
+  for (wrong, mended, is_mended) in faults {
+    patch = Patch { at: sent.size, expected: [wrong, 0], replacement: [mended, 1] }
+    sent.extend(if is_mended { patch.replacement } else { patch.expected })
+    right.extend(patch.replacement)
+    patches.push(patch)
+  }
+
+  expect Repair.patch(patches).apply(sent) == right
+}
+
+test "each patch needs the whole of what it expects or of its replacement, in the bytes as sent" {
+  first = Patch { at: 1, expected: [1, 2], replacement: [7, 8] }
+  second = Patch { at: 0, expected: [5, 5], replacement: [0, 7] }
+  expect Repair.patch([first]).apply([0, 7, 2]) fails Mismatch { at: 1 }
+  expect Repair.patch([first]).apply([0, 7]) fails Mismatch { at: 1 }
+  expect Repair.patch([first, second]).apply([0, 1, 2]) fails Mismatch { at: 0 }
+  expect Repair.patch([first, second]).apply([9, 9, 9]) fails Mismatch { at: 1 }
+}
+
+test "a patch that's already there is still written over an earlier one" {
+  first = Patch { at: 0, expected: [1, 2], replacement: [7, 7] }
+  second = Patch { at: 1, expected: [9], replacement: [2] }
+  expect Repair.patch([first, second]).apply([1, 2]) == [7, 2]
+}
