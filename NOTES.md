@@ -3,7 +3,7 @@
 ## Open questions
 - **Which quirk wins a tie?** SPEC.md doesn't say. The earlier one in the table does, so a site can put its own quirks ahead of the known ones. The listing names those that lost.
 - **May an overflow report press a button?** SPEC.md only says that it releases none. It presses none either, since a keypad that has lost count can show keys that nobody touched. Its movement still counts.
-- **What if the winning quirk doesn't fit the description?** None of it is applied, no broader quirk takes its place, and the listing says so. The device then runs unrepaired, so a keypad whose quirk adds an overflow marker releases keys in an overflow. A device whose maker has mended its description is listed as partly understood. The alternatives are to refuse the first, and to accept bytes that already equal a patch's replacement.
+- **What if the winning quirk doesn't fit the description?** None of it is applied, no broader quirk takes its place, and the listing says so. The device then runs unrepaired, so a keypad whose quirk adds an overflow marker releases keys in an overflow. The alternative is to refuse it.
 - **What if two reports have the same id?** The first counts. If it's left out, so is the second, and that id isn't decoded. If only the second has an overflow marker, those overflows release buttons. The alternative is to leave out both.
 - **Should unplugging put an absolute axis at rest?** It only releases buttons, since a description doesn't say where an axis rests. So a pedal that's pulled out at full throttle stays there, unless the caller resets it.
 - **May a report have two positions for one axis?** They share one last position, so if they differ, every report announces both again. The alternative is to leave out the second as a problem.
@@ -17,6 +17,7 @@
 5. An overflow report releases no button.
 6. Decoding a report never allocates.
 7. If part of my device's description is left out, the listing says where and why.
+8. A quirk is applied whole or not at all.
 
 ## Other rules
 - A report that's shorter than its description says is refused whole. A longer one is decoded, and its extra bytes are ignored.
@@ -28,4 +29,4 @@
 - A field that's even partly past the end of its report is left out whole.
 - A report whose overflow marker can't be read, or could never match, is left out whole, since its overflows would release buttons.
 - Nothing inside a report that's left out is looked at, or listed.
-- If two of a quirk's patches overlap, both expect the original bytes, and the later one's replacement wins.
+- If two of a quirk's patches overlap, each is judged against the bytes that the device sent, and the later one's replacement wins. So firmware that has both repairs doesn't fit the earlier patch, if the later one changed part of its replacement.

@@ -65,7 +65,7 @@ Problems
   byte 50: field left out, because it runs past the end of a 1-byte payload
 ```
 
-A quirk either overwrites some bytes, if they're the ones that it expects, or replaces the whole description. This one mends the last of those problems:
+A quirk either patches some bytes or replaces the whole description. A patch fits if the device sent the bytes that it expects, or already sent the whole of its replacement, as mended firmware does. If one doesn't fit, none is written, and the problem is at the first such patch. This quirk mends the last of those problems:
 
 ```stet
 import desk/inputs { Driver, known_quirks }
@@ -98,7 +98,7 @@ These hold for every description and report, with a quick plan or without. The c
 - **Overflows.** A report is an overflow just when it's long enough and its marker matches. Such a report, like one that's refused, neither releases nor presses a button. A report is only refused if it's too short, its id isn't one that was kept, or the device has been unplugged.
 - **Unplugging.** `unplug` emits one release for each held button, and nothing else. No button is held afterward, even if a late report arrives. `poll` releases them too when it finds that the device has gone.
 - **Polling.** `poll` offers a buffer with room for any of the device's reports, and decodes just the bytes that arrived, or as many as fit.
-- **Quirks.** A quirk is chosen whenever one matches, no matching quirk is more specific, and the earlier one wins a tie. One that was written for only some of another's devices never loses to that other. The winner is applied whole, or not at all if it doesn't fit. `attach` uses the table that you give it, and a replacement works however long the device's own description is.
+- **Quirks.** A quirk is chosen whenever one matches, no matching quirk is more specific, and the earlier one wins a tie. One that was written for only some of another's devices never loses to that other. The winner is applied whole if each of its patches finds what it expects or its replacement, and otherwise not at all. A description that already has every replacement fits, and isn't changed. `attach` uses the table that you give it, and a replacement works however long the device's own description is.
 - **Problems.** When the compiler comes to an item, it either takes it whole or records a problem at its offset. That it takes every usable item, that what it took reaches the driver, and that each problem reaches the listing with the right reason, are only tested.
 
 These don't cover what your own `emit` or `Device` does. How `attach` joins a description's chunks, the known quirks, `describe` and the simulator are only tested.

@@ -20,12 +20,13 @@ pub type Repair =
   | patch(List<Patch>)  // An empty list exempts its devices from a broader quirk.
   | replace(List<u8>)   // A whole new description.
 
-// Overwrites the bytes at an offset, provided that they're the expected ones. It can't change their
-// number, since that would falsify the lengths of the items around them.
+// Overwrites the bytes at an offset, provided that they're the expected ones, or are already the
+// whole replacement. It can't change their number, since that would falsify the lengths of the
+// items around them.
 pub data Patch { at: Size, expected: List<u8>, replacement: List<u8> }
   where expected.size == replacement.size
 
-// The description doesn't have the bytes that the patch at this offset expects.
+// The description has neither what the patch at this offset expects, nor its replacement.
 pub data Mismatch { at: Size }
 
 pub fn Target.matches(self, identity: Identity) -> Bool {
@@ -134,9 +135,8 @@ pub fn Repair.apply(self, description: [u8]) -> List<u8> fails Mismatch {
       var repaired = copy description
       for patch in patches {
         end = patch.at + patch.expected.size
-        if end > description.size or description[patch.at..end] != patch.expected {
-          fail Mismatch { at: patch.at }
-        }
+        sent = description.slice(patch.at, end) else fail Mismatch { at: patch.at }
+        if sent != patch.expected and sent != patch.replacement { fail Mismatch { at: patch.at } }
 
         repaired[patch.at..end].copy_from(patch.replacement)
       }
