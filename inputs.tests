@@ -61,6 +61,41 @@ test "a quirk that half fits isn't applied, and no broader one takes its place" 
   expect events == [:moved_by(:x, 4095), :moved_by(:pan, 1)]
 }
 
+// A device that has no quirk.
+fn unknown(page: events.Page, reports: [List<u8>]) -> Sample {
+  Sample { ..samples.trackball, description: describe.group(page, reports) }
+}
+
+fn Driver.lines(edit self, report: [u8]) -> List<Text> {
+  var lines = List<Text>()
+  _ = @decode(report, event => lines.push("{event}"))
+  lines
+}
+
+const throttle = describe.position(:throttle, 8)
+
+test "a second position for one axis is stepped over" {
+  fields = [throttle, throttle, describe.position(:brake, 8)]
+  sample = unknown(:pedal, [describe.report(1, 3, fields)])
+  var driver = Driver(sample.identity, sample.description)
+  expect driver.lines([1, 0x0a, 0xc8, 5]) == ["throttle moved to 10", "brake moved to 5"]
+  expect driver.lines([1, 0x0a, 0xc8, 5]) == []
+  expect driver.listing().lines()[0].ends_with(": partly understood")
+  expect driver.problems.map(problem => "{problem}")
+    == ["byte 19: field left out, because this report already has a position for throttle"]
+}
+
+test "distances may repeat, and reports share an axis's last position" {
+  nudge = describe.distance(:throttle, 8)
+  reports = [describe.report(1, 3, [throttle, nudge, nudge]), describe.report(2, 1, [throttle])]
+  expect play(unknown(:pedal, reports), [[1, 0x0a, 1, 0xff], [2, 0x0a], [2, 0x0b]]) == [
+    "throttle moved to 10",
+    "throttle moved by 1",
+    "throttle moved by -1",
+    "throttle moved to 11",
+  ]
+}
+
 fn plugged(sample: Sample) -> SimulatedDevice {
   SimulatedDevice(sample.identity, sample.description)
 }
