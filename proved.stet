@@ -4,6 +4,7 @@
 // The package has no `proved require`. Even one would have each importer prove all of its types'
 // claims again, which takes about a minute. Write `claim if`, or a plain `require`.
 
+import ./core/axes { positions_in, repeat_is_still }
 import ./core/decoder { Decoder }
 import ./device { Device }
 import ./events { Button, Event, Outcome }
@@ -123,6 +124,7 @@ pub fn unplug_events(edit driver: Driver) -> List<Event> {
 // Driver's claims speak of its histories. `emit` gets just the events that are added to them.
 pub fn decode_events(edit driver: Driver, report: [u8]) -> Seen {
   claim result.is_added(old driver, driver)
+  claim any outcome: Outcome { driver.decoder.has_decoded((old driver).decoder, report, outcome) }
 
   var seen = Seen {}
   _ = driver.decode(report, event => {
@@ -145,6 +147,18 @@ pub fn poll_events(edit driver: Driver) -> Seen {
   })
 
   seen
+}
+
+// A report that repeats the one before it announces no position again.
+pub fn decode_twice(edit driver: Driver, report: [u8]) -> Seen {
+  claim if (old driver).is_sound() { positions_in(result.moves) == 0 }
+
+  proof if report.first() is some(id) and driver.decoder.layout(id) is some(layout) {
+    repeat_is_still(move_history(driver), layout, report[1..])
+  }
+
+  _ = driver.decode(report, _ => {})
+  decode_events(edit driver, report)
 }
 
 pub type Seen { buttons: List<Event> = [], moves: List<Event> = [] }

@@ -3,7 +3,7 @@
 
 import ../events { Axis, Event }
 import ./history { History }
-import ./layout { Extraction, Layout }
+import ./layout { Extraction, Layout, positions_for }
 
 // Most devices have no absolute axis, and so no table of positions.
 pub type Axes { positions: Box<[Int?; Axis.all.size]>?, pub readonly history: History = History() }
@@ -81,4 +81,42 @@ spec fn last_position(events: [Event], axis: Axis) -> Int? {
   last = try events.last()
   if last is :moved_to(moved, position) and moved == axis { return position }
   last_position(events[..events.size - 1], axis)
+}
+
+pub spec fn positions_in(events: [Event]) -> Int { events.count(event => event is :moved_to(_, _)) }
+
+// Following a payload for a second time announces no position.
+pub proof fn repeat_is_still(events: [Event], layout: Layout, payload: [u8]) {
+  spec axes = layout.movable(layout.axes(), payload)
+  spec once = with_moves(events, axes, payload)
+
+  claim positions_in(with_moves(once, axes, payload)) == positions_in(once)
+
+  moves_arrive(events, axes, payload)
+  arrived_stays(once, axes, payload)
+}
+
+// Says that each of these positions was last announced just as the payload has it.
+spec fn has_arrived(events: [Event], axes: [Extraction], payload: [u8]) -> Bool {
+  every each in axes {
+    if each.meaning is :position(axis) { last_position(events, axis) == each.bits.number(payload) }
+  }
+}
+
+proof fn moves_arrive(events: [Event], axes: [Extraction], payload: [u8]) {
+  require every axis: Axis { positions_for(axes, axis) <= 1 }
+  claim has_arrived(with_moves(events, axes, payload), axes, payload)
+
+  if not axes.is_empty() { moves_arrive(events, axes[..axes.size - 1], payload) }
+}
+
+proof fn arrived_stays(events: [Event], axes: [Extraction], payload: [u8]) {
+  spec after = with_moves(events, axes, payload)
+
+  require has_arrived(events, axes, payload)
+
+  claim positions_in(after) == positions_in(events)
+  claim every axis: Axis { last_position(after, axis) == last_position(events, axis) }
+
+  if not axes.is_empty() { arrived_stays(events, axes[..axes.size - 1], payload) }
 }

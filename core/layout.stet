@@ -46,6 +46,13 @@ pub type Layout {
     every i in 0..j { @extractions[i].bits.end() <= later.bits.offset }
   }
 
+  // Two positions for one axis could disagree, and then it would never be still.
+  claim every axis: Axis { positions_for(@extractions, axis) <= 1 }
+
+pub spec fn positions_for(extractions: [Extraction], axis: Axis) -> Int {
+  extractions.count(each => each.meaning == :position(axis))
+}
+
 pub fn Layout.is_free_from(self, bit: Int) -> Bool {
   claim result == every extraction in @extractions { extraction.bits.end() <= bit }
 

@@ -26,7 +26,7 @@ fn Part.bit_count(self) -> Int {
   }
 }
 
-// The parts that can be understood, each with its first bit.
+// The parts whose places are known, each with its first bit.
 fn Kind.placed_parts(self) -> List<(Int, Part)> {
   var placed = List<(Int, Part)>(), at = 0
   for part in @parts {
@@ -36,6 +36,21 @@ fn Kind.placed_parts(self) -> List<(Int, Part)> {
   }
 
   placed
+}
+
+// The placed parts that aren't stepped over.
+fn Kind.kept_parts(self) -> List<(Int, Part)> {
+  var kept = List<(Int, Part)>(), positioned = Set<Axis>()
+  for (at, part) in @placed_parts() {
+    if part is :motion(motion) and motion.is_absolute {
+      if positioned.has(motion.axis) { continue }
+      positioned.add(motion.axis)
+    }
+
+    kept.push((at, part))
+  }
+
+  kept
 }
 
 fn number(payload: [u8], at: Int, width: Int) -> Int {
@@ -70,7 +85,7 @@ fn Model.decode(edit self, report: [u8]) -> Outcome {
 
   marked = kind.marked_bits(payload)
   var down = List<Button>()
-  for (at, part) in kind.placed_parts() {
+  for (at, part) in kind.kept_parts() {
     match part {
       :gap(_) | :mystery => {}
       :motion(motion) => if not marked.any(bit => at <= bit < at + motion.width) {
@@ -145,7 +160,7 @@ fn description_of(kinds: [Kind]) -> List<u8> {
 
 fn coin(edit rng: Rng) -> Bool { rng.below(2) == 0 }
 
-// Low codes are common, so that fields and reports often share a button.
+// Low codes and one axis are common, so that fields and reports often share a button or an axis.
 fn random_part(edit rng: Rng) -> Part {
   page = Page.all[rng.below(Page.all.size)]
   first = if coin(edit rng) { rng.below(3) } else { rng.below(256) }
@@ -157,7 +172,7 @@ fn random_part(edit rng: Rng) -> Part {
     4..=8 => :bitmap(Bitmap { page, first, last, is_active_low: coin(edit rng) })
     9..=13 => :slots(Slots { page, first, last, count: rng.below(5), width })
     else => :motion(Motion {
-      axis: Axis.all[rng.below(Axis.all.size)],
+      axis: if coin(edit rng) { :throttle } else { Axis.all[rng.below(Axis.all.size)] },
       width,
       is_signed: coin(edit rng),
       is_absolute: coin(edit rng),
@@ -205,8 +220,9 @@ test "the driver agrees with a plain interpreter" (seed: u64) {
 test "each part that's left out has a problem to explain it" (seed: u64) {
   var rng = random.new(seed)
   kind = random_kind(edit rng)
-  left_out = kind.parts.size - kind.placed_parts().size
-  has_spare_bits = left_out == 0 and kind.parts.sum(part => part.bit_count()) < 8 * kind.size
+  left_out = kind.parts.size - kind.kept_parts().size
+  is_all_placed = kind.placed_parts().size == kind.parts.size
+  has_spare_bits = is_all_placed and kind.parts.sum(part => part.bit_count()) < 8 * kind.size
   expect Driver(identity, description_of([kind])).problems.size == left_out + Int(has_spare_bits)
 }
 
