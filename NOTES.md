@@ -6,7 +6,6 @@
 - **What if the winning quirk doesn't fit the description?** None of it is applied, no broader quirk takes its place, and the listing says so. The device then runs unrepaired, so a keypad whose quirk adds an overflow marker releases keys in an overflow. The alternative is to refuse it.
 - **What if two reports have the same id?** The first counts. If it's left out, so is the second, and that id isn't decoded. If only the second has an overflow marker, those overflows release buttons. The alternative is to leave out both.
 - **Should unplugging put an absolute axis at rest?** It only releases buttons, since a description doesn't say where an axis rests. So a pedal that's pulled out at full throttle stays there, unless the caller resets it.
-- **May a report have two positions for one axis?** They share one last position, so if they differ, every report announces both again. The alternative is to leave out the second as a problem.
 - **Is a list of keys malformed if its first code is above its last?** FORMAT.md doesn't say. It's taken to be, as such a run of buttons is, which costs the rest of its report. Its size is known, so it could be stepped over.
 
 ## Rules that must always hold
@@ -18,6 +17,7 @@
 6. Decoding a report never allocates.
 7. If part of my device's description is left out, the listing says where and why.
 8. A quirk is applied whole or not at all.
+9. A report that repeats the one before it announces no position again.
 
 ## Other rules
 - A report that's shorter than its description says is refused whole. A longer one is decoded, and its extra bytes are ignored.
@@ -25,6 +25,7 @@
 - A button that several reports name is held until none of them holds it.
 - Releases come in order of page, and then of code.
 - A field with an unknown page, axis, flag or width is stepped over, and the later fields still work.
+- Once a report has a position for an axis that's kept, each later one for that axis is stepped over. If it has another fault too, such as its width, its problem gives that one. Distances may repeat, and different reports may each give an axis's position, and share its last value.
 - After an unknown, malformed or cut-off item, or a report inside a report, the rest of that report's fields are left out, since their places would be guesses. Other reports still work.
 - A field that's even partly past the end of its report is left out whole.
 - A report whose overflow marker can't be read, or could never match, is left out whole, since its overflows would release buttons.

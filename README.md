@@ -38,7 +38,7 @@ Each device needs its own driver. A report's movements come first, then its rele
 demo/main.stet plugs in five faulty devices (`stet run demo/main.stet`).
 
 ## Speed
-bench/office.stet mixes the reports of 500 mice, keyboards, pedals and headsets, and polls for half of them. A report takes 15 to 20 ns there, including the caller's own work, and a driver keeps about 600 bytes. bench/main.stet times single and unusual devices: a lone mouse's report takes about 3 ns, and the most demanding description compiles in about 5 ms.
+bench/office.stet mixes the reports of 500 mice, keyboards, pedals and headsets, and polls for half of them. A report takes 15 to 20 ns there, including the caller's own work, and a driver keeps about 600 bytes. bench/main.stet times single and unusual devices: a lone mouse's report takes about 3 ns, and the most demanding description that `attach` takes by default compiles in about 7 ms.
 
 These shapes of report get a quick plan. Any other has its extractions run one by one, which gives the same events and takes three to five times as long.
 
@@ -93,7 +93,7 @@ These hold for every description and report, with a quick plan or without. The c
 
 - **Safety.** No field is read beyond the end of its report, and no description or report can make attaching, polling, decoding or unplugging panic. `poll`, `decode` and `unplug` never allocate, and the last two always finish.
 - **Placement.** Each report that's kept has the id, the size and the overflow marker that its header gives. Each field that's kept starts where the ones before it end, and has its description's width, codes, axis and flags. Which page a button is on, where a group or a report ends, and which of two reports with one id counts, are only tested.
-- **Movements.** A report's movements are exactly its fields' numbers, in order, at every offset and every width from 1 to 32. A signed one has its sign extended, a backward distance is negated, and a backward position has its bits flipped, which mirrors it. Only a distance of 0, a position that hasn't changed, or in an overflow an axis that shares a bit with the marker, has no event.
+- **Movements.** A report's movements are exactly its fields' numbers, in order, at every offset and every width from 1 to 32. A signed one has its sign extended, a backward distance is negated, and a backward position has its bits flipped, which mirrors it. Only a distance of 0, a position that hasn't changed, or in an overflow an axis that shares a bit with the marker, has no event. A report keeps at most one position for each axis, and one that repeats the report before it announces no position again.
 - **Buttons.** Until an unplug, a button is held just while the latest decoded report of some kind shows it down. A call emits one press or release for each button that it changes, and none for any other. The order of those events, and that movements come before them, are only tested.
 - **Overflows.** A report is an overflow just when it's long enough and its marker matches. Such a report, like one that's refused, neither releases nor presses a button. A report is only refused if it's too short, its id isn't one that was kept, or the device has been unplugged.
 - **Unplugging.** `unplug` emits one release for each held button, and nothing else. No button is held afterward, even if a late report arrives. `poll` releases them too when it finds that the device has gone.

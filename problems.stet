@@ -2,6 +2,8 @@
 
 pub module
 
+import ./events { Axis }
+
 // `at` is the offset in the description of the item that was affected.
 pub data Problem { at: Size, reason: Reason }
 
@@ -11,6 +13,7 @@ pub type Reason =
   | unknown_axis(u8)
   | unknown_flags(u8)
   | unsupported_width(u8)
+  | duplicate_position(Axis)
   | outside_report
   | past_end(u8)           // The report's size in bytes.
   | place_unknown(Size)    // The offset of the earlier item whose size in bits is unknown.
@@ -32,6 +35,8 @@ Reason is Shown {
       :unknown_axis(axis) => "field left out, because its axis, {axis}, is unknown"
       :unknown_flags(flags) => "field left out, because flags 0x{flags.hex(2)} are unknown"
       :unsupported_width(width) => "field left out, because its width, {width}, isn't from 1 to 32"
+      :duplicate_position(axis) =>
+        "field left out, because this report already has a position for {axis}"
       :outside_report => "field left out, because it isn't inside a report"
       :past_end(size) => "field left out, because it runs past the end of a {size}-byte payload"
       :place_unknown(cause) =>

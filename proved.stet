@@ -124,7 +124,9 @@ pub fn unplug_events(edit driver: Driver) -> List<Event> {
 // Driver's claims speak of its histories. `emit` gets just the events that are added to them.
 pub fn decode_events(edit driver: Driver, report: [u8]) -> Seen {
   claim result.is_added(old driver, driver)
-  claim any outcome: Outcome { driver.decoder.has_decoded((old driver).decoder, report, outcome) }
+  claim any outcome: Outcome {
+    driver.decoder.has_decoded((old driver).decoder, report, outcome)
+  }
 
   var seen = Seen {}
   _ = driver.decode(report, event => {

@@ -88,6 +88,10 @@ fn main() {
   most_extractions = List.filled_by(256, id => report(u8(id), 255, one_bit_slots))
   time_compiling("the most extractions", group(:keyboard, most_extractions))
 
+  slots_then_positions = one_bit_slots[1..] + List.filled(34, position(:brake, 1))
+  late_positions = List.filled_by(250, id => report(u8(id), 255, slots_then_positions))
+  time_compiling("repeated positions after many slots", group(:keyboard, late_positions))
+
   many_fields = List.filled_by(256, id => report(u8(id), 5, List.filled(40, buttons(1, 1))))
   time_compiling("10,240 fields", group(:keyboard, many_fields))
   time_compiling("the most problems", List.filled(65_538, u8(0)))

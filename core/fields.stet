@@ -123,6 +123,7 @@ fn add_axis(edit layout: Layout, field: AxisField, place: Place) fails Reason {
   is_signed = field.flags & format.signed_flag != 0
   is_absolute = field.flags & format.absolute_flag != 0
   is_reversed = field.flags & format.reversed_flag != 0
+  if is_absolute and layout.has_position_for(axis) { fail :duplicate_position(axis) }
 
   // Flipping every bit mirrors a position within its range, whether or not it's signed.
   bits = BitField {

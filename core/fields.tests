@@ -46,3 +46,18 @@ test "a field that isn't understood says why" {
     width: 0,
   })) fails :unsupported_width(0)
 }
+
+test "only a position that was kept rules out a later one, however that's read" {
+  brake = AxisField { number: 7, width: 8, flags: 2 }
+  var layout = Layout(1, 255, none, 0)
+  first = Place { source: 0, offset: 0, page: none }
+  expect add(edit layout, :axis(AxisField { ..brake, width: 33 }), first) fails :unsupported_width(
+    33
+  )
+  add(edit layout, :axis(AxisField { ..brake, flags: 0 }), Place { ..first, offset: 33 })
+  add(edit layout, :axis(brake), Place { ..first, offset: 41 })
+
+  later = Field.axis(AxisField { ..brake, width: 5, flags: each(2, 3, 6, 7) })
+  expect add(edit layout, later, Place { ..first, offset: 49 }) fails :duplicate_position(:brake)
+  expect spans(layout.extractions) == [(33, 8), (41, 8)]
+}

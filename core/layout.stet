@@ -69,6 +69,7 @@ pub fn Layout.new(id: u8, size: u8, marker: OverflowMarker?, source: Size) -> La
 pub fn Layout.add(edit self, extraction: Extraction) {
   require extraction.bits.fits(@size)
   require @is_free_from(extraction.bits.offset)
+  require if extraction.meaning is :position(axis) { not @has_position_for(axis) }
 
   @extractions.push(extraction)
 }
@@ -80,6 +81,12 @@ pub spec fn Layout.shows(self, payload: [u8], button: Button) -> Bool {
 pub spec fn Layout.axes(self) -> [Extraction] { axes_in(@extractions) }
 
 pub fn Layout.has_position(self) -> Bool { @extractions.any(each => each.meaning is :position(_)) }
+
+pub fn Layout.has_position_for(self, axis: Axis) -> Bool {
+  claim result == (positions_for(@extractions, axis) > 0)
+
+  @extractions.any(each => each.meaning == :position(axis))
+}
 
 // Returns none if there are too few bytes. Any extra ones are ignored.
 pub inline fn Layout.payload(self, bytes: [u8]) -> Payload? {
