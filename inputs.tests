@@ -96,6 +96,16 @@ test "distances may repeat, and reports share an axis's last position" {
   ]
 }
 
+test "a list of keys whose codes run backward is stepped over" {
+  fields = [describe.keys(101, 4, slots: 3), describe.buttons(224, 231)]
+  sample = unknown(:keyboard, [describe.report(1, 4, fields)])
+  var driver = Driver(sample.identity, sample.description)
+  expect driver.lines([1, 4, 0, 0, 2]) == ["keyboard button 225 pressed"]
+  expect driver.listing().lines()[0].ends_with(": partly understood")
+  expect driver.problems.map(problem => "{problem}")
+    == ["byte 13: keys left out, because their first code, 101, is above their last, 4"]
+}
+
 fn plugged(sample: Sample) -> SimulatedDevice {
   SimulatedDevice(sample.identity, sample.description)
 }
