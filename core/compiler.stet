@@ -110,6 +110,14 @@ fn Compiler.accept(edit self, item: Item, at: Size) -> Size {
   // An item is either used whole, or has a problem to say that it wasn't.
   claim @has_used(old self, item, at) or @has_recorded(old self, at)
 
+  // A field that fits in its report never costs the later ones their places, even if it's left out.
+  claim if item.content is :field(field)
+      and old @report is some(before)
+      and before.next is :at_bit(start)
+      and start + width_of(field) <= 8 * before.layout.size {
+    @report is some(open) and open.next is :at_bit(end) and end == start + width_of(field)
+  }
+
   proof if @report is some(open) {
     placement.one_more_item(@description, open.layout.source + 9, at)
   }

@@ -19,7 +19,11 @@ test "a known tag with an impossible body is malformed" {
   expect read_item([tag, 0, 0]).content == :malformed(tag)
   expect read_item([padding_tag, 3, 0, 1, 0, 0]).content == :malformed(padding_tag)
   expect read_item(describe.buttons(3, 2)).content == :malformed(buttons_tag)
-  expect read_item(describe.keys(3, 2, slots: 1)).content == :malformed(keys_tag)
+}
+
+test "a list of keys whose codes run backward is still a field, since its size is known" {
+  expect read_item(describe.keys(3, 2, slots: 1)).content
+    == :field(:keys(KeysField { first: 3, last: 2, slots: 1, width: 8 }))
 }
 
 test "an unknown tag is a note only from 0x80 up" {

@@ -40,6 +40,7 @@ pub spec fn comes_from(extraction: Extraction, field: Field, start: Int) -> Bool
       and run.flags == Int(bits.is_inverted)
     :keys(keys) => meaning is :key(range)
       and (range.first, range.last) == (keys.first, keys.last)
+      and range.first <= range.last
       and bits.width == keys.width
       and any slot in 0..Int(keys.slots) { bits.offset == start + slot * keys.width }
     :axis(axis) => bits.offset == start and bits.width == axis.width and is_axis(extraction, axis)
@@ -101,7 +102,7 @@ pub spec fn field_at(description: [u8], at: Int) -> Field? {
   match (byte(description, at), two_bytes(description, at + 1)) {
     (0x10, 2) => :padding(two_bytes(description, at + 3))
     (0x11, 3) if a <= b => :buttons(ButtonsField { first: a, last: b, flags: c })
-    (0x12, 4) if a <= b => :keys(KeysField { first: a, last: b, slots: c, width: d })
+    (0x12, 4) => :keys(KeysField { first: a, last: b, slots: c, width: d })
     (0x13, 3) => :axis(AxisField { number: a, width: b, flags: c })
     else => none
   }
@@ -130,6 +131,14 @@ pub spec fn is_item_at(item: Item, description: [u8], at: Int) -> Bool {
       field_at(description, at) == field and stride == (Int(item.size), width_of(field))
     :note => stride == (Int(item.size), 0)
     :unknown(_) | :malformed(_) | :incomplete => true
+  }
+}
+
+// A whole item whose size in bits is known is read as a field, whatever else is wrong with it.
+pub proof fn sized_item_is_field(description: [u8], at: Size, end: Size) {
+  require at + 3 + two_bytes(description, at + 1) <= end <= description.size
+  claim if field_at(description, at) is some(field) {
+    format.read_item(description[at..end]).content == :field(field)
   }
 }
 

@@ -42,6 +42,7 @@ fn Kind.placed_parts(self) -> List<(Int, Part)> {
 fn Kind.kept_parts(self) -> List<(Int, Part)> {
   var kept = List<(Int, Part)>(), positioned = Set<Axis>()
   for (at, part) in @placed_parts() {
+    if part is :slots(slots) and slots.first > slots.last { continue }
     if part is :motion(motion) and motion.is_absolute {
       if positioned.has(motion.axis) { continue }
       positioned.add(motion.axis)
@@ -166,11 +167,12 @@ fn random_part(edit rng: Rng) -> Part {
   first = if coin(edit rng) { rng.below(3) } else { rng.below(256) }
   last = first + rng.below(min(256 - first, 80))
   width = 1 + if coin(edit rng) { rng.below(8) } else { rng.below(32) }
-  match rng.below(20) {
+  match rng.below(21) {
     0 => :mystery
     1..=3 => :gap(rng.below(20))
     4..=8 => :bitmap(Bitmap { page, first, last, is_active_low: coin(edit rng) })
     9..=13 => :slots(Slots { page, first, last, count: rng.below(5), width })
+    14 => :slots(Slots { page, first: last, last: first, count: rng.below(5), width })
     else => :motion(Motion {
       axis: if coin(edit rng) { :throttle } else { Axis.all[rng.below(Axis.all.size)] },
       width,
