@@ -6,7 +6,6 @@
 - **What if the winning quirk doesn't fit the description?** None of it is applied, no broader quirk takes its place, and the listing says so. The device then runs unrepaired, so a keypad whose quirk adds an overflow marker releases keys in an overflow. The alternative is to refuse it.
 - **What if two reports have the same id?** The first counts. If it's left out, so is the second, and that id isn't decoded. If only the second has an overflow marker, those overflows release buttons. The alternative is to leave out both.
 - **Should unplugging put an absolute axis at rest?** It only releases buttons, since a description doesn't say where an axis rests. So a pedal that's pulled out at full throttle stays there, unless the caller resets it.
-- **Is a list of keys malformed if its first code is above its last?** FORMAT.md doesn't say. It's taken to be, as such a run of buttons is, which costs the rest of its report. Its size is known, so it could be stepped over.
 
 ## Rules that must always hold
 1. No field is ever read beyond the end of its report, and nothing that a device sends can crash the driver.
@@ -25,6 +24,7 @@
 - A button that several reports name is held until none of them holds it.
 - Releases come in order of page, and then of code.
 - A field with an unknown page, axis, flag or width is stepped over, and the later fields still work.
+- So is a list of keys whose first code is above its last, since its size is known. Such a run of buttons has no known size, and is malformed.
 - Once a report has a position for an axis that's kept, each later one for that axis is stepped over. If it has another fault too, such as its width, its problem gives that one. Distances may repeat, and different reports may each give an axis's position, and share its last value.
 - After an unknown, malformed or cut-off item, or a report inside a report, the rest of that report's fields are left out, since their places would be guesses. Other reports still work.
 - A field that's even partly past the end of its report is left out whole.

@@ -99,7 +99,7 @@ These hold for every description and report, with a quick plan or without. The c
 - **Unplugging.** `unplug` emits one release for each held button, and nothing else. No button is held afterward, even if a late report arrives. `poll` releases them too when it finds that the device has gone.
 - **Polling.** `poll` offers a buffer with room for any of the device's reports, and decodes just the bytes that arrived, or as many as fit.
 - **Quirks.** A quirk is chosen whenever one matches, no matching quirk is more specific, and the earlier one wins a tie. One that was written for only some of another's devices never loses to that other. The winner is applied whole if each of its patches finds what it expects or its replacement, and otherwise not at all. A description that already has every replacement fits, and isn't changed. `attach` uses the table that you give it, and a replacement works however long the device's own description is.
-- **Problems.** When the compiler comes to an item, it either takes it whole or records a problem at its offset. That it takes every usable item, that what it took reaches the driver, and that each problem reaches the listing with the right reason, are only tested.
+- **Problems.** When the compiler comes to an item, it either takes it whole or records a problem at its offset. A field whose size is known, and that fits in its report, never costs the later ones their places, even if it's left out. That it takes every usable item, that what it took reaches the driver, and that each problem reaches the listing with the right reason, are only tested.
 
 These don't cover what your own `emit` or `Device` does. How `attach` joins a description's chunks, the known quirks, `describe` and the simulator are only tested.
 

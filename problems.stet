@@ -13,6 +13,7 @@ pub type Reason =
   | unknown_axis(u8)
   | unknown_flags(u8)
   | unsupported_width(u8)
+  | backward_keys(u8, u8)  // The list's first and last codes.
   | duplicate_position(Axis)
   | outside_report
   | past_end(u8)           // The report's size in bytes.
@@ -35,6 +36,8 @@ Reason is Shown {
       :unknown_axis(axis) => "field left out, because its axis, {axis}, is unknown"
       :unknown_flags(flags) => "field left out, because flags 0x{flags.hex(2)} are unknown"
       :unsupported_width(width) => "field left out, because its width, {width}, isn't from 1 to 32"
+      :backward_keys(first, last) =>
+        "keys left out, because their first code, {first}, is above their last, {last}"
       :duplicate_position(axis) =>
         "field left out, because this report already has a position for {axis}"
       :outside_report => "field left out, because it isn't inside a report"

@@ -1,4 +1,4 @@
-import ../describe { Overflow, buttons, distance, group, item, note, padding, report }
+import ../describe { Overflow, buttons, distance, group, item, keys, note, padding, report }
 import ../events { Button, Page }
 
 // Each extraction's report and first bit.
@@ -37,6 +37,14 @@ test "a field that isn't understood is stepped over" {
   expect reasons(compiled) == [(9, :unsupported_width(40))]
 }
 
+test "a backward list of keys takes its slots' bits, at any width" {
+  (slots, width) = (u8(each(0, 1, 3)), u8(each(0, 5, 40)))
+  bits = Int(slots) * width
+  compiled = compile(report(1, 16, [keys(5, 4, slots, width), x, padding(u16(120 - bits))]))
+  expect places(compiled) == [(1, bits)]
+  expect reasons(compiled) == [(9, :backward_keys(5, 4))]
+}
+
 test "a field one bit past the end is left out, and so are smaller ones after it" {
   compiled = compile(report(1, 2, [x, distance(:y, 9), x]))
   expect places(compiled) == [(1, 0)]
@@ -47,6 +55,7 @@ test "an item of unknown size costs the rest of its report, and no more" {
   cases: List<(List<u8>, Reason)> = [
     (item(0x44, [1]), :unknown_item(0x44)),
     (item(0x13, [1]), :malformed_item(0x13)),
+    (buttons(3, 2), :malformed_item(0x11)),
     (report(3, 1, [x]), :nested_report(3)),
   ]
 

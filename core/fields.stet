@@ -98,6 +98,7 @@ fn add_keys(edit layout: Layout, field: KeysField, place: Place) fails Reason {
     layout == old layout
   }
 
+  if field.first > field.last { fail :backward_keys(field.first, field.last) }
   range = KeyRange { page: known_page(place), first: field.first, last: field.last }
   width = supported_width(field.width)
   for slot in 0..Int(field.slots) {

@@ -81,7 +81,7 @@ fn read_leaf(tag: u8, body: [u8]) -> Content {
     (format.padding_tag, [low, high]) => :field(:padding(u16(low) | (u16(high) << 8)))
     (format.buttons_tag, [first, last, flags]) if first <= last =>
       :field(:buttons(ButtonsField { first, last, flags }))
-    (format.keys_tag, [first, last, slots, width]) if first <= last =>
+    (format.keys_tag, [first, last, slots, width]) =>
       :field(:keys(KeysField { first, last, slots, width }))
     (format.axis_tag, [number, width, flags]) => :field(:axis(AxisField { number, width, flags }))
     (
