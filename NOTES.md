@@ -1,11 +1,7 @@
 # Notes
 
 ## Open questions
-- **Which quirk wins a tie?** SPEC.md doesn't say. The earlier one in the table does, so a site can put its own quirks ahead of the known ones. The listing names those that lost.
-- **May an overflow report press a button?** SPEC.md only says that it releases none. It presses none either, since a keypad that has lost count can show keys that nobody touched. Its movement still counts.
-- **What if the winning quirk doesn't fit the description?** None of it is applied, no broader quirk takes its place, and the listing says so. The device then runs unrepaired, so a keypad whose quirk adds an overflow marker releases keys in an overflow. The alternative is to refuse it.
-- **What if two reports have the same id?** The first counts. If it's left out, so is the second, and that id isn't decoded. If only the second has an overflow marker, those overflows release buttons. The alternative is to leave out both.
-- **Should unplugging put an absolute axis at rest?** It only releases buttons, since a description doesn't say where an axis rests. So a pedal that's pulled out at full throttle stays there, unless the caller resets it.
+There are none.
 
 ## Rules that must always hold
 1. No field is ever read beyond the end of its report, and nothing that a device sends can crash the driver.
@@ -19,6 +15,11 @@
 9. A report that repeats the one before it announces no position again.
 
 ## Other rules
+- The earlier quirk in the table wins a tie, so a site can put its own ahead of the known ones. The listing names those that lost.
+- When the winning quirk doesn't fit, no broader one takes its place, and the device runs unrepaired.
+- An overflow report presses no button, since a keypad that has lost count can show keys that nobody touched.
+- Of two reports with one id, the first counts, with its own marker or lack of one. If it's left out, so is the second, and that id isn't decoded.
+- Unplugging moves no axis, since a description doesn't say where one rests.
 - A report that's shorter than its description says is refused whole. A longer one is decoded, and its extra bytes are ignored.
 - `poll` offers a device a buffer of 64 bytes, or of 256 if it describes a report that needs more. A device copies as much as fits.
 - A button that several reports name is held until none of them holds it.

@@ -88,6 +88,11 @@ fn main() {
 
 `attach` takes a table of quirks too. Only the most specific match is applied: one that names the model beats one for the whole vendor, then the one with fewer revisions wins, and then the earlier one. The known quirks are in core/known_quirks.stet.
 
+## Limits
+- **A device whose quirk doesn't fit runs unrepaired,** and no broader quirk takes its place. So a keypad whose quirk would have added an overflow marker releases its keys in an overflow. After `attach`, look for `:quirk_mismatch` in `driver.problems`. Then either don't use the device, or write a quirk for its model and revision, and put that ahead of the known ones.
+- **Of two reports with one id, the first counts, with its own marker or lack of one.** If only the second has a marker, its overflows pass for real reports, and release buttons. Look for `:duplicate_report` in `driver.problems`, and write a quirk that patches the marker into the first one's header, or that replaces the description.
+- **Unplugging moves no axis,** since a description doesn't say where one rests. A pedal that's pulled out at full throttle stays there. When `poll` returns `:unplugged`, or you call `unplug`, put each axis that the device gave a position for back at rest yourself.
+
 ## What's proved
 These hold for every description and report, with a quick plan or without. The claims are in inputs.stet, proved.stet, quirks.stet, core/compiler.stet and core/decoder.stet.
 

@@ -106,6 +106,21 @@ test "a list of keys whose codes run backward is stepped over" {
     == ["byte 13: keys left out, because their first code, 101, is above their last, 4"]
 }
 
+test "of two reports with one id, only the first one's marker counts, and a quirk can add one" {
+  slot = [describe.keys(4, 99, slots: 1)]
+  marker = describe.Overflow { offset: 0, width: 8, value: 1 }
+  sample = unknown(:keyboard, [describe.report(1, 1, slot), describe.report(1, 1, slot, marker)])
+  patch = quirks.Patch { at: 11, expected: [0, 0], replacement: [8, 1] }
+  target = Target { vendor: sample.identity.vendor }
+  quirk = Quirk { name: "it has a marker", target, repair: :patch([patch]) }
+
+  is_repaired = each(false, true)
+  var driver = Driver(sample.identity, sample.description, [quirk][..Int(is_repaired)])
+  expect driver.problems == [Problem { at: 20, reason: :duplicate_report(1) }]
+  expect driver.lines([1, 4]) == ["keyboard button 4 pressed"]
+  expect driver.lines([1, 1]).has("keyboard button 4 released") != is_repaired
+}
+
 fn plugged(sample: Sample) -> SimulatedDevice {
   SimulatedDevice(sample.identity, sample.description)
 }
