@@ -94,7 +94,7 @@ fn main() {
 - **Unplugging moves no axis,** since a description doesn't say where one rests. A pedal that's pulled out at full throttle stays there. When `poll` returns `:unplugged`, or you call `unplug`, put each axis that the device gave a position for back at rest yourself.
 
 ## What's proved
-These hold for every description and report, with a quick plan or without. The claims are in inputs.stet, proved.stet, quirks.stet, core/compiler.stet and core/decoder.stet.
+These hold for every description and report, with a quick plan or without. The claims are in inputs.stet, proved.stet, quirks.stet, and core/'s compiler.stet, placement.stet, layout.stet and decoder.stet.
 
 - **Safety.** No field is read beyond the end of its report, and no description or report can make attaching, polling, decoding or unplugging panic. `poll`, `decode` and `unplug` never allocate, and the last two always finish.
 - **Placement.** Each report that's kept has the id, the size and the overflow marker that its header gives. Each field that's kept starts where the ones before it end, and has its description's width, codes, axis and flags. Which page a button is on, where a group or a report ends, and which of two reports with one id counts, are only tested.

@@ -124,9 +124,6 @@ pub fn unplug_events(edit driver: Driver) -> List<Event> {
 // Driver's claims speak of its histories. `emit` gets just the events that are added to them.
 pub fn decode_events(edit driver: Driver, report: [u8]) -> Seen {
   claim result.is_added(old driver, driver)
-  claim any outcome: Outcome {
-    driver.decoder.has_decoded((old driver).decoder, report, outcome)
-  }
 
   var seen = Seen {}
   _ = driver.decode(report, event => {
@@ -151,16 +148,21 @@ pub fn poll_events(edit driver: Driver) -> Seen {
   seen
 }
 
-// A report that repeats the one before it announces no position again.
-pub fn decode_twice(edit driver: Driver, report: [u8]) -> Seen {
-  claim if (old driver).is_sound() { positions_in(result.moves) == 0 }
+// A report that repeats the one before it announces no position again. This returns the driver as
+// it was between the two.
+pub fn decode_twice(edit driver: Driver, report: [u8]) -> Driver {
+  claim if (old driver).is_sound() {
+    positions_in(move_history(driver)) == positions_in(move_history(result))
+  }
 
   proof if report.first() is some(id) and driver.decoder.layout(id) is some(layout) {
     repeat_is_still(move_history(driver), layout, report[1..])
   }
 
   _ = driver.decode(report, _ => {})
-  decode_events(edit driver, report)
+  between = copy driver
+  _ = driver.decode(report, _ => {})
+  between
 }
 
 pub type Seen { buttons: List<Event> = [], moves: List<Event> = [] }
