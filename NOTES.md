@@ -1,10 +1,11 @@
 # Notes
 
 ## Open questions
-There are none.
+- Does a report that's inside one that's left out count as the first with its id? It does for a text quirk and the outline, which go by the description as it was sent. The compiler never looks there, so if a later report has that id, the driver decodes the later one, and only a patch can repair it.
+- Should a NEW run be refused if the driver would leave it out, as with `x 40` or `keys 99-4 2 8`? It's taken, since the format's bytes can hold it, and the listing then has the usual problem.
 
 ## Rules that must always hold
-1. No field is ever read beyond the end of its report, and nothing that a device sends can crash the driver.
+1. No field is ever read beyond the end of its report, and nothing that a device sends, or that a table of quirks says, can crash the driver.
 2. A movement is exactly the number that the device sent, with its sign, at any width and position. The bits that mark an overflow never move an axis in that overflow.
 3. The most specific quirk that matches my device is the one that's used.
 4. No button sticks: unplugging a device releases every button that it held, once each.
@@ -13,6 +14,8 @@ There are none.
 7. If part of my device's description is left out, the listing says where and why.
 8. A quirk is applied whole or not at all.
 9. A report that repeats the one before it announces no position again.
+10. A text quirk changes nothing that it doesn't name.
+11. A description's notes never change a text quirk's effect, short of the format's limit on length.
 
 ## Other rules
 - The earlier quirk in the table wins a tie, so a site can put its own ahead of the known ones. The listing names those that lost.
@@ -30,5 +33,14 @@ There are none.
 - After an unknown, malformed or cut-off item, or a report inside a report, the rest of that report's fields are left out, since their places would be guesses. Other reports still work.
 - A field that's even partly past the end of its report is left out whole.
 - A report whose overflow marker can't be read, or could never match, is left out whole, since its overflows would release buttons.
-- Nothing inside a report that's left out is looked at, or listed.
+- Nothing inside a report that's left out is compiled, or listed. The outline and text quirks do see it.
 - If two of a quirk's patches overlap, each is judged against the bytes that the device sent, and the later one's replacement wins. So firmware that has both repairs doesn't fit the earlier patch, if the later one changed part of its replacement.
+- In a table, a tab counts as a space, hex digits may be in either case, and a byte order mark at the start is ignored. A carriage return in the middle of a `quirk` or `report` line is refused.
+- A range or a device's id is one word, with no space inside, since a quirk's name may start with `-1`. Spaces around a repair's `:`, `->` and commas are optional.
+- The longer of two runs is the one with more fields, whatever their bits. Two finds of a run that overlap are still two.
+- `overflow none` is any marker whose width is 0, whatever its offset and value.
+- `buttons 3-1` has words, though it's malformed. An axis or buttons with a number or a flag that has no word is an `item`, and so is a report inside a report, which has its own line in the outline too.
+- `item` never finds a note or a well-formed group, since a row doesn't see those.
+- An item that's cut off, even a note, isn't in the outline, can't be named, and breaks a row. A group or a report that's cut off can still be repaired, and then lacks as many bytes as before.
+- Notes and groups stay where they are when the fields around them are replaced, even a group that's left empty.
+- Lengths are judged once every line fits, on all of the repairs together. If an item would be too long, the listing quotes the first line that makes something inside it longer, and the problem is at that line's report.
