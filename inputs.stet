@@ -8,6 +8,7 @@ import ./core/decoder { Decoder }
 import ./core/known_quirks as known
 import ./core/layout { layout_for }
 import ./core/listing { QuirkChoice }
+import ./core/outline
 import ./core/placement { is_described }
 import ./device { Device, Identity }
 import ./events { Button, Event, Outcome }
@@ -214,6 +215,15 @@ pub fn Driver.is_held(self, button: Button) -> Bool { @decoder.is_held(button) }
 // "byte N" is an offset in the description, as a Patch needs it.
 pub fn Driver.listing(self) -> Text {
   listing.text(@identity, @choice, compiler.compile(@description).layouts, @problems)
+}
+
+// Gives the description, after any repair, in the words of a table of quirks. It has a line for
+// each id's first report, even one that's left out.
+pub fn Driver.outline(self) -> Text {
+  claim never panics
+  claim terminates
+
+  outline.text(@description)
 }
 
 fn name_matches(quirks: [Quirk], winner: Size, identity: Identity) -> QuirkChoice {

@@ -18,9 +18,12 @@ pub const absolute_flag: u8 = 2
 pub const reversed_flag: u8 = 4
 
 // The bytes that come before an item's body, or before the items inside a group or a report.
-const item_header_size = 3
+pub const item_header_size = 3
 const group_header_size = item_header_size + 1
 const report_header_size = item_header_size + 6
+
+// A report's size follows its id, and the rest of its header is its marker.
+pub const report_size_offset = item_header_size + 1
 
 pub data ReportHeader { id: u8, size: u8, marker_offset: u16, marker_width: u8, marker_value: u8 }
 pub data ButtonsField { first: u8, last: u8, flags: u8 } where first <= last

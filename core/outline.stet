@@ -1,0 +1,110 @@
+// Reads each report of a description as a row of parts: its size, its marker and then its fields.
+// Unlike the compiler, it judges nothing, so it also reads what would be left out.
+
+must not panic
+
+import ./format { Item, ReportHeader }
+import ./terms { Pattern, Term }
+
+// An item that's cut off has neither a term nor a tag, so nothing can name it.
+pub data Part {
+  at: Size,
+  end: Size,
+  term: Term?,  // This is none if there are no words for it.
+  tag: u8?,     // This is none unless it's a whole item.
+}
+
+// Notes and the edges of groups aren't among its parts.
+pub data Row { id: u8, at: Size, parts: List<Part> }
+
+pub data Entry { at: Size, item: Item }
+
+// Has a line for each row.
+pub fn text(description: [u8]) -> Text {
+  var lines = List<Text>()
+  for row in rows(description) {
+    patterns = row.parts.filter_map(part => part.pattern())
+    lines.push("report {row.id}: {patterns.map(pattern => "{pattern}").join(", ")}")
+  }
+
+  lines.join("\n")
+}
+
+// Returns the first report with each id, in order.
+pub fn rows(description: [u8]) -> List<Row> {
+  var found = List<Row>(), is_id_taken = [false; 256]
+  for entry in walk(description, 0, description.size, enters_reports: true) {
+    if entry.item.content is :report(header) and not replace(edit is_id_taken[header.id], true) {
+      found.push(read_row(description, entry, header))
+    }
+  }
+
+  found
+}
+
+fn read_row(description: [u8], report: Entry, header: ReportHeader) -> Row {
+  require report.item.own_size <= report.item.size
+  require report.at + report.item.size <= description.size
+
+  size_at = report.at + format.report_size_offset
+  items_at = report.at + report.item.own_size
+  var parts: List<Part> = [
+    Part { at: size_at, end: size_at + 1, term: :size(header.size), tag: none },
+    Part { at: size_at + 1, end: items_at, term: Term.of_marker(header), tag: none },
+  ]
+
+  for entry in walk(description, items_at, report.at + report.item.size, enters_reports: false) {
+    if entry.item.content is :group(_) | :note { continue }
+
+    (at, end) = (entry.at, entry.at + entry.item.size)
+    parts.push(
+      if not entry.item.is_cut_off and description[at..end] is [tag, _, _, ..] {
+        Part {
+          at,
+          end,
+          term: Term.of_item(tag, description[at + format.item_header_size..end]),
+          tag,
+        }
+      } else {
+        Part { at, end, term: none, tag: none }
+      }
+    )
+  }
+
+  Row { id: header.id, at: report.at, parts }
+}
+
+// Returns the items from `start` to `end` in order, with those that are inside groups.
+pub fn walk(description: [u8], start: Size, end: Size, enters_reports: Bool) -> List<Entry> {
+  require end <= description.size
+  claim every entry in result {
+    entry.item.own_size <= entry.item.size and entry.at + entry.item.size <= description.size
+  }
+
+  // The ends are on the heap, so that no depth can overflow the stack.
+  var entries = List<Entry>(), ends: List<Size> = [end], at = start
+  while ends.last() is some(limit) {
+    invariant every each in ends { each <= description.size }
+    decreases (max(description.size - at, 0), ends.size)
+
+    if at >= limit {
+      _ = ends.pop()
+      continue
+    }
+
+    item = format.read_item(description[at..limit])
+    entries.push(Entry { at, item })
+    if item.content is :group(_) or (enters_reports and item.content is :report(_)) {
+      ends.push(at + item.size)
+      at += item.own_size
+    } else {
+      at += item.size
+    }
+  }
+
+  entries
+}
+
+fn Part.pattern(self) -> Pattern? {
+  if @term is some(term) { :term(term) } else { :item(try @tag) }
+}

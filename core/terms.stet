@@ -1,0 +1,83 @@
+// The words that a table of quirks and an outline have for the parts of a report.
+
+must not panic
+
+import ../describe { Overflow }
+import ../events { Axis }
+import ./format { KeysField, ReportHeader }
+
+// Unlike the compiler's, these codes may run backward, so that a repair can name that fault.
+pub data ButtonsTerm { first: u8, last: u8, is_active_low: Bool }
+pub data AxisTerm { axis: Axis, width: u8, is_signed: Bool, is_position: Bool, is_reversed: Bool }
+
+// A report's size, its marker or one of its fields.
+pub type Term =
+  | size(u8)
+  | overflow(Overflow?)
+  | padding(u16)
+  | buttons(ButtonsTerm)
+  | keys(KeysField)
+  | axis(AxisTerm)
+
+// What can be looked for in a report. An item is known only by its tag, so it can't be written.
+pub type Pattern = term(Term) | item(u8)
+
+pub fn Term.of_marker(header: ReportHeader) -> Term {
+  if header.marker_width == 0 { return :overflow(none) }
+
+  :overflow(Overflow {
+    offset: header.marker_offset,
+    width: header.marker_width,
+    value: header.marker_value,
+  })
+}
+
+// Returns none unless there are words for everything in the item.
+pub fn Term.of_item(tag: u8, body: [u8]) -> Term? {
+  axis_flags = format.signed_flag | format.absolute_flag | format.reversed_flag
+  match (tag, body) {
+    (format.padding_tag, [_, _]) => :padding(body.load_le16(0))
+    (format.buttons_tag, [first, last, flags]) if flags & ~format.active_low_flag == 0 =>
+      :buttons(ButtonsTerm { first, last, is_active_low: flags != 0 })
+    (format.keys_tag, [first, last, slots, width]) => :keys(KeysField { first, last, slots, width })
+    (format.axis_tag, [number, width, flags]) if flags & ~axis_flags == 0 => :axis(AxisTerm {
+      axis: try Axis.all.get(number),
+      width,
+      is_signed: flags & format.signed_flag != 0,
+      is_position: flags & format.absolute_flag != 0,
+      is_reversed: flags & format.reversed_flag != 0,
+    })
+    else => none
+  }
+}
+
+Term is Shown {
+  fn text(self) -> Text {
+    match self {
+      :size(bytes) => "size {bytes}"
+      :overflow(none) => "overflow none"
+      :overflow(some(Overflow { offset, width, value })) =>
+        "overflow {value} in {offset}-{Int(offset) + width - 1}"
+      :padding(bits) => "padding {bits}"
+      :buttons(run) => "buttons {run.first}-{run.last}{word_if(run.is_active_low, "active low")}"
+      :keys(keys) => "keys {keys.first}-{keys.last} {keys.slots} {keys.width}"
+      :axis(axis) => "{axis.axis} {axis.width}"
+        + word_if(axis.is_signed, "signed")
+        + word_if(axis.is_position, "position")
+        + word_if(axis.is_reversed, "reversed")
+    }
+  }
+}
+
+Pattern is Shown {
+  fn text(self) -> Text {
+    match self {
+      :term(term) => "{term}"
+      :item(tag) => "item {tag.hex(2)}"
+    }
+  }
+}
+
+fn word_if(is_set: Bool, word: Str) -> Text {
+  if is_set { " {word}" } else { "" }
+}
