@@ -1,0 +1,156 @@
+// Reads the lines of a table of quirks. README.md has their grammar.
+
+must not panic
+
+import ../describe { Overflow }
+import ../events { Axis }
+import ./format { KeysField }
+import ./lines { Line }
+import ./terms { AxisTerm, ButtonsTerm, Pattern, Term }
+
+// Why a line is refused. Each Text is the words that were at fault, unless it says otherwise.
+pub type Mistake =
+  | expected(Text, Text)  // What was expected, and what was there.
+  | too_large(Text, Int)  // With the most that the format can hold there.
+  | too_wide(Text)
+  | backward(Text)
+  | unlike_sides
+  | item_in_new
+
+Mistake is Shown {
+  fn text(self) -> Text {
+    match self {
+      :expected(wanted, "") => "expected {wanted}, and found nothing"
+      :expected(wanted, found) => "expected {wanted}, and found \"{found}\""
+      :too_large(number, limit) => "{number} is more than the format can hold, which is {limit}"
+      :too_wide(bits) => "bits {bits} are more than the 255 that a marker's width can hold"
+      :backward(range) => "the range {range} runs backward"
+      :unlike_sides => "both sides must be one size, or one marker, or a run of fields"
+      :item_in_new => "an item can only be on the left of ->"
+    }
+  }
+}
+
+// Reads `report ID: OLD -> NEW`.
+pub fn repair_line(text: Str) -> Line fails Mistake {
+  form = "report ID: OLD -> NEW"
+  (head, some(sides)) = text.cut(':') else fail :expected(form, text)
+  ["report", id] = head.words().list() else fail :expected(form, text)
+  (left, some(right)) = sides.cut_text("->") else fail :expected(form, text)
+
+  report = byte(id)
+  faulty = patterns(left)
+  replacement = patterns(right)
+  if kind(faulty) != kind(replacement) { fail :unlike_sides }
+
+  var mended = List<Term>()
+  for pattern in replacement {
+    :term(term) = pattern else fail :item_in_new
+    mended.push(term)
+  }
+
+  Line { text, report, faulty, mended }
+}
+
+type Kind = size | marker | fields
+
+fn kind(side: [Pattern]) -> Kind fails Mistake {
+  if side is [:term(:size(_))] { return :size }
+  if side is [:term(:overflow(_))] { return :marker }
+  if side.any(pattern => pattern is :term(:size(_) | :overflow(_))) { fail :unlike_sides }
+  :fields
+}
+
+fn patterns(side: Str) -> List<Pattern> fails Mistake {
+  var found = List<Pattern>()
+  for phrase in side.split(',') {
+    found.push(match phrase.words().list() {
+      ["item", tag] => :item(hex_tag(tag))
+      else => :term(term(phrase.trim()))
+    })
+  }
+
+  found
+}
+
+fn term(phrase: Str) -> Term fails Mistake {
+  words = phrase.words().list()
+  match words {
+    ["size", bytes] => :size(byte(bytes))
+    ["overflow", "none"] => :overflow(none)
+    ["overflow", value, "in", bits] => :overflow(marker(value, bits))
+    ["padding", bits] => :padding(two_bytes(bits))
+    ["buttons", codes] => buttons(codes, is_active_low: false)
+    ["buttons", codes, "active", "low"] => buttons(codes, is_active_low: true)
+    ["keys", codes, slots, width] => {
+      (first, last) = range(codes)
+      :keys(KeysField {
+        first: byte(first),
+        last: byte(last),
+        slots: byte(slots),
+        width: byte(width),
+      })
+    }
+    [name, width, ..] if Axis.from_name(name) is some(axis) => axis_term(axis, width, words[2..])
+    else => fail :expected(form_of(words.first() else ""), phrase)
+  }
+}
+
+table form_of(first_word: Str) -> Str {
+  "size"     => "size BYTES"
+  "overflow" => "overflow none, or overflow VALUE in FIRST-LAST"
+  "padding"  => "padding BITS"
+  "buttons"  => "buttons FIRST-LAST, perhaps followed by active low"
+  "keys"     => "keys FIRST-LAST SLOTS WIDTH"
+  "item"     => "item TAG"
+  else       => "size, overflow, padding, buttons, keys, item, or an axis and its width"
+}
+
+fn marker(value: Str, bits: Str) -> Overflow fails Mistake {
+  (first, last) = range(bits)
+  offset = two_bytes(first)
+  end = number(last, Int(u16.max_value()) + u8.max_value() - 1) + 1
+  if end <= offset { fail :backward(bits) }
+  width = u8.of(end - offset) else fail :too_wide(bits)
+  Overflow { offset, width, value: byte(value) }
+}
+
+fn buttons(codes: Str, is_active_low: Bool) -> Term fails Mistake {
+  (first, last) = range(codes)
+  :buttons(ButtonsTerm { first: byte(first), last: byte(last), is_active_low })
+}
+
+fn axis_term(axis: Axis, width: Str, flags: [Str]) -> Term fails Mistake {
+  if flags != ["signed", "position", "reversed"].filter(flag => flags.has(flag)) {
+    fail :expected("any of signed, position and reversed, in that order", flags.join(" "))
+  }
+
+  :axis(AxisTerm {
+    axis,
+    width: byte(width),
+    is_signed: flags.has("signed"),
+    is_position: flags.has("position"),
+    is_reversed: flags.has("reversed"),
+  })
+}
+
+fn range(word: Str) -> (Str, Str) fails Mistake {
+  (first, some(last)) = word.cut('-') else fail :expected("a range such as 1-3", word)
+  (first, last)
+}
+
+fn hex_tag(word: Str) -> u8 fails Mistake {
+  tag = word.parse_size_clamped(radix: 16) else fail :expected("a tag in hex, such as 44", word)
+  u8.of(tag) else fail :too_large("0x{word}", u8.max_value())
+}
+
+fn byte(word: Str) -> u8 fails Mistake { u8(number(word, u8.max_value())) }
+fn two_bytes(word: Str) -> u16 fails Mistake { u16(number(word, u16.max_value())) }
+
+fn number(word: Str, limit: Int) -> Size fails Mistake {
+  claim if succeeds { result <= limit }
+
+  value = word.parse_size_clamped() else fail :expected("a number", word)
+  if value > limit { fail :too_large(word, limit) }
+  value
+}
