@@ -1,0 +1,100 @@
+import ../describe { Overflow, buttons, distance, group, item, note, padding, report }
+import ./syntax
+
+// For each line, the side that counts and the offsets of its parts.
+fn judge(description: [u8], texts: [Str]) -> List<(Side, List<Size>)> {
+  lines = texts.map(text => syntax.repair_line(text))
+  fit_all(lines, outline.rows(description)).map(fit => (fit.side, fit.parts.map(part => part.at)))
+}
+
+const x = distance(:x, 8, is_signed: false)
+const y = distance(:y, 8, is_signed: false)
+const z = distance(:z, 8, is_signed: false)
+
+test "a run is found through notes and the edges of groups" {
+  description = report(1, 3, [x, note("a"), group(:pedal, [y, group(:pedal, [])]), z])
+  expect judge(description, ["report 1: x 8, y 8, z 8 -> x 24"]) == [(:faulty, [9, 23, 33])]
+}
+
+test "anything else breaks a row" {
+  between = each(padding(0), item(0x44, []), report(2, 0, []), group(:pedal, [note("a")[..3]]))
+  expect judge(report(1, 2, [x, between, y]), ["report 1: x 8, y 8 -> x 16"]) fails Misfit {
+    fault: :not_found,
+    ..,
+  }
+}
+
+test "a field has to have just the flags that are named" {
+  description = report(1, 2, [distance(:x, 8, is_reversed: true), item(0x11, [1, 8, 2])])
+  line = each("report 1: x 8 -> x 8 signed", "report 1: buttons 1-8 -> buttons 1-8 active low")
+  expect judge(description, [line]) fails Misfit { fault: :not_found, .. }
+}
+
+test "an item is any whole one with its tag, but never a note or a group" {
+  description = report(1, 2, [x, note("a"), group(:pedal, [buttons(3, 1), item(0x44, [1])[..3]])])
+  expect judge(description, ["report 1: item 13, item 11 -> y 16"]) == [(:faulty, [9, 23])]
+  expect judge(description, ["report 1: item {each("80", "01", "44")} -> y 8"]) fails Misfit {
+    fault: :not_found,
+    ..,
+  }
+}
+
+test "the run with more fields counts, and the faulty one wins a tie" {
+  description = report(1, 2, [x, y])
+  expect judge(description, ["report 1: z 8 -> y 8"]) == [(:mended, [15])]
+  expect judge(description, ["report 1: x 8 -> x 8, y 8"]) == [(:mended, [9, 15])]
+  expect judge(description, ["report 1: x 8, y 8 -> x 8"]) == [(:faulty, [9, 15])]
+  expect judge(report(1, 3, [x, padding(16)]), ["report 1: x 8 -> padding 16"]) == [(:faulty, [9])]
+}
+
+test "only the side that counts mustn't be found twice" {
+  description = report(1, 4, [x, x, x, y])
+  expect judge(description, ["report 1: x 8 -> x 8, y 8"]) == [(:mended, [21, 27])]
+  expect judge(description, ["report 1: y 8 -> x 8"]) == [(:faulty, [27])]
+  expect judge(description, ["report 1: x 8, x 8 -> y 8"]) fails Misfit {
+    fault: :found_twice(:faulty),
+    ..,
+  }
+
+  expect judge(description, ["report 1: z 8 -> x 8"]) fails Misfit {
+    fault: :found_twice(:mended),
+    ..,
+  }
+}
+
+test "two lines can't share anything, even where it's already mended" {
+  (first, second) = each(
+    ("x 8, y 8 -> x 16", "y 8 -> z 8"),
+    ("z 8 -> x 8", "x 8 -> x 8 signed"),
+    ("z 8 -> x 8", "z 8 -> x 8"),
+    ("size 2 -> size 3", "size 1 -> size 2"),
+    ("overflow none -> overflow 1 in 0-7", "overflow none -> overflow none"),
+  )
+
+  expect judge(report(1, 2, [x, y]), ["report 1: {first}", "report 1: {second}"]) fails Misfit {
+    fault: :shared,
+    ..,
+  }
+}
+
+test "a report inside another shares everything with the item that it is there" {
+  description = report(1, 1, [x, report(2, 1, [y])])
+  inner = "report 2: {each("size 1 -> size 2", "y 8 -> z 8")}"
+  outer = "report 1: item 02 -> padding 0"
+  expect judge(description, ["report 1: x 8 -> z 8", inner]).size == 2
+  expect judge(description, [outer, inner]) fails Misfit { at: 15, fault: :shared, .. }
+  expect judge(description, [inner, outer]) fails Misfit { at: 0, fault: :shared, .. }
+}
+
+test "a line is judged against its id's first report, even one that's left out" {
+  unusable = Overflow { offset: 8, width: 8, value: 1 }
+  description = concat([report(2, 1, [y]), report(1, 1, [x], unusable), report(1, 1, [y])])
+  expect judge(description, ["report 1: x 8 -> z 8"]) == [(:faulty, [24])]
+  expect judge(description, ["report 1: y 8 -> z 8", "report 3: y 8 -> z 8"]) fails Misfit {
+    at: 15,
+    line: "report 1: y 8 -> z 8",
+    fault: :not_found,
+  }
+
+  expect judge(description, ["report 3: y 8 -> z 8"]) fails Misfit { at: 0, fault: :no_report, .. }
+}
