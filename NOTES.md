@@ -43,4 +43,4 @@
 - `item` never finds a note or a well-formed group, since a row doesn't see those.
 - An item that's cut off, even a note, isn't in the outline, can't be named, and breaks a row. A group or a report that's cut off can still be repaired, and then lacks as many bytes as before.
 - Notes and groups stay where they are when the fields around them are replaced, even a group that's left empty.
-- Lengths are judged once every line fits, on all of the repairs together. If an item would be too long, the listing quotes the first line that makes something inside it longer, and the problem is at that line's report.
+- Lengths are judged once every line fits, on all of the repairs together. If an item would be too long, the listing quotes the line that adds the most to it, and the problem is at that line's report.

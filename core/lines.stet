@@ -1,8 +1,9 @@
-// The lines of a text quirk, and the rules for where each one fits a description.
+// The lines of a text quirk, where each one fits a description, and what they make of it.
 
 must not panic
 
 import ./outline { Part, Row }
+import ./splices { Splice }
 import ./terms { Pattern, Term }
 
 // `report ID: OLD -> NEW`. Both sides are a size, or a marker, or a run of fields.
@@ -14,7 +15,7 @@ pub data Line {
 }
 
 pub type Side = faulty | mended
-pub type Fault = no_report | not_found | found_twice(Side) | shared
+pub type Fault = no_report | not_found | found_twice(Side) | shared | too_long
 
 // A line that doesn't fit. `at` is its report's offset, or 0 if there's no such report.
 pub data Misfit { at: Size, line: Text, fault: Fault }
@@ -27,6 +28,7 @@ Misfit is Shown {
       :found_twice(:faulty) => "its left side is found twice"
       :found_twice(:mended) => "its right side is found twice"
       :shared => "it shares a field, size or marker with an earlier line"
+      :too_long => "it would make an item longer than 65,535 bytes"
     }
 
     "the quirk wasn't applied, because \"{@line}\" doesn't fit: {why}"
@@ -34,10 +36,24 @@ Misfit is Shown {
 }
 
 // The side of a line that counts, and the parts that it found in the report at `at`.
-pub data Fit { line: Line, at: Size, side: Side, parts: List<Part> }
+data Fit { line: Line, at: Size, side: Side, parts: List<Part> }
+
+// Returns the description with every line's repair, or fails if any of them can't be made.
+pub fn apply(lines: [Line], description: [u8]) -> List<u8> fails Misfit {
+  fits = fit_all(lines, outline.rows(description))
+  if fits.all(fit => fit.side == :mended) { return description }
+
+  repairs = fits.flat_map(fit => fit.splices())
+  lengths = splices.lengths(description, repairs) catch too_long {
+    culprit = fits.max_by(fit => splices.growth(fit.splices(), too_long.container)) else never
+    fail Misfit { at: culprit.at, line: culprit.line.text, fault: :too_long }
+  }
+
+  splices.apply(description, lengths + repairs)
+}
 
 // Judges each line against the rows as they were sent, so that no line sees another's repair.
-pub fn fit_all(lines: [Line], rows: [Row]) -> List<Fit> fails Misfit {
+fn fit_all(lines: [Line], rows: [Row]) -> List<Fit> fails Misfit {
   var fits = List<Fit>()
   for line in lines {
     fit = line.fit(rows)
@@ -100,6 +116,20 @@ fn is_run(run: [Pattern], parts: [Part]) -> Bool {
   }
 
   true
+}
+
+// The whole of the mended run takes the first part's place, and the other parts go. Whatever is
+// between them stays.
+fn Fit.splices(self) -> List<Splice> {
+  var found = List<Splice>()
+  if @side == :mended { return found }
+
+  for i, part in @parts {
+    bytes = if i == 0 { @line.mended.flat_map(term => term.bytes()) } else { [] }
+    found.push(Splice { at: part.at, end: part.end, bytes })
+  }
+
+  found
 }
 
 // This compares bytes, since a report that's inside another is one of that other's parts.

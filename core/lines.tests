@@ -7,6 +7,10 @@ fn judge(description: [u8], texts: [Str]) -> List<(Side, List<Size>)> {
   fit_all(lines, outline.rows(description)).map(fit => (fit.side, fit.parts.map(part => part.at)))
 }
 
+fn repaired(description: [u8], texts: [Str]) -> List<u8> {
+  apply(texts.map(text => syntax.repair_line(text)), description)
+}
+
 const x = distance(:x, 8, is_signed: false)
 const y = distance(:y, 8, is_signed: false)
 const z = distance(:z, 8, is_signed: false)
@@ -97,4 +101,80 @@ test "a line is judged against its id's first report, even one that's left out" 
   }
 
   expect judge(description, ["report 3: y 8 -> z 8"]) fails Misfit { at: 0, fault: :no_report, .. }
+}
+
+test "the mended run takes the first field's place, and all else stays" {
+  sent = group(:pedal, [
+    report(1, 3, [group(:headset, [x, note("a")]), group(:pointer, [y]), note("b"), z]),
+    report(2, 2, [x, y]),
+  ])
+
+  expect repaired(sent, ["report 1: x 8, y 8 -> buttons 1-2, padding 6, y 8"]) == group(:pedal, [
+    report(1, 3, [
+      group(:headset, [buttons(1, 2), padding(6), y, note("a")]),
+      group(:pointer, []),
+      note("b"),
+      z,
+    ]),
+    report(2, 2, [x, y]),
+  ])
+}
+
+test "a size and a marker are rewritten in the header" {
+  marked = report(1, 40, [x], Overflow { offset: 300, width: 7, value: 2 })
+  lines = ["report 1: overflow none -> overflow 2 in 300-306", "report 1: size 1 -> size 40"]
+  expect repaired(report(1, 1, [x]), lines) == marked
+  expect repaired(marked, lines) == marked
+  expect repaired(marked, ["report 1: overflow 2 in 300-306 -> overflow none"])
+    == report(1, 40, [x])
+}
+
+test "a report inside another can be repaired, or replaced whole" {
+  sent = report(1, 2, [x, report(2, 1, [group(:pedal, [y])])])
+  expect repaired(sent, ["report 2: y 8 -> y 8, z 8"])
+    == report(1, 2, [x, report(2, 1, [group(:pedal, [y, z])])])
+  expect repaired(sent, ["report 1: item 02 -> z 8"]) == report(1, 2, [x, z])
+}
+
+test "what was cut off lacks as many bytes after a repair" {
+  sent = group(:pedal, [report(1, 3, [x, y, z])])
+  mended = group(:pedal, [report(1, 3, [padding(8), y, z])])
+  lost = each(1..=12)
+  expect repaired(sent[..sent.size - lost], ["report 1: x 8 -> padding 8"])
+    == mended[..mended.size - lost]
+}
+
+// A group around two reports, whose length is `room` short of the format's limit.
+fn nearly_full(room: Int, first: [u8], second: [u8]) -> List<u8> {
+  reports = report(1, 1, [first]) + report(2, 1, [second])
+  group(:pedal, [reports, note("n".repeat(0xffff - 1 - reports.size - 3 - room))])
+}
+
+test "an item may grow to the format's limit, but not past it" {
+  lines = ["report 1: x 8 -> z 8", "report 2: y 8 -> y 8, padding 0"]
+  expect repaired(nearly_full(5, x, y), lines) == nearly_full(0, z, y + padding(0))
+  expect repaired(nearly_full(4, x, y), lines) fails Misfit {
+    at: 19,
+    line: "report 2: y 8 -> y 8, padding 0",
+    fault: :too_long,
+  }
+}
+
+test "a later line can make room for an earlier one" {
+  lines = ["report 1: x 8 -> x 8, z 8", "report 2: y 8, z 8 -> y 8"]
+  expect repaired(nearly_full(0, x, y + z), lines) == nearly_full(0, x + z, y)
+}
+
+test "every length changes, in groups that are nested as deep as they can be" {
+  expect repaired(nested(report(1, 1, [x])), ["report 1: x 8 -> y 4, z 4"])
+    == nested(report(1, 1, [distance(:y, 4, is_signed: false), distance(:z, 4, is_signed: false)]))
+}
+
+fn nested(inner: [u8]) -> List<u8> {
+  var headers = List<u8>()
+  for depth in reverse 0..16_000 {
+    headers.extend(concat([[0x01], u16(1 + 4 * depth + inner.size).le_bytes(), [0]]))
+  }
+
+  headers + inner
 }

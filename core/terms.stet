@@ -51,6 +51,22 @@ pub fn Term.of_item(tag: u8, body: [u8]) -> Term? {
   }
 }
 
+// A size and a marker are each a piece of a report's header, and a field is a whole item.
+pub fn Term.bytes(self) -> List<u8> {
+  match self {
+    :size(size) => [size]
+    :overflow(none) => [0, 0, 0, 0]
+    :overflow(some(marker)) => concat([marker.offset.le_bytes(), [marker.width, marker.value]])
+    :padding(bits) => describe.padding(bits)
+    :buttons(run) => describe.buttons(run.first, run.last, run.is_active_low)
+    :keys(keys) => describe.keys(keys.first, keys.last, keys.slots, keys.width)
+    :axis(AxisTerm { axis, width, is_signed, is_position: true, is_reversed }) =>
+      describe.position(axis, width, is_signed, is_reversed)
+    :axis(AxisTerm { axis, width, is_signed, is_position: false, is_reversed }) =>
+      describe.distance(axis, width, is_signed, is_reversed)
+  }
+}
+
 Term is Shown {
   fn text(self) -> Text {
     match self {
