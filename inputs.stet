@@ -149,12 +149,15 @@ pub fn Driver.new(identity: Identity, description: [u8], quirks: [Quirk] = known
   var repaired = copy description, problems = List<Problem>()
   var choice: Box<QuirkChoice>? = none
   if choose(quirks, identity) is some(winner) {
-    choice = Box.of(name_matches(quirks, winner, identity))
+    var names = name_matches(quirks, winner, identity)
     {
       repaired = quirks[winner].repair.apply(description)
     } catch mismatch {
       problems.push(Problem { at: mismatch.at, reason: :quirk_mismatch })
+      names.misfit = quirks[winner].repair.misfit(description)
     }
+
+    choice = Box.of(names)
   }
 
   compiled = compiler.compile(repaired)

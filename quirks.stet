@@ -4,7 +4,11 @@ pub module
 
 must not panic
 
+import ./core/lines as text_lines { Misfit }
 import ./device { Identity }
+
+// One repair of a text quirk. Only `quirk_table.parse` makes these.
+pub type Line = text_lines.Line
 
 pub data Quirk { name: Text, target: Target, repair: Repair }
 
@@ -19,6 +23,7 @@ pub data Target {
 pub type Repair =
   | patch(List<Patch>)  // An empty list exempts its devices from a broader quirk.
   | replace(List<u8>)   // A whole new description.
+  | lines(List<Line>)   // Repairs by report and field.
 
 // Overwrites the bytes at an offset, provided that they're the expected ones, or are already the
 // whole replacement. It can't change their number, since that would falsify the lengths of the
@@ -26,7 +31,8 @@ pub type Repair =
 pub data Patch { at: Size, expected: List<u8>, replacement: List<u8> }
   where expected.size == replacement.size
 
-// The description has neither what the patch at this offset expects, nor its replacement.
+// The description has neither what the patch at this offset expects, nor its replacement. For a
+// line that doesn't fit, it's the offset of that line's report, or 0 if there's no such report.
 pub data Mismatch { at: Size }
 
 pub fn Target.matches(self, identity: Identity) -> Bool {
@@ -121,7 +127,7 @@ pub fn Repair.apply(self, description: [u8]) -> List<u8> fails Mismatch {
   }
 
   // It's the first patch that doesn't fit that gets the blame.
-  claim if fails Mismatch { at } {
+  claim if fails Mismatch { at } and self is not :lines(_) {
     self is :patch(patches) and any i, patch in patches {
       patch.at == at
         and not patch.fits(description)
@@ -131,6 +137,9 @@ pub fn Repair.apply(self, description: [u8]) -> List<u8> fails Mismatch {
 
   match self {
     :replace(replacement) => replacement
+    :lines(lines) => text_lines.apply(lines, description) catch misfit {
+      fail Mismatch { at: misfit.at }
+    }
     :patch(patches) => {
       var repaired = copy description
       for patch in patches {
@@ -146,9 +155,19 @@ pub fn Repair.apply(self, description: [u8]) -> List<u8> fails Mismatch {
   }
 }
 
+// Says which line of a text quirk is behind a Mismatch, and why.
+internal fn Repair.misfit(self, description: [u8]) -> Misfit? {
+  :lines(lines) = self else return none
+  _ = text_lines.apply(lines, description) catch misfit { return misfit }
+  none
+}
+
 pub spec fn Repair.fits(self, description: [u8]) -> Bool {
-  :patch(patches) = self else return true
-  every patch in patches { patch.fits(description) }
+  match self {
+    :replace(_) => true
+    :patch(patches) => every patch in patches { patch.fits(description) }
+    :lines(lines) => text_lines.apply(lines, description) succeeds
+  }
 }
 
 spec fn Patch.fits(self, description: [u8]) -> Bool {
@@ -159,6 +178,7 @@ pub spec fn Repair.applied(self, description: [u8]) -> [u8] {
   match self {
     :replace(replacement) => replacement
     :patch(patches) => patched(description, patches)
+    :lines(lines) => text_lines.apply(lines, description) catch _ { description }
   }
 }
 

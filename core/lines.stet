@@ -7,12 +7,14 @@ import ./splices { Splice }
 import ./terms { Pattern, Term }
 
 // `report ID: OLD -> NEW`. Both sides are a size, or a marker, or a run of fields.
-pub data Line {
-  text: Text,  // As it was written, for the listing to quote.
-  report: u8,
-  faulty: List<Pattern>,
-  mended: List<Term>,
+pub type Line {
+  internal text: Text,  // As it was written, for the listing to quote.
+  internal report: u8,
+  internal faulty: List<Pattern>,
+  internal mended: List<Term>,
 }
+
+Line is Equal  // Other packages compare quirks.
 
 pub type Side = faulty | mended
 pub type Fault = no_report | not_found | found_twice(Side) | shared | too_long

@@ -4,9 +4,10 @@ import ../device { Identity }
 import ../problems { Problem }
 import ./bit_field { BitField }
 import ./layout { Extraction, Layout }
+import ./lines { Misfit }
 
-// The names of the quirks that matched a device.
-pub data QuirkChoice { winner: Text, outranked: List<Text> }
+// The names of the quirks that matched a device, and the winner's line that didn't fit, if any.
+pub data QuirkChoice { winner: Text, outranked: List<Text>, misfit: Misfit? = none }
 
 pub fn text(
   identity: Identity,
@@ -28,7 +29,16 @@ pub fn text(
   }
 
   if not problems.is_empty() { lines.push("Problems") }
-  for problem in problems { lines.push("  {problem}") }
+  for problem in problems {
+    if problem.reason is :quirk_mismatch
+        and choice is some(quirks)
+        and quirks.misfit is some(misfit) {
+      lines.push("  byte {problem.at}: {misfit}")
+    } else {
+      lines.push("  {problem}")
+    }
+  }
+
   lines.join("\n")
 }
 

@@ -4,6 +4,7 @@ must not panic
 
 import ../describe { Overflow }
 import ../events { Axis }
+import ../quirks { Target }
 import ./format { KeysField }
 import ./lines { Line }
 import ./terms { AxisTerm, ButtonsTerm, Pattern, Term }
@@ -16,6 +17,8 @@ pub type Mistake =
   | backward(Text)
   | unlike_sides
   | item_in_new
+  | no_quirk
+  | stray_return
 
 Mistake is Shown {
   fn text(self) -> Text {
@@ -27,8 +30,37 @@ Mistake is Shown {
       :backward(range) => "the range {range} runs backward"
       :unlike_sides => "both sides must be one size, or one marker, or a run of fields"
       :item_in_new => "an item can only be on the left of ->"
+      :no_quirk => "a repair needs a quirk line above it"
+      :stray_return => "there's a carriage return in the middle of the line"
     }
   }
+}
+
+// Reads `quirk VENDOR:MODEL REVISIONS NAME`, and returns the target and the name.
+pub fn quirk_line(text: Str) -> (Target, Text) fails Mistake {
+  ["quirk", device, range, name] =
+    text.words_n(4) else fail :expected("quirk VENDOR:MODEL REVISIONS NAME", text)
+  (vendor_word, some(model_word)) = device.cut(':') else fail :expected("VENDOR:MODEL", device)
+
+  vendor = hex_id(vendor_word)
+  model: u16? = if model_word == "*" { none } else { hex_id(model_word) }
+  (first_revision, last_revision) = revisions(range)
+  if first_revision > last_revision { fail :backward(range) }
+  (Target { vendor, model, first_revision, last_revision }, name)
+}
+
+fn revisions(word: Str) -> (u16, u16) fails Mistake {
+  if word == "*" { return (0, u16.max_value()) }
+  (first, last) = word.cut('-')
+  (two_bytes(first), two_bytes(last else first))
+}
+
+fn hex_id(word: Str) -> u16 fails Mistake {
+  if word.size == 4 and word.parse_digits(16) is some(digits) and u16.of(digits) is some(id) {
+    return id
+  }
+
+  fail :expected("four hex digits", word)
 }
 
 // Reads `report ID: OLD -> NEW`.

@@ -1,0 +1,158 @@
+// Takes devices from a table's text to their events, as a caller would.
+
+import inputs { Driver, attach, known_quirks }
+import inputs/quirk_table
+import ../describe { Overflow, buttons, distance, group, keys, note, padding, position, report }
+import ../device { Device, Identity }
+import ../problems { Problem }
+import ../samples { Sample }
+import ../simulator { SimulatedDevice }
+
+fn driver_for(sample: Sample, text: Str) -> Driver {
+  Driver(sample.identity, sample.description, quirk_table.parse(text) + known_quirks)
+}
+
+fn repaired(description: List<u8>, repairs: [Str]) -> Driver {
+  sample = Sample { identity: Identity { vendor: 7, model: 1, revision: 1 }, description }
+  driver_for(sample, "quirk 0007:0001 * Test\n{repairs.join("\n")}")
+}
+
+fn play(edit driver: Driver, bytes: [u8]) -> List<Text> {
+  var lines = List<Text>()
+  _ = driver.decode(bytes, event => lines.push("{event}"))
+  lines
+}
+
+test "a table mends the trackball"
+    with Device = SimulatedDevice(samples.trackball.identity, samples.trackball.description) {
+  own = quirk_table.parse("""
+    quirk 4d40:0009 0-3 Trackball: a hidden byte
+    report 1: item 44 -> padding 8
+    report 2: pan 8 signed -> pan 4 signed
+    """)
+
+  var driver = attach(own + known_quirks)
+  expect driver.listing().lines()[..2]
+    == ["Device 4d40:0009 revision 1: fully understood", "Quirk chosen: Trackball: a hidden byte"]
+  expect driver.listing().contains("byte 45: bits 0-3 = wheel distance, signed")
+  expect driver.outline() == """
+    report 1: size 4, overflow none, buttons 1-8, x 8 signed, padding 8, y 8 signed
+    report 2: size 1, overflow none, wheel 4 signed, pan 4 signed
+    """
+
+  expect play(edit driver, [1, 1, 0xff, 0x55, 2])
+    == ["x moved by -1", "y moved by 2", "pointer button 1 pressed"]
+  expect play(edit driver, [2, 0xf1]) == ["wheel moved by 1", "pan moved by -1"]
+}
+
+test "a field can be added, and isn't added twice" {
+  first = [buttons(1, 3), each(List<u8>(), padding(5)), distance(:x, 8)]
+  description = group(:pointer, [report(1, 2, first), report(2, 1, [buttons(1, 3), padding(5)])])
+  var driver = repaired(description, ["report 1: buttons 1-3 -> buttons 1-3, padding 5"])
+  expect driver.problems == []
+  expect driver.outline() == """
+    report 1: size 2, overflow none, buttons 1-3, padding 5, x 8 signed
+    report 2: size 1, overflow none, buttons 1-3, padding 5
+    """
+
+  expect play(edit driver, [1, 1, 0xfe]) == ["x moved by -2", "pointer button 1 pressed"]
+  expect play(edit driver, [2, 2]) == ["pointer button 2 pressed"]
+}
+
+test "a field can be removed" {
+  fields = [distance(:x, 8), distance(:y, 8), distance(:wheel, 8)]
+  var driver = repaired(group(:pointer, [report(1, 3, fields)]), [
+    "report 1: size 3 -> size 2",
+    "report 1: y 8 signed, wheel 8 signed -> y 8 signed",
+  ])
+
+  expect driver.problems == []
+  expect play(edit driver, [1, 1, 0xff]) == ["x moved by 1", "y moved by -1"]
+}
+
+test "two fields can be swapped" {
+  fields = [position(:throttle, 8), position(:brake, 8)]
+  var driver = repaired(group(:pedal, [report(1, 2, fields)]), [
+    "report 1: throttle 8 position -> brake 8 position",
+    "report 1: brake 8 position -> throttle 8 position",
+  ])
+
+  expect driver.problems == []
+  expect play(edit driver, [1, 0x0a, 0xc8]) == ["brake moved to 10", "throttle moved to 200"]
+}
+
+test "a report that would be left out can be mended, and new buttons get their place's page" {
+  fields = [group(:headset, [padding(8)]), keys(99, 4, slots: 2)]
+  marker = Overflow { offset: 24, width: 8, value: 1 }
+  description = group(:keyboard, [report(1, 3, fields, marker)])
+  unrepaired = repaired(description, [])
+  expect unrepaired.outline() == "report 1: size 3, overflow 1 in 24-31, padding 8, keys 99-4 2 8"
+  expect unrepaired.problems.has(Problem { at: 4, reason: :unusable_marker(1) })
+
+  var driver = repaired(description, [
+    "report 1: overflow 1 in 24-31 -> overflow 1 in 8-15",
+    "report 1: padding 8 -> buttons 1-2, padding 6",
+    "report 1: keys 99-4 2 8 -> keys 4-99 2 8",
+  ])
+
+  expect driver.problems == []
+  expect play(edit driver, [1, 1, 4, 0])
+    == ["headset button 1 pressed", "keyboard button 4 pressed"]
+  expect driver.decode([1, 0, 1, 1], _ => { expect false }) == :overflow
+}
+
+const padded_x =
+  group(:pointer, [report(1, 2, [padding(4), distance(:x, 8, is_signed: false), padding(4)])])
+
+const sign_x = "report 1: x 8 -> x 8 signed"
+
+test "one line that doesn't fit skips the whole quirk, and the listing quotes it" {
+  var alone = repaired(padded_x, [sign_x])
+  expect play(edit alone, [1, 0xf0, 0x0f]) == ["x moved by -1"]
+
+  (line, at, why) = each(
+    ("report 1: padding 4 -> buttons 1-4", 4, "its left side is found twice"),
+    ("report 1: buttons 1-4 -> padding 4", 4, "its right side is found twice"),
+    (
+      "report 1: x 8, padding 4 -> x 12",
+      4,
+      "it shares a field, size or marker with an earlier line",
+    ),
+    ("report 1:  y 8 -> y 8 signed", 4, "neither side is found"),
+    ("report 9: size 1 -> size 2", 0, "the description has no such report"),
+  )
+
+  var driver = repaired(padded_x, [sign_x, line, "report 8: size 1 -> size 2"])
+  expect play(edit driver, [1, 0xf0, 0x0f]) == ["x moved by 255"]
+  expect driver.problems == [Problem { at, reason: :quirk_mismatch }]
+  expect driver.listing().ends_with(
+    "Problems\n  byte {at}: the quirk wasn't applied, because \"{line}\" doesn't fit: {why}"
+  )
+}
+
+test "a quirk that would make an item too long is skipped" {
+  x = report(1, 1, [distance(:x, 8, is_signed: false)])
+  description = group(:pointer, [x, note("n".repeat(0xffff - 1 - x.size - 3))])
+  expect repaired(description, [sign_x]).problems == []
+
+  driver = repaired(description, ["report 1: x 8 -> x 4, y 4"])
+  expect driver.problems == [Problem { at: 4, reason: :quirk_mismatch }]
+  expect driver.outline() == "report 1: size 1, overflow none, x 8"
+  expect driver.listing().ends_with("doesn't fit: it would make an item longer than 65,535 bytes")
+}
+
+test "a quirk with no repair exempts just its devices from a known one" {
+  text = "# A comment\r\n\r\n  quirk  2b20:0003  1  Rewired pedals\r\n"
+  var rewired = driver_for(samples.pedals, text)
+  expect rewired.listing().lines()[1..3] == [
+    "Quirk chosen: Rewired pedals",
+    "  in place of: Treadle pedals: a switch opens when it's pressed",
+  ]
+
+  expect play(edit rewired, [1, 1, 0]) == ["throttle moved to 0", "pedal button 1 pressed"]
+
+  identity = Identity { ..samples.pedals.identity, revision: 2 }
+  var later = driver_for(Sample { ..samples.pedals, identity }, text)
+  expect play(edit later, [1, 1, 0])
+    == ["throttle moved to 0", "pedal button 2 pressed", "pedal button 3 pressed"]
+}
