@@ -52,11 +52,42 @@ test "a mouse with one of its two faults mended still has the other repaired" {
   expect play(sample, [left_and_scroll]) == ["x moved by -1", "wheel moved by -1"]
 }
 
+test "a known quirk is applied despite notes, to a mouse whose x alone is mended" {
+  fields = [
+    describe.buttons(1, 5),
+    describe.padding(3),
+    describe.distance(:x, 12),
+    describe.note("y"),
+    describe.distance(:y, 12, is_signed: false),
+    describe.distance(:wheel, 8),
+  ]
+
+  description = describe.note("v2") + describe.group(:pointer, [describe.report(1, 5, fields)])
+  expect play(Sample { ..samples.mouse(3), description }, [[1, 0, 0xff, 0xff, 0xff, 0]])
+    == ["x moved by -1", "y moved by -1"]
+}
+
+test "the keypad gets its marker despite a note" {
+  var driver = Driver(samples.keypad.identity, describe.note("v2") + samples.keypad.description)
+  expect driver.problems == []
+  expect driver.outline() == "report 1: size 4, overflow 1 in 8-15, buttons 224-231, keys 4-99 3 8"
+  expect driver.lines([1, 0, 4, 0, 0]) == ["keyboard button 4 pressed"]
+  expect driver.decode([1, 0, 1, 1, 1], _ => { expect false }) == :overflow
+}
+
+test "a keypad of another size doesn't get the marker" {
+  fields = [describe.buttons(224, 231), describe.keys(4, 99, slots: 4)]
+  driver =
+    Driver(samples.keypad.identity, describe.group(:keyboard, [describe.report(1, 5, fields)]))
+  expect driver.problems == [Problem { at: 4, reason: :quirk_mismatch }]
+  expect driver.outline().starts_with("report 1: size 5, overflow none,")
+}
+
 test "a quirk that half fits isn't applied, and no broader one takes its place" {
   var sample = samples.mouse(2), events = List<Event>()
   sample.description[39] = 4  // The wheel becomes a pan axis.
   var driver = Driver(sample.identity, sample.description)
-  expect driver.problems == [Problem { at: 36, reason: :quirk_mismatch }]
+  expect driver.problems == [Problem { at: 4, reason: :quirk_mismatch }]
   _ = driver.decode(left_and_scroll, event => events.push(event))
   expect events == [:moved_by(:x, 4095), :moved_by(:pan, 1)]
 }

@@ -1,61 +1,34 @@
 // The table of devices that are known to describe themselves wrongly. samples.stet has each one.
 
-import ../describe { Overflow, buttons, distance, group, padding, report }
-import ../quirks { Patch, Quirk, Target }
+import ../describe { buttons, group, padding, report }
+import ../quirk_table
+import ../quirks { Quirk, Target }
 
-const finch: u16 = 0x1a10
-const treadle: u16 = 0x2b20
-const murmur: u16 = 0x3c30
+const text = """
+  quirk 1a10:0001 0-4 Finch mouse: movement is signed
+  report 1: x 12 -> x 12 signed
+  report 1: y 12 -> y 12 signed
 
-const sign_x_and_y = Patch {
-  at: 24,
-  expected: distance(:x, 12, is_signed: false) + distance(:y, 12, is_signed: false),
-  replacement: distance(:x, 12) + distance(:y, 12),
+  quirk 1a10:0001 2 Finch mouse: movement is signed, and the wheel runs backward
+  report 1: x 12 -> x 12 signed
+  report 1: y 12 -> y 12 signed
+  report 1: wheel 8 signed -> wheel 8 signed reversed
+
+  # Bits 8-15 are only known to be the first slot in a report of this size.
+  quirk 1a10:0020 * Finch keypad: key 1 means an overflow
+  report 1: size 4 -> size 4
+  report 1: overflow none -> overflow 1 in 8-15
+
+  quirk 2b20:* * Treadle pedals: a switch opens when it's pressed
+  report 1: buttons 1-3 -> buttons 1-3 active low
+  """
+
+const murmur_headset = Quirk {
+  name: "Murmur headset: it has three buttons, and no description",
+  target: Target { vendor: 0x3c30, model: 0x0007 },
+  repair: :replace(group(:headset, [report(1, 1, [buttons(1, 3), padding(5)])])),
 }
 
-const reverse_wheel = Patch {
-  at: 36,
-  expected: distance(:wheel, 8),
-  replacement: distance(:wheel, 8, is_reversed: true),
-}
-
-// In the header of report 1, of 4 bytes, this makes a 1 in the first slot mean an overflow.
-const add_overflow_marker = Patch {
-  at: 7,
-  expected: [1, 4, 0, 0, 0, 0],
-  replacement: [1, 4, 8, 0, 8, 1],
-}
-
-const invert_switches = Patch {
-  at: 13,
-  expected: buttons(1, 3),
-  replacement: buttons(1, 3, is_active_low: true),
-}
-
-pub const all: List<Quirk> = [
-  Quirk {
-    name: "Finch mouse: movement is signed",
-    target: Target { vendor: finch, model: 0x0001, last_revision: 4 },
-    repair: :patch([sign_x_and_y]),
-  },
-  Quirk {
-    name: "Finch mouse: movement is signed, and the wheel runs backward",
-    target: Target { vendor: finch, model: 0x0001, first_revision: 2, last_revision: 2 },
-    repair: :patch([sign_x_and_y, reverse_wheel]),
-  },
-  Quirk {
-    name: "Finch keypad: key 1 means an overflow",
-    target: Target { vendor: finch, model: 0x0020 },
-    repair: :patch([add_overflow_marker]),
-  },
-  Quirk {
-    name: "Treadle pedals: a switch opens when it's pressed",
-    target: Target { vendor: treadle },
-    repair: :patch([invert_switches]),
-  },
-  Quirk {
-    name: "Murmur headset: it has three buttons, and no description",
-    target: Target { vendor: murmur, model: 0x0007 },
-    repair: :replace(group(:headset, [report(1, 1, [buttons(1, 3), padding(5)])])),
-  },
-]
+// The text is read when the package is built, so a mistake in it stops the build.
+pub const all: List<Quirk> =
+  (quirk_table.parse(text) catch error { panic("{error}") }) + [murmur_headset]

@@ -1,5 +1,6 @@
 import inputs { Driver }
 import ../describe { Overflow, buttons, distance, group, item, padding, position, report }
+import ../quirks { Patch, Quirk, Target }
 import ../samples { Sample }
 
 fn listing(sample: Sample) -> Text { Driver(sample.identity, sample.description).listing() }
@@ -83,6 +84,18 @@ test "a quirk that doesn't fit is listed as a problem" {
   expect listing(Sample { ..samples.pedals, description: group(:pedal, []) }) == """
     Device 2b20:0003 revision 1: not understood
     Quirk chosen: Treadle pedals: a switch opens when it's pressed
+    Problems
+      byte 0: the quirk wasn't applied, because "report 1: buttons 1-3 -> buttons 1-3 active low" doesn't fit: the description has no such report
+      byte 0: the description has no usable report
+    """
+}
+
+test "a patch that doesn't fit is listed at its own byte" {
+  patch = Patch { at: 13, expected: buttons(1, 3), replacement: buttons(1, 3, is_active_low: true) }
+  quirk = Quirk { name: "Patched", target: Target { vendor: 0x2b20 }, repair: :patch([patch]) }
+  expect Driver(samples.pedals.identity, group(:pedal, []), [quirk]).listing() == """
+    Device 2b20:0003 revision 1: not understood
+    Quirk chosen: Patched
     Problems
       byte 13: the quirk wasn't applied, because it expects other bytes here
       byte 0: the description has no usable report
