@@ -1,0 +1,224 @@
+// Compares text quirks with a plain model that's written from README.md. The model edits a tree of
+// words, and never reads a description's bytes.
+
+import inputs { Driver }
+import random { Rng }
+import inputs/quirk_table
+import ../describe { Overflow, buttons, distance, group, item, keys, note, padding, position }
+import ../device { Identity }
+import ../events { Page }
+import ../problems { Problem }
+import ../quirks { Quirk }
+
+// There are few of these, so that runs often repeat and overlap.
+const fields: Map<Text, List<u8>> = Map.of_pairs([
+  ("padding 4", padding(4)),
+  ("buttons 1-4", buttons(1, 4)),
+  ("buttons 1-4 active low", buttons(1, 4, is_active_low: true)),
+  ("keys 4-99 1 8", keys(4, 99, slots: 1)),
+  ("x 8 signed", distance(:x, 8)),
+  ("brake 8 position reversed", position(:brake, 8, is_reversed: true)),
+  ("item 44", item(0x44, [1, 2, 3, 4, 5])),
+])
+
+const sizes: Map<Text, u8> = Map.of_pairs([("size 1", 1), ("size 4", 4), ("size 9", 9)])
+
+const markers: Map<Text, Overflow?> = Map.of_pairs([
+  ("overflow none", none),
+  ("overflow 1 in 0-7", Overflow { offset: 0, width: 8, value: 1 }),
+  ("overflow 2 in 300-302", Overflow { offset: 300, width: 3, value: 2 }),
+])
+
+// A slot is a position in its report's `words`.
+type Node = slot(Int) | remark | group(Page, List<Node>)
+
+// Its words are its size, its marker and then its fields. A repair may leave any number in a slot.
+data Report { id: u8, words: List<List<Text>>, nodes: List<Node> }
+data Repair { id: u8, left: List<Text>, right: List<Text> }
+
+fn Repair.line(self) -> Text { "report {@id}: {@left.join(", ")} -> {@right.join(", ")}" }
+
+fn Report.write(self, nodes: [Node], has_notes: Bool) -> List<u8> {
+  nodes.flat_map(node => match node {
+    :slot(at) => @words[at].flat_map(word => fields[word])
+    :remark => if has_notes { note("x 8") } else { [] }
+    :group(page, inside) => group(page, [@write(inside, has_notes)])
+  })
+}
+
+fn Report.bytes(self, has_notes: Bool) -> List<u8> {
+  (size, marker) = (sizes[@words[0][0]], markers[@words[1][0]])
+  describe.report(@id, size, [@write(@nodes, has_notes)], marker)
+}
+
+fn description_of(reports: [Report], has_notes: Bool) -> List<u8> {
+  group(:pointer, reports.map(report => report.bytes(has_notes)))
+}
+
+fn starts(run: [Text], row: [Text]) -> List<Int> {
+  List.filled_by(row.size, at => at).filter(at => row[at..].first_items(run.size) == run)
+}
+
+data Skipped { repair: Repair, report: Int? }
+
+fn repaired(sent: [Report], repairs: [Repair]) -> List<Report> fails Skipped {
+  var reports = copy sent, taken = Set<(Int, Int)>()
+  for repair in repairs {
+    index = sent.find_where(report => report.id == repair.id)
+      else fail Skipped { repair, report: none }
+    row = sent[index].words.join([])
+    is_faulty = match (starts(repair.left, row).size, starts(repair.right, row).size) {
+      (0, _) => false
+      (_, 0) => true
+      else => repair.left.size >= repair.right.size
+    }
+
+    run = if is_faulty { repair.left } else { repair.right }
+    [start] = starts(run, row) else fail Skipped { repair, report: index }
+    for at in start..start + run.size {
+      if taken.has((index, at)) { fail Skipped { repair, report: index } }
+      taken.add((index, at))
+      if is_faulty {
+        reports[index].words[at] = if at == start { repair.right } else { [] }
+      }
+    }
+  }
+
+  reports
+}
+
+fn pick(edit rng: Rng, words: [Text]) -> Text { words[rng.below(words.size)] }
+
+fn random_nodes(edit rng: Rng, edit words: List<List<Text>>, depth: Int) -> List<Node> {
+  var nodes = List<Node>()
+  for _ in 0..rng.below(7 - 2 * depth) {
+    match rng.below(5) {
+      0 => nodes.push(:remark)
+      1 => {
+        page = Page.all[rng.below(4)]
+        nodes.push(:group(page, random_nodes(edit rng, edit words, depth + 1)))
+      }
+      else => {
+        nodes.push(:slot(words.size))
+        words.push([pick(edit rng, fields.keys())])
+      }
+    }
+  }
+
+  nodes
+}
+
+fn random_report(edit rng: Rng) -> Report {
+  var words: List<List<Text>> = [[pick(edit rng, sizes.keys())], [pick(edit rng, markers.keys())]]
+  nodes = random_nodes(edit rng, edit words, 0)
+  Report { id: u8(rng.below(4)), words, nodes }
+}
+
+// One side is usually taken from a report, so that most repairs fit.
+fn random_repair(edit rng: Rng, reports: [Report]) -> Repair {
+  report = if rng.below(12) == 0 {
+    random_report(edit rng)
+  } else {
+    reports[rng.below(reports.size)]
+  }
+
+  row = report.words.join([])
+  start = rng.below(row.size)
+  present = copy row[start..].first_items(if start < 2 { 1 } else { 1 + rng.below(3) })
+  other: List<Text> = match start {
+    0 => [pick(edit rng, sizes.keys())]
+    1 => [pick(edit rng, markers.keys())]
+    else => List.filled_by(1 + rng.below(3), _ => pick(edit rng, fields.keys()[..fields.size - 1]))
+  }
+
+  if rng.below(4) == 0 and not present.has("item 44") {
+    Repair { id: report.id, left: other, right: present }
+  } else {
+    Repair { id: report.id, left: present, right: other }
+  }
+}
+
+fn table_of(repairs: [Repair]) -> Text {
+  "quirk 0007:* * Test\n{repairs.map(repair => repair.line()).join("\n")}"
+}
+
+const identity = Identity { vendor: 7, model: 1, revision: 1 }
+
+fn check_against_model(sent: [Report], repairs: [Repair], has_notes: Bool) {
+  quirk = quirk_table.parse(table_of(repairs))[0]
+  description = description_of(sent, has_notes)
+  driver = Driver(identity, description, [quirk])
+  unrepaired = Driver(identity, description, [])
+  mended = repaired(sent, repairs) catch Skipped { repair, report } {
+    at = report.map(index => description_of(sent[..index], has_notes).size) else 0
+    expect driver.problems == [Problem { at, reason: :quirk_mismatch }] + unrepaired.problems
+    expect driver.listing().contains("\"{repair.line()}\"")
+    expect driver.outline() == unrepaired.outline()
+    return
+  }
+
+  expect quirk.repair.apply(description) == description_of(mended, has_notes)
+  expect driver.problems == Driver(identity, description_of(mended, has_notes), []).problems
+
+  var outline = Map<u8, Text>()
+  for report in mended {
+    _ = outline.get_or_insert(report.id, "report {report.id}: {report.words.join([]).join(", ")}")
+  }
+
+  expect driver.outline() == outline.values().join("\n")
+}
+
+test "a text quirk does just what the model does, with notes or without" (seed: u64) {
+  var rng = random.new(seed)
+  for _ in 0..10 {
+    sent = List.filled_by(1 + rng.below(3), _ => random_report(edit rng))
+    repairs = List.filled_by(1 + rng.below(3), _ => random_repair(edit rng, sent))
+    for has_notes in [false, true] { check_against_model(sent, repairs, has_notes) }
+  }
+}
+
+fn damaged(edit rng: Rng, bytes: [u8]) -> List<u8> {
+  var changed = copy bytes
+  for _ in 0..1 + rng.below(3) { changed[rng.below(changed.size)] ^= u8(1) << rng.below(8) }
+  changed
+}
+
+// Each report's fields, as the outline gives them.
+fn outlined_fields(driver: Driver) -> List<(Text, List<Text>)> {
+  driver.outline().lines().map(line => {
+    (head, rest) = line.cut_text(": ")
+    (Text(head), (rest else "").split_text(", ")[2..].map(words => Text(words)))
+  })
+}
+
+test "however a description is damaged, a repair changes just the field that it names" (seed: u64) {
+  var rng = random.new(seed)
+  sent = List.filled_by(3, _ => random_report(edit rng))
+  description = damaged(edit rng, description_of(sent, has_notes: true))
+  unrepaired = Driver(identity, description, [])
+  before = outlined_fields(unrepaired)
+  for index, (head, row) in before {
+    for at, words in row {
+      // An item may also find fields that have words, or take another report with it.
+      if words.starts_with("item") or row.count(other => other == words) > 1 { continue }
+
+      quirks = quirk_table.parse("quirk 0007:* * Test\n{head}: {words} -> {words}, dial 77, z 77")
+      var expected = copy before
+      expected[index].1 = row[..at + 1] + ["dial 77", "z 77"] + row[at + 1..]
+      expect outlined_fields(Driver(identity, description, quirks)) == expected
+    }
+  }
+}
+
+test "a damaged table is refused at one of its lines, or else can be applied" (seed: u64) {
+  var rng = random.new(seed)
+  sent = List.filled_by(2, _ => random_report(edit rng))
+  text = table_of(List.filled_by(3, _ => random_repair(edit rng, sent)))
+  broken = damaged(edit rng, text).utf8_lossy()
+  quirks = quirk_table.parse(broken) catch error {
+    expect quirk_table.parse(broken.lines()[..error.line - 1].join("\n")) succeeds
+    return
+  }
+
+  expect Driver(identity, description_of(sent, has_notes: true), quirks).outline() != ""
+}
