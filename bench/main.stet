@@ -3,7 +3,8 @@
 
 import inputs { Driver }
 import random
-import ../describe { buttons, distance, group, keys, position, report }
+import inputs/quirk_table
+import ../describe { buttons, distance, group, item, keys, position, report }
 import ../quirks { Quirk, Target }
 import ../samples { Sample }
 
@@ -62,6 +63,32 @@ fn time_unusual_devices(edit rng: random.Rng) {
   time_decoding("noise on 256 bitmaps of the same keys", keyboard(bitmaps), _ => rng.bytes(33))
 }
 
+// The large descriptions are about the most that `attach` takes by default, with tables made to be
+// slow.
+fn time_text_quirks() {
+  start = Clock.monotonic()
+  many = quirk_table.parse("quirk 1a10:0020 * Test\nreport 1: x 8 -> x 8 signed\n".repeat(10_000))
+  Console.print("a table of {many.size} quirks: read in {Clock.monotonic() - start}")
+
+  time_compiling("a keypad with its known quirk", samples.keypad.description, inputs.known_quirks)
+
+  items = List.filled(21_840, item(0x44, []))
+  long_run = "item 44, ".repeat(10_920)
+  time_repair("a long run that's nearly everywhere", report(1, 1, items), "{long_run}x 8 -> y 8")
+
+  paddings = List.filled_by(13_000, bits => describe.padding(u16(bits)))
+  lines = List.filled_by(paddings.size, bits => "padding {bits} -> padding 0")
+  time_repair("a line for each field", report(1, 1, paddings), lines.join("\nreport 1: "))
+
+  var deep = report(1, 1, items[..10_920] + [distance(:x, 8)])
+  for _ in 0..8_000 { deep = group(:pointer, [deep]) }
+  time_repair("a long run in deep groups", deep, "{long_run}x 8 signed -> y 8")
+}
+
+fn time_repair(name: Str, description: [u8], sides: Str) {
+  time_compiling(name, description, quirk_table.parse("quirk 1a10:* * Test\nreport 1: {sides}"))
+}
+
 fn main() {
   var rng = random.new(1)
   time_decoding("a moving mouse", samples.mouse(1), i => {
@@ -95,4 +122,6 @@ fn main() {
   many_fields = List.filled_by(256, id => report(u8(id), 5, List.filled(40, buttons(1, 1))))
   time_compiling("10,240 fields", group(:keyboard, many_fields))
   time_compiling("the most problems", List.filled(65_538, u8(0)))
+
+  time_text_quirks()
 }
