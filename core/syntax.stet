@@ -2,12 +2,11 @@
 
 must not panic
 
-import ../describe { Overflow }
 import ../events { Axis }
 import ../quirks { Target }
 import ./format { KeysField }
 import ./lines { Line }
-import ./terms { AxisTerm, ButtonsTerm, Pattern, Term }
+import ./terms { AxisTerm, ButtonsTerm, Marker, Pattern, Term }
 
 // Why a line is refused. Each Text is the words that were at fault, unless it says otherwise.
 pub type Mistake =
@@ -138,13 +137,13 @@ table form_of(first_word: Str) -> Str {
   else       => "size, overflow, padding, buttons, keys, item, or an axis and its width"
 }
 
-fn marker(value: Str, bits: Str) -> Overflow fails Mistake {
+fn marker(value: Str, bits: Str) -> Marker fails Mistake {
   (first, last) = range(bits)
   offset = two_bytes(first)
   end = number(last, Int(u16.max_value()) + u8.max_value() - 1) + 1
   if end <= offset { fail :backward(bits) }
   width = u8.of(end - offset) else fail :too_wide(bits)
-  Overflow { offset, width, value: byte(value) }
+  Marker { offset, width, value: byte(value) }
 }
 
 fn buttons(codes: Str, is_active_low: Bool) -> Term fails Mistake {

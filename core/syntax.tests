@@ -15,9 +15,6 @@ test "a line gives its report and its sides, however it's spaced" {
 }
 
 test "whatever an outline says can be read back" (written: Term) {
-  // An outline calls this one `overflow none`.
-  if written is :overflow(some(Overflow { width: 0, .. })) { return }
-
   line = repair_line("report 255: {written} -> {written}")
   expect line.faulty == [:term(written)] and line.mended == [written]
 }

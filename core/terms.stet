@@ -2,9 +2,10 @@
 
 must not panic
 
-import ../describe { Overflow }
 import ../events { Axis }
 import ./format { KeysField, ReportHeader }
+
+pub data Marker { offset: u16, width: u8, value: u8 } where width > 0
 
 // Unlike the compiler's, these codes may run backward, so that a repair can name that fault.
 pub data ButtonsTerm { first: u8, last: u8, is_active_low: Bool }
@@ -13,7 +14,7 @@ pub data AxisTerm { axis: Axis, width: u8, is_signed: Bool, is_position: Bool, i
 // A report's size, its marker or one of its fields.
 pub type Term =
   | size(u8)
-  | overflow(Overflow?)
+  | overflow(Marker?)
   | padding(u16)
   | buttons(ButtonsTerm)
   | keys(KeysField)
@@ -25,7 +26,7 @@ pub type Pattern = term(Term) | item(u8)
 pub fn Term.of_marker(header: ReportHeader) -> Term {
   if header.marker_width == 0 { return :overflow(none) }
 
-  :overflow(Overflow {
+  :overflow(Marker {
     offset: header.marker_offset,
     width: header.marker_width,
     value: header.marker_value,
@@ -57,14 +58,30 @@ pub fn Term.bytes(self) -> List<u8> {
     :size(size) => [size]
     :overflow(none) => [0, 0, 0, 0]
     :overflow(some(marker)) => concat([marker.offset.le_bytes(), [marker.width, marker.value]])
-    :padding(bits) => describe.padding(bits)
-    :buttons(run) => describe.buttons(run.first, run.last, run.is_active_low)
-    :keys(keys) => describe.keys(keys.first, keys.last, keys.slots, keys.width)
-    :axis(AxisTerm { axis, width, is_signed, is_position: true, is_reversed }) =>
-      describe.position(axis, width, is_signed, is_reversed)
-    :axis(AxisTerm { axis, width, is_signed, is_position: false, is_reversed }) =>
-      describe.distance(axis, width, is_signed, is_reversed)
+    :padding(bits) => field(format.padding_tag, bits.le_bytes())
+    :buttons(run) => {
+      flags = flag_if(run.is_active_low, format.active_low_flag)
+      field(format.buttons_tag, [run.first, run.last, flags])
+    }
+    :keys(keys) => field(format.keys_tag, [keys.first, keys.last, keys.slots, keys.width])
+    :axis(axis) => {
+      flags = flag_if(axis.is_signed, format.signed_flag)
+        | flag_if(axis.is_position, format.absolute_flag)
+        | flag_if(axis.is_reversed, format.reversed_flag)
+      field(format.axis_tag, [u8(Int(axis.axis)), axis.width, flags])
+    }
   }
+}
+
+// `describe` may panic, so nothing that repairs a description can import it.
+fn field(tag: u8, body: [u8]) -> List<u8> {
+  require body.size <= u8.max_value()
+
+  concat([[tag, u8(body.size), 0], body])
+}
+
+fn flag_if(is_set: Bool, flag: u8) -> u8 {
+  if is_set { flag } else { 0 }
 }
 
 Term is Shown {
@@ -72,7 +89,7 @@ Term is Shown {
     match self {
       :size(bytes) => "size {bytes}"
       :overflow(none) => "overflow none"
-      :overflow(some(Overflow { offset, width, value })) =>
+      :overflow(some(Marker { offset, width, value })) =>
         "overflow {value} in {offset}-{Int(offset) + width - 1}"
       :padding(bits) => "padding {bits}"
       :buttons(run) => "buttons {run.first}-{run.last}{word_if(run.is_active_low, "active low")}"
