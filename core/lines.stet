@@ -2,6 +2,10 @@
 
 must not panic
 
+import ./fitting {
+  are_apart, fit_of, is_first_misfit, is_made, is_named, is_run_at, line_fits, row_of, run_of,
+  side_that_counts, starts_of,
+}
 import ./outline { Part, Row }
 import ./splices { Splice }
 import ./terms { Pattern, Term }
@@ -38,26 +42,113 @@ Misfit is Shown {
 }
 
 // The side of a line that counts, and the parts that it found in the report at `at`.
-data Fit { line: Line, at: Size, side: Side, parts: List<Part> }
+internal data Fit { line: Line, at: Size, side: Side, parts: List<Part> }
 
 // Returns the description with every line's repair, or fails if any of them can't be made.
 pub fn apply(lines: [Line], description: [u8]) -> List<u8> fails Misfit {
-  fits = fit_all(lines, outline.rows(description))
-  if fits.all(fit => fit.side == :mended) { return description }
+  claim succeeds == (plan(lines, description) succeeds)
+  claim if succeeds {
+    result == splices.spliced(description, plan(lines, description))
+  }
 
-  repairs = fits.flat_map(fit => fit.splices())
+  splices.apply(description, plan(lines, description))
+}
+
+fn plan(lines: [Line], description: [u8]) -> List<Splice> fails Misfit {
+  spec rows = outline.rows(description)
+
+  claim if every i in 0..lines.size { line_fits(lines, i, rows) } {
+    succeeds or fails Misfit { fault: :too_long, .. }
+  } else {
+    fails misfit and is_first_misfit(misfit, lines, rows)
+  }
+
+  // The harms to rule out: something changes that no line names, a repair is lost or partly made,
+  // or firmware that already has all of the repairs is refused, or changed.
+  claim if succeeds {
+    every splice in result {
+      splices.is_length(splice, description) or is_named(splice, lines, rows)
+    }
+  }
+
+  claim if succeeds {
+    every line in lines {
+      fit_of(line, rows) is some(fit) and is_made(fit, description, result)
+    }
+  }
+
+  claim if every i, line in lines {
+    line_fits(lines, i, rows) and fit_of(line, rows)?.side == :mended
+  } {
+    succeeds and result == []
+  }
+
+  fits = fit_all(lines, outline.rows(description))
+  if fits.all(fit => fit.side == :mended) { return [] }
+
+  prove every fit in fits { outline.are_in_order(fit.parts) }
+  prove every j, later in fits {
+    every i in 0..j { are_apart(fits[i], later) }
+  }
+
+  repairs = splices_for(fits)
   lengths = splices.lengths(description, repairs) catch too_long {
     culprit = fits.max_by(fit => splices.growth(fit.splices(), too_long.container)) else never
     fail Misfit { at: culprit.at, line: culprit.line.text, fault: :too_long }
   }
 
-  splices.apply(description, lengths + repairs)
+  prove every fit in fits { is_made(fit, description, lengths + repairs) } by {
+    fitting.alone_is_made(fit, description, lengths, repairs)
+  }
+
+  lengths + repairs
+}
+
+fn splices_for(fits: [Fit]) -> List<Splice> {
+  spec is_disjoint = (every fit in fits { outline.are_in_order(fit.parts) })
+    and every j, later in fits {
+      every i in 0..j { are_apart(fits[i], later) }
+    }
+
+  claim every splice in result {
+    any fit in fits { fitting.is_from(splice, fit) }
+  }
+
+  claim if is_disjoint {
+    every fit in fits { fitting.is_alone(fit, result) }
+  }
+
+  var found = List<Splice>()
+  for index, fit in fits {
+    invariant every splice in found {
+      any k in 0..index { fitting.is_from(splice, fits[k]) }
+    }
+
+    invariant if is_disjoint {
+      every k in 0..index { fitting.is_alone(fits[k], found) }
+    }
+
+    found.append(fit.splices())
+  }
+
+  found
 }
 
 // Judges each line against the rows as they were sent, so that no line sees another's repair.
 fn fit_all(lines: [Line], rows: [Row]) -> List<Fit> fails Misfit {
+  claim succeeds == every i in 0..lines.size { line_fits(lines, i, rows) }
+  claim if succeeds {
+    result.size == lines.size and every i, fit in result { fit_of(lines[i], rows) == fit }
+  }
+
+  claim if fails misfit { is_first_misfit(misfit, lines, rows) }
+
   var fits = List<Fit>()
-  for line in lines {
+  for index, line in lines {
+    invariant fits.size == index
+    invariant every i, fit in fits { fit_of(lines[i], rows) == fit }
+    invariant every i in 0..index { line_fits(lines, i, rows) }
+
     fit = line.fit(rows)
     if fits.any(earlier => earlier.shares(fit)) {
       fail Misfit { at: fit.at, line: line.text, fault: :shared }
@@ -70,6 +161,12 @@ fn fit_all(lines: [Line], rows: [Row]) -> List<Fit> fails Misfit {
 }
 
 fn Line.fit(self, rows: [Row]) -> Fit fails Misfit {
+  claim if succeeds { fit_of(self, rows) == result } else { fit_of(self, rows) is none }
+  claim if succeeds { result.at == row_of(self, rows)?.at }
+  claim if fails misfit {
+    misfit.line == @text and misfit.at == (row_of(self, rows)?.at else 0)
+  }
+
   row = rows.first_where(row => row.id == @report)
     else fail Misfit { at: 0, line: @text, fault: :no_report }
   (side, start) = @locate(row.parts) catch fault { fail Misfit { at: row.at, line: @text, fault } }
@@ -78,6 +175,16 @@ fn Line.fit(self, rows: [Row]) -> Fit fails Misfit {
 
 // Returns the side that counts, and the position of its first part.
 fn Line.locate(self, parts: [Part]) -> (Side, Size) fails Fault {
+  claim if succeeds {
+    side_that_counts(self, parts) == result.0
+      and starts_of(run_of(self, result.0), parts) == [result.1]
+      and result.1 + run_of(self, result.0).size <= parts.size
+  }
+
+  claim if fails and side_that_counts(self, parts) is some(side) {
+    starts_of(run_of(self, side), parts).size > 1
+  }
+
   faulty = find_all(@run(:faulty), parts)
   mended = find_all(@run(:mended), parts)
   is_mended = not mended.is_empty() and (faulty.is_empty() or @mended.size > @faulty.size)
@@ -88,6 +195,8 @@ fn Line.locate(self, parts: [Part]) -> (Side, Size) fails Fault {
 }
 
 fn Line.run(self, side: Side) -> List<Pattern> {
+  claim result == run_of(self, side)
+
   match side {
     :faulty => @faulty
     :mended => @mended.map(term => Pattern.term(term))
@@ -95,23 +204,25 @@ fn Line.run(self, side: Side) -> List<Pattern> {
 }
 
 fn find_all(run: [Pattern], parts: [Part]) -> List<Size> {
+  claim result == starts_of(run, parts)
   claim every start in result { start + run.size <= parts.size }
 
   var starts = List<Size>()
-  for start in 0..=parts.size - run.size {
-    if is_run(run, parts[start..start + run.size]) { starts.push(start) }
+  for start in 0..parts.size - run.size + 1 {
+    if is_run(run, parts, start) { starts.push(start) }
   }
 
   starts
 }
 
-fn is_run(run: [Pattern], parts: [Part]) -> Bool {
-  require run.size == parts.size
+fn is_run(run: [Pattern], parts: [Part], start: Size) -> Bool {
+  require start + run.size <= parts.size
+  claim result == is_run_at(run, parts, start)
 
   for i, pattern in run {
     is_match = match pattern {
-      :term(term) => parts[i].term == term
-      :item(tag) => parts[i].tag == tag
+      :term(term) => parts[start + i].term == term
+      :item(tag) => parts[start + i].tag == tag
     }
 
     if not is_match { return false }
@@ -123,6 +234,9 @@ fn is_run(run: [Pattern], parts: [Part]) -> Bool {
 // The whole of the mended run takes the first part's place, and the other parts go. Whatever is
 // between them stays.
 fn Fit.splices(self) -> List<Splice> {
+  claim result.size == if @side == :faulty { @parts.size } else { 0 }
+  claim every i, splice in result { fitting.is_splice_for(splice, self, i) }
+
   var found = List<Splice>()
   if @side == :mended { return found }
 
@@ -136,5 +250,7 @@ fn Fit.splices(self) -> List<Splice> {
 
 // This compares bytes, since a report that's inside another is one of that other's parts.
 fn Fit.shares(self, other: Fit) -> Bool {
+  claim result == not are_apart(self, other)
+
   @parts.any(mine => other.parts.any(theirs => mine.at < theirs.end and theirs.at < mine.end))
 }

@@ -17,6 +17,12 @@ pub data Part {
 // Notes and the edges of groups aren't among its parts.
 pub data Row { id: u8, at: Size, parts: List<Part> }
 
+pub spec fn are_in_order(parts: [Part]) -> Bool {
+  every j, later in parts {
+    later.at < later.end and every i in 0..j { parts[i].end <= later.at }
+  }
+}
+
 pub data Entry { at: Size, item: Item }
 
 // Has a line for each row.
@@ -32,6 +38,8 @@ pub fn text(description: [u8]) -> Text {
 
 // Returns the first report with each id, in order.
 pub fn rows(description: [u8]) -> List<Row> {
+  claim every row in result { are_in_order(row.parts) }
+
   var found = List<Row>(), is_id_taken = [false; 256]
   for entry in walk(description, 0, description.size, enters_reports: true) {
     if entry.item.content is :report(header) and not replace(edit is_id_taken[header.id], true) {
@@ -45,6 +53,7 @@ pub fn rows(description: [u8]) -> List<Row> {
 fn read_row(description: [u8], report: Entry, header: ReportHeader) -> Row {
   require report.item.own_size <= report.item.size
   require report.at + report.item.size <= description.size
+  claim if report.item.own_size == 9 { are_in_order(result.parts) }
 
   size_at = report.at + format.report_size_offset
   items_at = report.at + report.item.own_size
@@ -78,7 +87,17 @@ fn read_row(description: [u8], report: Entry, header: ReportHeader) -> Row {
 pub fn walk(description: [u8], start: Size, end: Size, enters_reports: Bool) -> List<Entry> {
   require end <= description.size
   claim every entry in result {
-    entry.item.own_size <= entry.item.size and entry.at + entry.item.size <= description.size
+    0 < entry.item.own_size <= entry.item.size
+      and entry.at + entry.item.size <= description.size
+      and if entry.item.content is :report(_) { entry.item.own_size == 9 }
+  }
+
+  claim every j, later in result {
+    start <= later.at and every i in 0..j {
+      enters_reports
+        or result[i].item.content is :group(_)
+        or result[i].at + result[i].item.size <= later.at
+    }
   }
 
   // The ends are on the heap, so that no depth can overflow the stack.

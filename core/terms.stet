@@ -73,6 +73,23 @@ pub fn Term.bytes(self) -> List<u8> {
   }
 }
 
+// A field's words lose nothing, so two fields with the same words are the same bytes.
+pub proof fn words_are_exact(tag: u8, body: [u8]) {
+  claim if Term.of_item(tag, body) is some(term) {
+    term.bytes() is [written_tag, length, 0, ..]
+      and written_tag == tag
+      and length == body.size
+      and term.bytes()[3..] == body
+  }
+}
+
+// A field that a repair writes is found by the same words, so that the device then counts as
+// mended.
+pub proof fn field_reads_back(term: Term) {
+  require term is not :size(_) | :overflow(_)
+  claim Term.of_item(term.bytes()[0], term.bytes()[3..]) == term
+}
+
 // `describe` may panic, so nothing that repairs a description can import it.
 fn field(tag: u8, body: [u8]) -> List<u8> {
   require body.size <= u8.max_value()
