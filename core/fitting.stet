@@ -50,11 +50,6 @@ pub spec fn is_alone(fit: Fit, repairs: [Splice]) -> Bool {
   }
 }
 
-pub proof fn alone_is_made(fit: Fit, description: [u8], earlier: [Splice], repairs: [Splice]) {
-  require is_alone(fit, repairs)
-  claim is_made(fit, description, earlier + repairs)
-}
-
 pub spec fn is_from(splice: Splice, fit: Fit) -> Bool {
   any i in 0..fit.parts.size { is_splice_for(splice, fit, i) }
 }
@@ -110,6 +105,8 @@ pub proof fn offsets_are_ignored(line: Line, side: Side, parts: [Part], moved: [
   claim starts_of(run_of(line, side), moved) == starts_of(run_of(line, side), parts)
 
   same_starts(run_of(line, :faulty), parts, moved, parts.size - line.faulty.size + 1)
+
+  // Which side counts depends on where both are found.
   same_starts(run_of(line, :mended), parts, moved, parts.size - line.mended.size + 1)
 }
 

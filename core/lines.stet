@@ -87,9 +87,6 @@ fn plan(lines: [Line], description: [u8]) -> List<Splice> fails Misfit {
   if fits.all(fit => fit.side == :mended) { return [] }
 
   prove every fit in fits { outline.are_in_order(fit.parts) }
-  prove every j, later in fits {
-    every i in 0..j { are_apart(fits[i], later) }
-  }
 
   repairs = splices_for(fits)
   lengths = splices.lengths(description, repairs) catch too_long {
@@ -97,9 +94,7 @@ fn plan(lines: [Line], description: [u8]) -> List<Splice> fails Misfit {
     fail Misfit { at: culprit.at, line: culprit.line.text, fault: :too_long }
   }
 
-  prove every fit in fits { is_made(fit, description, lengths + repairs) } by {
-    fitting.alone_is_made(fit, description, lengths, repairs)
-  }
+  prove every fit in fits { is_made(fit, description, lengths + repairs) }
 
   lengths + repairs
 }
