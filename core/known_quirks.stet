@@ -30,5 +30,4 @@ const murmur_headset = Quirk {
 }
 
 // The text is read when the package is built, so a mistake in it stops the build.
-pub const all: List<Quirk> =
-  (quirk_table.parse(text) catch error { panic("{error}") }) + [murmur_headset]
+pub const all: List<Quirk> = quirk_table.parse(text) + [murmur_headset]
