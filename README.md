@@ -32,13 +32,15 @@ fn main() {
 | `driver.unplug(emit)` | Releases every held button, and refuses later reports. |
 | `driver.is_held(button)` | Says whether a button is down. |
 | `driver.problems`, `driver.listing()` | Say what wasn't understood, as data or as text. |
+| `driver.outline()` | Gives the description, after any repair, in the words of a table of quirks. |
+| `quirk_table.parse(text)` | Turns a table into quirks, or fails with the first bad line's number and why. |
 
 Each device needs its own driver. A report's movements come first, then its releases, and then its presses, in the order of its fields. An overflow report changes no button, and skips each axis that shares a bit with its marker, so such a position keeps its last value. Its other axes still move.
 
 demo/main.stet plugs in five faulty devices (`stet run demo/main.stet`).
 
 ## Speed
-bench/office.stet mixes the reports of 500 mice, keyboards, pedals and headsets, and polls for half of them. A report takes 15 to 20 ns there, including the caller's own work, and a driver keeps about 600 bytes. bench/main.stet times single and unusual devices: a lone mouse's report takes about 3 ns, and the most demanding description that `attach` takes by default compiles in about 7 ms.
+bench/office.stet mixes the reports of 500 mice, keyboards, pedals and headsets, and polls for half of them. A report takes 15 to 20 ns there, including the caller's own work, and a driver keeps about 600 bytes. bench/main.stet times single and unusual devices: a lone mouse's report takes about 3 ns, and the most demanding description that `attach` takes by default compiles in about 7 ms. A table of 10,000 quirks is read in about 3 ms. Applying one takes microseconds for an ordinary device, and about 0.6 s for one with 13,000 lines.
 
 These shapes of report get a quick plan. Any other has its extractions run one by one, which gives the same events and takes three to five times as long.
 
@@ -65,7 +67,75 @@ Problems
   byte 50: field left out, because it runs past the end of a 1-byte payload
 ```
 
-A quirk either patches some bytes or replaces the whole description. A patch fits if the device sent the bytes that it expects, or already sent the whole of its replacement, as mended firmware does. If one doesn't fit, none is written, and the problem is at the first such patch. This quirk mends the last of those problems:
+## From a listing to a table of quirks
+These steps mend that trackball.
+
+1. **Get its outline,** which `driver.outline()` gives in the words that a table uses. It has a line for each id's first report, with its padding and whatever was left out.
+
+   ```text
+   report 1: size 4, overflow none, buttons 1-8, x 8 signed, item 44, y 8 signed
+   report 2: size 1, overflow none, wheel 4 signed, pan 8 signed
+   ```
+
+   An outline comes after any repair, and your lines are judged before any. So if the listing names a quirk as chosen, first load just your `quirk` line, which then repairs nothing, and take the outline again. Your quirk is used in place of the other, so it has to repeat any of that one's repairs that the device needs.
+
+2. **Work out what each problem should have been,** from the maker's notes or from the device's reports. Here the unknown item hides a byte, which costs y its place, and the pan has four bits and not eight.
+
+3. **Write the table.** The `quirk` line takes the device from the top of the listing. In each repair, copy the left side from the outline, and put what's true on the right.
+
+   ```text
+   # Anything after the revisions is the quirk's name.
+   quirk 4d40:0009 0-3 Trackball: a hidden byte
+   report 1: item 44 -> padding 8
+   report 2: pan 8 signed -> pan 4 signed
+   ```
+
+4. **Load it ahead of the known quirks.** One bad line refuses the whole table, with a message such as `line 3: 256 is more than the format can hold, which is 255`.
+
+   ```stet
+   import desk/inputs { Driver, known_quirks }
+   import desk/inputs/quirk_table
+   import desk/inputs/samples { trackball }
+   import io
+
+   fn main() {
+     quirks = quirk_table.parse(io.read_text("quirks.txt")) + known_quirks
+     driver = Driver(trackball.identity, trackball.description, quirks)
+     Console.print("{driver.listing()}\n{driver.outline()}")
+   }
+   ```
+
+5. **Read the listing and the outline again.** The listing should now say "fully understood", and "Quirk chosen: Trackball: a hidden byte". Check that the outline has each repair, since a line with a mistyped left side passes for already mended if its right side is there. If a line doesn't fit, the whole quirk is skipped, and the listing quotes the first such line:
+
+   | The listing says | What to do |
+   |-|-|
+   | the description has no such report | Take the id from the outline. |
+   | neither side is found | Copy the left side again, with all of its flags. |
+   | its left side is found twice, or its right side | Add a neighboring field to both sides. |
+   | it shares a field, size or marker with an earlier line | Join the two lines into one. |
+   | it would make an item longer than 65,535 bytes | Use fewer fields, or have the description replaced in code. |
+
+### The table's words
+A quirk starts with `quirk VENDOR:MODEL REVISIONS NAME`. The vendor and the model are four hex digits each, and the model may be `*`. The revisions are written as `2`, `0-3` or `*`. Its repairs follow as `report ID: OLD -> NEW`, and a quirk with none exempts its devices from a broader one. Both sides are sizes, or both are markers, or both are runs of fields with commas between them. Blank lines, lines that start with `#`, extra spaces and CRLF are fine.
+
+| | Example | Meaning |
+|-|-|-|
+| Size | `size 4` | The payload's bytes |
+| Marker | `overflow none`, `overflow 1 in 8-15` | The value that marks an overflow, and its first and last bits |
+| Field | `padding 5` | Bits that mean nothing |
+| | `buttons 1-3`, `buttons 1-3 active low` | A bit for each code |
+| | `keys 4-99 3 8` | The codes, the number of slots, and a slot's width |
+| | `x 12`, `brake 8 signed position reversed` | An axis from FORMAT.md and its width, and then any of those three flags, in that order |
+| | `item 44` | In OLD only, any one whole item with that tag in hex |
+
+- Each line is judged against the first report with its id, as the device sent it, even one that would be left out. So no line sees another's repair, and two can swap fields.
+- A run is found where the report has exactly those fields in a row, flags included. Notes and the edges of groups don't break a row.
+- If only NEW is found, the device is already mended there. If both are, the run with more fields counts, and OLD wins a tie.
+- NEW takes the place, and so the page, of OLD's first field, and the lengths around it change to match.
+- A line doesn't fit if neither side is found, if the side that counts is found twice, or if that side shares anything with one that counted for an earlier line. `driver.problems` then has `:quirk_mismatch` at that report's byte, or at 0 if there's no such report. Only the listing says which line it was.
+
+### Quirks in code
+A quirk that's written in code either patches some bytes or replaces the whole description. A patch fits if the device sent the bytes that it expects, or already sent the whole of its replacement, as mended firmware does. If one doesn't fit, none is written, and the problem is at the first such patch. This quirk mends the last of the trackball's problems:
 
 ```stet
 import desk/inputs { Driver, known_quirks }
@@ -86,26 +156,28 @@ fn main() {
 }
 ```
 
-`attach` takes a table of quirks too. Only the most specific match is applied: one that names the model beats one for the whole vendor, then the one with fewer revisions wins, and then the earlier one. The known quirks are in core/known_quirks.stet.
+### Which quirk is used
+`attach` takes a list of quirks too, and both kinds can be in one. Only the most specific match is applied: one that names the model beats one for the whole vendor, then the one with fewer revisions wins, and then the earlier one. The known quirks are in core/known_quirks.stet.
 
 ## Limits
 - **A device whose quirk doesn't fit runs unrepaired,** and no broader quirk takes its place. So a keypad whose quirk would have added an overflow marker releases its keys in an overflow. After `attach`, look for `:quirk_mismatch` in `driver.problems`. Then either don't use the device, or write a quirk for its model and revision, and put that ahead of the known ones.
-- **Of two reports with one id, the first counts, with its own marker or lack of one.** If only the second has a marker, its overflows pass for real reports, and release buttons. Look for `:duplicate_report` in `driver.problems`, and write a quirk that patches the marker into the first one's header, or that replaces the description.
+- **Of two reports with one id, the first counts, with its own marker or lack of one.** If only the second has a marker, its overflows pass for real reports, and release buttons. Look for `:duplicate_report` in `driver.problems`, and write a quirk that gives the first one the marker, as in `report 1: overflow none -> overflow 1 in 8-15`.
 - **Unplugging moves no axis,** since a description doesn't say where one rests. A pedal that's pulled out at full throttle stays there. When `poll` returns `:unplugged`, or you call `unplug`, put each axis that the device gave a position for back at rest yourself.
 
 ## What's proved
-These hold for every description and report, with a quick plan or without. The claims are in inputs.stet, proved.stet, quirks.stet, and core/'s compiler.stet, placement.stet, layout.stet and decoder.stet.
+These hold for every description and report, with a quick plan or without. The claims are in inputs.stet, proved.stet, quirks.stet, quirk_table.stet, and core/'s compiler.stet, placement.stet, layout.stet, decoder.stet, lines.stet, fitting.stet, splices.stet and terms.stet.
 
-- **Safety.** No field is read beyond the end of its report, and no description or report can make attaching, polling, decoding or unplugging panic. `poll`, `decode` and `unplug` never allocate, and the last two always finish.
+- **Safety.** No field is read beyond the end of its report, and no description or report can make attaching, polling, decoding or unplugging panic. Nor can any table, whether it's being read or applied, or any outline. `poll`, `decode` and `unplug` never allocate, and the last two always finish.
 - **Placement.** Each report that's kept has the id, the size and the overflow marker that its header gives. Each field that's kept starts where the ones before it end, and has its description's width, codes, axis and flags. Which page a button is on, where a group or a report ends, and which of two reports with one id counts, are only tested.
 - **Movements.** A report's movements are exactly its fields' numbers, in order, at every offset and every width from 1 to 32. A signed one has its sign extended, a backward distance is negated, and a backward position has its bits flipped, which mirrors it. Only a distance of 0, a position that hasn't changed, or in an overflow an axis that shares a bit with the marker, has no event. A report keeps at most one position for each axis, and one that repeats the report before it announces no position again.
 - **Buttons.** Until an unplug, a button is held just while the latest decoded report of some kind shows it down. A call emits one press or release for each button that it changes, and none for any other. The order of those events, and that movements come before them, are only tested.
 - **Overflows.** A report is an overflow just when it's long enough and its marker matches. Such a report, like one that's refused, neither releases nor presses a button. A report is only refused if it's too short, its id isn't one that was kept, or the device has been unplugged.
 - **Unplugging.** `unplug` emits one release for each held button, and nothing else. No button is held afterward, even if a late report arrives. `poll` releases them too when it finds that the device has gone.
 - **Polling.** `poll` offers a buffer with room for any of the device's reports, and decodes just the bytes that arrived, or as many as fit.
-- **Quirks.** A quirk is chosen whenever one matches, no matching quirk is more specific, and the earlier one wins a tie. One that was written for only some of another's devices never loses to that other. The winner is applied whole if each of its patches finds what it expects or its replacement, and otherwise not at all. A description that already has every replacement fits, and isn't changed. `attach` uses the table that you give it, and a replacement works however long the device's own description is.
+- **Quirks.** A quirk is chosen whenever one matches, no matching quirk is more specific, and the earlier one wins a tie. One that was written for only some of another's devices never loses to that other. A winner that patches is applied whole if each of its patches finds what it expects or its replacement, and otherwise not at all. A description that already has every replacement fits, and isn't changed. `attach` uses the table that you give it, and a replacement works however long the device's own description is.
+- **Text quirks.** Given the sizes, markers and fields that were read from a description, a line fits just when the rules above say so, and their offsets make no difference to what it finds. If one doesn't fit, nothing is changed. Otherwise every repair is made, unless an item is judged too long, and then none is. Every byte that's not in an OLD side that counted is kept, in order, apart from the lengths of groups and reports. A device where only NEW sides count isn't changed. Reading those fields from the bytes, and so that notes are passed over, is only tested. So are the new lengths and when they're too long, the bytes of a new size or marker, reading a table's words, the outline, and what the problem and the listing say of a line that doesn't fit.
 - **Problems.** When the compiler comes to an item, it either takes it whole or records a problem at its offset. A field whose size is known, and that fits in its report, never costs the later ones their places, even if it's left out. That it takes every usable item, that what it took reaches the driver, and that each problem reaches the listing with the right reason, are only tested.
 
 These don't cover what your own `emit` or `Device` does. How `attach` joins a description's chunks, the known quirks, `describe` and the simulator are only tested.
 
-The tests compare the driver with a plain interpreter on generated devices, and with a plain decoder on the benchmark's office and on devices in and near each quick shape. They try short histories of shared buttons for every pair of shapes, and check that no button sticks when a description is damaged. The size of an item that you write with `describe`, the order of a target's revisions and the equal sizes of a patch's two halves are checked at run time.
+The tests compare the driver with a plain interpreter on generated devices, and with a plain decoder on the benchmark's office and on devices in and near each quick shape. They try short histories of shared buttons for every pair of shapes, and check that no button sticks when a description is damaged. They compare text quirks with a plain model on generated descriptions, with notes and without. The size of an item that you write with `describe`, the order of a target's revisions and the equal sizes of a patch's two halves are checked at run time.
