@@ -56,7 +56,11 @@ pub fn position(
   item(format.axis_tag, [u8(Int(axis)), width, flags])
 }
 
-pub fn note(text: Str) -> List<u8> { item(format.first_note_tag, text) }
+pub fn note(text: Str) -> List<u8> {
+  require text.size <= u16.max_value()
+
+  item(format.first_note_tag, text)
+}
 
 // Any item, including one that the driver doesn't know.
 pub fn item(tag: u8, body: [u8]) -> List<u8> {
