@@ -1,8 +1,7 @@
 # Notes
 
 ## Open questions
-- Does a report that's inside one that's left out count as the first with its id? It does for a text quirk and the outline, which go by the description as it was sent. The compiler never looks there, so if a later report has that id, the driver decodes the later one, and only a patch can repair it.
-- Should a NEW run be refused if the driver would leave it out, as with `x 40` or `keys 99-4 2 8`? It's taken, since the format's bytes can hold it, and the listing then has the usual problem.
+- Is it enough to list the first 256 bytes of a longer report with an unknown id? `decode` takes a report of any length, and keeping all of it would break rule 6. No description can declare a longer one, and `poll` never takes one in. Its line ends as in `(first 256 of 300 bytes)`.
 
 ## Rules that must always hold
 1. No field is ever read beyond the end of its report, and nothing that a device sends, or that a table of quirks says, can crash the driver.
@@ -16,6 +15,8 @@
 9. A report that repeats the one before it announces no position again.
 10. A text quirk changes nothing that it doesn't name.
 11. A description's notes never change a text quirk's effect, short of the format's limit on length.
+12. Each report that's too short or has an unknown id is counted once, under its own reason, until the device is unplugged.
+13. The bytes on a line of refused reports all come from the latest report that it counts.
 
 ## Other rules
 - The earlier quirk in the table wins a tie, so a site can put its own ahead of the known ones. The listing names those that lost.
@@ -24,7 +25,8 @@
 - Of two reports with one id, the first counts, with its own marker or lack of one. If it's left out, so is the second, and that id isn't decoded.
 - Unplugging moves no axis, since a description doesn't say where one rests.
 - A report that's shorter than its description says is refused whole. A longer one is decoded, and its extra bytes are ignored.
-- `poll` offers a device a buffer of 64 bytes, or of 256 if it describes a report that needs more. A device copies as much as fits.
+- `poll` offers a device a buffer of 64 bytes, or of 256 if it describes a report that needs more. A device copies as much as fits. If that report is refused, the listing shows just those bytes, and doesn't say that there were more.
+- A report that's too short is counted as that, even if the bytes that came match its overflow marker.
 - A button that several reports name is held until none of them holds it.
 - Releases come in order of page, and then of code.
 - A field with an unknown page, axis, flag or width is stepped over, and the later fields still work.
@@ -34,6 +36,7 @@
 - A field that's even partly past the end of its report is left out whole.
 - A report whose overflow marker can't be read, or could never match, is left out whole, since its overflows would release buttons.
 - Nothing inside a report that's left out is compiled, or listed. The outline and text quirks do see it.
+- A NEW run that the driver would leave out, such as `x 40`, is accepted, and the listing then has the usual problem.
 - If two of a quirk's patches overlap, each is judged against the bytes that the device sent, and the later one's replacement wins. So firmware that has both repairs doesn't fit the earlier patch, if the later one changed part of its replacement.
 - In a table, a tab counts as a space, hex digits may be in either case, and a byte order mark at the start is ignored. A carriage return in the middle of a `quirk` or `report` line is refused.
 - A range or a device's id is one word, with no space inside, since a quirk's name may start with `-1`. Spaces around a repair's `:`, `->` and commas are optional.
