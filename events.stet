@@ -27,7 +27,7 @@ Event is Shown {
   }
 }
 
-// What became of a report. Only the first two produce events or change anything.
+// What became of a report. Only the first two produce events, and the listing counts the next two.
 pub type Outcome =
   | decoded
   | overflow  // Its buttons didn't count, and nor did an axis that shares a bit with its marker.

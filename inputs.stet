@@ -6,10 +6,11 @@ pub module
 import ./core/compiler
 import ./core/decoder { Decoder }
 import ./core/known_quirks as known
-import ./core/layout { layout_for }
+import ./core/layout { layout_for, max_report_size }
 import ./core/listing { QuirkChoice }
 import ./core/outline
 import ./core/placement { is_described }
+import ./core/refusals { Refusals }
 import ./device { Device, Identity }
 import ./events { Button, Event, Outcome }
 import ./problems { Problem }
@@ -19,9 +20,6 @@ pub const known_quirks: List<Quirk> = known.all
 
 // A faulty device could send a description forever. This is as much as one group can hold.
 const default_max_description_size = 3 + 0xffff
-
-// An id, and the largest payload that a description can declare.
-const max_report_size = 1 + 0xff
 
 // Each poll has to clear its buffer, so it only uses the largest for a device that needs more than
 // this.
@@ -47,6 +45,7 @@ pub type Driver {
   description: List<u8>,  // After any repair. It's smaller than the layouts that the listing needs.
   internal readonly decoder: Decoder,
   has_long_reports: Bool,
+  refusals: Box<Refusals> = Box.of(Refusals()),  // It's large, and good reports never need it.
 }
   // A call sends one event for each button that it changes, and none for any other.
   claim every method {
@@ -205,7 +204,9 @@ pub inline fn Driver.decode(edit self, report: [u8], emit: fn(Event)) -> Outcome
   claim @decoder.has_decoded(old @decoder, report, result)
   claim if (old self).is_sound() { @decoder.has_noted(old @decoder, report, result) }
 
-  @decoder.decode(report, emit)
+  outcome = @decoder.decode(report, emit)
+  @refusals.record(report, outcome)
+  outcome
 }
 
 // Releases every held button. Later reports are refused, so a device that comes back needs a new
@@ -214,10 +215,10 @@ pub fn Driver.unplug(edit self, emit: fn(Event)) { @decoder.unplug(emit) }
 
 pub fn Driver.is_held(self, button: Button) -> Bool { @decoder.is_held(button) }
 
-// Says which quirk was chosen, what each report's bits mean, and what was left out and why. Each
-// "byte N" is an offset in the description, as a Patch needs it.
+// Says which quirk was chosen, what each report's bits mean, what was left out and why, and which
+// reports have been refused. Each "byte N" is an offset in the description, as a Patch needs it.
 pub fn Driver.listing(self) -> Text {
-  listing.text(@identity, @choice, compiler.compile(@description).layouts, @problems)
+  listing.text(@identity, @choice, compiler.compile(@description).layouts, @problems, @refusals)
 }
 
 // Gives the description, after any repair, in the words of a table of quirks. It has a line for

@@ -5,6 +5,9 @@ must not panic
 import ../events { Axis, Button, Outcome, Page }
 import ./bit_field { BitField, Payload }
 
+// An id, and the largest payload that a description can declare.
+pub const max_report_size = 1 + 0xff
+
 pub data KeyRange { page: Page, first: u8, last: u8 }
 
 pub spec fn KeyRange.has(self, button: Button) -> Bool {

@@ -1,10 +1,12 @@
-// Writes the diagnostic listing: what the driver made of a device, and what it had to leave out.
+// Writes the diagnostic listing: what the driver made of a device, what it had to leave out, and
+// which reports it has refused.
 
 import ../device { Identity }
 import ../problems { Problem }
 import ./bit_field { BitField }
 import ./layout { Extraction, Layout }
 import ./lines { Misfit }
+import ./refusals { Refusals, Refused }
 
 // The names of the quirks that matched a device, and the winner's line that didn't fit, if any.
 pub data QuirkChoice { winner: Text, outranked: List<Text>, misfit: Misfit? = none }
@@ -14,6 +16,7 @@ pub fn text(
   choice: Box<QuirkChoice>?,
   layouts: [Layout],
   problems: [Problem],
+  refusals: Refusals,
 ) -> Text {
   var lines: List<Text> = ["Device {identity}: {verdict(layouts, problems)}"]
   if choice is some(quirks) {
@@ -39,8 +42,41 @@ pub fn text(
     }
   }
 
+  lines.extend(refused_section(refusals, layouts))
   lines.join("\n")
 }
+
+fn refused_section(refusals: Refusals, layouts: [Layout]) -> List<Text> {
+  short = refusals.too_short
+  unknown = refusals.unknown_id
+
+  var lines = List<Text>()
+  if short.count > 0 or unknown.count > 0 { lines.push("Refused reports") }
+  if short.count > 0 {
+    lines.push("  {short.count} too short, last: {short_report(short.last_bytes(), layouts)}")
+  }
+
+  if unknown.count > 0 {
+    lines.push("  {unknown.count} with an unknown id, last: {unknown_report(unknown)}")
+  }
+
+  lines
+}
+
+fn short_report(report: [u8], layouts: [Layout]) -> Text {
+  id = report.first() else return "empty"
+  layout = layouts.first_where(each => each.id == id)
+    else panic("a report that's too short has a known id")
+  "{in_hex(report)} (size {report.size - 1}, not {layout.size})"
+}
+
+fn unknown_report(refused: Refused) -> Text {
+  kept = refused.last_bytes()
+  if kept.size == refused.last_size { return in_hex(kept) }
+  "{in_hex(kept)} (first {kept.size} of {refused.last_size} bytes)"
+}
+
+fn in_hex(bytes: [u8]) -> Text { bytes.map(byte => byte.hex(2)).join(" ") }
 
 fn verdict(layouts: [Layout], problems: [Problem]) -> Str {
   if problems.is_empty() { return "fully understood" }
