@@ -219,6 +219,46 @@ test "the driver agrees with a plain interpreter" (seed: u64) {
   expect events == model.held().map(button => Event.released(button))
 }
 
+// What a listing should gain from these reports, each with its outcome.
+fn refused_section(history: [(List<u8>, Outcome)], kinds: [Kind]) -> Text {
+  var lines = ""
+  for (reason, words) in [(Outcome.too_short, "too short"), (:unknown_id, "with an unknown id")] {
+    refused = history.filter(((_, outcome)) => outcome == reason)
+    (last, _) = refused.last() else continue
+    lines += "\n  {refused.size} {words}, last:"
+    for byte in last { lines += " {byte.to_radix(16, 2)}" }
+    if last.is_empty() {
+      lines += " empty"
+    } else if reason is :too_short {
+      lines += " (size {last.size - 1}, not {kinds[last[0]].size})"
+    }
+  }
+
+  if lines.is_empty() { "" } else { "\nRefused reports{lines}" }
+}
+
+test "the listing gains just the reports that the interpreter refuses before an unplug" (
+  seed: u64,
+) {
+  var rng = random.new(seed)
+  kinds = List.filled_by(1 + rng.below(6), _ => random_kind(edit rng))
+  var driver = Driver(identity, description_of(kinds)), model = Model { kinds }
+  var history = List<(List<u8>, Outcome)>()
+  at_first = driver.listing()
+  unplug_at = rng.below(40)
+  for step in 0..30 {
+    if step == unplug_at {
+      driver.unplug(_ => {})
+    }
+
+    var report = random_report(edit rng, kinds)
+    if rng.below(4) == 0 { report.truncate(rng.below(report.size)) }
+    _ = driver.decode(report, _ => {})
+    if step < unplug_at { history.push((report, model.decode(report))) }
+    expect driver.listing() == at_first + refused_section(history, kinds)
+  }
+}
+
 test "each part that's left out has a problem to explain it" (seed: u64) {
   var rng = random.new(seed)
   kind = random_kind(edit rng)
