@@ -45,7 +45,9 @@ pub type Driver {
   description: List<u8>,  // After any repair. It's smaller than the layouts that the listing needs.
   internal readonly decoder: Decoder,
   has_long_reports: Bool,
-  refusals: Box<Refusals> = Box.of(Refusals()),  // It's large, and good reports never need it.
+
+  // This is boxed because it's large, and good reports never need it.
+  internal readonly refusals: Box<Refusals> = Box.of(Refusals()),
 }
   // A call sends one event for each button that it changes, and none for any other.
   claim every method {
@@ -123,6 +125,7 @@ pub fn Driver.new(identity: Identity, description: [u8], quirks: [Quirk] = known
   claim terminates
   claim result.is_sound(), every button: Button { not result.is_held(button) }
   claim result.identity == identity, not result.decoder.is_unplugged
+  claim result.refusals.too_short.count == 0, result.refusals.unknown_id.count == 0
 
   // It decodes by the layouts that its listing shows, and has all of the compiler's problems.
   claim if compiler.compile(result.description) returns compiled {
@@ -203,6 +206,7 @@ pub inline fn Driver.decode(edit self, report: [u8], emit: fn(Event)) -> Outcome
   // Only the report's size and its marker decide the outcome, and its movements are its fields'.
   claim @decoder.has_decoded(old @decoder, report, result)
   claim if (old self).is_sound() { @decoder.has_noted(old @decoder, report, result) }
+  claim @refusals.follows(old @refusals, report, result)
 
   outcome = @decoder.decode(report, emit)
   @refusals.record(report, outcome)

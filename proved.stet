@@ -53,6 +53,13 @@ pub fn poll_any_device(edit driver: Driver) -> Outcome? {
     result == :unplugged and every button: Button { not driver.is_held(button) }
   }
 
+  // A poll counts just the report that it took in, if that's refused.
+  claim after Decoder.decode(_, report, _) returned outcome {
+    driver.refusals.follows((old driver).refusals, report, outcome)
+  }
+
+  claim if Decoder.decode never called { driver.refusals == (old driver).refusals }
+
   driver.poll(_ => {})
 }
 
@@ -95,9 +102,21 @@ pub fn watch_buttons(edit driver: Driver, report: [u8], edit saw_button: Bool) -
   })
 }
 
-// Nothing is held after an unplug, even if a report was still on its way.
+// Staff never get part of a report that a description could declare, or another report's bytes.
+pub fn keep_refused(edit driver: Driver, report: [u8]) -> Outcome {
+  claim if result is :too_short { driver.refusals.too_short.last_bytes() == report }
+  claim if result is :unknown_id and report.size <= 1 + u8.max_value() {
+    driver.refusals.unknown_id.last_bytes() == report
+  }
+
+  driver.decode(report, _ => {})
+}
+
+// Nothing is held after an unplug, even if a report was still on its way. That report isn't
+// counted, and no earlier one is forgotten.
 pub fn unplug_then_decode(edit driver: Driver, late_report: [u8]) {
   claim every button: Button { not driver.is_held(button) }
+  claim driver.refusals == (old driver).refusals
 
   driver.unplug(_ => {})
   _ = driver.decode(late_report, _ => {})

@@ -18,6 +18,19 @@ pub type Refused {
   buffer: [u8; max_report_size] = [0; max_report_size],
 }
 
+// Says that a report has been counted under its own reason if it was refused, and under no other.
+pub spec fn Refusals.follows(self, before: Refusals, report: [u8], outcome: Outcome) -> Bool {
+  @too_short.follows(before.too_short, report, outcome is :too_short)
+    and @unknown_id.follows(before.unknown_id, report, outcome is :unknown_id)
+}
+
+spec fn Refused.follows(self, before: Refused, report: [u8], is_counted: Bool) -> Bool {
+  if not is_counted { return self == before }
+  @count == min(before.count + 1, u64.max_value())
+    and @last_size == report.size
+    and @last_bytes() == report[..min(report.size, 256)]
+}
+
 pub fn Refusals.new() -> Refusals { Refusals {} }
 
 pub inline fn Refusals.record(edit self, report: [u8], outcome: Outcome) {
@@ -31,6 +44,8 @@ pub inline fn Refusals.record(edit self, report: [u8], outcome: Outcome) {
 pub fn Refused.last_bytes(self) -> [u8] { @buffer.first_items(@last_size) }
 
 fn Refused.add(edit self, report: [u8]) {
+  claim @follows(old self, report, is_counted: true)
+
   // Decoding can't be allowed to panic, though at a report a nanosecond the limit is 584 years off.
   @count = @count.saturating_add(1)
 
