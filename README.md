@@ -162,6 +162,7 @@ fn main() {
 ## Limits
 - **A device whose quirk doesn't fit runs unrepaired,** and no broader quirk takes its place. So a keypad whose quirk would have added an overflow marker releases its keys in an overflow. After `attach`, look for `:quirk_mismatch` in `driver.problems`. Then either don't use the device, or write a quirk for its model and revision, and put that ahead of the known ones.
 - **Of two reports with one id, the first counts, with its own marker or lack of one.** If only the second has a marker, its overflows pass for real reports, and release buttons. Look for `:duplicate_report` in `driver.problems`, and write a quirk that gives the first one the marker, as in `report 1: overflow none -> overflow 1 in 8-15`.
+- **A report inside one that's left out counts as its id's first for text quirks and the outline,** though the driver never decodes it. If a later report has that id, the driver decodes and lists the later one, which the outline doesn't show and a line with that id can't reach. Repair it with a quirk in code.
 - **Unplugging moves no axis,** since a description doesn't say where one rests. A pedal that's pulled out at full throttle stays there. When `poll` returns `:unplugged`, or you call `unplug`, put each axis that the device gave a position for back at rest yourself.
 
 ## What's proved

@@ -156,3 +156,19 @@ test "a quirk with no repair exempts just its devices from a known one" {
   expect play(edit later, [1, 1, 0])
     == ["throttle moved to 0", "pedal button 2 pressed", "pedal button 3 pressed"]
 }
+
+test "a report inside one that's left out is its id's first, though a later one is decoded" {
+  hidden = report(2, 1, [report(1, 1, [padding(8)])], Overflow { offset: 8, width: 8, value: 1 })
+  description = group(:pointer, [hidden, report(1, 1, [distance(:x, 8, is_signed: false)])])
+  var driver = repaired(description, [sign_x])
+  expect driver.outline().lines()[1..] == ["report 1: size 1, overflow none, padding 8"]
+  expect driver.problems.has(Problem { at: 13, reason: :quirk_mismatch })
+  expect play(edit driver, [1, 0xff]) == ["x moved by 255"]
+}
+
+test "a new run that the driver leaves out is accepted, and gets the usual problem" {
+  driver = repaired(report(1, 5, [padding(40)]), ["report 1: padding 40 -> x 40"])
+  expect driver.outline() == "report 1: size 5, overflow none, x 40"
+  expect driver.problems.map(problem => "{problem}")
+    == ["byte 9: field left out, because its width, 40, isn't from 1 to 32"]
+}
