@@ -31,7 +31,7 @@ fn main() {
 | `driver.decode(report, emit)` | Decodes a report that you already have, and returns `:decoded`, `:overflow`, `:too_short`, `:unknown_id` or `:unplugged`. |
 | `driver.unplug(emit)` | Releases every held button, and refuses later reports. |
 | `driver.is_held(button)` | Says whether a button is down. |
-| `driver.problems`, `driver.listing()` | Say what wasn't understood, as data or as text. |
+| `driver.problems`, `driver.listing()` | Say what wasn't understood, as data or as text. The listing also counts the reports that were too short or had an unknown id. |
 | `driver.outline()` | Gives the description, after any repair, in the words of a table of quirks. |
 | `quirk_table.parse(text)` | Turns a table into quirks, or fails with the first bad line's number and why. |
 
@@ -40,7 +40,7 @@ Each device needs its own driver. A report's movements come first, then its rele
 demo/main.stet plugs in five faulty devices (`stet run demo/main.stet`).
 
 ## Speed
-bench/office.stet mixes the reports of 500 mice, keyboards, pedals and headsets, and polls for half of them. A report takes 15 to 20 ns there, including the caller's own work, and a driver keeps about 600 bytes. bench/main.stet times single and unusual devices: a lone mouse's report takes about 3 ns, and the most demanding description that `attach` takes by default compiles in about 7 ms. A table of 10,000 quirks is read in about 3 ms. Applying one takes microseconds for an ordinary device, and about 0.6 s for one with 13,000 lines.
+bench/office.stet mixes the reports of 500 mice, keyboards, pedals and headsets, and polls for half of them. A report takes 15 to 20 ns there, including the caller's own work, and a driver keeps about 600 bytes, and 544 more for refused reports. bench/main.stet times single and unusual devices: a lone mouse's report takes about 3 ns, and the most demanding description that `attach` takes by default compiles in about 7 ms. A table of 10,000 quirks is read in about 3 ms. Applying one takes microseconds for an ordinary device, and about 0.6 s for one with 13,000 lines.
 
 These shapes of report get a quick plan. Any other has its extractions run one by one, which gives the same events and takes three to five times as long.
 
@@ -79,7 +79,7 @@ These steps mend that trackball.
 
    An outline comes after any repair, and your lines are judged before any. So if the listing names a quirk as chosen, first load just your `quirk` line, which then repairs nothing, and take the outline again. Your quirk is used in place of the other, so it has to repeat any of that one's repairs that the device needs.
 
-2. **Work out what each problem should have been,** from the maker's notes or from the device's reports. Here the unknown item hides a byte, which costs y its place, and the pan has four bits and not eight.
+2. **Work out what each problem should have been,** from the maker's notes or from the device's reports. Use the device first, so that the listing shows any [refused reports](#refused-reports). Here the unknown item hides a byte, which costs y its place, and the pan has four bits and not eight.
 
 3. **Write the table.** The `quirk` line takes the device from the top of the listing. In each repair, copy the left side from the outline, and put what's true on the right.
 
@@ -114,6 +114,29 @@ These steps mend that trackball.
    | its left side is found twice, or its right side | Add a neighboring field to both sides. |
    | it shares a field, size or marker with an earlier line | Join the two lines into one. |
    | it would make an item longer than 65,535 bytes | Use fewer fields, or have the description replaced in code. |
+
+### Refused reports
+A device can be "fully understood" and still do nothing, since that verdict is only about its description. So move it and press its buttons while its driver polls or decodes, and then read that same driver's listing. If any report was too short or had an unknown id, it ends like this:
+
+```text
+Refused reports
+  2 too short, last: 01 00 ff 0f 00 (size 4, not 5)
+  1 with an unknown id, last: 09 2a
+```
+
+Each line has a count, and the latest such report in hex, id first. To see which bytes mean what, work one control at a time, and read the listing after each. Nothing clears the section, and overflows, reports that are longer than described and any that arrive after an unplug aren't counted.
+
+- **Too short.** The first size is that of the payload that came, and the second is the one described, after any repair. Neither counts the id. If the device always sends that size, repair the size, and take out the fields that it doesn't send. An empty report shows as `last: empty`, and no quirk mends that. This mouse has no wheel:
+
+  ```text
+  quirk 1a10:0001 5 No wheel
+  report 1: size 5 -> size 4
+  report 1: y 12 signed, wheel 8 signed -> y 12 signed
+  ```
+
+- **An unknown id.** Look for the first byte among the outline's ids, which are in decimal. If it's there, that report was left out, so mend the problem that the listing gives. If it isn't, the description lacks that report. A table can't add one, so have the description replaced in code.
+
+Then load your table, and use the device again, since a new driver starts with nothing counted. Its listing should still have no such section.
 
 ### The table's words
 A quirk starts with `quirk VENDOR:MODEL REVISIONS NAME`. The vendor and the model are four hex digits each, and the model may be `*`. The revisions are written as `2`, `0-3` or `*`. Its repairs follow as `report ID: OLD -> NEW`, and a quirk with none exempts its devices from a broader one. Both sides are sizes, or both are markers, or both are runs of fields with commas between them. Blank lines, lines that start with `#`, extra spaces and CRLF are fine.
@@ -163,10 +186,11 @@ fn main() {
 - **A device whose quirk doesn't fit runs unrepaired,** and no broader quirk takes its place. So a keypad whose quirk would have added an overflow marker releases its keys in an overflow. After `attach`, look for `:quirk_mismatch` in `driver.problems`. Then either don't use the device, or write a quirk for its model and revision, and put that ahead of the known ones.
 - **Of two reports with one id, the first counts, with its own marker or lack of one.** If only the second has a marker, its overflows pass for real reports, and release buttons. Look for `:duplicate_report` in `driver.problems`, and write a quirk that gives the first one the marker, as in `report 1: overflow none -> overflow 1 in 8-15`.
 - **A report inside one that's left out counts as its id's first for text quirks and the outline,** though the driver never decodes it. If a later report has that id, the driver decodes and lists the later one, which the outline doesn't show and a line with that id can't reach. Repair it with a quirk in code.
+- **The listing shows at most 256 bytes of a report with an unknown id,** since decoding never allocates. No description can declare a longer report. If `decode` is given one, its line ends as in `(first 256 of 300 bytes)`. A polled report shows just what `poll` took in, with no such ending. That's at most 64 bytes, or 256 if the driver kept a report that needs more.
 - **Unplugging moves no axis,** since a description doesn't say where one rests. A pedal that's pulled out at full throttle stays there. When `poll` returns `:unplugged`, or you call `unplug`, put each axis that the device gave a position for back at rest yourself.
 
 ## What's proved
-These hold for every description and report, with a quick plan or without. The claims are in inputs.stet, proved.stet, quirks.stet, quirk_table.stet, and core/'s compiler.stet, placement.stet, layout.stet, decoder.stet, lines.stet, fitting.stet, splices.stet and terms.stet.
+These hold for every description and report, with a quick plan or without. The claims are in inputs.stet, proved.stet, quirks.stet, quirk_table.stet, and core/'s compiler.stet, placement.stet, layout.stet, decoder.stet, refusals.stet, lines.stet, fitting.stet, splices.stet and terms.stet.
 
 - **Safety.** No field is read beyond the end of its report, and no description or report can make attaching, polling, decoding or unplugging panic. Nor can any table, whether it's being read or applied, or any outline. `poll`, `decode` and `unplug` never allocate, and the last two always finish.
 - **Placement.** Each report that's kept has the id, the size and the overflow marker that its header gives. Each field that's kept starts where the ones before it end, and has its description's width, codes, axis and flags. Which page a button is on, where a group or a report ends, and which of two reports with one id counts, are only tested.
@@ -175,10 +199,11 @@ These hold for every description and report, with a quick plan or without. The c
 - **Overflows.** A report is an overflow just when it's long enough and its marker matches. Such a report, like one that's refused, neither releases nor presses a button. A report is only refused if it's too short, its id isn't one that was kept, or the device has been unplugged.
 - **Unplugging.** `unplug` emits one release for each held button, and nothing else. No button is held afterward, even if a late report arrives. `poll` releases them too when it finds that the device has gone.
 - **Polling.** `poll` offers a buffer with room for any of the device's reports, and decodes just the bytes that arrived, or as many as fit.
+- **Refused reports.** A new driver has counted none. Until an unplug, each report that's too short or has an unknown id, polled or not, adds one to its own reason's count, which stops at 2^64 - 1. Its bytes, or the first 256 of a longer one, replace those that were kept for that reason. No other report, no idle poll and no unplug changes a count or those bytes. How the listing shows them, and the sizes that it gives, are only tested.
 - **Quirks.** A quirk is chosen whenever one matches, no matching quirk is more specific, and the earlier one wins a tie. One that was written for only some of another's devices never loses to that other. A winner that patches is applied whole if each of its patches finds what it expects or its replacement, and otherwise not at all. A description that already has every replacement fits, and isn't changed. `attach` uses the table that you give it, and a replacement works however long the device's own description is.
 - **Text quirks.** Given the sizes, markers and fields that were read from a description, a line fits just when the rules above say so, and their offsets make no difference to what it finds. If one doesn't fit, nothing is changed. Otherwise every repair is made, unless an item is judged too long, and then none is. Every byte that's not in an OLD side that counted is kept, in order, apart from the lengths of groups and reports. A device where only NEW sides count isn't changed. Reading those fields from the bytes, and so that notes are passed over, is only tested. So are the new lengths and when they're too long, the bytes of a new size or marker, reading a table's words, the outline, and what the problem and the listing say of a line that doesn't fit.
 - **Problems.** When the compiler comes to an item, it either takes it whole or records a problem at its offset. A field whose size is known, and that fits in its report, never costs the later ones their places, even if it's left out. That it takes every usable item, that what it took reaches the driver, and that each problem reaches the listing with the right reason, are only tested.
 
 These don't cover what your own `emit` or `Device` does. How `attach` joins a description's chunks, the known quirks, `describe` and the simulator are only tested.
 
-The tests compare the driver with a plain interpreter on generated devices, and with a plain decoder on the benchmark's office and on devices in and near each quick shape. They try short histories of shared buttons for every pair of shapes, and check that no button sticks when a description is damaged. They compare text quirks with a plain model on generated descriptions, with notes and without. The size of an item that you write with `describe`, the order of a target's revisions and the equal sizes of a patch's two halves are checked at run time.
+The tests compare the driver, and the refused reports in its listing, with a plain interpreter on generated devices, and the driver with a plain decoder on the benchmark's office and on devices in and near each quick shape. They try short histories of shared buttons for every pair of shapes, and check that no button sticks when a description is damaged. They compare text quirks with a plain model on generated descriptions, with notes and without. The size of an item that you write with `describe`, the order of a target's revisions and the equal sizes of a patch's two halves are checked at run time.
