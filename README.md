@@ -190,20 +190,23 @@ fn main() {
 - **Unplugging moves no axis,** since a description doesn't say where one rests. A pedal that's pulled out at full throttle stays there. When `poll` returns `:unplugged`, or you call `unplug`, put each axis that the device gave a position for back at rest yourself.
 
 ## What's proved
-These hold for every description and report, with a quick plan or without. The claims are in inputs.stet, proved.stet, quirks.stet, quirk_table.stet, and core/'s compiler.stet, placement.stet, layout.stet, decoder.stet, refusals.stet, lines.stet, fitting.stet, splices.stet and terms.stet.
+These hold for every description and report, with a quick plan or without. They speak of the reports and fields that the driver kept from the description, after any repair. That it keeps every usable one is only tested.
 
-- **Safety.** No field is read beyond the end of its report, and no description or report can make attaching, polling, decoding or unplugging panic. Nor can any table, whether it's being read or applied, or any outline. `poll`, `decode` and `unplug` never allocate, and the last two always finish.
-- **Placement.** Each report that's kept has the id, the size and the overflow marker that its header gives. Each field that's kept starts where the ones before it end, and has its description's width, codes, axis and flags. Which page a button is on, where a group or a report ends, and which of two reports with one id counts, are only tested.
-- **Movements.** A report's movements are exactly its fields' numbers, in order, at every offset and every width from 1 to 32. A signed one has its sign extended, a backward distance is negated, and a backward position has its bits flipped, which mirrors it. Only a distance of 0, a position that hasn't changed, or in an overflow an axis that shares a bit with the marker, has no event. A report keeps at most one position for each axis, and one that repeats the report before it announces no position again.
-- **Buttons.** Until an unplug, a button is held just while the latest decoded report of some kind shows it down. A call emits one press or release for each button that it changes, and none for any other. The order of those events, and that movements come before them, are only tested.
-- **Overflows.** A report is an overflow just when it's long enough and its marker matches. Such a report, like one that's refused, neither releases nor presses a button. A report is only refused if it's too short, its id isn't one that was kept, or the device has been unplugged.
+- **Safety.** No field is read beyond the end of its report. No description, report or table can cause a panic in attaching, polling, decoding, unplugging, reading a table or making an outline. `poll`, `decode` and `unplug` never allocate, and the last two always finish.
+- **Placement.** Each report has the id, the size and the overflow marker that its header gives. Each field starts where the ones before it end, and has its description's width, codes, axis and flags. Which page a button is on, where a group or a report ends, and which of two reports with one id counts, are only tested.
+- **Movements.** A report's movements are exactly its fields' numbers, in order, at every offset and every width from 1 to 32. A signed one has its sign extended, a backward distance is negated, and a backward position is mirrored. An axis has no event only if its distance is 0, its position hasn't changed, or it shares a bit with the marker in an overflow. A report keeps at most one position for each axis, and one that repeats the report before it announces no position again.
+- **Buttons.** Until an unplug, the driver goes by the latest decoded report with each id, and a button is held just while one of those shows it down. A call emits one press or release for each button that it changes, and none for any other. The order of those events, and that movements come before them, are only tested.
+- **Overflows.** A report is an overflow just when it's long enough and its marker matches. It then neither releases nor presses a button. An overflow that the description doesn't mark passes for a real report (see [Limits](#limits)).
 - **Unplugging.** `unplug` emits one release for each held button, and nothing else. No button is held afterward, even if a late report arrives. `poll` releases them too when it finds that the device has gone.
-- **Polling.** `poll` offers a buffer with room for any of the device's reports, and decodes just the bytes that arrived, or as many as fit.
-- **Refused reports.** A new driver has counted none. Until an unplug, each report that's too short or has an unknown id, polled or not, adds one to its own reason's count, which stops at 2^64 - 1. Its bytes, or the first 256 of a longer one, replace those that were kept for that reason. No other report, no idle poll and no unplug changes a count or those bytes. How the listing shows them, and the sizes that it gives, are only tested.
-- **Quirks.** A quirk is chosen whenever one matches, no matching quirk is more specific, and the earlier one wins a tie. One that was written for only some of another's devices never loses to that other. A winner that patches is applied whole if each of its patches finds what it expects or its replacement, and otherwise not at all. A description that already has every replacement fits, and isn't changed. `attach` uses the table that you give it, and a replacement works however long the device's own description is.
-- **Text quirks.** Given the sizes, markers and fields that were read from a description, a line fits just when the rules above say so, and their offsets make no difference to what it finds. If one doesn't fit, nothing is changed. Otherwise every repair is made, unless an item is judged too long, and then none is. Every byte that's not in an OLD side that counted is kept, in order, apart from the lengths of groups and reports. A device where only NEW sides count isn't changed. Reading those fields from the bytes, and so that notes are passed over, is only tested. So are the new lengths and when they're too long, the bytes of a new size or marker, reading a table's words, the outline, and what the problem and the listing say of a line that doesn't fit.
-- **Problems.** When the compiler comes to an item, it either takes it whole or records a problem at its offset. A field whose size is known, and that fits in its report, never costs the later ones their places, even if it's left out. That it takes every usable item, that what it took reaches the driver, and that each problem reaches the listing with the right reason, are only tested.
+- **Polling.** `poll` decodes just the bytes that arrived, or as many as fit in its buffer. The buffer has room for each kept report at its described size, so it may cut a longer report, or one with an unknown id.
+- **Refused reports.** A report is refused only if it's too short, its id is unknown, or the device has been unplugged, and it then changes no button. The first two reasons each have a count, which starts at 0 and stops at 2^64 - 1. Until an unplug, each such report, polled or not, adds one to its own count. Its first 256 bytes, or those that `poll` took in, replace the ones that were kept for that reason. No other report, no idle poll and no unplug changes a count or those bytes.
+- **Choosing a quirk.** `attach` uses the table that you give it. If any quirks match, the most specific is used, and the earlier one wins a tie. So a quirk for only some of another's devices never loses to that other.
+- **Quirks in code.** A quirk's patches are all applied if each finds what it expects or its replacement, and otherwise none is. A description that already has every patch's replacement fits, and isn't changed. Replacing the whole description works however long the device's own is.
+- **Text quirks.** Given the sizes, markers and fields that were read from a description, a line fits just when [the table's rules](#the-tables-words) say so. Either every repair is made or none is. None is made only if a line doesn't fit, or an item is judged too long. Every other byte is kept, in order, apart from the lengths of groups and reports. A device that's already mended for every line isn't changed. Reading the table's words, reading the description's fields and passing over its notes, writing a new size or marker, and working out the new lengths and whether they're too long, are only tested.
+- **Problems.** Each item that the compiler comes to is either taken whole, or gets a problem at its offset. A field whose size is known, and that fits in its report, never costs the later ones their places, even if it's left out.
 
-These don't cover what your own `emit` or `Device` does. How `attach` joins a description's chunks, the known quirks, `describe` and the simulator are only tested.
+**What the driver tells you about a device is only tested.** That covers the outline's words and the whole listing, including that making the listing can't panic. It also covers that each problem reaches `driver.problems` with the right reason, and that a quirk which doesn't fit adds `:quirk_mismatch` there. How `attach` joins a description's chunks, the known quirks, `describe` and the simulator are only tested too. Nothing here covers what your own `emit` or `Device` does.
+
+The claims are in inputs.stet, proved.stet, quirks.stet, quirk_table.stet and core/.
 
 The tests compare the driver, and the refused reports in its listing, with a plain interpreter on generated devices, and the driver with a plain decoder on the benchmark's office and on devices in and near each quick shape. They try short histories of shared buttons for every pair of shapes, and check that no button sticks when a description is damaged. They compare text quirks with a plain model on generated descriptions, with notes and without. The size of an item that you write with `describe`, the order of a target's revisions and the equal sizes of a patch's two halves are checked at run time.
