@@ -11,7 +11,7 @@ All of it went through a caller outside the project, which imports the package.
 - Large input: 100,000 tied quirks, 8,000 nested groups with 5,000 repairs, 256 reports of 2,040 slots each, and a 16 MB description. The slowest was a quirk of 13,000 lines whose last doesn't fit, at 2.6 s.
 
 ### For the owner to decide
-Each of these was seen, and is what README.md or NOTES.md allows, but could hurt a user. The first five leave the listing saying "fully understood".
+Each of these was seen, and is what README.md or NOTES.md allows, but could hurt a user. With the first five, the listing can still say "fully understood".
 
 1. **README.md's cure for "found twice" can move buttons to another page.** Report 1 has size 2, with `buttons 1-8` in a keyboard group and then `buttons 1-8` in a pointer group, and the second run is really active low. `buttons 1-8 -> buttons 1-8 active low` is found twice, so staff add the neighbor: `report 1: buttons 1-8, buttons 1-8 -> buttons 1-8, buttons 1-8 active low`. Now the click `01 00 fe` gives *keyboard* button 1 pressed, since NEW takes the page of OLD's first field. The outline shows no pages, and only the listing's line for those bits shows the change. Should a line that spans two pages keep them, or be refused?
 2. **A table whose lines end in CR alone loads as no quirks, with no error, if it starts with a comment,** as README.md's example does. `# c\rquirk 0007:0001 1 a\rreport 1: x 8 -> x 8 signed\r` gives an empty list. NOTES.md refuses a carriage return only in a `quirk` or `report` line.
