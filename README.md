@@ -202,7 +202,7 @@ These hold for every description and report, with a quick plan or without. They 
 - **Refused reports.** A report is refused only if it's too short, its id is unknown, or the device has been unplugged, and it then changes no button. The first two reasons each have a count, which starts at 0 and stops at 2^64 - 1. Until an unplug, each such report, polled or not, adds one to its own count. Its first 256 bytes, or those that `poll` took in, replace the ones that were kept for that reason. No other report, no idle poll and no unplug changes a count or those bytes.
 - **Choosing a quirk.** `attach` uses the table that you give it. If any quirks match, the most specific is used, and the earlier one wins a tie. So a quirk for only some of another's devices never loses to that other.
 - **Quirks in code.** A quirk's patches are all applied if each finds what it expects or its replacement, and otherwise none is. A description that already has every patch's replacement fits, and isn't changed. Replacing the whole description works however long the device's own is.
-- **Text quirks.** Given the sizes, markers and fields that were read from a description, a line fits just when [the table's rules](#the-tables-words) say so. Either every repair is made or none is. None is made only if a line doesn't fit, or an item is judged too long. Every other byte is kept, in order, apart from the lengths of groups and reports. A device that's already mended for every line isn't changed. Reading the table's words, reading the description's fields and passing over its notes, writing a new size or marker, and working out the new lengths and whether they're too long, are only tested.
+- **Text quirks.** Given the sizes, markers and fields that were read from a description, a line fits just when [the table's rules](#the-tables-words) say so. Either every repair is made or none is. None is made only if a line doesn't fit, or an item is judged too long. Every byte outside the OLD sides that it replaces is kept, in order, apart from the lengths of groups and reports. A device that's already mended for every line isn't changed. Reading the table's words, reading the description's fields and passing over its notes, writing a new size or marker, and working out the new lengths and whether they're too long, are only tested.
 - **Problems.** Each item that the compiler comes to is either taken whole, or gets a problem at its offset. A field whose size is known, and that fits in its report, never costs the later ones their places, even if it's left out.
 
 **What the driver tells you about a device is only tested.** That covers the outline's words and the whole listing, including that making the listing can't panic. It also covers that each problem reaches `driver.problems` with the right reason, and that a quirk which doesn't fit adds `:quirk_mismatch` there. How `attach` joins a description's chunks, the known quirks, `describe` and the simulator are only tested too. Nothing here covers what your own `emit` or `Device` does.
