@@ -21,3 +21,31 @@ Each of these was seen, and is what README.md or NOTES.md allows, but could hurt
 6. **An overflow releases keys when the marker never reaches the driver.** Keypad 1a10:0020 with six slots (size 7) doesn't fit its known quirk, so after `01 00 04 00 00 00 00 00`, the overflow `01 00 01 01 01 01 01 01` releases key 4. The same happens when only the second of two reports with one id has the marker. README.md gives both as limits.
 7. **Unplugging leaves an axis where it was.** The sample pedals send `01 c6 ff` and are unplugged. The button is released, and the throttle stays at 1023. README.md gives this as a limit.
 8. **A report inside one that's left out has no problem of its own.** With report 2 inside a report 1 whose marker is unusable, `02 01` is refused as an unknown id. The outline has report 2, so README.md sends staff to "the problem that the listing gives", which names only report 1. Mending that one's marker would still leave report 2 inside it, and a table can't move it out.
+
+## 2027-01-08, again, at 4220621
+**No bug found.** This review looked where the one above didn't. It didn't check README.md's "What's proved".
+
+### What was tried
+All of it went through a caller outside the project. The generated cases matched a separate model, in a release build too.
+- The order of events on 4,000 devices in and near the four quick shapes, with 200 reports each that change a little at a time. The reports queued up in the simulator, and each device ended with an unplug.
+- Every line of the listing, with each problem's reason, for 30,000 descriptions that were fetched in uneven chunks. Most had `max_description_size` at their size or a byte either side, and those over it were refused.
+- 10,000 quirks in code, with overlapping, empty and misplaced patches, and 5,000 text repairs of a size and a marker.
+- About 7,000 text repairs that change the lengths of groups and reports, most of them cut off, with lengths on both sides of 256.
+- By hand: a repair that ends at 65,535 bytes and at one more, an unplug at each chunk of `attach`, an endless description, more bad tables, and the known quirks on firmware that they weren't written for.
+- Both benchmarks. An office report took 27 to 29 ns here and a lone mouse's 14 ns, where README.md gives 15 to 20 and about 3. That was one run of each, and may be the machine.
+
+### For the owner to decide
+Each of these was seen, and the documents allow it, but it could hurt a user. Unless it says otherwise, the listing says "fully understood".
+
+1. **A driver decodes another device's reports if the two are swapped between polls.** The sample keypad holds key 4, and is unplugged. A simulated mouse becomes the current `Device` before the next poll, which finds nothing, so key 4 stays held. The mouse's `01 01 05 00 00 00` then presses *keyboard* buttons 224 and 5. README.md says that each device needs its own driver, but nothing tells the author of a `Device` that it must answer `:unplugged` first. Should the documents say so, or should `poll` notice?
+2. **A quirk can break firmware that its maker has mended.** Both cases follow the table's rules, but README.md warns of neither.
+   - The lines `x 8 signed -> y 8 signed` and `y 8 signed -> x 8 signed` swap a mended `x 8 signed, y 8 signed` too, so `01 05 00` moves y. Written as one line, the same swap leaves that device alone.
+   - Staff copy `item 13` from the outline of a pedal whose one axis is unknown, and write `item 13 -> padding 8`. That also finds the mended `throttle 8 position`, so `01 00 40` gives no event.
+3. **Three known quirks can harm later devices that describe themselves correctly,** since they cover every revision.
+   - Keypad 1a10:0020 gets its marker in any report 1 of size 4 that has none. With `buttons 4-35`, `01 01 00 00 00` presses key 4. Then `01 00 01 00 00`, which is key 12 alone, counts as an overflow, and key 4 stays held.
+   - Headset 3c30:0007 has its description replaced even if it sends one. With `dial 8 signed, buttons 1-8`, the turn `01 ff 00` presses buttons 1, 2 and 3.
+   - Any device of vendor 2b20 with `buttons 1-3` in report 1 is taken for a pedal. A mouse's idle `01 00 00` presses all three pointer buttons.
+4. **Commenting out only a `quirk` line gives its repairs to the quirk above.** After a quirk for 0007:0001 come `# quirk 0007:0002 1 b` and `report 1: buttons 1-8 -> buttons 1-8 active low`. The table loads, even with a blank line between the quirks, and 0007:0001's idle `01 00 00` presses eight buttons.
+5. **README.md's step 1 says "Your quirk is used in place of the other", which holds only if yours is at least as specific.** `quirk 1a10:0001 0-3 Mine`, with step 3's revisions, loses to a known quirk on revision 2. Its repairs aren't made there, and the outline still has the other's. The listing does name the winner. The step doesn't work for the sample headset either: any text quirk that wins leaves it with an empty outline, and "not understood".
+6. **A device that always sends more than it describes gets no sign in the listing.** If the sample mouse at revision 5 has 16-bit axes, `01 00 ff ff 00 00 00` gives x moved by -1 and a false y moved by 15. The ticket says that longer reports aren't counted, so staff can't see what it sent.
+7. **A marker of 0 on a key's slot makes the last key stick until another is pressed, or an unplug.** With the sample keypad's fields and `overflow 0 in 8-15`, `01 00 04 00 00` presses key 4, and the idle `01 00 00 00 00` is an overflow.
