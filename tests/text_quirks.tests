@@ -4,6 +4,7 @@ import inputs { Driver, attach, known_quirks }
 import inputs/quirk_table
 import ../describe { Overflow, buttons, distance, group, keys, note, padding, position, report }
 import ../device { Device, Identity }
+import ../events { Page }
 import ../problems { Problem }
 import ../samples { Sample }
 import ../simulator { SimulatedDevice }
@@ -171,4 +172,46 @@ test "a new run that the driver leaves out is accepted, and gets the usual probl
   expect driver.outline() == "report 1: size 5, overflow none, x 40"
   expect driver.problems.map(problem => "{problem}")
     == ["byte 9: field left out, because its width, 40, isn't from 1 to 32"]
+}
+
+// Keys, then a second run of buttons in a group of its own, and then an axis.
+fn two_runs(inner_page: Page, is_active_low: Bool = false) -> List<u8> {
+  second = group(inner_page, [buttons(1, 8, is_active_low)])
+  group(:keyboard, [report(1, 3, [buttons(1, 8), second, distance(:x, 8)])])
+}
+
+const invert_second = "report 1: buttons 1-8, buttons 1-8 -> buttons 1-8, buttons 1-8 active low"
+
+fn expect_refused_for_pages(driver: Driver, line: Str, at: Size) {
+  why = "its left side is on more than one page"
+  expect driver.problems == [Problem { at, reason: :quirk_mismatch }]
+  expect driver.listing().ends_with(
+    "Problems\n  byte {at}: the quirk wasn't applied, because \"{line}\" doesn't fit: {why}"
+  )
+}
+
+test "a line that would turn a click into a key doesn't fit" {
+  var driver = repaired(two_runs(:pointer), [invert_second])
+  expect play(edit driver, [1, 0, 1, 0]) == ["pointer button 1 pressed"]
+  expect_refused_for_pages(driver, invert_second, at: 4)
+}
+
+test "buttons that come first may have a neighbor on another page" {
+  line = "report 1: buttons 1-8, x 8 signed -> buttons 1-8 active low, x 8 signed"
+  var driver = repaired(two_runs(:pointer), [line])
+  expect driver.problems == []
+  expect play(edit driver, [1, 0, 0xfe, 0]) == ["pointer button 1 pressed"]
+}
+
+test "two runs of buttons fit if they're already mended, or are on one page" {
+  (page, is_active_low) = each((Page.pointer, true), (Page.keyboard, false))
+  var driver = repaired(two_runs(page, is_active_low), [invert_second])
+  expect driver.problems == []
+  expect play(edit driver, [1, 0, 0xfe, 0]) == ["{page} button 1 pressed"]
+}
+
+test "padding and axes have pages too, and having no group is one" {
+  fields = [distance(:x, 8, is_signed: false), group(:pointer, [padding(8)])]
+  line = "report 1: x 8, padding 8 -> x 8, buttons 1-8"
+  expect_refused_for_pages(repaired(report(1, 2, fields), [line]), line, at: 0)
 }
