@@ -59,6 +59,19 @@ fn starts(run: [Text], row: [Text]) -> List<Int> {
   List.filled_by(row.size, at => at).filter(at => row[at..].first_items(run.size) == run)
 }
 
+// The page of each slot among these nodes, in order.
+fn pages(nodes: [Node], around: Page) -> List<Page> {
+  nodes.flat_map(node => match node {
+    :slot(_) => [around]
+    :remark => []
+    :group(page, inside) => pages(inside, page)
+  })
+}
+
+fn Repair.has_later_buttons(self) -> Bool {
+  (@left[1..] + @right[1..]).any(field => field.words().first() is some("buttons" | "keys"))
+}
+
 data Skipped { repair: Repair, report: Int? }
 
 fn repaired(sent: [Report], repairs: [Repair]) -> List<Report> fails Skipped {
@@ -75,6 +88,11 @@ fn repaired(sent: [Report], repairs: [Repair]) -> List<Report> fails Skipped {
 
     run = if is_faulty { repair.left } else { repair.right }
     [start] = starts(run, row) else fail Skipped { repair, report: index }
+    if is_faulty and repair.has_later_buttons() {
+      spanned = Set.of(pages(sent[index].nodes, :pointer)[start - 2..].first_items(run.size))
+      if spanned.size > 1 { fail Skipped { repair, report: index } }
+    }
+
     for at in start..start + run.size {
       if taken.has((index, at)) { fail Skipped { repair, report: index } }
       taken.add((index, at))
@@ -114,6 +132,11 @@ fn random_report(edit rng: Rng) -> Report {
   Report { id: u8(rng.below(4)), words, nodes }
 }
 
+// The last of the fields is an item, which can't be written.
+fn random_new_run(edit rng: Rng) -> List<Text> {
+  List.filled_by(1 + rng.below(3), _ => pick(edit rng, fields.keys()[..fields.size - 1]))
+}
+
 // One side is usually taken from a report, so that most repairs fit.
 fn random_repair(edit rng: Rng, reports: [Report]) -> Repair {
   report = if rng.below(12) == 0 {
@@ -128,7 +151,7 @@ fn random_repair(edit rng: Rng, reports: [Report]) -> Repair {
   other: List<Text> = match start {
     0 => [pick(edit rng, sizes.keys())]
     1 => [pick(edit rng, markers.keys())]
-    else => List.filled_by(1 + rng.below(3), _ => pick(edit rng, fields.keys()[..fields.size - 1]))
+    else => random_new_run(edit rng)
   }
 
   if rng.below(4) == 0 and not present.has("item 44") {
@@ -174,6 +197,39 @@ test "a text quirk does just what the model does, with notes or without" (seed: 
     sent = List.filled_by(1 + rng.below(3), _ => random_report(edit rng))
     repairs = List.filled_by(1 + rng.below(3), _ => random_repair(edit rng, sent))
     for has_notes in [false, true] { check_against_model(sent, repairs, has_notes) }
+  }
+}
+
+// What the driver takes each of a report's bits for, without the fields' offsets.
+fn meanings(report: Report, quirks: [Quirk]) -> List<Text> {
+  listing = Driver(identity, description_of([report], has_notes: true), quirks).listing()
+  listing.lines().filter_map(line => line.cut_text(": bit").1.map(meaning => Text(meaning)))
+}
+
+test "a line with neighbors repairs its field just where it is, or changes nothing" (seed: u64) {
+  var rng = random.new(seed)
+  var sent = random_report(edit rng)
+  sent.words[0] = ["size 9"]
+  sent.words[1] = ["overflow none"]
+  row = sent.words.join([])
+  for at in 2..row.size {
+    var mended = copy sent
+    mended.words[at] = random_new_run(edit rng)
+    for start in max(at - 2, 2)..=at {
+      for count in 0..=2 {
+        (before, after) = (row[start..at], row[at + 1..].first_items(count))
+        if (before + after).has("item 44") { continue }  // No table can have it on the right.
+
+        repair = Repair {
+          id: sent.id,
+          left: before + [row[at]] + after,
+          right: before + mended.words[at] + after,
+        }
+
+        found = meanings(sent, quirk_table.parse(table_of([repair])))
+        expect found == meanings(mended, []) or found == meanings(sent, [])
+      }
+    }
   }
 }
 
