@@ -17,6 +17,7 @@
 11. A description's notes never change a text quirk's effect, short of the format's limit on length.
 12. Each report that's too short or has an unknown id is counted once, under its own reason, until the device is unplugged.
 13. The bytes on a line of refused reports all come from the latest report that it counts.
+14. Adding a neighboring field to a line never moves buttons or keys to another page.
 
 ## Other rules
 - The earlier quirk in the table wins a tie, so a site can put its own ahead of the known ones. The listing names those that lost.
@@ -46,4 +47,5 @@
 - `item` never finds a note or a well-formed group, since a row doesn't see those.
 - An item that's cut off, even a note, isn't in the outline, can't be named, and breaks a row. A group or a report that's cut off can still be repaired, and then lacks as many bytes as before.
 - Notes and groups stay where they are when the fields around them are replaced, even a group that's left empty.
+- Pages are compared by number, so two unknown ones differ. A line that's found twice, or shares something with an earlier one, is listed for that and not for its pages.
 - Lengths are judged once every line fits, on all of the repairs together. If an item would be too long, the listing quotes the line that adds the most to it, and the problem is at that line's report.

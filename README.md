@@ -113,6 +113,7 @@ These steps mend that trackball.
    | neither side is found | Copy the left side again, with all of its flags. |
    | its left side is found twice, or its right side | Add a neighboring field to both sides. |
    | it shares a field, size or marker with an earlier line | Join the two lines into one. |
+   | its left side is on more than one page | Take a neighbor on the same page, or start the line at its buttons or keys. See [Limits](#limits). |
    | it would make an item longer than 65,535 bytes | Use fewer fields, or have the description replaced in code. |
 
 ### Refused reports
@@ -155,7 +156,8 @@ A quirk starts with `quirk VENDOR:MODEL REVISIONS NAME`. The vendor and the mode
 - A run is found where the report has exactly those fields in a row, flags included. Notes and the edges of groups don't break a row.
 - If only NEW is found, the device is already mended there. If both are, the run with more fields counts, and OLD wins a tie.
 - NEW takes the place, and so the page, of OLD's first field, and the lengths around it change to match.
-- A line doesn't fit if neither side is found, if the side that counts is found twice, or if that side shares anything with one that counted for an earlier line. `driver.problems` then has `:quirk_mismatch` at that report's byte, or at 0 if there's no such report. Only the listing says which line it was.
+- If OLD counts, and either side has `buttons` or `keys` in any field but its first, OLD's fields must all be on one page. Here every field, even padding, an axis or an `item`, has its innermost group's page, and having no group is a page of its own.
+- A line doesn't fit if neither side is found, if the side that counts is found twice, if that side shares anything with one that counted for an earlier line, or if it breaks the rule on pages. `driver.problems` then has `:quirk_mismatch` at that report's byte, or at 0 if there's no such report. Only the listing says which line it was.
 
 ### Quirks in code
 A quirk that's written in code either patches some bytes or replaces the whole description. A patch fits if the device sent the bytes that it expects, or already sent the whole of its replacement, as mended firmware does. If one doesn't fit, none is written, and the problem is at the first such patch. This quirk mends the last of the trackball's problems:
@@ -186,6 +188,7 @@ fn main() {
 - **A device whose quirk doesn't fit runs unrepaired,** and no broader quirk takes its place. So a keypad whose quirk would have added an overflow marker releases its keys in an overflow. After `attach`, look for `:quirk_mismatch` in `driver.problems`. Then either don't use the device, or write a quirk for its model and revision, and put that ahead of the known ones.
 - **Of two reports with one id, the first counts, with its own marker or lack of one.** If only the second has a marker, its overflows pass for real reports, and release buttons. Look for `:duplicate_report` in `driver.problems`, and write a quirk that gives the first one the marker, as in `report 1: overflow none -> overflow 1 in 8-15`.
 - **A report inside one that's left out counts as its id's first for text quirks and the outline,** though the driver never decodes it. If a later report has that id, the driver decodes and lists the later one, which the outline doesn't show and a line with that id can't reach. Repair it with a quirk in code.
+- **A table can't say which page buttons or keys are on.** So a line whose left side counts, and is on more than one page, doesn't fit if either side has `buttons` or `keys` after its first field. The outline shows no pages, but the listing gives those of buttons and keys. Split the line into one for each page, or take a neighbor that's on the same page. Or put the buttons first, with only axes or padding after them, as in `buttons 1-8, x 8 signed -> buttons 1-8 active low, x 8 signed`. If none of those finds the field just once, use a [quirk in code](#quirks-in-code).
 - **The listing shows at most 256 bytes of a report with an unknown id,** since decoding never allocates. No description can declare a longer report. If `decode` is given one, its line ends as in `(first 256 of 300 bytes)`. A polled report shows just what `poll` took in, with no such ending. That's at most 64 bytes, or 256 if the driver kept a report that needs more.
 - **Unplugging moves no axis,** since a description doesn't say where one rests. A pedal that's pulled out at full throttle stays there. When `poll` returns `:unplugged`, or you call `unplug`, put each axis that the device gave a position for back at rest yourself.
 
@@ -202,11 +205,11 @@ These hold for every description and report, with a quick plan or without. They 
 - **Refused reports.** A report is refused only if it's too short, its id is unknown, or the device has been unplugged, and it then changes no button. The first two reasons each have a count, which starts at 0 and stops at 2^64 - 1. Until an unplug, each such report, polled or not, adds one to its own count. Its first 256 bytes, or those that `poll` took in, replace the ones that were kept for that reason. No other report, no idle poll and no unplug changes a count or those bytes.
 - **Choosing a quirk.** `attach` uses the table that you give it. If any quirks match, the most specific is used, and the earlier one wins a tie. So a quirk for only some of another's devices never loses to that other.
 - **Quirks in code.** A quirk's patches are all applied if each finds what it expects or its replacement, and otherwise none is. A description that already has every patch's replacement fits, and isn't changed. Replacing the whole description works however long the device's own is.
-- **Text quirks.** Given the sizes, markers and fields that were read from a description, a line fits just when [the table's rules](#the-tables-words) say so. Either every repair is made or none is. None is made only if a line doesn't fit, or an item is judged too long. Every byte outside the OLD sides that it replaces is kept, in order, apart from the lengths of groups and reports. A device that's already mended for every line isn't changed. Reading the table's words, reading the description's fields and passing over its notes, writing a new size or marker, and working out the new lengths and whether they're too long, are only tested.
+- **Text quirks.** Given the sizes, markers and fields that were read from a description, a line fits just when [the table's rules](#the-tables-words) say so. Either every repair is made or none is. None is made only if a line doesn't fit, or an item is judged too long. Every byte outside the OLD sides that it replaces is kept, in order, apart from the lengths of groups and reports. A device that's already mended for every line isn't changed. Reading the table's words, reading the description's fields and their pages, passing over its notes, writing a new size or marker, and working out the new lengths and whether they're too long, are only tested.
 - **Problems.** Each item that the compiler comes to is either taken whole, or gets a problem at its offset. A field whose size is known, and that fits in its report, never costs the later ones their places, even if it's left out.
 
 **What the driver tells you about a device is only tested.** That covers the outline's words and the whole listing, including that making the listing can't panic. It also covers that each problem reaches `driver.problems` with the right reason, and that a quirk which doesn't fit adds `:quirk_mismatch` there. How `attach` joins a description's chunks, the known quirks, `describe` and the simulator are only tested too. Nothing here covers what your own `emit` or `Device` does.
 
 The claims are in inputs.stet, proved.stet, quirks.stet, quirk_table.stet and core/.
 
-The tests compare the driver, and the refused reports in its listing, with a plain interpreter on generated devices, and the driver with a plain decoder on the benchmark's office and on devices in and near each quick shape. They try short histories of shared buttons for every pair of shapes, and check that no button sticks when a description is damaged. They compare text quirks with a plain model on generated descriptions, with notes and without. The size of an item that you write with `describe`, the order of a target's revisions and the equal sizes of a patch's two halves are checked at run time.
+The tests compare the driver, and the refused reports in its listing, with a plain interpreter on generated devices, and the driver with a plain decoder on the benchmark's office and on devices in and near each quick shape. They try short histories of shared buttons for every pair of shapes, and check that no button sticks when a description is damaged. They compare text quirks with a plain model on generated descriptions, with notes and without, and check that adding neighbors to a line moves nothing to another page. The size of an item that you write with `describe`, the order of a target's revisions and the equal sizes of a patch's two halves are checked at run time.

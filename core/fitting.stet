@@ -6,11 +6,28 @@ import ./outline { Part, Row }
 import ./splices { Splice }
 import ./terms { Pattern }
 
-// Says whether a line has a side that counts and is found once, clear of every earlier line's.
+// Says whether a line has a side that counts and is found once, clear of every earlier line's, and
+// leaves no page in doubt.
 pub spec fn line_fits(lines: [Line], index: Int, rows: [Row]) -> Bool {
-  lines.get(index) is some(line) and fit_of(line, rows) is some(fit) and every i in 0..index {
-    if fit_of(lines[i], rows) is some(earlier) { are_apart(earlier, fit) }
+  lines.get(index) is some(line)
+    and fit_of(line, rows) is some(fit)
+    and not is_page_in_doubt(fit)
+    and every i in 0..index {
+      if fit_of(lines[i], rows) is some(earlier) { are_apart(earlier, fit) }
+    }
+}
+
+pub spec fn is_page_in_doubt(fit: Fit) -> Bool {
+  is_on_one_page = every one in fit.parts {
+    every other in fit.parts { one.page == other.page }
   }
+
+  is_on_left = any i, pattern in fit.line.faulty {
+    i > 0 and pattern is :term(:buttons(_) | :keys(_))
+  }
+
+  is_on_right = any i, term in fit.line.mended { i > 0 and term is :buttons(_) | :keys(_) }
+  fit.side == :faulty and not is_on_one_page and (is_on_left or is_on_right)
 }
 
 pub spec fn is_first_misfit(misfit: Misfit, lines: [Line], rows: [Row]) -> Bool {

@@ -21,7 +21,7 @@ pub type Line {
 Line is Equal  // Other packages compare quirks.
 
 pub type Side = faulty | mended
-pub type Fault = no_report | not_found | found_twice(Side) | shared | too_long
+pub type Fault = no_report | not_found | found_twice(Side) | shared | several_pages | too_long
 
 // A line that doesn't fit. `at` is its report's offset, or 0 if there's no such report.
 pub data Misfit { at: Size, line: Text, fault: Fault }
@@ -34,6 +34,7 @@ Misfit is Shown {
       :found_twice(:faulty) => "its left side is found twice"
       :found_twice(:mended) => "its right side is found twice"
       :shared => "it shares a field, size or marker with an earlier line"
+      :several_pages => "its left side is on more than one page"
       :too_long => "it would make an item longer than 65,535 bytes"
     }
 
@@ -149,6 +150,10 @@ fn fit_all(lines: [Line], rows: [Row]) -> List<Fit> fails Misfit {
       fail Misfit { at: fit.at, line: line.text, fault: :shared }
     }
 
+    if fit.would_guess_page() {
+      fail Misfit { at: fit.at, line: line.text, fault: :several_pages }
+    }
+
     fits.push(fit)
   }
 
@@ -241,6 +246,20 @@ fn Fit.splices(self) -> List<Splice> {
   }
 
   found
+}
+
+// The mended run all goes on the first part's page. That's right for its first field, but a table
+// can't say which page later buttons or keys are meant for.
+fn Fit.would_guess_page(self) -> Bool {
+  claim result == fitting.is_page_in_doubt(self)
+
+  @side == :faulty
+    and @parts.any(part => part.page != @parts[0].page)
+    and (has_later_buttons(@line.run(:faulty)) or has_later_buttons(@line.run(:mended)))
+}
+
+fn has_later_buttons(run: [Pattern]) -> Bool {
+  run.size > 1 and run[1..].any(pattern => pattern is :term(:buttons(_) | :keys(_)))
 }
 
 // This compares bytes, since a report that's inside another is one of that other's parts.

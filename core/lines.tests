@@ -1,4 +1,4 @@
-import ../describe { Overflow, buttons, distance, group, item, note, padding, report }
+import ../describe { Overflow, buttons, distance, group, item, keys, note, padding, report }
 import ./syntax
 
 // For each line, the side that counts and the offsets of its parts.
@@ -118,6 +118,51 @@ test "the mended run takes the first field's place, and all else stays" {
     ]),
     report(2, 2, [x, y]),
   ])
+}
+
+// The page may be one that the driver doesn't know. With none, there's no group.
+fn on_page(page: u8?, items: [u8]) -> List<u8> {
+  if page is some(number) { item(0x01, concat([[number], items])) } else { items }
+}
+
+test "a field's page is its innermost group's, whether that's inside its report or around it" {
+  pages: List<u8?> = [none, 0, 1, 8, 9]
+  (outer, first, second) = (each(pages), each(pages), each(pages))
+  own = report(1, 2, [on_page(first, x), group(:pedal, []), on_page(second, y)])
+  for reports in [own, report(2, 0, [own])] {
+    description = group(:headset, []) + on_page(outer, reports)
+    lines = ["report 1: x 8, y 8 -> x 8, buttons 1-8"]
+    if (first else outer) == (second else outer) {
+      expect judge(description, lines) succeeds
+    } else {
+      expect judge(description, lines) fails Misfit { fault: :several_pages, .. }
+    }
+  }
+}
+
+// Each of the report's fields is on another page than its neighbors.
+fn fault_across_pages(repairs: [Str]) -> Fault? {
+  fields = [x, keys(4, 99, slots: 1), y, item(0x11, [1, 8, 2]), z, z, z]
+  description = report(1, 7, List.filled_by(fields.size, i => on_page(u8(i % 2), fields[i])))
+  lines = repairs.map(sides => syntax.repair_line("report 1: {sides}"))
+  _ = apply(lines, description) catch misfit { return misfit.fault }
+  none
+}
+
+test "only buttons or keys after a side's first field need the left side on one page" {
+  expect fault_across_pages(["x 8, keys 4-99 1 8 -> x 16"]) == :several_pages
+  expect fault_across_pages(["keys 4-99 1 8, y 8 -> y 4, z 4, keys 4-99 1 8"]) == :several_pages
+  expect fault_across_pages(["keys 4-99 1 8, y 8 -> buttons 1-8, y 8"]) is none
+  expect fault_across_pages(["y 8, item 11 -> y 16"]) is none
+  expect fault_across_pages(["y 8 -> y 4, buttons 1-4"]) is none
+  expect fault_across_pages(["x 16 -> x 8, keys 4-99 1 8"]) is none
+}
+
+test "pages are blamed only for a line that would otherwise fit" {
+  across = "x 8, keys 4-99 1 8 -> x 16"
+  expect fault_across_pages(["z 8, z 8 -> z 8, buttons 1-8"]) == :found_twice(:faulty)
+  expect fault_across_pages(["x 8 -> x 8 signed", across]) == :shared
+  expect fault_across_pages([across, "x 8 -> x 8 signed"]) == :several_pages
 }
 
 test "a size and a marker are rewritten in the header" {

@@ -10,8 +10,9 @@ import ./terms { Pattern, Term }
 pub data Part {
   at: Size,
   end: Size,
-  term: Term?,  // This is none if there are no words for it.
-  tag: u8?,     // This is none unless it's a whole item.
+  term: Term?,       // This is none if there are no words for it.
+  tag: u8?,          // This is none unless it's a whole item.
+  page: u8? = none,  // That of a field's innermost group, if it's in any.
 }
 
 // Notes and the edges of groups aren't among its parts.
@@ -23,7 +24,11 @@ pub spec fn are_in_order(parts: [Part]) -> Bool {
   }
 }
 
-pub data Entry { at: Size, item: Item }
+// `page` is that of the innermost group around the item, among those that the walk entered.
+pub data Entry { at: Size, item: Item, page: u8? }
+
+// A group or a report that the walk is inside.
+type Scope { end: Size, page: u8? }
 
 // Has a line for each row.
 pub fn text(description: [u8]) -> Text {
@@ -66,6 +71,7 @@ fn read_row(description: [u8], report: Entry, header: ReportHeader) -> Row {
     if entry.item.content is :group(_) | :note { continue }
 
     (at, end) = (entry.at, entry.at + entry.item.size)
+    page = entry.page else report.page
     parts.push(
       if not entry.item.is_cut_off and description[at..end] is [tag, _, _, ..] {
         Part {
@@ -73,9 +79,10 @@ fn read_row(description: [u8], report: Entry, header: ReportHeader) -> Row {
           end,
           term: Term.of_item(tag, description[at + format.item_header_size..end]),
           tag,
+          page,
         }
       } else {
-        Part { at, end, term: none, tag: none }
+        Part { at, end, term: none, tag: none, page }
       }
     )
   }
@@ -100,21 +107,22 @@ pub fn walk(description: [u8], start: Size, end: Size, enters_reports: Bool) -> 
     }
   }
 
-  // The ends are on the heap, so that no depth can overflow the stack.
-  var entries = List<Entry>(), ends: List<Size> = [end], at = start
-  while ends.last() is some(limit) {
-    invariant every each in ends { each <= description.size }
-    decreases (max(description.size - at, 0), ends.size)
+  // The scopes are on the heap, so that no depth can overflow the stack.
+  var entries = List<Entry>(), scopes: List<Scope> = [Scope { end, page: none }], at = start
+  while scopes.last() is some(scope) {
+    invariant every each in scopes { each.end <= description.size }
+    decreases (max(description.size - at, 0), scopes.size)
 
-    if at >= limit {
-      _ = ends.pop()
+    if at >= scope.end {
+      _ = scopes.pop()
       continue
     }
 
-    item = format.read_item(description[at..limit])
-    entries.push(Entry { at, item })
+    item = format.read_item(description[at..scope.end])
+    entries.push(Entry { at, item, page: scope.page })
     if item.content is :group(_) or (enters_reports and item.content is :report(_)) {
-      ends.push(at + item.size)
+      page: u8? = if item.content is :group(own) { own } else { scope.page }
+      scopes.push(Scope { end: at + item.size, page })
       at += item.own_size
     } else {
       at += item.size
