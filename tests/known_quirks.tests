@@ -1,7 +1,7 @@
 // Checks which devices the known quirks reach. inputs.tests has their repairs of the samples.
 
-import inputs { Driver }
-import ../describe { buttons, distance, group, padding, position, report }
+import inputs { Driver, known_quirks }
+import ../describe { buttons, distance, group, keys, padding, position, report }
 import ../device { Identity }
 import ../problems { Problem }
 import ../samples
@@ -65,4 +65,39 @@ test "only revisions 0 and 1 of the headset are given a description" {
   var later = Driver(headset(2), [])
   expect later.listing().lines()[0].ends_with(": not understood")
   expect later.decode([1, 4], _ => { expect false }) == :unknown_id
+}
+
+// The samples' fields and others like them, with their bits. The first is no field at all.
+const choices: List<(List<u8>, u16)> = [
+  ([], 0),
+  (buttons(1, 3), 3),
+  (buttons(224, 231), 8),
+  (buttons(4, 27), 24),
+  (keys(4, 99, slots: 3), 24),
+  (keys(1, 99, slots: 3), 24),
+  (padding(3), 3),
+  (padding(5), 5),
+  (position(:throttle, 10), 10),
+  (distance(:x, 12, is_signed: false), 12),
+  (distance(:y, 12, is_signed: false), 12),
+]
+
+// What shows that a device of any revision has its sample's fault. A quirk for a vendor that isn't
+// here has to name its revisions.
+const signs: Map<u16, Text> = Map.of_pairs([
+  (0x1a10, "buttons 224-231, keys 4-99 3 8"),
+  (0x2b20, "buttons 1-3, padding 3, throttle 10 position"),
+])
+
+test "no known quirk changes a future device that lacks the fields of its faulty one" {
+  fields = [each(choices), each(choices), each(choices)]
+  size = u8(fields.sum(field => Int(field.1)).ceil_div(8))
+  description = group(:keyboard, [report(1, size, fields.map(field => field.0))])
+  for quirk in known_quirks {
+    (vendor, model) = (quirk.target.vendor, quirk.target.model else 0xffff)
+    future = Identity { vendor, model, revision: 0xffff }
+    sent = Driver(future, description, []).outline()
+    if signs.get(vendor) is some(sign) and sent.contains(sign) { continue }
+    expect Driver(future, description, [quirk]).outline() == sent
+  }
 }
