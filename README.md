@@ -77,7 +77,7 @@ These steps mend that trackball.
    report 2: size 1, overflow none, wheel 4 signed, pan 8 signed
    ```
 
-   An outline comes after any repair, and your lines are judged before any. So if the listing names a quirk as chosen, first load just your `quirk` line, which then repairs nothing, and take the outline again. Your quirk is used in place of the other, so it has to repeat any of that one's repairs that the device needs.
+   An outline comes after any repair, and your lines are judged before any. So if the listing names a quirk as chosen, first load just your `quirk` line, which then repairs nothing, and take the outline again. Your quirk has to be [at least as specific](#which-quirk-is-used) as the other. It's then used in its place, so it has to repeat any of that one's repairs that the device needs.
 
 2. **Work out what each problem should have been,** from the maker's notes or from the device's reports. Use the device first, so that the listing shows any [refused reports](#refused-reports). Here the unknown item hides a byte, which costs y its place, and the pan has four bits and not eight.
 
@@ -182,7 +182,20 @@ fn main() {
 ```
 
 ### Which quirk is used
-`attach` takes a list of quirks too, and both kinds can be in one. Only the most specific match is applied: one that names the model beats one for the whole vendor, then the one with fewer revisions wins, and then the earlier one. The known quirks are in core/known_quirks.stet.
+`attach` takes a list of quirks too, and both kinds can be in one. Only the most specific match is applied: one that names the model beats one for the whole vendor, then the one with fewer revisions wins, and then the earlier one.
+
+### The known quirks
+These are in core/known_quirks.stet.
+
+| Device | It covers | It fits if report 1 has | What it does |
+|-|-|-|-|
+| Finch mouse | 1a10:0001, revisions 0 to 4 | `x 12` and `y 12` | Makes both signed |
+| Finch mouse | 1a10:0001, revision 2 | Those, and `wheel 8 signed` | Also reverses the wheel |
+| Finch keypad | 1a10:0020, every revision | `size 4`, `overflow none`, and the run `buttons 224-231, keys 4-99 3 8` on one page | Adds `overflow 1 in 8-15` |
+| Treadle pedals | Every model and revision of vendor 2b20 | The run `buttons 1-3, padding 3, throttle 10 position` | Makes the buttons active low |
+| Murmur headset | 3c30:0007, revisions 0 and 1 | It always fits | Replaces the description with one of three headset buttons |
+
+Each also fits a device that already has its repairs. A device that one covers but doesn't fit gets `:quirk_mismatch` and runs unrepaired, even if it has the same fault. So vendor 2b20's other devices work as they describe themselves, but are listed as partly understood until you exempt them.
 
 ## Limits
 - **A device whose quirk doesn't fit runs unrepaired,** and no broader quirk takes its place. So a keypad whose quirk would have added an overflow marker releases its keys in an overflow. After `attach`, look for `:quirk_mismatch` in `driver.problems`. Then either don't use the device, or write a quirk for its model and revision, and put that ahead of the known ones.

@@ -85,7 +85,7 @@ test "a quirk that doesn't fit is listed as a problem" {
     Device 2b20:0003 revision 1: not understood
     Quirk chosen: Treadle pedals: a switch opens when it's pressed
     Problems
-      byte 0: the quirk wasn't applied, because "report 1: buttons 1-3 -> buttons 1-3 active low" doesn't fit: the description has no such report
+      byte 0: the quirk wasn't applied, because "report 1: buttons 1-3, padding 3, throttle 10 position -> buttons 1-3 active low, padding 3, throttle 10 position" doesn't fit: the description has no such report
       byte 0: the description has no usable report
     """
 }
