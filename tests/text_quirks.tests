@@ -2,7 +2,9 @@
 
 import inputs { Driver, attach, known_quirks }
 import inputs/quirk_table
-import ../describe { Overflow, buttons, distance, group, keys, note, padding, position, report }
+import ../describe {
+  Overflow, buttons, distance, group, item, keys, note, padding, position, report,
+}
 import ../device { Device, Identity }
 import ../events { Page }
 import ../problems { Problem }
@@ -214,4 +216,20 @@ test "padding and axes have pages too, and having no group is one" {
   fields = [distance(:x, 8, is_signed: false), group(:pointer, [padding(8)])]
   line = "report 1: x 8, padding 8 -> x 8, buttons 1-8"
   expect_refused_for_pages(repaired(report(1, 2, fields), [line]), line, at: 0)
+}
+
+test "an item doesn't find an axis that its maker has mended" {
+  description = group(:pedal, [report(1, 2, [buttons(1, 8), position(:throttle, 8)])])
+  var driver = repaired(description, ["report 1: item 13 -> padding 8"])
+  expect play(edit driver, [1, 0, 0x40]) == ["throttle moved to 64"]
+  expect driver.problems == [Problem { at: 4, reason: :quirk_mismatch }]
+  expect driver.listing().ends_with("doesn't fit: neither side is found")
+}
+
+test "an item finds an unknown axis beside a good one, and leaves a mended one alone" {
+  second = each(item(0x13, [9, 8, 1]), distance(:wheel, 8))
+  description = group(:pointer, [report(1, 2, [distance(:x, 8), second])])
+  var driver = repaired(description, ["report 1: item 13 -> wheel 8 signed"])
+  expect driver.problems == []
+  expect play(edit driver, [1, 5, 0xff]) == ["x moved by 5", "wheel moved by -1"]
 }
