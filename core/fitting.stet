@@ -30,6 +30,16 @@ pub spec fn is_page_in_doubt(fit: Fit) -> Bool {
   fit.side == :faulty and not is_on_one_page and (is_on_left or is_on_right)
 }
 
+// The harm to rule out: a device's buttons or keys are replaced by a run that's on another page.
+pub proof fn buttons_keep_their_page(lines: [Line], index: Int, rows: [Row]) {
+  require line_fits(lines, index, rows)
+  claim if fit_of(lines[index], rows) is some(fit) and fit.side == :faulty {
+    every part in fit.parts {
+      if part.term is some(:buttons(_) | :keys(_)) { part.page == fit.parts[0].page }
+    }
+  }
+}
+
 pub spec fn is_first_misfit(misfit: Misfit, lines: [Line], rows: [Row]) -> Bool {
   any i, line in lines {
     misfit.line == line.text
@@ -152,7 +162,5 @@ pub spec fn is_run_at(run: [Pattern], parts: [Part], start: Int) -> Bool {
   every i, pattern in run { parts.get(start + i) is some(part) and names(pattern, part) }
 }
 
-pub spec fn names(pattern: Pattern, part: Part) -> Bool {
-  if pattern is :item(tag) { return part.tag == tag }
-  part.term is some(term) and pattern == :term(term)
-}
+// A part is found only by the words that the outline shows for it.
+pub spec fn names(pattern: Pattern, part: Part) -> Bool { part.pattern() == pattern }

@@ -132,6 +132,6 @@ pub fn walk(description: [u8], start: Size, end: Size, enters_reports: Bool) -> 
   entries
 }
 
-fn Part.pattern(self) -> Pattern? {
+pub fn Part.pattern(self) -> Pattern? {
   if @term is some(term) { :term(term) } else { :item(try @tag) }
 }

@@ -19,7 +19,13 @@ const fields: Map<Text, List<u8>> = Map.of_pairs([
   ("x 8 signed", distance(:x, 8)),
   ("brake 8 position reversed", position(:brake, 8, is_reversed: true)),
   ("item 44", item(0x44, [1, 2, 3, 4, 5])),
+  ("item 10", item(0x10, [4])),
+  ("item 11", item(0x11, [1, 4, 2])),
+  ("item 12", item(0x12, [4, 99, 1])),
+  ("item 13", item(0x13, [9, 8, 1])),
 ])
+
+fn is_item(field: Str) -> Bool { field.starts_with("item") }
 
 const sizes: Map<Text, u8> = Map.of_pairs([("size 1", 1), ("size 4", 4), ("size 9", 9)])
 
@@ -107,6 +113,10 @@ fn repaired(sent: [Report], repairs: [Repair]) -> List<Report> fails Skipped {
 
 fn pick(edit rng: Rng, words: [Text]) -> Text { words[rng.below(words.size)] }
 
+fn random_field(edit rng: Rng, is_an_item: Bool) -> Text {
+  pick(edit rng, fields.keys().filter(field => is_item(field) == is_an_item))
+}
+
 fn random_nodes(edit rng: Rng, edit words: List<List<Text>>, depth: Int) -> List<Node> {
   var nodes = List<Node>()
   for _ in 0..rng.below(7 - 2 * depth) {
@@ -117,8 +127,9 @@ fn random_nodes(edit rng: Rng, edit words: List<List<Text>>, depth: Int) -> List
         nodes.push(:group(page, random_nodes(edit rng, edit words, depth + 1)))
       }
       else => {
+        is_an_item = rng.below(5) == 0
         nodes.push(:slot(words.size))
-        words.push([pick(edit rng, fields.keys())])
+        words.push([random_field(edit rng, is_an_item)])
       }
     }
   }
@@ -132,9 +143,8 @@ fn random_report(edit rng: Rng) -> Report {
   Report { id: u8(rng.below(4)), words, nodes }
 }
 
-// The last of the fields is an item, which can't be written.
 fn random_new_run(edit rng: Rng) -> List<Text> {
-  List.filled_by(1 + rng.below(3), _ => pick(edit rng, fields.keys()[..fields.size - 1]))
+  List.filled_by(1 + rng.below(3), _ => random_field(edit rng, is_an_item: false))
 }
 
 // One side is usually taken from a report, so that most repairs fit.
@@ -154,7 +164,7 @@ fn random_repair(edit rng: Rng, reports: [Report]) -> Repair {
     else => random_new_run(edit rng)
   }
 
-  if rng.below(4) == 0 and not present.has("item 44") {
+  if rng.below(4) == 0 and not present.any(is_item) {
     Repair { id: report.id, left: other, right: present }
   } else {
     Repair { id: report.id, left: present, right: other }
@@ -218,7 +228,7 @@ test "a line with neighbors repairs its field just where it is, or changes nothi
     for start in max(at - 2, 2)..=at {
       for count in 0..=2 {
         (before, after) = (row[start..at], row[at + 1..].first_items(count))
-        if (before + after).has("item 44") { continue }  // No table can have it on the right.
+        if (before + after).any(is_item) { continue }  // No table can have it on the right.
 
         repair = Repair {
           id: sent.id,
