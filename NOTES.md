@@ -18,6 +18,7 @@
 12. Each report that's too short or has an unknown id is counted once, under its own reason, until the device is unplugged.
 13. The bytes on a line of refused reports all come from the latest report that it counts.
 14. Adding a neighboring field to a line never moves buttons or keys to another page.
+15. A line finds a field only by the words that the unrepaired outline shows for it.
 
 ## Other rules
 - The earlier quirk in the table wins a tie, so a site can put its own ahead of the known ones. The listing names those that lost.
@@ -44,7 +45,7 @@
 - The longer of two runs is the one with more fields, whatever their bits. Two finds of a run that overlap are still two.
 - `overflow none` is any marker whose width is 0, whatever its offset and value.
 - `buttons 3-1` has words, though it's malformed. An axis or buttons with a number or a flag that has no word is an `item`, and so is a report inside a report, which has its own line in the outline too.
-- `item` never finds a note or a well-formed group, since a row doesn't see those.
+- `item` never finds a note or a well-formed group, since the outline doesn't show those.
 - An item that's cut off, even a note, isn't in the outline, can't be named, and breaks a row. A group or a report that's cut off can still be repaired, and then lacks as many bytes as before.
 - Notes and groups stay where they are when the fields around them are replaced, even a group that's left empty.
 - Pages are compared by number, so two unknown ones differ. A line that's found twice, or shares something with an earlier one, is listed for that and not for its pages.

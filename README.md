@@ -150,9 +150,10 @@ A quirk starts with `quirk VENDOR:MODEL REVISIONS NAME`. The vendor and the mode
 | | `buttons 1-3`, `buttons 1-3 active low` | A bit for each code |
 | | `keys 4-99 3 8` | The codes, the number of slots, and a slot's width |
 | | `x 12`, `brake 8 signed position reversed` | An axis from FORMAT.md and its width, and then any of those three flags, in that order |
-| | `item 44` | In OLD only, any one whole item with that tag in hex |
+| | `item 44` | In OLD only, what the unrepaired outline shows as `item` with that tag in hex. It never finds a field that has words of its own |
 
-- Each line is judged against the first report with its id, as the device sent it, even one that would be left out. So no line sees another's repair, and two can swap fields.
+- Each line is judged against the first report with its id, as the device sent it, even one that would be left out. So no line sees another's repair.
+- **Write a swap as one line,** as in `y 8, x 8 -> x 8, y 8`, with any fields that lie between the two. Two lines can swap fields too, but they also swap them on firmware that its maker has mended, which brings the fault back.
 - A run is found where the report has exactly those fields in a row, flags included. Notes and the edges of groups don't break a row.
 - If only NEW is found, the device is already mended there. If both are, the run with more fields counts, and OLD wins a tie.
 - NEW takes the place, and so the page, of OLD's first field, and the lengths around it change to match.
@@ -218,7 +219,7 @@ These hold for every description and report, with a quick plan or without. They 
 - **Refused reports.** A report is refused only if it's too short, its id is unknown, or the device has been unplugged, and it then changes no button. The first two reasons each have a count, which starts at 0 and stops at 2^64 - 1. Until an unplug, each such report, polled or not, adds one to its own count. Its first 256 bytes, or those that `poll` took in, replace the ones that were kept for that reason. No other report, no idle poll and no unplug changes a count or those bytes.
 - **Choosing a quirk.** `attach` uses the table that you give it. If any quirks match, the most specific is used, and the earlier one wins a tie. So a quirk for only some of another's devices never loses to that other.
 - **Quirks in code.** A quirk's patches are all applied if each finds what it expects or its replacement, and otherwise none is. A description that already has every patch's replacement fits, and isn't changed. Replacing the whole description works however long the device's own is.
-- **Text quirks.** Given the sizes, markers and fields that were read from a description, a line fits just when [the table's rules](#the-tables-words) say so. Either every repair is made or none is. None is made only if a line doesn't fit, or an item is judged too long. Every byte outside the OLD sides that it replaces is kept, in order, apart from the lengths of groups and reports. A device that's already mended for every line isn't changed. Reading the table's words, reading the description's fields and their pages, passing over its notes, writing a new size or marker, and working out the new lengths and whether they're too long, are only tested.
+- **Text quirks.** Given the sizes, markers and fields that were read from a description, a line fits just when [the table's rules](#the-tables-words) say so. Either every repair is made or none is. None is made only if a line doesn't fit, or an item is judged too long. Every byte outside the OLD sides that it replaces is kept, in order, apart from the lengths of groups and reports. A line finds a field only by the words that the unrepaired outline has for it. Any `buttons` or `keys` that it replaces were on the page of its first field, where NEW goes. A device that's already mended for every line isn't changed. Reading the table's words, reading the description's fields and their pages, passing over its notes, writing a new size or marker, and working out the new lengths and whether they're too long, are only tested.
 - **Problems.** Each item that the compiler comes to is either taken whole, or gets a problem at its offset. A field whose size is known, and that fits in its report, never costs the later ones their places, even if it's left out.
 
 **What the driver tells you about a device is only tested.** That covers the outline's words and the whole listing, including that making the listing can't panic. It also covers that each problem reaches `driver.problems` with the right reason, and that a quirk which doesn't fit adds `:quirk_mismatch` there. How `attach` joins a description's chunks, the known quirks, `describe` and the simulator are only tested too. Nothing here covers what your own `emit` or `Device` does.

@@ -35,7 +35,7 @@ pub proof fn buttons_keep_their_page(lines: [Line], index: Int, rows: [Row]) {
   require line_fits(lines, index, rows)
   claim if fit_of(lines[index], rows) is some(fit) and fit.side == :faulty {
     every part in fit.parts {
-      if part.term is some(:buttons(_) | :keys(_)) { part.page == fit.parts[0].page }
+      if part.words is some(:term(:buttons(_) | :keys(_))) { part.page == fit.parts[0].page }
     }
   }
 }
@@ -150,8 +150,7 @@ proof fn same_starts(run: [Pattern], parts: [Part], moved: [Part], count: Int) {
 }
 
 spec fn have_same_words(parts: [Part], others: [Part]) -> Bool {
-  others.size == parts.size
-    and every i, part in parts { others[i].term == part.term and others[i].tag == part.tag }
+  others.size == parts.size and every i, part in parts { others[i].words == part.words }
 }
 
 pub spec fn starts_of(run: [Pattern], parts: [Part]) -> [Int] {
@@ -159,8 +158,5 @@ pub spec fn starts_of(run: [Pattern], parts: [Part]) -> [Int] {
 }
 
 pub spec fn is_run_at(run: [Pattern], parts: [Part], start: Int) -> Bool {
-  every i, pattern in run { parts.get(start + i) is some(part) and names(pattern, part) }
+  every i, pattern in run { parts.get(start + i) is some(part) and part.words == pattern }
 }
-
-// A part is found only by the words that the outline shows for it.
-pub spec fn names(pattern: Pattern, part: Part) -> Bool { part.pattern() == pattern }

@@ -220,12 +220,7 @@ fn is_run(run: [Pattern], parts: [Part], start: Size) -> Bool {
   claim result == is_run_at(run, parts, start)
 
   for i, pattern in run {
-    is_match = match pattern {
-      :term(term) => parts[start + i].term == term
-      :item(tag) => parts[start + i].tag == tag
-    }
-
-    if not is_match { return false }
+    if parts[start + i].words != pattern { return false }
   }
 
   true

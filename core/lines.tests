@@ -34,13 +34,17 @@ test "a field has to have just the flags that are named" {
   expect judge(description, [line]) fails Misfit { fault: :not_found, .. }
 }
 
-test "an item is any whole one with its tag, but never a note or a group" {
-  description = report(1, 2, [x, note("a"), group(:pedal, [buttons(3, 1), item(0x44, [1])[..3]])])
+test "an item is a whole one with its tag that has no other words" {
+  odd = [item(0x13, [9, 8, 0]), note("a"), group(:pedal, [item(0x11, [1, 8, 2])])]
+  description = report(1, 2, odd + [x, buttons(1, 8)])
   expect judge(description, ["report 1: item 13, item 11 -> y 16"]) == [(:faulty, [9, 23])]
-  expect judge(description, ["report 1: item {each("80", "01", "44")} -> y 8"]) fails Misfit {
-    fault: :not_found,
-    ..,
-  }
+}
+
+test "an item is never a field with words, a note, a group or anything that's cut off" {
+  inner = group(:pedal, [buttons(3, 1), item(0x44, [1])[..3]])
+  description = report(1, 2, [x, padding(0), keys(99, 4, slots: 0), note("a"), inner])
+  tag = each("10", "11", "12", "13", "80", "01", "44")
+  expect judge(description, ["report 1: item {tag} -> y 8"]) fails Misfit { fault: :not_found, .. }
 }
 
 test "the run with more fields counts, and the faulty one wins a tie" {

@@ -6,12 +6,11 @@ must not panic
 import ./format { Item, ReportHeader }
 import ./terms { Pattern, Term }
 
-// An item that's cut off has neither a term nor a tag, so nothing can name it.
+// The outline shows a part's words, and a line finds it by them and by nothing else.
 pub data Part {
   at: Size,
   end: Size,
-  term: Term?,       // This is none if there are no words for it.
-  tag: u8?,          // This is none unless it's a whole item.
+  words: Pattern?,   // An item that's cut off has none.
   page: u8? = none,  // That of a field's innermost group, if it's in any.
 }
 
@@ -34,7 +33,7 @@ type Scope { end: Size, page: u8? }
 pub fn text(description: [u8]) -> Text {
   var lines = List<Text>()
   for row in rows(description) {
-    patterns = row.parts.filter_map(part => part.pattern())
+    patterns = row.parts.filter_map(part => part.words)
     lines.push("report {row.id}: {patterns.map(pattern => "{pattern}").join(", ")}")
   }
 
@@ -63,31 +62,28 @@ fn read_row(description: [u8], report: Entry, header: ReportHeader) -> Row {
   size_at = report.at + format.report_size_offset
   items_at = report.at + report.item.own_size
   var parts: List<Part> = [
-    Part { at: size_at, end: size_at + 1, term: :size(header.size), tag: none },
-    Part { at: size_at + 1, end: items_at, term: Term.of_marker(header), tag: none },
+    Part { at: size_at, end: size_at + 1, words: :term(:size(header.size)) },
+    Part { at: size_at + 1, end: items_at, words: :term(Term.of_marker(header)) },
   ]
 
   for entry in walk(description, items_at, report.at + report.item.size, enters_reports: false) {
     if entry.item.content is :group(_) | :note { continue }
 
     (at, end) = (entry.at, entry.at + entry.item.size)
-    page = entry.page else report.page
-    parts.push(
-      if not entry.item.is_cut_off and description[at..end] is [tag, _, _, ..] {
-        Part {
-          at,
-          end,
-          term: Term.of_item(tag, description[at + format.item_header_size..end]),
-          tag,
-          page,
-        }
-      } else {
-        Part { at, end, term: none, tag: none, page }
-      }
-    )
+    words = if entry.item.is_cut_off { none } else { words_for(description[at..end]) }
+    parts.push(Part { at, end, words, page: entry.page else report.page })
   }
 
   Row { id: header.id, at: report.at, parts }
+}
+
+fn words_for(item: [u8]) -> Pattern? {
+  [tag, _, _, ..] = item else return none
+  if Term.of_item(tag, item[format.item_header_size..]) is some(term) {
+    :term(term)
+  } else {
+    :item(tag)
+  }
 }
 
 // Returns the items from `start` to `end` in order, with those that are inside groups.
@@ -130,8 +126,4 @@ pub fn walk(description: [u8], start: Size, end: Size, enters_reports: Bool) -> 
   }
 
   entries
-}
-
-pub fn Part.pattern(self) -> Pattern? {
-  if @term is some(term) { :term(term) } else { :item(try @tag) }
 }

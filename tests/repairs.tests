@@ -265,12 +265,13 @@ test "however a description is damaged, a repair changes just the field that it 
   before = outlined_fields(unrepaired)
   for index, (head, row) in before {
     for at, words in row {
-      // An item may also find fields that have words, or take another report with it.
-      if words.starts_with("item") or row.count(other => other == words) > 1 { continue }
+      // Replacing a report that's inside this one would take its own line with it.
+      if words == "item 02" or row.count(other => other == words) > 1 { continue }
 
-      quirks = quirk_table.parse("quirk 0007:* * Test\n{head}: {words} -> {words}, dial 77, z 77")
+      run: List<Text> = [if is_item(words) { "pan 77" } else { words }, "dial 77", "z 77"]
+      quirks = quirk_table.parse("quirk 0007:* * Test\n{head}: {words} -> {run.join(", ")}")
       var expected = copy before
-      expected[index].1 = row[..at + 1] + ["dial 77", "z 77"] + row[at + 1..]
+      expected[index].1 = row[..at] + run + row[at + 1..]
       expect outlined_fields(Driver(identity, description, quirks)) == expected
     }
   }
