@@ -84,6 +84,17 @@ test "two fields can be swapped" {
   expect play(edit driver, [1, 0x0a, 0xc8]) == ["brake moved to 10", "throttle moved to 200"]
 }
 
+test "a swap that's written as one line leaves mended firmware alone" {
+  (throttle, brake) = (position(:throttle, 8), position(:brake, 8))
+  fields = each([throttle, brake], [brake, throttle])
+  var driver = repaired(group(:pedal, [report(1, 2, fields)]), [
+    "report 1: throttle 8 position, brake 8 position -> brake 8 position, throttle 8 position",
+  ])
+
+  expect driver.problems == []
+  expect play(edit driver, [1, 0x0a, 0xc8]) == ["brake moved to 10", "throttle moved to 200"]
+}
+
 test "a report that would be left out can be mended, and new buttons get their place's page" {
   fields = [group(:headset, [padding(8)]), keys(99, 4, slots: 2)]
   marker = Overflow { offset: 24, width: 8, value: 1 }
