@@ -87,3 +87,10 @@ test "the first bad repair refuses the whole table" {
 }
 
 expect parse("\r\n\r\nquirk\r\n") fails TableError { line: 3, .. }
+
+test "a carriage return can't hide the rest of a table in a comment" {
+  why = "there's a carriage return in the middle of the line"
+  expect refusal(["# c\rquirk 0007:0001 1 a\rreport 1: x 8 -> x 8 signed\r"]) == "line 1: {why}"
+  expect refusal(["quirk 0007:0001 1 a\n# c\rreport 1: x 8 -> x 8 signed\n"]) == "line 2: {why}"
+  expect parse("# c\r\nquirk 0007:0001 1 a\r\n# d\r").size == 1
+}
