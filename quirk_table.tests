@@ -94,3 +94,17 @@ test "a carriage return can't hide the rest of a table in a comment" {
   expect refusal(["quirk 0007:0001 1 a\n# c\rreport 1: x 8 -> x 8 signed\n"]) == "line 2: {why}"
   expect parse("# c\r\nquirk 0007:0001 1 a\r\n# d\r").size == 1
 }
+
+test "however its lines end, a table is read whole or is refused" {
+  kinds = ["", "# c", "quirk 0007:0002 * Other", "report 1: size 4 -> size 3"]
+  lines = [each("", "# c"), "quirk 0007:0001 * Test", each(kinds), each(kinds)]
+  var text = ""
+  for line in lines { text.add(line + each("\n", "\r\n", "\r")) }
+
+  found = parse(text) catch error {
+    expect error.mistake == :stray_return and text.replace("\r\n", "\n").has('\r')
+    return
+  }
+
+  expect found == parse(lines.join("\n"))
+}
