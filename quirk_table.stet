@@ -35,10 +35,9 @@ pub fn parse(text: Str) -> List<Quirk> fails TableError {
 type Draft { name: Text, target: Target, lines: List<Line> = [] }
 
 fn add_line(edit drafts: List<Draft>, line: Str) fails Mistake {
-  if line.is_empty() or line.starts_with("#") { return }
-
-  // If lines ended with just this, a quirk's name would swallow its repairs.
+  // If lines ended with just this, a comment or a quirk's name would swallow the later ones.
   if line.has('\r') { fail :stray_return }
+  if line.is_empty() or line.starts_with("#") { return }
 
   match line.words_n(2) {
     ["quirk", ..] => {
