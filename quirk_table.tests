@@ -108,3 +108,22 @@ test "however its lines end, a table is read whole or is refused" {
 
   expect found == parse(lines.join("\n"))
 }
+
+test "a range of revisions with a space in it isn't taken for a revision and a name" {
+  expect refusal(["quirk 0007:0001 {each("0 - 3 Name", "0 -3 Name", "0 -3")}"])
+    == "line 1: a range of revisions can't have a space in it"
+}
+
+test "any other name may start with a hyphen or a digit" {
+  (revisions, name) = each(
+    ("0", "- Name"),
+    ("0", "3D mouse"),
+    ("0", "-"),
+    ("0", "--3"),
+    ("0-3", "-1 is sent as 255"),
+    ("3-3", "-1 is sent as 255"),
+    ("*", "-1 is sent as 255"),
+  )
+
+  expect parse("quirk 0007:0001 {revisions} {name}").map(quirk => quirk.name) == [name]
+}
