@@ -127,3 +127,21 @@ test "any other name may start with a hyphen or a digit" {
 
   expect parse("quirk 0007:0001 {revisions} {name}").map(quirk => quirk.name) == [name]
 }
+
+test "spaces around a quirk line's punctuation never change which devices it's for" (
+  target: Target,
+) {
+  model = target.model.map(number => number.hex(4)) else "*"
+  line = "quirk {target.vendor.hex(4)}:{model} {target.first_revision}-{target.last_revision} Test"
+  expect parse(line)[0].target == target
+
+  gaps = ["", " ", "\t", " \t "]
+  for mark in [":", "-"] {
+    for before in gaps {
+      for after in gaps {
+        found = parse(line.replace(mark, "{before}{mark}{after}")) catch _ { continue }
+        expect found[0].target == target
+      }
+    }
+  }
+}
