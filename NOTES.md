@@ -41,7 +41,7 @@
 - A NEW run that the driver would leave out, such as `x 40`, is accepted, and the listing then has the usual problem.
 - If two of a quirk's patches overlap, each is judged against the bytes that the device sent, and the later one's replacement wins. So firmware that has both repairs doesn't fit the earlier patch, if the later one changed part of its replacement.
 - In a table, a tab counts as a space, hex digits may be in either case, and a byte order mark at the start is ignored. A carriage return in the middle of any line, even a comment, is refused. One at either end counts as a space.
-- A range or a device's id is one word, with no space inside, since a quirk's name may start with `-1`. Spaces around a repair's `:`, `->` and commas are optional.
+- A range or a device's id is one word, with no space inside. `3-3` is a range, so any name may follow it. Spaces around a repair's `:`, `->` and commas are optional.
 - The longer of two runs is the one with more fields, whatever their bits. Two finds of a run that overlap are still two.
 - `overflow none` is any marker whose width is 0, whatever its offset and value.
 - `buttons 3-1` has words, though it's malformed. An axis or buttons with a number or a flag that has no word is an `item`, and so is a report inside a report, which has its own line in the outline too.

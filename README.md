@@ -203,6 +203,7 @@ Each also fits a device that already has its repairs. A device that one covers b
 - **Of two reports with one id, the first counts, with its own marker or lack of one.** If only the second has a marker, its overflows pass for real reports, and release buttons. Look for `:duplicate_report` in `driver.problems`, and write a quirk that gives the first one the marker, as in `report 1: overflow none -> overflow 1 in 8-15`.
 - **A report inside one that's left out counts as its id's first for text quirks and the outline,** though the driver never decodes it. If a later report has that id, the driver decodes and lists the later one, which the outline doesn't show and a line with that id can't reach. Repair it with a quirk in code.
 - **A table can't say which page buttons or keys are on.** So a line whose left side counts, and is on more than one page, doesn't fit if either side has `buttons` or `keys` after its first field. The outline shows no pages, but the listing gives those of buttons and keys. Split the line into one for each page, or take a neighbor that's on the same page. Or put the buttons first, with only axes or padding after them, as in `buttons 1-8, x 8 signed -> buttons 1-8 active low, x 8 signed`. If none of those finds the field just once, use a [quirk in code](#quirks-in-code).
+- **After a single revision, a quirk's name can't start with a hyphen and then a digit,** with or without spaces between them. `0 - 3 Name` and `0 -3 Name` refuse the table, with "a range of revisions can't have a space in it". Write `0-3 Name`, or `0-0 -3 Name` if you did mean that name. Any name may follow a range or `*`.
 - **The listing shows at most 256 bytes of a report with an unknown id,** since decoding never allocates. No description can declare a longer report. If `decode` is given one, its line ends as in `(first 256 of 300 bytes)`. A polled report shows just what `poll` took in, with no such ending. That's at most 64 bytes, or 256 if the driver kept a report that needs more.
 - **Unplugging moves no axis,** since a description doesn't say where one rests. A pedal that's pulled out at full throttle stays there. When `poll` returns `:unplugged`, or you call `unplug`, put each axis that the device gave a position for back at rest yourself.
 

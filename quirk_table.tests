@@ -4,6 +4,7 @@ fn refusal(lines: [Str]) -> Text {
 }
 
 expect parse("") == []
+expect parse("quirk ffff:* 65535 A")[0].target == Target { vendor: 0xffff, first_revision: 0xffff }
 expect parse("\n  \r\n  # quirk 0007:0001 * Test\n") == []
 
 test "a table gives its quirks in order, each with its own repairs" {
@@ -13,7 +14,7 @@ test "a table gives its quirks in order, each with its own repairs" {
 
     # The pan is too wide.
       report 2: pan 8 signed -> pan 4 signed
-    quirk ffff:* 65535 -1 comes out as 4095
+    quirk ffff:* 65535-65535 -1 comes out as 4095
     quirk 0000:0001 * Any revision
     report 1: size 4 -> size 3
     """)

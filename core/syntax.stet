@@ -14,6 +14,7 @@ pub type Mistake =
   | too_large(Text, Int)  // With the most that the format can hold there.
   | too_wide(Text)
   | backward(Text)
+  | spaced_range
   | unlike_sides
   | item_in_new
   | no_quirk
@@ -27,6 +28,7 @@ Mistake is Shown {
       :too_large(number, limit) => "{number} is more than the format can hold, which is {limit}"
       :too_wide(bits) => "bits {bits} are more than the 255 that a marker's width can hold"
       :backward(range) => "the range {range} runs backward"
+      :spaced_range => "a range of revisions can't have a space in it"
       :unlike_sides => "both sides must be one size, or one marker, or a run of fields"
       :item_in_new => "an item can only be on the left of ->"
       :no_quirk => "a repair needs a quirk line above it"
@@ -45,6 +47,7 @@ pub fn quirk_line(text: Str) -> (Target, Text) fails Mistake {
   model: u16? = if model_word == "*" { none } else { hex_id(model_word) }
   (first_revision, last_revision) = revisions(range)
   if first_revision > last_revision { fail :backward(range) }
+  if is_spaced_range(range, name) { fail :spaced_range }
   (Target { vendor, model, first_revision, last_revision }, name)
 }
 
@@ -52,6 +55,13 @@ fn revisions(word: Str) -> (u16, u16) fails Mistake {
   if word == "*" { return (0, u16.max_value()) }
   (first, last) = word.cut('-')
   (two_bytes(first), two_bytes(last else first))
+}
+
+// Says whether a single revision and the name after it look like a range, as `0 - 3 Name` does.
+fn is_spaced_range(word: Str, name: Str) -> Bool {
+  if word == "*" or word.has('-') { return false }
+  rest = name.strip_prefix("-") else return false
+  rest.trim_start().get(0) is some(next) and next.is_digit()
 }
 
 fn hex_id(word: Str) -> u16 fails Mistake {
