@@ -1,7 +1,7 @@
 # Notes
 
 ## Open questions
-- Is it enough to list the first 256 bytes of a longer report with an unknown id? `decode` takes a report of any length, and keeping all of it would break rule 6. No description can declare a longer one, and `poll` never takes one in. Its line ends as in `(first 256 of 300 bytes)`.
+None.
 
 ## Rules that must always hold
 1. No field is ever read beyond the end of its report, and nothing that a device sends, or that a table of quirks says, can crash the driver.
