@@ -192,11 +192,11 @@ These are in core/known_quirks.stet.
 |-|-|-|-|
 | Finch mouse | 1a10:0001, revisions 0 to 4 | `x 12` and `y 12` | Makes both signed |
 | Finch mouse | 1a10:0001, revision 2 | Those, and `wheel 8 signed` | Also reverses the wheel |
-| Finch keypad | 1a10:0020, every revision | `size 4`, `overflow none`, and the run `buttons 224-231, keys 4-99 3 8` on one page | Adds `overflow 1 in 8-15` |
+| Finch keypad | 1a10:0020, every revision | `size 4`, `overflow none`, and the run `buttons 224-231, keys 4-99 3 8` | Adds `overflow 1 in 8-15` |
 | Treadle pedals | Every model and revision of vendor 2b20 | The run `buttons 1-3, padding 3, throttle 10 position` | Makes the buttons active low |
 | Murmur headset | 3c30:0007, revisions 0 and 1 | It always fits | Replaces the description with one of three headset buttons |
 
-Each also fits a device that already has its repairs. A device that one covers but doesn't fit gets `:quirk_mismatch` and runs unrepaired, even if it has the same fault. So vendor 2b20's other devices work as they describe themselves, but are listed as partly understood until you exempt them.
+Each also fits a device that already has its repairs. A device that one covers but doesn't fit gets `:quirk_mismatch` and runs unrepaired, even if it has the same fault. So vendor 2b20's other devices work as they describe themselves, but are listed as partly understood until you exempt them. The keypad's quirk asks for its run by the line `item 80 -> buttons 224-231, keys 4-99 3 8`, which a listing may quote. No outline has that left side, so the line changes nothing.
 
 ## Limits
 - **A device whose quirk doesn't fit runs unrepaired,** and no broader quirk takes its place. So a keypad whose quirk would have added an overflow marker releases its keys in an overflow. After `attach`, look for `:quirk_mismatch` in `driver.problems`. Then either don't use the device, or write a quirk for its model and revision, and put that ahead of the known ones.

@@ -18,7 +18,8 @@ const text = """
   quirk 1a10:0020 * Finch keypad: key 1 means an overflow
   report 1: size 4 -> size 4
   report 1: overflow none -> overflow 1 in 8-15
-  report 1: buttons 224-231, keys 4-99 3 8 -> buttons 224-231, keys 4-99 3 8
+  # No outline has `item 80`, so this needs its right side, on any pages, and rewrites nothing.
+  report 1: item 80 -> buttons 224-231, keys 4-99 3 8
 
   # It's the throttle that tells pedals from this vendor's other devices.
   quirk 2b20:* * Treadle pedals: a switch opens when it's pressed

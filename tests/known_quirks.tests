@@ -49,6 +49,15 @@ test "a later keypad with the same slots gets its marker" {
   expect driver.decode([1, 0, 1, 1, 1], _ => { expect false }) == :overflow
 }
 
+test "a keypad whose modifiers and keys are on different pages gets its marker, and keeps both" {
+  fields = [buttons(224, 231), group(:headset, [keys(4, 99, slots: 3)])]
+  var driver = Driver(later_keypad, group(:keyboard, [report(1, 4, fields)]))
+  expect driver.problems == []
+  expect play(edit driver, [1, 1, 4, 0, 0])
+    == ["keyboard button 224 pressed", "headset button 4 pressed"]
+  expect driver.decode([1, 0, 1, 1, 1], _ => { expect false }) == :overflow
+}
+
 fn headset(revision: u16) -> Identity { Identity { ..samples.headset.identity, revision } }
 
 test "a later headset keeps its own description" {
