@@ -220,7 +220,13 @@ fn is_run(run: [Pattern], parts: [Part], start: Size) -> Bool {
   claim result == is_run_at(run, parts, start)
 
   for i, pattern in run {
-    if parts[start + i].words != pattern { return false }
+    // On long runs, this is quicker than comparing the two with `==`.
+    is_match = match pattern {
+      :term(term) => parts[start + i].words is some(:term(found)) and found == term
+      :item(tag) => parts[start + i].words is some(:item(found)) and found == tag
+    }
+
+    if not is_match { return false }
   }
 
   true
