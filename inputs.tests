@@ -1,35 +1,42 @@
 import ./describe
 import ./quirks { Target }
 import ./samples { Sample }
-import ./simulator { SimulatedDevice }
-
-// Returns the events of some reports from a device that's fully understood.
-fn play(sample: Sample, reports: [List<u8>], quirks: [Quirk] = known_quirks) -> List<Text> {
-  var driver = Driver(sample.identity, sample.description, quirks), lines = List<Text>()
-  expect driver.problems == []
-  for report in reports { _ = driver.decode(report, event => lines.push("{event}")) }
-  lines
-}
+import ./tests/helpers { driver_for, play, plugged, test_device }
 
 const left_and_scroll: List<u8> = [1, 0, 0xff, 0x0f, 0, 1]
 
 test "each revision of the mouse gets its own repair" {
-  expect play(samples.mouse(2), [left_and_scroll]) == ["x moved by -1", "wheel moved by -1"]
-  expect play(samples.mouse(each(0, 1, 3, 4, 5)), [left_and_scroll])
-    == ["x moved by -1", "wheel moved by 1"]
+  var backward = driver_for(samples.mouse(2))
+  expect backward.problems == []
+  expect play(edit backward, left_and_scroll) == (:decoded, ["x moved by -1", "wheel moved by -1"])
+
+  var other = driver_for(samples.mouse(each(0, 1, 3, 4, 5)))
+  expect other.problems == []
+  expect play(edit other, left_and_scroll) == (:decoded, ["x moved by -1", "wheel moved by 1"])
 }
 
 test "a site's own quirk can exempt a device from a known one" {
   target = Target { vendor: 0x1a10, model: 1, first_revision: 3, last_revision: 3 }
   quirks = known_quirks + [Quirk { name: "leave it alone", target, repair: :patch([]) }]
-  expect play(samples.mouse(3), [left_and_scroll], quirks)
-    == ["x moved by 4095", "wheel moved by 1"]
+  var driver = Driver(samples.mouse(3).identity, samples.mouse(3).description, quirks)
+  expect driver.problems == []
+  expect play(edit driver, left_and_scroll) == (:decoded, ["x moved by 4095", "wheel moved by 1"])
 }
 
 test "the other known quirks repair their devices" {
-  expect play(samples.keypad, [[1, 0, 4, 0, 0], [1, 0, 1, 1, 1]]) == ["keyboard button 4 pressed"]
-  expect play(samples.pedals, [[1, 0b101, 1]]) == ["throttle moved to 4", "pedal button 2 pressed"]
-  expect play(samples.headset, [[1, 4]]) == ["headset button 3 pressed"]
+  var keypad = driver_for(samples.keypad)
+  expect keypad.problems == []
+  expect play(edit keypad, [1, 0, 4, 0, 0]) == (:decoded, ["keyboard button 4 pressed"])
+  expect play(edit keypad, [1, 0, 1, 1, 1]) == (:overflow, [])
+
+  var pedals = driver_for(samples.pedals)
+  expect pedals.problems == []
+  expect play(edit pedals, [1, 0b101, 1])
+    == (:decoded, ["throttle moved to 4", "pedal button 2 pressed"])
+
+  var headset = driver_for(samples.headset)
+  expect headset.problems == []
+  expect play(edit headset, [1, 4]) == (:decoded, ["headset button 3 pressed"])
 }
 
 test "pedals that their maker has mended are fully understood" {
@@ -40,8 +47,11 @@ test "pedals that their maker has mended are fully understood" {
     description: describe.group(:pedal, [describe.report(1, 2, fields)]),
   }
 
-  expect play(sample, [[1, 6, 0]]) == ["throttle moved to 0", "pedal button 1 pressed"]
-  expect Driver(sample.identity, sample.description).listing().lines()[..2] == [
+  var driver = driver_for(sample)
+  expect driver.problems == []
+  expect play(edit driver, [1, 6, 0])
+    == (:decoded, ["throttle moved to 0", "pedal button 1 pressed"])
+  expect driver.listing().lines()[..2] == [
     "Device 2b20:0004 revision 1: fully understood",
     "Quirk chosen: Treadle pedals: a switch opens when it's pressed",
   ]
@@ -49,7 +59,9 @@ test "pedals that their maker has mended are fully understood" {
 
 test "a mouse with one of its two faults mended still has the other repaired" {
   sample = Sample { ..samples.mouse(2), description: samples.mouse(5).description }
-  expect play(sample, [left_and_scroll]) == ["x moved by -1", "wheel moved by -1"]
+  var driver = driver_for(sample)
+  expect driver.problems == []
+  expect play(edit driver, left_and_scroll) == (:decoded, ["x moved by -1", "wheel moved by -1"])
 }
 
 test "a known quirk is applied despite notes, to a mouse whose x alone is mended" {
@@ -63,16 +75,18 @@ test "a known quirk is applied despite notes, to a mouse whose x alone is mended
   ]
 
   description = describe.note("v2") + describe.group(:pointer, [describe.report(1, 5, fields)])
-  expect play(Sample { ..samples.mouse(3), description }, [[1, 0, 0xff, 0xff, 0xff, 0]])
-    == ["x moved by -1", "y moved by -1"]
+  var driver = driver_for(Sample { ..samples.mouse(3), description })
+  expect driver.problems == []
+  expect play(edit driver, [1, 0, 0xff, 0xff, 0xff, 0])
+    == (:decoded, ["x moved by -1", "y moved by -1"])
 }
 
 test "the keypad gets its marker despite a note" {
   var driver = Driver(samples.keypad.identity, describe.note("v2") + samples.keypad.description)
   expect driver.problems == []
   expect driver.outline() == "report 1: size 4, overflow 1 in 8-15, buttons 224-231, keys 4-99 3 8"
-  expect driver.lines([1, 0, 4, 0, 0]) == ["keyboard button 4 pressed"]
-  expect driver.decode([1, 0, 1, 1, 1], _ => { expect false }) == :overflow
+  expect play(edit driver, [1, 0, 4, 0, 0]) == (:decoded, ["keyboard button 4 pressed"])
+  expect play(edit driver, [1, 0, 1, 1, 1]) == (:overflow, [])
 }
 
 test "a keypad of another size doesn't get the marker" {
@@ -84,33 +98,22 @@ test "a keypad of another size doesn't get the marker" {
 }
 
 test "a quirk that half fits isn't applied, and no broader one takes its place" {
-  var sample = samples.mouse(2), events = List<Event>()
+  var sample = samples.mouse(2)
   sample.description[39] = 4  // The wheel becomes a pan axis.
-  var driver = Driver(sample.identity, sample.description)
+  var driver = driver_for(sample)
   expect driver.problems == [Problem { at: 4, reason: :quirk_mismatch }]
-  _ = driver.decode(left_and_scroll, event => events.push(event))
-  expect events == [:moved_by(:x, 4095), :moved_by(:pan, 1)]
-}
-
-// A device that has no quirk.
-fn unknown(page: events.Page, reports: [List<u8>]) -> Sample {
-  Sample { ..samples.trackball, description: describe.group(page, reports) }
-}
-
-fn Driver.lines(edit self, report: [u8]) -> List<Text> {
-  var lines = List<Text>()
-  _ = @decode(report, event => lines.push("{event}"))
-  lines
+  expect play(edit driver, left_and_scroll) == (:decoded, ["x moved by 4095", "pan moved by 1"])
 }
 
 const throttle = describe.position(:throttle, 8)
 
 test "a second position for one axis is stepped over" {
   fields = [throttle, throttle, describe.position(:brake, 8)]
-  sample = unknown(:pedal, [describe.report(1, 3, fields)])
-  var driver = Driver(sample.identity, sample.description)
-  expect driver.lines([1, 0x0a, 0xc8, 5]) == ["throttle moved to 10", "brake moved to 5"]
-  expect driver.lines([1, 0x0a, 0xc8, 5]) == []
+  sample = test_device(describe.group(:pedal, [describe.report(1, 3, fields)]))
+  var driver = driver_for(sample)
+  expect play(edit driver, [1, 0x0a, 0xc8, 5])
+    == (:decoded, ["throttle moved to 10", "brake moved to 5"])
+  expect play(edit driver, [1, 0x0a, 0xc8, 5]) == (:decoded, [])
   expect driver.listing().lines()[0].ends_with(": partly understood")
   expect driver.problems.map(problem => "{problem}")
     == ["byte 19: field left out, because this report already has a position for throttle"]
@@ -119,19 +122,19 @@ test "a second position for one axis is stepped over" {
 test "distances may repeat, and reports share an axis's last position" {
   nudge = describe.distance(:throttle, 8)
   reports = [describe.report(1, 3, [throttle, nudge, nudge]), describe.report(2, 1, [throttle])]
-  expect play(unknown(:pedal, reports), [[1, 0x0a, 1, 0xff], [2, 0x0a], [2, 0x0b]]) == [
-    "throttle moved to 10",
-    "throttle moved by 1",
-    "throttle moved by -1",
-    "throttle moved to 11",
-  ]
+  var driver = driver_for(test_device(describe.group(:pedal, reports)))
+  expect driver.problems == []
+  expect play(edit driver, [1, 0x0a, 1, 0xff])
+    == (:decoded, ["throttle moved to 10", "throttle moved by 1", "throttle moved by -1"])
+  expect play(edit driver, [2, 0x0a]) == (:decoded, [])
+  expect play(edit driver, [2, 0x0b]) == (:decoded, ["throttle moved to 11"])
 }
 
 test "a list of keys whose codes run backward is stepped over" {
   fields = [describe.keys(101, 4, slots: 3), describe.buttons(224, 231)]
-  sample = unknown(:keyboard, [describe.report(1, 4, fields)])
-  var driver = Driver(sample.identity, sample.description)
-  expect driver.lines([1, 4, 0, 0, 2]) == ["keyboard button 225 pressed"]
+  sample = test_device(describe.group(:keyboard, [describe.report(1, 4, fields)]))
+  var driver = driver_for(sample)
+  expect play(edit driver, [1, 4, 0, 0, 2]) == (:decoded, ["keyboard button 225 pressed"])
   expect driver.listing().lines()[0].ends_with(": partly understood")
   expect driver.problems.map(problem => "{problem}")
     == ["byte 13: keys left out, because their first code, 101, is above their last, 4"]
@@ -140,7 +143,10 @@ test "a list of keys whose codes run backward is stepped over" {
 test "of two reports with one id, only the first one's marker counts, and a quirk can add one" {
   slot = [describe.keys(4, 99, slots: 1)]
   marker = describe.Overflow { offset: 0, width: 8, value: 1 }
-  sample = unknown(:keyboard, [describe.report(1, 1, slot), describe.report(1, 1, slot, marker)])
+  sample = test_device(describe.group(:keyboard, [
+    describe.report(1, 1, slot),
+    describe.report(1, 1, slot, marker),
+  ]))
   patch = quirks.Patch { at: 11, expected: [0, 0], replacement: [8, 1] }
   target = Target { vendor: sample.identity.vendor }
   quirk = Quirk { name: "it has a marker", target, repair: :patch([patch]) }
@@ -148,12 +154,9 @@ test "of two reports with one id, only the first one's marker counts, and a quir
   is_repaired = each(false, true)
   var driver = Driver(sample.identity, sample.description, [quirk][..Int(is_repaired)])
   expect driver.problems == [Problem { at: 20, reason: :duplicate_report(1) }]
-  expect driver.lines([1, 4]) == ["keyboard button 4 pressed"]
-  expect driver.lines([1, 1]).has("keyboard button 4 released") != is_repaired
-}
-
-fn plugged(sample: Sample) -> SimulatedDevice {
-  SimulatedDevice(sample.identity, sample.description)
+  expect play(edit driver, [1, 4]) == (:decoded, ["keyboard button 4 pressed"])
+  expect play(edit driver, [1, 1])
+    == if is_repaired { (:overflow, []) } else { (:decoded, ["keyboard button 4 released"]) }
 }
 
 fn Driver.poll_once(edit self) -> (Outcome?, List<Event>) {
@@ -191,8 +194,7 @@ test "a short report isn't filled out from the buffer, and a huge one is decoded
 test "the last bit of a report of any size is read" {
   size = u8(each(1..=255))
   report = describe.report(255, size, [describe.padding(8 * u16(size) - 1), describe.buttons(1, 1)])
-  var device =
-    plugged(Sample { ..samples.trackball, description: describe.group(:pointer, [report]) })
+  var device = plugged(test_device(describe.group(:pointer, [report])))
   device.send(List.filled(1 + Int(size), u8(255)))
   with Device = edit device {
     var driver = attach()
@@ -225,8 +227,7 @@ test "a simulated device answers nothing once it's unplugged"
 test "either buffer refuses a report that's a byte short, and takes one that's too long" {
   size = u8(each(1, 62, 63, 64, 65, 254, 255))
   report = describe.report(1, size, [describe.buttons(1, 1)])
-  var device =
-    plugged(Sample { ..samples.trackball, description: describe.group(:pointer, [report]) })
+  var device = plugged(test_device(describe.group(:pointer, [report])))
   device.send(List.filled(size, u8(1)))
   device.send(List.filled(Int(size) + each(2, 300), u8(1)))
   with Device = edit device {

@@ -1,14 +1,4 @@
-// Reads a field a bit at a time. The top bit of a signed number has a negative weight.
-fn read_plainly(field: BitField, payload: [u8]) -> Int {
-  var value = 0
-  for i in 0..field.width {
-    at = field.offset + i
-    if ((payload[at / 8] >> (at % 8)) & 1 == 1) == field.is_inverted { continue }
-    value += if field.is_signed and i == field.width - 1 { -(1 << i) } else { 1 << i }
-  }
-
-  value
-}
+import ../tests/helpers { read_plainly }
 
 test "two 12-bit numbers that share a byte" {
   bytes: List<u8> = [0xff, 0x07, 0x80]

@@ -1,5 +1,6 @@
 import ../describe { Overflow, buttons, distance, group, item, keys, note, padding, report }
 import ../events { Button, Page }
+import ../tests/helpers { deeply_nested }
 
 // Each extraction's report and first bit.
 fn places(compiled: Compiled) -> List<(Int, Int)> {
@@ -95,15 +96,7 @@ test "a description that's cut off anywhere keeps its whole fields, and says so"
 }
 
 test "groups can be nested as deep as a length allows" {
-  var description = List<u8>()
-  inner = report(1, 1, [x])
-  for depth in reverse 0..16_000 {
-    description.push(format.group_tag)
-    description.put_le16(u16(1 + 4 * depth + inner.size))
-    description.push(0)
-  }
-
-  compiled = compile(description + inner)
+  compiled = compile(deeply_nested(report(1, 1, [x])))
   expect places(compiled) == [(1, 0)] and compiled.problems == []
 }
 

@@ -1,4 +1,5 @@
 import ../describe { Overflow, buttons, distance, group, item, keys, note, padding, report }
+import ../tests/helpers { deeply_nested }
 import ./syntax
 
 // For each line, the side that counts and the offsets of its parts.
@@ -215,15 +216,9 @@ test "a later line can make room for an earlier one" {
 }
 
 test "every length changes, in groups that are nested as deep as they can be" {
-  expect repaired(nested(report(1, 1, [x])), ["report 1: x 8 -> y 4, z 4"])
-    == nested(report(1, 1, [distance(:y, 4, is_signed: false), distance(:z, 4, is_signed: false)]))
-}
-
-fn nested(inner: [u8]) -> List<u8> {
-  var headers = List<u8>()
-  for depth in reverse 0..16_000 {
-    headers.extend(concat([[0x01], u16(1 + 4 * depth + inner.size).le_bytes(), [0]]))
-  }
-
-  headers + inner
+  expect repaired(deeply_nested(report(1, 1, [x])), ["report 1: x 8 -> y 4, z 4"])
+    == deeply_nested(report(1, 1, [
+      distance(:y, 4, is_signed: false),
+      distance(:z, 4, is_signed: false),
+    ]))
 }

@@ -3,8 +3,8 @@
 
 import inputs { Driver }
 import ../describe { buttons, distance, group, keys, report }
-import ../device { Identity }
 import ../events { Button, Event }
+import ./helpers { test_identity }
 
 // The first two are in different extractions, and the third is in another word of buttons.
 const codes: List<u8> = [30, 33, 64]
@@ -45,7 +45,7 @@ test "a button is held while either of two reports holds it, whatever their shap
   shapes = [each(Shape.all), each(Shape.all)]
   ids = [u8(1), 5]  // These compete for a near place, so the second has a far plan.
   description = group(:keyboard, [shapes[0].description(ids[0]), shapes[1].description(ids[1])])
-  fresh = Driver(Identity { vendor: 0, model: 0, revision: 0 }, description)
+  fresh = Driver(test_identity, description)
 
   // Each octal digit of a history says which buttons a report holds.
   for history in 0..8 * 8 * 8 {

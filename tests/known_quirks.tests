@@ -5,20 +5,15 @@ import ../describe { buttons, distance, group, keys, padding, position, report }
 import ../device { Identity }
 import ../problems { Problem }
 import ../samples
-
-fn play(edit driver: Driver, bytes: [u8]) -> List<Text> {
-  var lines = List<Text>()
-  expect driver.decode(bytes, event => lines.push("{event}")) == :decoded
-  lines
-}
+import ./helpers { play }
 
 const mismatch = Problem { at: 4, reason: :quirk_mismatch }
 
 test "a mouse from the pedals' vendor isn't taken for pedals" {
   description = group(:pointer, [report(1, 2, [buttons(1, 3), padding(5), distance(:x, 8)])])
   var driver = Driver(Identity { vendor: 0x2b20, model: 0x0010, revision: 1 }, description)
-  expect play(edit driver, [1, 0, 0]) == []
-  expect play(edit driver, [1, 1, 0]) == ["pointer button 1 pressed"]
+  expect play(edit driver, [1, 0, 0]) == (:decoded, [])
+  expect play(edit driver, [1, 1, 0]) == (:decoded, ["pointer button 1 pressed"])
   expect driver.problems == [mismatch]
 }
 
@@ -29,24 +24,24 @@ test "later pedals with a brake are fully understood, mended or not" {
   var driver = Driver(identity, group(:pedal, [report(1, 3, fields)]))
   expect driver.problems == []
   expect play(edit driver, [1, 6, 0, 9])
-    == ["throttle moved to 0", "brake moved to 9", "pedal button 1 pressed"]
+    == (:decoded, ["throttle moved to 0", "brake moved to 9", "pedal button 1 pressed"])
 }
 
 const later_keypad = Identity { ..samples.keypad.identity, revision: 9 }
 
 test "key 12 of a later keypad with a bitmap isn't an overflow" {
   var driver = Driver(later_keypad, group(:keyboard, [report(1, 4, [buttons(4, 35)])]))
-  expect play(edit driver, [1, 1, 0, 0, 0]) == ["keyboard button 4 pressed"]
+  expect play(edit driver, [1, 1, 0, 0, 0]) == (:decoded, ["keyboard button 4 pressed"])
   expect play(edit driver, [1, 0, 1, 0, 0])
-    == ["keyboard button 4 released", "keyboard button 12 pressed"]
+    == (:decoded, ["keyboard button 4 released", "keyboard button 12 pressed"])
   expect driver.problems == [mismatch]
 }
 
 test "a later keypad with the same slots gets its marker" {
   var driver = Driver(later_keypad, samples.keypad.description)
   expect driver.problems == []
-  expect play(edit driver, [1, 0, 4, 0, 0]) == ["keyboard button 4 pressed"]
-  expect driver.decode([1, 0, 1, 1, 1], _ => { expect false }) == :overflow
+  expect play(edit driver, [1, 0, 4, 0, 0]) == (:decoded, ["keyboard button 4 pressed"])
+  expect play(edit driver, [1, 0, 1, 1, 1]) == (:overflow, [])
 }
 
 test "a keypad whose modifiers and keys are on different pages gets its marker, and keeps both" {
@@ -54,8 +49,8 @@ test "a keypad whose modifiers and keys are on different pages gets its marker, 
   var driver = Driver(later_keypad, group(:keyboard, [report(1, 4, fields)]))
   expect driver.problems == []
   expect play(edit driver, [1, 1, 4, 0, 0])
-    == ["keyboard button 224 pressed", "headset button 4 pressed"]
-  expect driver.decode([1, 0, 1, 1, 1], _ => { expect false }) == :overflow
+    == (:decoded, ["keyboard button 224 pressed", "headset button 4 pressed"])
+  expect play(edit driver, [1, 0, 1, 1, 1]) == (:overflow, [])
 }
 
 fn headset(revision: u16) -> Identity { Identity { ..samples.headset.identity, revision } }
@@ -63,17 +58,17 @@ fn headset(revision: u16) -> Identity { Identity { ..samples.headset.identity, r
 test "a later headset keeps its own description" {
   description = group(:headset, [report(1, 2, [distance(:dial, 8), buttons(1, 8)])])
   var driver = Driver(headset(2), description)
-  expect play(edit driver, [1, 0xff, 0]) == ["dial moved by -1"]
+  expect play(edit driver, [1, 0xff, 0]) == (:decoded, ["dial moved by -1"])
   expect driver.problems == [] and not driver.listing().contains("Quirk chosen")
 }
 
 test "only revisions 0 and 1 of the headset are given a description" {
   var early = Driver(headset(each(0, 1)), [])
-  expect play(edit early, [1, 4]) == ["headset button 3 pressed"]
+  expect play(edit early, [1, 4]) == (:decoded, ["headset button 3 pressed"])
 
   var later = Driver(headset(2), [])
   expect later.listing().lines()[0].ends_with(": not understood")
-  expect later.decode([1, 4], _ => { expect false }) == :unknown_id
+  expect play(edit later, [1, 4]) == (:unknown_id, [])
 }
 
 // The samples' fields and others like them, with their bits. The first is no field at all.

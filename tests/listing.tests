@@ -2,8 +2,9 @@ import inputs { Driver }
 import ../describe { Overflow, buttons, distance, group, item, padding, position, report }
 import ../quirks { Patch, Quirk, Target }
 import ../samples { Sample }
+import ./helpers { driver_for }
 
-fn listing(sample: Sample) -> Text { Driver(sample.identity, sample.description).listing() }
+fn listing(sample: Sample) -> Text { driver_for(sample).listing() }
 
 test "a repaired device's listing names the quirks" {
   expect listing(samples.mouse(2)) == """

@@ -4,8 +4,8 @@
 import inputs { Driver }
 import random { Rng }
 import ../describe { Overflow }
-import ../device { Identity }
 import ../events { Axis, Button, Event, Outcome, Page }
+import ./helpers { test_identity }
 
 data Bitmap { page: Page, first: Int, last: Int, is_active_low: Bool }
 data Slots { page: Page, first: Int, last: Int, count: Int, width: Int }
@@ -200,12 +200,10 @@ fn random_report(edit rng: Rng, kinds: [Kind]) -> List<u8> {
   concat([[u8(id)], List.filled_by(size, _ => u8(rng.below(256) & rng.below(256)))])
 }
 
-const identity = Identity { vendor: 0, model: 0, revision: 0 }
-
 test "the driver agrees with a plain interpreter" (seed: u64) {
   var rng = random.new(seed)
   kinds = List.filled_by(3, _ => random_kind(edit rng))
-  var driver = Driver(identity, description_of(kinds)), model = Model { kinds }
+  var driver = Driver(test_identity, description_of(kinds)), model = Model { kinds }
   for _ in 0..30 {
     report = random_report(edit rng, kinds)
     var events = List<Event>()
@@ -242,7 +240,7 @@ test "the listing gains just the reports that the interpreter refuses before an 
 ) {
   var rng = random.new(seed)
   kinds = List.filled_by(1 + rng.below(6), _ => random_kind(edit rng))
-  var driver = Driver(identity, description_of(kinds)), model = Model { kinds }
+  var driver = Driver(test_identity, description_of(kinds)), model = Model { kinds }
   var history = List<(List<u8>, Outcome)>()
   at_first = driver.listing()
   unplug_at = rng.below(40)
@@ -265,7 +263,8 @@ test "each part that's left out has a problem to explain it" (seed: u64) {
   left_out = kind.parts.size - kind.kept_parts().size
   is_all_placed = kind.placed_parts().size == kind.parts.size
   has_spare_bits = is_all_placed and kind.parts.sum(part => part.bit_count()) < 8 * kind.size
-  expect Driver(identity, description_of([kind])).problems.size == left_out + Int(has_spare_bits)
+  expect Driver(test_identity, description_of([kind])).problems.size
+    == left_out + Int(has_spare_bits)
 }
 
 // Follows events as an application would. A button's presses and releases have to alternate.
@@ -287,7 +286,7 @@ test "however a description is damaged, no button sticks and no overflow release
     description[rng.below(description.size)] ^= u8(1) << rng.below(8)
   }
 
-  var driver = Driver(identity, description), held = Set<Button>()
+  var driver = Driver(test_identity, description), held = Set<Button>()
   for _ in 0..30 {
     before = held
     outcome = driver.decode(random_report(edit rng, kinds), event => follow(edit held, event))

@@ -5,28 +5,16 @@
 import inputs { Driver }
 import random { Rng }
 import ../bench/load { Office }
-import ../core/bit_field { BitField }
 import ../core/compiler
 import ../core/layout { Layout }
 import ../describe { Overflow, buttons, distance, group, keys, padding, position, report }
-import ../device { Identity }
 import ../events { Axis, Button, Event, Outcome, Page }
+import ./helpers { read_plainly, test_identity }
 
 type PlainDecoder {
   layouts: List<Layout>,
   down: Map<u8, List<Button>> = Map(),
   positions: Map<Axis, Int> = Map(),
-}
-
-fn read_plainly(field: BitField, payload: [u8]) -> Int {
-  var value = 0
-  for i in 0..Int(field.width) {
-    at = field.offset + i
-    if ((payload[at / 8] >> (at % 8)) & 1 == 1) == field.is_inverted { continue }
-    value += if field.is_signed and i == field.width - 1 { -(1 << i) } else { 1 << i }
-  }
-
-  value
 }
 
 fn PlainDecoder.held(self) -> List<Button> {
@@ -82,7 +70,7 @@ type Pair { driver: Driver, plain: PlainDecoder }
 
 fn Pair.new(description: [u8]) -> Pair {
   Pair {
-    driver: Driver(Identity { vendor: 0, model: 0, revision: 0 }, description),
+    driver: Driver(test_identity, description),
     plain: PlainDecoder { layouts: compiler.compile(description).layouts },
   }
 }

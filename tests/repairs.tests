@@ -5,10 +5,10 @@ import inputs { Driver }
 import random { Rng }
 import inputs/quirk_table
 import ../describe { Overflow, buttons, distance, group, item, keys, note, padding, position }
-import ../device { Identity }
 import ../events { Page }
 import ../problems { Problem }
 import ../quirks { Quirk }
+import ./helpers { test_identity }
 
 // There are few of these, so that runs often repeat and overlap.
 const fields: Map<Text, List<u8>> = Map.of_pairs([
@@ -175,13 +175,11 @@ fn table_of(repairs: [Repair]) -> Text {
   "quirk 0007:* * Test\n{repairs.map(repair => repair.line()).join("\n")}"
 }
 
-const identity = Identity { vendor: 7, model: 1, revision: 1 }
-
 fn check_against_model(sent: [Report], repairs: [Repair], has_notes: Bool) {
   quirk = quirk_table.parse(table_of(repairs))[0]
   description = description_of(sent, has_notes)
-  driver = Driver(identity, description, [quirk])
-  unrepaired = Driver(identity, description, [])
+  driver = Driver(test_identity, description, [quirk])
+  unrepaired = Driver(test_identity, description, [])
   mended = repaired(sent, repairs) catch Skipped { repair, report } {
     at = report.map(index => description_of(sent[..index], has_notes).size) else 0
     expect driver.problems == [Problem { at, reason: :quirk_mismatch }] + unrepaired.problems
@@ -191,7 +189,7 @@ fn check_against_model(sent: [Report], repairs: [Repair], has_notes: Bool) {
   }
 
   expect quirk.repair.apply(description) == description_of(mended, has_notes)
-  expect driver.problems == Driver(identity, description_of(mended, has_notes), []).problems
+  expect driver.problems == Driver(test_identity, description_of(mended, has_notes), []).problems
 
   var outline = Map<u8, Text>()
   for report in mended {
@@ -212,7 +210,7 @@ test "a text quirk does just what the model does, with notes or without" (seed: 
 
 // What the driver takes each of a report's bits for, without the fields' offsets.
 fn meanings(report: Report, quirks: [Quirk]) -> List<Text> {
-  listing = Driver(identity, description_of([report], has_notes: true), quirks).listing()
+  listing = Driver(test_identity, description_of([report], has_notes: true), quirks).listing()
   listing.lines().filter_map(line => line.cut_text(": bit").1.map(meaning => Text(meaning)))
 }
 
@@ -261,7 +259,7 @@ test "however a description is damaged, a repair changes just the field that it 
   var rng = random.new(seed)
   sent = List.filled_by(3, _ => random_report(edit rng))
   description = damaged(edit rng, description_of(sent, has_notes: true))
-  unrepaired = Driver(identity, description, [])
+  unrepaired = Driver(test_identity, description, [])
   before = outlined_fields(unrepaired)
   for index, (head, row) in before {
     for at, words in row {
@@ -272,7 +270,7 @@ test "however a description is damaged, a repair changes just the field that it 
       quirks = quirk_table.parse("quirk 0007:* * Test\n{head}: {words} -> {run.join(", ")}")
       var expected = copy before
       expected[index].1 = row[..at] + run + row[at + 1..]
-      expect outlined_fields(Driver(identity, description, quirks)) == expected
+      expect outlined_fields(Driver(test_identity, description, quirks)) == expected
     }
   }
 }
@@ -287,5 +285,5 @@ test "a damaged table is refused at one of its lines, or else can be applied" (s
     return
   }
 
-  expect Driver(identity, description_of(sent, has_notes: true), quirks).outline() != ""
+  expect Driver(test_identity, description_of(sent, has_notes: true), quirks).outline() != ""
 }

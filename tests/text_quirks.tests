@@ -9,25 +9,13 @@ import ../device { Device, Identity }
 import ../events { Page }
 import ../problems { Problem }
 import ../samples { Sample }
-import ../simulator { SimulatedDevice }
-
-fn driver_for(sample: Sample, text: Str) -> Driver {
-  Driver(sample.identity, sample.description, quirk_table.parse(text) + known_quirks)
-}
+import ./helpers { driver_for, play, plugged, test_device }
 
 fn repaired(description: List<u8>, repairs: [Str]) -> Driver {
-  sample = Sample { identity: Identity { vendor: 7, model: 1, revision: 1 }, description }
-  driver_for(sample, "quirk 0007:0001 * Test\n{repairs.join("\n")}")
+  driver_for(test_device(description), "quirk 0007:0001 * Test\n{repairs.join("\n")}")
 }
 
-fn play(edit driver: Driver, bytes: [u8]) -> List<Text> {
-  var lines = List<Text>()
-  _ = driver.decode(bytes, event => lines.push("{event}"))
-  lines
-}
-
-test "a table mends the trackball"
-    with Device = SimulatedDevice(samples.trackball.identity, samples.trackball.description) {
+test "a table mends the trackball" with Device = plugged(samples.trackball) {
   own = quirk_table.parse("""
     quirk 4d40:0009 0-3 Trackball: a hidden byte
     report 1: item 44 -> padding 8
@@ -44,8 +32,8 @@ test "a table mends the trackball"
     """
 
   expect play(edit driver, [1, 1, 0xff, 0x55, 2])
-    == ["x moved by -1", "y moved by 2", "pointer button 1 pressed"]
-  expect play(edit driver, [2, 0xf1]) == ["wheel moved by 1", "pan moved by -1"]
+    == (:decoded, ["x moved by -1", "y moved by 2", "pointer button 1 pressed"])
+  expect play(edit driver, [2, 0xf1]) == (:decoded, ["wheel moved by 1", "pan moved by -1"])
 }
 
 test "a field can be added, and isn't added twice" {
@@ -58,8 +46,9 @@ test "a field can be added, and isn't added twice" {
     report 2: size 1, overflow none, buttons 1-3, padding 5
     """
 
-  expect play(edit driver, [1, 1, 0xfe]) == ["x moved by -2", "pointer button 1 pressed"]
-  expect play(edit driver, [2, 2]) == ["pointer button 2 pressed"]
+  expect play(edit driver, [1, 1, 0xfe])
+    == (:decoded, ["x moved by -2", "pointer button 1 pressed"])
+  expect play(edit driver, [2, 2]) == (:decoded, ["pointer button 2 pressed"])
 }
 
 test "a field can be removed" {
@@ -70,7 +59,7 @@ test "a field can be removed" {
   ])
 
   expect driver.problems == []
-  expect play(edit driver, [1, 1, 0xff]) == ["x moved by 1", "y moved by -1"]
+  expect play(edit driver, [1, 1, 0xff]) == (:decoded, ["x moved by 1", "y moved by -1"])
 }
 
 test "two fields can be swapped" {
@@ -81,7 +70,8 @@ test "two fields can be swapped" {
   ])
 
   expect driver.problems == []
-  expect play(edit driver, [1, 0x0a, 0xc8]) == ["brake moved to 10", "throttle moved to 200"]
+  expect play(edit driver, [1, 0x0a, 0xc8])
+    == (:decoded, ["brake moved to 10", "throttle moved to 200"])
 }
 
 test "a swap that's written as one line leaves mended firmware alone" {
@@ -92,7 +82,8 @@ test "a swap that's written as one line leaves mended firmware alone" {
   ])
 
   expect driver.problems == []
-  expect play(edit driver, [1, 0x0a, 0xc8]) == ["brake moved to 10", "throttle moved to 200"]
+  expect play(edit driver, [1, 0x0a, 0xc8])
+    == (:decoded, ["brake moved to 10", "throttle moved to 200"])
 }
 
 test "a report that would be left out can be mended, and new buttons get their place's page" {
@@ -111,8 +102,8 @@ test "a report that would be left out can be mended, and new buttons get their p
 
   expect driver.problems == []
   expect play(edit driver, [1, 1, 4, 0])
-    == ["headset button 1 pressed", "keyboard button 4 pressed"]
-  expect driver.decode([1, 0, 1, 1], _ => { expect false }) == :overflow
+    == (:decoded, ["headset button 1 pressed", "keyboard button 4 pressed"])
+  expect play(edit driver, [1, 0, 1, 1]) == (:overflow, [])
 }
 
 const padded_x =
@@ -122,7 +113,7 @@ const sign_x = "report 1: x 8 -> x 8 signed"
 
 test "one line that doesn't fit skips the whole quirk, and the listing quotes it" {
   var alone = repaired(padded_x, [sign_x])
-  expect play(edit alone, [1, 0xf0, 0x0f]) == ["x moved by -1"]
+  expect play(edit alone, [1, 0xf0, 0x0f]) == (:decoded, ["x moved by -1"])
 
   (line, at, why) = each(
     ("report 1: padding 4 -> buttons 1-4", 4, "its left side is found twice"),
@@ -137,7 +128,7 @@ test "one line that doesn't fit skips the whole quirk, and the listing quotes it
   )
 
   var driver = repaired(padded_x, [sign_x, line, "report 8: size 1 -> size 2"])
-  expect play(edit driver, [1, 0xf0, 0x0f]) == ["x moved by 255"]
+  expect play(edit driver, [1, 0xf0, 0x0f]) == (:decoded, ["x moved by 255"])
   expect driver.problems == [Problem { at, reason: :quirk_mismatch }]
   expect driver.listing().ends_with(
     "Problems\n  byte {at}: the quirk wasn't applied, because \"{line}\" doesn't fit: {why}"
@@ -163,12 +154,13 @@ test "a quirk with no repair exempts just its devices from a known one" {
     "  in place of: Treadle pedals: a switch opens when it's pressed",
   ]
 
-  expect play(edit rewired, [1, 1, 0]) == ["throttle moved to 0", "pedal button 1 pressed"]
+  expect play(edit rewired, [1, 1, 0])
+    == (:decoded, ["throttle moved to 0", "pedal button 1 pressed"])
 
   identity = Identity { ..samples.pedals.identity, revision: 2 }
   var later = driver_for(Sample { ..samples.pedals, identity }, text)
   expect play(edit later, [1, 1, 0])
-    == ["throttle moved to 0", "pedal button 2 pressed", "pedal button 3 pressed"]
+    == (:decoded, ["throttle moved to 0", "pedal button 2 pressed", "pedal button 3 pressed"])
 }
 
 test "a report inside one that's left out is its id's first, though a later one is decoded" {
@@ -177,7 +169,7 @@ test "a report inside one that's left out is its id's first, though a later one 
   var driver = repaired(description, [sign_x])
   expect driver.outline().lines()[1..] == ["report 1: size 1, overflow none, padding 8"]
   expect driver.problems.has(Problem { at: 13, reason: :quirk_mismatch })
-  expect play(edit driver, [1, 0xff]) == ["x moved by 255"]
+  expect play(edit driver, [1, 0xff]) == (:decoded, ["x moved by 255"])
 }
 
 test "a new run that the driver leaves out is accepted, and gets the usual problem" {
@@ -205,7 +197,7 @@ fn expect_refused_for_pages(driver: Driver, line: Str, at: Size) {
 
 test "a line that would turn a click into a key doesn't fit" {
   var driver = repaired(two_runs(:pointer), [invert_second])
-  expect play(edit driver, [1, 0, 1, 0]) == ["pointer button 1 pressed"]
+  expect play(edit driver, [1, 0, 1, 0]) == (:decoded, ["pointer button 1 pressed"])
   expect_refused_for_pages(driver, invert_second, at: 4)
 }
 
@@ -213,14 +205,14 @@ test "buttons that come first may have a neighbor on another page" {
   line = "report 1: buttons 1-8, x 8 signed -> buttons 1-8 active low, x 8 signed"
   var driver = repaired(two_runs(:pointer), [line])
   expect driver.problems == []
-  expect play(edit driver, [1, 0, 0xfe, 0]) == ["pointer button 1 pressed"]
+  expect play(edit driver, [1, 0, 0xfe, 0]) == (:decoded, ["pointer button 1 pressed"])
 }
 
 test "two runs of buttons fit if they're already mended, or are on one page" {
   (page, is_active_low) = each((Page.pointer, true), (Page.keyboard, false))
   var driver = repaired(two_runs(page, is_active_low), [invert_second])
   expect driver.problems == []
-  expect play(edit driver, [1, 0, 0xfe, 0]) == ["{page} button 1 pressed"]
+  expect play(edit driver, [1, 0, 0xfe, 0]) == (:decoded, ["{page} button 1 pressed"])
 }
 
 test "padding and axes have pages too, and having no group is one" {
@@ -232,7 +224,7 @@ test "padding and axes have pages too, and having no group is one" {
 test "an item doesn't find an axis that its maker has mended" {
   description = group(:pedal, [report(1, 2, [buttons(1, 8), position(:throttle, 8)])])
   var driver = repaired(description, ["report 1: item 13 -> padding 8"])
-  expect play(edit driver, [1, 0, 0x40]) == ["throttle moved to 64"]
+  expect play(edit driver, [1, 0, 0x40]) == (:decoded, ["throttle moved to 64"])
   expect driver.problems == [Problem { at: 4, reason: :quirk_mismatch }]
   expect driver.listing().ends_with("doesn't fit: neither side is found")
 }
@@ -242,5 +234,5 @@ test "an item finds an unknown axis beside a good one, and leaves a mended one a
   description = group(:pointer, [report(1, 2, [distance(:x, 8), second])])
   var driver = repaired(description, ["report 1: item 13 -> wheel 8 signed"])
   expect driver.problems == []
-  expect play(edit driver, [1, 5, 0xff]) == ["x moved by 5", "wheel moved by -1"]
+  expect play(edit driver, [1, 5, 0xff]) == (:decoded, ["x moved by 5", "wheel moved by -1"])
 }
