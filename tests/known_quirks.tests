@@ -1,13 +1,83 @@
-// Checks which devices the known quirks reach. inputs.tests has their repairs of the samples.
+// Checks that each known quirk repairs its own devices, and reaches no others.
 
 import inputs { Driver, known_quirks }
-import ../describe { buttons, distance, group, keys, padding, position, report }
+import ../describe { buttons, distance, group, keys, note, padding, position, report }
 import ../device { Identity }
 import ../problems { Problem }
-import ../samples
-import ./helpers { play }
+import ../samples { Sample }
+import ./helpers { driver_for, play }
 
 const mismatch = Problem { at: 4, reason: :quirk_mismatch }
+
+const left_and_scroll: List<u8> = [1, 0, 0xff, 0x0f, 0, 1]
+
+test "each revision of the mouse gets its own repair" {
+  var backward = driver_for(samples.mouse(2))
+  expect backward.problems == []
+  expect play(edit backward, left_and_scroll) == (:decoded, ["x moved by -1", "wheel moved by -1"])
+
+  var other = driver_for(samples.mouse(each(0, 1, 3, 4, 5)))
+  expect other.problems == []
+  expect play(edit other, left_and_scroll) == (:decoded, ["x moved by -1", "wheel moved by 1"])
+}
+
+test "a mouse with one of its two faults mended still has the other repaired" {
+  sample = Sample { ..samples.mouse(2), description: samples.mouse(5).description }
+  var driver = driver_for(sample)
+  expect driver.problems == []
+  expect play(edit driver, left_and_scroll) == (:decoded, ["x moved by -1", "wheel moved by -1"])
+}
+
+test "a known quirk is applied despite notes, to a mouse whose x alone is mended" {
+  fields = [
+    buttons(1, 5),
+    padding(3),
+    distance(:x, 12),
+    note("y"),
+    distance(:y, 12, is_signed: false),
+    distance(:wheel, 8),
+  ]
+
+  description = note("v2") + group(:pointer, [report(1, 5, fields)])
+  var driver = driver_for(Sample { ..samples.mouse(3), description })
+  expect driver.problems == []
+  expect play(edit driver, [1, 0, 0xff, 0xff, 0xff, 0])
+    == (:decoded, ["x moved by -1", "y moved by -1"])
+}
+
+test "the other known quirks repair their devices" {
+  var keypad = driver_for(samples.keypad)
+  expect keypad.problems == []
+  expect play(edit keypad, [1, 0, 4, 0, 0]) == (:decoded, ["keyboard button 4 pressed"])
+  expect play(edit keypad, [1, 0, 1, 1, 1]) == (:overflow, [])
+
+  var pedals = driver_for(samples.pedals)
+  expect pedals.problems == []
+  expect play(edit pedals, [1, 0b101, 1])
+    == (:decoded, ["throttle moved to 4", "pedal button 2 pressed"])
+
+  var headset = driver_for(samples.headset)
+  expect headset.problems == []
+  expect play(edit headset, [1, 4]) == (:decoded, ["headset button 3 pressed"])
+}
+
+test "pedals that their maker has mended are fully understood" {
+  switches = buttons(1, 3, is_active_low: true)
+  fields = [switches, padding(3), position(:throttle, 10)]
+  sample = Sample {
+    identity: Identity { vendor: 0x2b20, model: 0x0004, revision: 1 },
+    description: group(:pedal, [report(1, 2, fields)]),
+  }
+
+  var driver = driver_for(sample)
+  expect driver.problems == []
+  expect play(edit driver, [1, 6, 0])
+    == (:decoded, ["throttle moved to 0", "pedal button 1 pressed"])
+  expect driver.listing().lines()[..2] == [
+    "Device 2b20:0004 revision 1: fully understood",
+    "Quirk chosen: Treadle pedals: a switch opens when it's pressed",
+  ]
+}
 
 test "a mouse from the pedals' vendor isn't taken for pedals" {
   description = group(:pointer, [report(1, 2, [buttons(1, 3), padding(5), distance(:x, 8)])])
@@ -25,6 +95,33 @@ test "later pedals with a brake are fully understood, mended or not" {
   expect driver.problems == []
   expect play(edit driver, [1, 6, 0, 9])
     == (:decoded, ["throttle moved to 0", "brake moved to 9", "pedal button 1 pressed"])
+}
+
+test "the keypad gets its marker despite a note" {
+  var driver = Driver(samples.keypad.identity, note("v2") + samples.keypad.description)
+  expect driver.problems == []
+  expect driver.outline() == "report 1: size 4, overflow 1 in 8-15, buttons 224-231, keys 4-99 3 8"
+  expect play(edit driver, [1, 0, 4, 0, 0]) == (:decoded, ["keyboard button 4 pressed"])
+  expect play(edit driver, [1, 0, 1, 1, 1]) == (:overflow, [])
+}
+
+test "a keypad of another size doesn't get the marker" {
+  fields = [buttons(224, 231), keys(4, 99, slots: 4)]
+  driver = Driver(samples.keypad.identity, group(:keyboard, [report(1, 5, fields)]))
+  expect driver.problems == [mismatch]
+  expect driver.outline().starts_with("report 1: size 5, overflow none,")
+}
+
+test "a keypad with other keys runs unrepaired, and only its listing says which line didn't fit" {
+  description = group(:keyboard, [report(1, 4, [buttons(224, 231), keys(4, 101, slots: 3)])])
+  var driver = Driver(samples.keypad.identity, description)
+  expect play(edit driver, [1, 0, 0x65, 0, 0]) == (:decoded, ["keyboard button 101 pressed"])
+  expect driver.problems.map(problem => "{problem}")
+    == ["byte 4: the quirk wasn't applied, because it expects other bytes here"]
+  expect driver.listing().ends_with("""
+    Problems
+      byte 4: the quirk wasn't applied, because "report 1: item 80 -> buttons 224-231, keys 4-99 3 8" doesn't fit: neither side is found
+    """)
 }
 
 const later_keypad = Identity { ..samples.keypad.identity, revision: 9 }
@@ -53,20 +150,20 @@ test "a keypad whose modifiers and keys are on different pages gets its marker, 
   expect play(edit driver, [1, 0, 1, 1, 1]) == (:overflow, [])
 }
 
-fn headset(revision: u16) -> Identity { Identity { ..samples.headset.identity, revision } }
+fn headset_at(revision: u16) -> Identity { Identity { ..samples.headset.identity, revision } }
 
 test "a later headset keeps its own description" {
   description = group(:headset, [report(1, 2, [distance(:dial, 8), buttons(1, 8)])])
-  var driver = Driver(headset(2), description)
+  var driver = Driver(headset_at(2), description)
   expect play(edit driver, [1, 0xff, 0]) == (:decoded, ["dial moved by -1"])
   expect driver.problems == [] and not driver.listing().contains("Quirk chosen")
 }
 
 test "only revisions 0 and 1 of the headset are given a description" {
-  var early = Driver(headset(each(0, 1)), [])
+  var early = Driver(headset_at(each(0, 1)), [])
   expect play(edit early, [1, 4]) == (:decoded, ["headset button 3 pressed"])
 
-  var later = Driver(headset(2), [])
+  var later = Driver(headset_at(2), [])
   expect later.listing().lines()[0].ends_with(": not understood")
   expect play(edit later, [1, 4]) == (:unknown_id, [])
 }

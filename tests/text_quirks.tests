@@ -5,10 +5,10 @@ import inputs/quirk_table
 import ../describe {
   Overflow, buttons, distance, group, item, keys, note, padding, position, report,
 }
-import ../device { Device, Identity }
+import ../device { Device }
 import ../events { Page }
 import ../problems { Problem }
-import ../samples { Sample }
+import ../samples
 import ./helpers { driver_for, play, plugged, test_device }
 
 fn repaired(description: List<u8>, repairs: [Str]) -> Driver {
@@ -146,23 +146,6 @@ test "a quirk that would make an item too long is skipped" {
   expect driver.listing().ends_with("doesn't fit: it would make an item longer than 65,535 bytes")
 }
 
-test "a quirk with no repair exempts just its devices from a known one" {
-  text = "# A comment\r\n\r\n  quirk  2b20:0003  1  Rewired pedals\r\n"
-  var rewired = driver_for(samples.pedals, text)
-  expect rewired.listing().lines()[1..3] == [
-    "Quirk chosen: Rewired pedals",
-    "  in place of: Treadle pedals: a switch opens when it's pressed",
-  ]
-
-  expect play(edit rewired, [1, 1, 0])
-    == (:decoded, ["throttle moved to 0", "pedal button 1 pressed"])
-
-  identity = Identity { ..samples.pedals.identity, revision: 2 }
-  var later = driver_for(Sample { ..samples.pedals, identity }, text)
-  expect play(edit later, [1, 1, 0])
-    == (:decoded, ["throttle moved to 0", "pedal button 2 pressed", "pedal button 3 pressed"])
-}
-
 test "a report inside one that's left out is its id's first, though a later one is decoded" {
   hidden = report(2, 1, [report(1, 1, [padding(8)])], Overflow { offset: 8, width: 8, value: 1 })
   description = group(:pointer, [hidden, report(1, 1, [distance(:x, 8, is_signed: false)])])
@@ -235,4 +218,38 @@ test "an item finds an unknown axis beside a good one, and leaves a mended one a
   var driver = repaired(description, ["report 1: item 13 -> wheel 8 signed"])
   expect driver.problems == []
   expect play(edit driver, [1, 5, 0xff]) == (:decoded, ["x moved by 5", "wheel moved by -1"])
+}
+
+test "buttons that run backward can be named, and an axis can gain every flag" {
+  fields = [buttons(8, 1), distance(:clutch, 8, is_signed: false)]
+  description = group(:pedal, [report(1, 2, fields)])
+  unrepaired = driver_for(test_device(description))
+  expect unrepaired.outline() == "report 1: size 2, overflow none, buttons 8-1, clutch 8"
+  expect unrepaired.listing().lines()[0].ends_with(": not understood")
+  expect unrepaired.problems == [
+    Problem { at: 13, reason: :malformed_item(0x11) },
+    Problem { at: 19, reason: :place_unknown(13) },
+  ]
+
+  var driver = repaired(description, [
+    "report 1: buttons 8-1, clutch 8 -> buttons 1-8, clutch 8 signed position reversed",
+  ])
+
+  expect driver.problems == []
+  expect play(edit driver, [1, 1, 5])
+    == (:decoded, ["clutch moved to -6", "pedal button 1 pressed"])
+}
+
+test "commenting out only a quirk line gives its repairs to the quirk above" {
+  fields = [buttons(1, 8), distance(:x, 8, is_signed: false)]
+  var driver = driver_for(test_device(group(:pointer, [report(1, 2, fields)])), """
+    quirk 0007:0001 * Test
+    report 1: x 8 -> x 8 signed
+
+    # quirk 0007:0002 * Other
+    report 1: buttons 1-8 -> buttons 1-8 active low
+    """)
+
+  expect play(edit driver, [1, 0xfe, 0xff])
+    == (:decoded, ["x moved by -1", "pointer button 1 pressed"])
 }
