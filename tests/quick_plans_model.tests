@@ -1,6 +1,6 @@
-// Compares the driver with a plain decoder, which runs a description's extractions one by one and
-// keeps its buttons in lists. Unlike model.tests, this favors the devices that people really use,
-// and reports that differ only a little from the one before.
+// Compares the quick plans with a plain decoder, which runs the compiler's extractions one by one
+// and keeps its buttons in lists. Unlike driver_model.tests, this favors the devices that people
+// really use, and reports that differ only a little from the one before.
 
 import inputs { Driver }
 import random { Rng }
