@@ -8,6 +8,7 @@ import ./core/decoder { Decoder }
 import ./core/known_quirks as known
 import ./core/layout { layout_for, max_report_size }
 import ./core/listing { QuirkChoice }
+import ./core/misfit { Misfit }
 import ./core/outline
 import ./core/placement { is_described }
 import ./core/refusals { Refusals }
@@ -151,15 +152,16 @@ pub fn Driver.new(identity: Identity, description: [u8], quirks: [Quirk] = known
   var repaired = copy description, problems = List<Problem>()
   var choice: Box<QuirkChoice>? = none
   if choose(quirks, identity) is some(winner) {
-    var names = name_matches(quirks, winner, identity)
+    var misfit: Misfit? = none
     {
-      repaired = quirks[winner].repair.apply(description)
-    } catch mismatch {
-      problems.push(Problem { at: mismatch.at, reason: :quirk_mismatch })
-      names.misfit = quirks[winner].repair.misfit(description)
+      repaired = quirks[winner].repair.attempt(description)
+    } catch failure {
+      problems.push(failure.problem())
+      misfit = failure
     }
 
-    choice = Box.of(names)
+    outranked = outranked_names(quirks, winner, identity)
+    choice = Box.of(QuirkChoice { winner: quirks[winner].name, outranked, misfit })
   }
 
   compiled = compiler.compile(repaired)
@@ -222,7 +224,7 @@ pub fn Driver.is_held(self, button: Button) -> Bool { @decoder.is_held(button) }
 // Says which quirk was chosen, what each report's bits mean, what was left out and why, and which
 // reports have been refused. Each "byte N" is an offset in the description, as a Patch needs it.
 pub fn Driver.listing(self) -> Text {
-  listing.text(@identity, @choice, compiler.compile(@description).layouts, @problems, @refusals)
+  listing.text(@identity, @choice, compiler.compile(@description), @refusals)
 }
 
 // Gives the description, after any repair, in the words of a table of quirks. It has a line for
@@ -234,13 +236,11 @@ pub fn Driver.outline(self) -> Text {
   outline.text(@description)
 }
 
-fn name_matches(quirks: [Quirk], winner: Size, identity: Identity) -> QuirkChoice {
-  require winner < quirks.size
-
+fn outranked_names(quirks: [Quirk], winner: Size, identity: Identity) -> List<Text> {
   var outranked = List<Text>()
   for at, quirk in quirks {
     if at != winner and quirk.target.matches(identity) { outranked.push(quirk.name) }
   }
 
-  QuirkChoice { winner: quirks[winner].name, outranked }
+  outranked
 }

@@ -4,7 +4,8 @@ pub module
 
 must not panic
 
-import ./core/lines as text_lines { Misfit }
+import ./core/lines as text_lines
+import ./core/misfit { Misfit }
 import ./device { Identity }
 
 // One repair of a text quirk. Only `quirk_table.parse` makes these.
@@ -114,8 +115,8 @@ spec fn is_strictly_within(inner: Target, outer: Target) -> Bool {
     and inner.last_revision <= outer.last_revision
 }
 
-// Returns the repaired description. If any patch doesn't fit, the quirk was written for some other
-// firmware, and its other patches can't be trusted either.
+// Returns the repaired description. If any patch or line doesn't fit, the quirk was written for
+// some other firmware, and its other repairs can't be trusted either. A replacement always fits.
 pub fn Repair.apply(self, description: [u8]) -> List<u8> fails Mismatch {
   claim succeeds == @fits(description)
   claim if succeeds { result == @applied(description) }
@@ -135,31 +136,33 @@ pub fn Repair.apply(self, description: [u8]) -> List<u8> fails Mismatch {
     }
   }
 
+  @attempt(description) catch misfit { fail Mismatch { at: misfit.at } }
+}
+
+// Does the work of `apply`, and fails with the whole reason, for the listing.
+internal fn Repair.attempt(self, description: [u8]) -> List<u8> fails Misfit {
+  claim succeeds == @fits(description)
+  claim if succeeds { result == @applied(description) }
+
   match self {
     :replace(replacement) => replacement
-    :lines(lines) => text_lines.apply(lines, description) catch misfit {
-      fail Mismatch { at: misfit.at }
-    }
-    :patch(patches) => {
-      var repaired = copy description
-      for patch in patches {
-        end = patch.at + patch.expected.size
-        sent = description.slice(patch.at, end) else fail Mismatch { at: patch.at }
-        if sent != patch.expected and sent != patch.replacement { fail Mismatch { at: patch.at } }
-
-        repaired[patch.at..end].copy_from(patch.replacement)
-      }
-
-      repaired
-    }
+    :lines(lines) => text_lines.apply(lines, description)
+    :patch(patches) => apply_patches(patches, description)
   }
 }
 
-// Says which line of a text quirk is behind a Mismatch, and why.
-internal fn Repair.misfit(self, description: [u8]) -> Misfit? {
-  :lines(lines) = self else return none
-  _ = text_lines.apply(lines, description) catch misfit { return misfit }
-  none
+fn apply_patches(patches: [Patch], description: [u8]) -> List<u8> fails Misfit {
+  var repaired = copy description
+  for patch in patches {
+    end = patch.at + patch.expected.size
+    is_found = description.slice(patch.at, end) is some(sent)
+      and (sent == patch.expected or sent == patch.replacement)
+    if not is_found { fail Misfit { at: patch.at, cause: :patch } }
+
+    repaired[patch.at..end].copy_from(patch.replacement)
+  }
+
+  repaired
 }
 
 pub spec fn Repair.fits(self, description: [u8]) -> Bool {

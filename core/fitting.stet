@@ -1,7 +1,8 @@
 // What README.md says about where a text quirk's lines fit, for the claims in lines.stet. It
 // mustn't call the code that it judges.
 
-import ./lines { Fit, Line, Misfit, Side }
+import ./lines { Fit, Line, Side }
+import ./misfit { Misfit }
 import ./outline { Part, Row }
 import ./splices { Splice }
 import ./terms { Pattern }
@@ -42,11 +43,16 @@ pub proof fn buttons_keep_their_page(lines: [Line], index: Int, rows: [Row]) {
 
 pub spec fn is_first_misfit(misfit: Misfit, lines: [Line], rows: [Row]) -> Bool {
   any i, line in lines {
-    misfit.line == line.text
-      and misfit.at == (row_of(line, rows)?.at else 0)
+    blames(misfit, line, rows)
       and not line_fits(lines, i, rows)
       and every earlier in 0..i { line_fits(lines, earlier, rows) }
   }
+}
+
+pub spec fn blames(misfit: Misfit, line: Line, rows: [Row]) -> Bool {
+  misfit.cause is :line(text, _)
+    and text == line.text
+    and misfit.at == (row_of(line, rows)?.at else 0)
 }
 
 // Says whether a splice replaces just a part that some line's left side counted for.

@@ -6,6 +6,7 @@ import ./fitting {
   are_apart, fit_of, is_first_misfit, is_made, is_named, is_run_at, line_fits, row_of, run_of,
   side_that_counts, starts_of,
 }
+import ./misfit { Fault, Misfit }
 import ./outline { Part, Row }
 import ./splices { Splice }
 import ./terms { Pattern, Term }
@@ -21,26 +22,6 @@ pub type Line {
 Line is Equal  // Other packages compare quirks.
 
 pub type Side = faulty | mended
-pub type Fault = no_report | not_found | found_twice(Side) | shared | several_pages | too_long
-
-// A line that doesn't fit. `at` is its report's offset, or 0 if there's no such report.
-pub data Misfit { at: Size, line: Text, fault: Fault }
-
-Misfit is Shown {
-  fn text(self) -> Text {
-    why = match @fault {
-      :no_report => "the description has no such report"
-      :not_found => "neither side is found"
-      :found_twice(:faulty) => "its left side is found twice"
-      :found_twice(:mended) => "its right side is found twice"
-      :shared => "it shares a field, size or marker with an earlier line"
-      :several_pages => "its left side is on more than one page"
-      :too_long => "it would make an item longer than 65,535 bytes"
-    }
-
-    "the quirk wasn't applied, because \"{@line}\" doesn't fit: {why}"
-  }
-}
 
 // The side of a line that counts, and the parts that it found in the report at `at`.
 internal data Fit { line: Line, at: Size, side: Side, parts: List<Part> }
@@ -59,7 +40,7 @@ fn plan(lines: [Line], description: [u8]) -> List<Splice> fails Misfit {
   spec rows = outline.rows(description)
 
   claim if every i in 0..lines.size { line_fits(lines, i, rows) } {
-    succeeds or fails Misfit { fault: :too_long, .. }
+    succeeds or fails Misfit { cause: :line(_, :too_long), .. }
   } else {
     fails misfit and is_first_misfit(misfit, lines, rows)
   }
@@ -92,7 +73,7 @@ fn plan(lines: [Line], description: [u8]) -> List<Splice> fails Misfit {
   repairs = splices_for(fits)
   lengths = splices.lengths(description, repairs) catch too_long {
     culprit = fits.max_by(fit => splices.growth(fit.splices(), too_long.container)) else never
-    fail Misfit { at: culprit.at, line: culprit.line.text, fault: :too_long }
+    fail Misfit { at: culprit.at, cause: :line(culprit.line.text, :too_long) }
   }
 
   prove every fit in fits { is_made(fit, description, lengths + repairs) }
@@ -147,11 +128,11 @@ fn fit_all(lines: [Line], rows: [Row]) -> List<Fit> fails Misfit {
 
     fit = line.fit(rows)
     if fits.any(earlier => earlier.shares(fit)) {
-      fail Misfit { at: fit.at, line: line.text, fault: :shared }
+      fail Misfit { at: fit.at, cause: :line(line.text, :shared) }
     }
 
     if fit.would_guess_page() {
-      fail Misfit { at: fit.at, line: line.text, fault: :several_pages }
+      fail Misfit { at: fit.at, cause: :line(line.text, :several_pages) }
     }
 
     fits.push(fit)
@@ -163,13 +144,14 @@ fn fit_all(lines: [Line], rows: [Row]) -> List<Fit> fails Misfit {
 fn Line.fit(self, rows: [Row]) -> Fit fails Misfit {
   claim if succeeds { fit_of(self, rows) == result } else { fit_of(self, rows) is none }
   claim if succeeds { result.at == row_of(self, rows)?.at }
-  claim if fails misfit {
-    misfit.line == @text and misfit.at == (row_of(self, rows)?.at else 0)
-  }
+  claim if fails misfit { fitting.blames(misfit, self, rows) }
 
   row = rows.first_where(row => row.id == @report)
-    else fail Misfit { at: 0, line: @text, fault: :no_report }
-  (side, start) = @locate(row.parts) catch fault { fail Misfit { at: row.at, line: @text, fault } }
+    else fail Misfit { at: 0, cause: :line(@text, :no_report) }
+  (side, start) = @locate(row.parts) catch fault {
+    fail Misfit { at: row.at, cause: :line(@text, fault) }
+  }
+
   Fit { line: self, at: row.at, side, parts: row.parts[start..start + @run(side).size] }
 }
 

@@ -24,7 +24,7 @@ test "a run is found through notes and the edges of groups" {
 test "anything else breaks a row" {
   between = each(padding(0), item(0x44, []), report(2, 0, []), group(:pedal, [note("a")[..3]]))
   expect judge(report(1, 2, [x, between, y]), ["report 1: x 8, y 8 -> x 16"]) fails Misfit {
-    fault: :not_found,
+    cause: :line(_, :not_found),
     ..,
   }
 }
@@ -32,7 +32,7 @@ test "anything else breaks a row" {
 test "a field has to have just the flags that are named" {
   description = report(1, 2, [distance(:x, 8, is_reversed: true), item(0x11, [1, 8, 2])])
   line = each("report 1: x 8 -> x 8 signed", "report 1: buttons 1-8 -> buttons 1-8 active low")
-  expect judge(description, [line]) fails Misfit { fault: :not_found, .. }
+  expect judge(description, [line]) fails Misfit { cause: :line(_, :not_found), .. }
 }
 
 test "an item is a whole one with its tag that has no other words" {
@@ -45,7 +45,10 @@ test "an item is never a field with words, a note, a group or anything that's cu
   inner = group(:pedal, [buttons(3, 1), item(0x44, [1])[..3]])
   description = report(1, 2, [x, padding(0), keys(99, 4, slots: 0), note("a"), inner])
   tag = each("10", "11", "12", "13", "80", "01", "44")
-  expect judge(description, ["report 1: item {tag} -> y 8"]) fails Misfit { fault: :not_found, .. }
+  expect judge(description, ["report 1: item {tag} -> y 8"]) fails Misfit {
+    cause: :line(_, :not_found),
+    ..,
+  }
 }
 
 test "the run with more fields counts, and the faulty one wins a tie" {
@@ -61,12 +64,12 @@ test "only the side that counts mustn't be found twice" {
   expect judge(description, ["report 1: x 8 -> x 8, y 8"]) == [(:mended, [21, 27])]
   expect judge(description, ["report 1: y 8 -> x 8"]) == [(:faulty, [27])]
   expect judge(description, ["report 1: x 8, x 8 -> y 8"]) fails Misfit {
-    fault: :found_twice(:faulty),
+    cause: :line(_, :found_twice(:faulty)),
     ..,
   }
 
   expect judge(description, ["report 1: z 8 -> x 8"]) fails Misfit {
-    fault: :found_twice(:mended),
+    cause: :line(_, :found_twice(:mended)),
     ..,
   }
 }
@@ -81,7 +84,7 @@ test "two lines can't share anything, even where it's already mended" {
   )
 
   expect judge(report(1, 2, [x, y]), ["report 1: {first}", "report 1: {second}"]) fails Misfit {
-    fault: :shared,
+    cause: :line(_, :shared),
     ..,
   }
 }
@@ -91,8 +94,8 @@ test "a report inside another shares everything with the item that it is there" 
   inner = "report 2: {each("size 1 -> size 2", "y 8 -> z 8")}"
   outer = "report 1: item 02 -> padding 0"
   expect judge(description, ["report 1: x 8 -> z 8", inner]).size == 2
-  expect judge(description, [outer, inner]) fails Misfit { at: 15, fault: :shared, .. }
-  expect judge(description, [inner, outer]) fails Misfit { at: 0, fault: :shared, .. }
+  expect judge(description, [outer, inner]) fails Misfit { at: 15, cause: :line(_, :shared), .. }
+  expect judge(description, [inner, outer]) fails Misfit { at: 0, cause: :line(_, :shared), .. }
 }
 
 test "a line is judged against its id's first report, even one that's left out" {
@@ -101,11 +104,14 @@ test "a line is judged against its id's first report, even one that's left out" 
   expect judge(description, ["report 1: x 8 -> z 8"]) == [(:faulty, [24])]
   expect judge(description, ["report 1: y 8 -> z 8", "report 3: y 8 -> z 8"]) fails Misfit {
     at: 15,
-    line: "report 1: y 8 -> z 8",
-    fault: :not_found,
+    cause: :line("report 1: y 8 -> z 8", :not_found),
   }
 
-  expect judge(description, ["report 3: y 8 -> z 8"]) fails Misfit { at: 0, fault: :no_report, .. }
+  expect judge(description, ["report 3: y 8 -> z 8"]) fails Misfit {
+    at: 0,
+    cause: :line(_, :no_report),
+    ..,
+  }
 }
 
 test "the mended run takes the first field's place, and all else stays" {
@@ -140,7 +146,7 @@ test "a field's page is its innermost group's, whether that's inside its report 
     if (first else outer) == (second else outer) {
       expect judge(description, lines) succeeds
     } else {
-      expect judge(description, lines) fails Misfit { fault: :several_pages, .. }
+      expect judge(description, lines) fails Misfit { cause: :line(_, :several_pages), .. }
     }
   }
 }
@@ -150,7 +156,7 @@ fn fault_across_pages(repairs: [Str]) -> Fault? {
   fields = [x, keys(4, 99, slots: 1), y, item(0x11, [1, 8, 2]), z, z, z]
   description = report(1, 7, List.filled_by(fields.size, i => on_page(u8(i % 2), fields[i])))
   lines = repairs.map(sides => syntax.repair_line("report 1: {sides}"))
-  _ = apply(lines, description) catch misfit { return misfit.fault }
+  _ = apply(lines, description) catch Misfit { cause: :line(_, fault), .. } { return fault }
   none
 }
 
@@ -205,8 +211,7 @@ test "an item may grow to the format's limit, but not past it" {
   expect repaired(nearly_full(5, x, y), lines) == nearly_full(0, z, y + padding(0))
   expect repaired(nearly_full(4, x, y), lines) fails Misfit {
     at: 19,
-    line: "report 2: y 8 -> y 8, padding 0",
-    fault: :too_long,
+    cause: :line("report 2: y 8 -> y 8, padding 0", :too_long),
   }
 }
 

@@ -2,23 +2,26 @@
 // which reports it has refused.
 
 import ../device { Identity }
-import ../problems { Problem }
 import ./bit_field { BitField }
+import ./compiler { Compiled }
 import ./layout { Extraction, Layout }
-import ./lines { Misfit }
+import ./misfit { Misfit }
 import ./refusals { Refusals, Refused }
 
-// The names of the quirks that matched a device, and the winner's line that didn't fit, if any.
-pub data QuirkChoice { winner: Text, outranked: List<Text>, misfit: Misfit? = none }
+// The names of the quirks that matched a device, and why the winner didn't fit, if it didn't.
+pub data QuirkChoice { winner: Text, outranked: List<Text>, misfit: Misfit? }
 
 pub fn text(
   identity: Identity,
   choice: Box<QuirkChoice>?,
-  layouts: [Layout],
-  problems: [Problem],
+  compiled: Compiled,
   refusals: Refusals,
 ) -> Text {
-  var lines: List<Text> = ["Device {identity}: {verdict(layouts, problems)}"]
+  layouts = compiled.layouts
+  misfit = choice?.misfit
+  has_problems = misfit is not none or not compiled.problems.is_empty()
+
+  var lines: List<Text> = ["Device {identity}: {verdict(layouts, has_problems)}"]
   if choice is some(quirks) {
     lines.push("Quirk chosen: {quirks.winner}")
     for name in quirks.outranked { lines.push("  in place of: {name}") }
@@ -31,16 +34,9 @@ pub fn text(
     }
   }
 
-  if not problems.is_empty() { lines.push("Problems") }
-  for problem in problems {
-    if problem.reason is :quirk_mismatch
-        and choice is some(quirks)
-        and quirks.misfit is some(misfit) {
-      lines.push("  byte {problem.at}: {misfit}")
-    } else {
-      lines.push("  {problem}")
-    }
-  }
+  if has_problems { lines.push("Problems") }
+  if misfit is some(failure) { lines.push("  {failure}") }
+  for problem in compiled.problems { lines.push("  {problem}") }
 
   lines.extend(refused_section(refusals, layouts))
   lines.join("\n")
@@ -78,8 +74,8 @@ fn unknown_report(refused: Refused) -> Text {
 
 fn in_hex(bytes: [u8]) -> Text { bytes.map(byte => byte.hex(2)).join(" ") }
 
-fn verdict(layouts: [Layout], problems: [Problem]) -> Str {
-  if problems.is_empty() { return "fully understood" }
+fn verdict(layouts: [Layout], has_problems: Bool) -> Str {
+  if not has_problems { return "fully understood" }
   if layouts.all(layout => layout.extractions.is_empty()) { return "not understood" }
   "partly understood"
 }

@@ -1,10 +1,16 @@
 import inputs { Driver }
 import ../describe { Overflow, buttons, distance, group, item, padding, position, report }
+import ../problems { Problem }
 import ../quirks { Patch, Quirk, Target }
 import ../samples { Sample }
 import ./helpers { driver_for }
 
 fn listing(sample: Sample) -> Text { driver_for(sample).listing() }
+
+// What the listing should show of `driver.problems`.
+fn problems_section(driver: Driver) -> Text {
+  "\nProblems" + driver.problems.map(problem => "\n  {problem}").join("")
+}
 
 test "a repaired device's listing names the quirks" {
   expect listing(samples.mouse(2)) == """
@@ -20,7 +26,9 @@ test "a repaired device's listing names the quirks" {
 }
 
 test "a partly understood device's listing says why" {
-  expect listing(samples.trackball) == """
+  driver = driver_for(samples.trackball)
+  expect driver.listing().ends_with(problems_section(driver))
+  expect driver.listing() == """
     Device 4d40:0009 revision 1: partly understood
     Report 1, 4 bytes
       byte 13: bits 0-7 = pointer buttons 1-8
@@ -61,7 +69,9 @@ test "a device with every other fault isn't understood at all" {
     padding(1)[..4],
   ])
 
-  expect listing(Sample { ..samples.trackball, description }) == """
+  driver = driver_for(Sample { ..samples.trackball, description })
+  expect driver.listing().ends_with(problems_section(driver))
+  expect driver.listing() == """
     Device 4d40:0009 revision 1: not understood
     Report 1, 9 bytes
     Report 2, 1 byte
@@ -82,7 +92,10 @@ test "a device with every other fault isn't understood at all" {
 }
 
 test "a quirk that doesn't fit is listed as a problem" {
-  expect listing(Sample { ..samples.pedals, description: group(:pedal, []) }) == """
+  driver = driver_for(Sample { ..samples.pedals, description: group(:pedal, []) })
+  expect driver.problems
+    == [Problem { at: 0, reason: :quirk_mismatch }, Problem { at: 0, reason: :no_reports }]
+  expect driver.listing() == """
     Device 2b20:0003 revision 1: not understood
     Quirk chosen: Treadle pedals: a switch opens when it's pressed
     Problems
@@ -94,7 +107,9 @@ test "a quirk that doesn't fit is listed as a problem" {
 test "a patch that doesn't fit is listed at its own byte" {
   patch = Patch { at: 13, expected: buttons(1, 3), replacement: buttons(1, 3, is_active_low: true) }
   quirk = Quirk { name: "Patched", target: Target { vendor: 0x2b20 }, repair: :patch([patch]) }
-  expect Driver(samples.pedals.identity, group(:pedal, []), [quirk]).listing() == """
+  driver = Driver(samples.pedals.identity, group(:pedal, []), [quirk])
+  expect driver.listing().ends_with(problems_section(driver))
+  expect driver.listing() == """
     Device 2b20:0003 revision 1: not understood
     Quirk chosen: Patched
     Problems
