@@ -1,10 +1,12 @@
 // Writes descriptions (FORMAT.md), for simulated devices and for quirks. Each function returns one
 // item's bytes. They don't check that the whole makes sense, so they can describe a faulty device.
-// An item's length has 16 bits, so they panic if its body would be over 65,535 bytes.
+// An item's length has 16 bits, so they panic if its body would be over 65,535 bytes. That's why
+// repairs use the writers in core/format.stet, and not these.
 
 pub module
 
-import ./core/format
+import ./core/flags { AxisFlags, ButtonFlags }
+import ./core/format { KeysField }
 import ./events { Axis, Page }
 
 // A report is an overflow report when the `width` bits at `offset` in its payload hold `value`.
@@ -17,22 +19,20 @@ pub fn group(page: Page, items: [List<u8>]) -> List<u8> {
 // `size` is the payload's size in bytes, which doesn't count the id.
 pub fn report(id: u8, size: u8, items: [List<u8>], overflow: Overflow? = none) -> List<u8> {
   marker = overflow else Overflow { offset: 0, width: 0, value: 0 }
-  var body: List<u8> = [id, size]
-  body.put_le16(marker.offset)
-  body.extend([marker.width, marker.value])
-  item(format.report_tag, body + items.join([]))
+  marker_bytes = format.write_marker(marker.offset, marker.width, marker.value)
+  item(format.report_tag, concat([[id, size], marker_bytes, items.join([])]))
 }
 
-pub fn padding(bits: u16) -> List<u8> { item(format.padding_tag, bits.le_bytes()) }
+pub fn padding(bits: u16) -> List<u8> { format.write_padding(bits) }
 
 // A bit for each button from `first` to `last`.
 pub fn buttons(first: u8, last: u8, is_active_low: Bool = false) -> List<u8> {
-  item(format.buttons_tag, [first, last, flag_if(is_active_low, format.active_low_flag)])
+  format.write_buttons(first, last, ButtonFlags { is_active_low })
 }
 
 // Slots that each hold the code of a held button. A code outside `first` to `last` means none.
 pub fn keys(first: u8, last: u8, slots: u8, width: u8 = 8) -> List<u8> {
-  item(format.keys_tag, [first, last, slots, width])
+  format.write_keys(KeysField { first, last, slots, width })
 }
 
 // How far an axis has moved since the last report.
@@ -42,7 +42,7 @@ pub fn distance(
   is_signed: Bool = true,
   is_reversed: Bool = false,
 ) -> List<u8> {
-  item(format.axis_tag, [u8(Int(axis)), width, axis_flags(is_signed, is_reversed)])
+  format.write_axis(axis, width, AxisFlags { is_signed, is_position: false, is_reversed })
 }
 
 // Where an axis is now.
@@ -52,8 +52,7 @@ pub fn position(
   is_signed: Bool = false,
   is_reversed: Bool = false,
 ) -> List<u8> {
-  flags = format.absolute_flag | axis_flags(is_signed, is_reversed)
-  item(format.axis_tag, [u8(Int(axis)), width, flags])
+  format.write_axis(axis, width, AxisFlags { is_signed, is_position: true, is_reversed })
 }
 
 pub fn note(text: Str) -> List<u8> {
@@ -66,13 +65,5 @@ pub fn note(text: Str) -> List<u8> {
 pub fn item(tag: u8, body: [u8]) -> List<u8> {
   require body.size <= u16.max_value()
 
-  concat([[tag], u16(body.size).le_bytes(), body])
-}
-
-fn axis_flags(is_signed: Bool, is_reversed: Bool) -> u8 {
-  flag_if(is_signed, format.signed_flag) | flag_if(is_reversed, format.reversed_flag)
-}
-
-fn flag_if(is_set: Bool, flag: u8) -> u8 {
-  if is_set { flag } else { 0 }
+  format.write_item(tag, body)
 }

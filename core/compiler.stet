@@ -82,7 +82,7 @@ spec fn Compiler.has_used(self, before: Compiler, item: Item, at: Int) -> Bool {
     :group(_) | :note => true
     :report(_) => before.report is none and @report is some(open) and open.layout.source == at
     :field(field) => @has_read(before, field)
-    :unknown(_) | :malformed(_) | :incomplete => false
+    :unknown | :malformed | :backward_buttons(_) | :incomplete => false
   }
 }
 
@@ -127,8 +127,8 @@ fn Compiler.accept(edit self, item: Item, at: Size) -> Size {
     :report(header) => if @open_report(header, at) { return @enter(item, at, @page()) }
     :field(field) => @add_field(field, at) catch reason { @record(at, reason) }
     :note => {}
-    :unknown(tag) => @lose_place(at, :unknown_item(tag))
-    :malformed(tag) => @lose_place(at, :malformed_item(tag))
+    :unknown => @lose_place(at, :unknown_item(item.tag))
+    :malformed | :backward_buttons(_) => @lose_place(at, :malformed_item(item.tag))
     :incomplete => @lose_place(at, :cut_off)
   }
 

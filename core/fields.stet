@@ -5,7 +5,8 @@ must not panic
 import ../events { Axis, Button, Page }
 import ../problems { Reason }
 import ./bit_field { BitField, Width, max_width }
-import ./format { AxisField, ButtonsField, Field, KeysField }
+import ./flags { AxisFlags, ButtonFlags }
+import ./format { AxisField, Field, ForwardButtons, KeysField }
 import ./layout { Extraction, KeyRange, Layout, Meaning }
 import ./placement { comes_from, width_of }
 
@@ -64,7 +65,7 @@ spec fn has_added(layout: Layout, before: Layout, field: Field, place: Place, co
 pub spec fn bits_read(layout: Layout) -> Int { layout.extractions.sum(each => each.bits.width) }
 
 // Splits the buttons into runs that the decoder can each read, and store, as one number.
-fn add_buttons(edit layout: Layout, field: ButtonsField, place: Place) fails Reason {
+fn add_buttons(edit layout: Layout, field: ForwardButtons, place: Place) fails Reason {
   require place.offset + field.last - field.first < 8 * layout.size
   require layout.is_free_from(place.offset)
   claim if succeeds {
@@ -74,8 +75,7 @@ fn add_buttons(edit layout: Layout, field: ButtonsField, place: Place) fails Rea
   }
 
   page = known_page(place)
-  check_flags(field.flags, format.active_low_flag)
-  is_inverted = field.flags & format.active_low_flag != 0
+  is_inverted = ButtonFlags.read(field.flags).is_active_low
 
   var code = Int(field.first)
   while code <= field.last {
@@ -120,21 +120,18 @@ fn add_axis(edit layout: Layout, field: AxisField, place: Place) fails Reason {
 
   axis = Axis.all.get(field.number) else fail :unknown_axis(field.number)
   width = supported_width(field.width)
-  check_flags(field.flags, format.signed_flag | format.absolute_flag | format.reversed_flag)
-  is_signed = field.flags & format.signed_flag != 0
-  is_absolute = field.flags & format.absolute_flag != 0
-  is_reversed = field.flags & format.reversed_flag != 0
-  if is_absolute and layout.has_position_for(axis) { fail :duplicate_position(axis) }
+  AxisFlags { is_signed, is_position, is_reversed } = AxisFlags.read(field.flags)
+  if is_position and layout.has_position_for(axis) { fail :duplicate_position(axis) }
 
   // Flipping every bit mirrors a position within its range, whether or not it's signed.
   bits = BitField {
     offset: place.offset,
     width,
     is_signed,
-    is_inverted: is_absolute and is_reversed,
+    is_inverted: is_position and is_reversed,
   }
 
-  meaning: Meaning = match (is_absolute, is_reversed) {
+  meaning: Meaning = match (is_position, is_reversed) {
     (true, _) => :position(axis)
     (false, true) => :reversed_distance(axis)
     (false, false) => :distance(axis)
@@ -150,9 +147,4 @@ fn known_page(place: Place) -> Page fails Reason {
 
 fn supported_width(width: u8) -> Width fails Reason {
   Width.of(width) else fail :unsupported_width(width)
-}
-
-// An unknown flag could change what the bits mean, as all of the known ones do.
-fn check_flags(flags: u8, known: u8) fails Reason {
-  if flags & ~known != 0 { fail :unknown_flags(flags & ~known) }
 }

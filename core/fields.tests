@@ -1,3 +1,5 @@
+import ./format { ButtonsField }
+
 // Compiles a field that starts at bit 3 of a large report.
 fn compiled(field: Field, page: u8? = 0) -> List<Extraction> {
   var layout = Layout(1, 255, none, 0)

@@ -70,20 +70,16 @@ fn read_row(description: [u8], report: Entry, header: ReportHeader) -> Row {
     if entry.item.content is :group(_) | :note { continue }
 
     (at, end) = (entry.at, entry.at + entry.item.size)
-    words = if entry.item.is_cut_off { none } else { words_for(description[at..end]) }
+    words = words_for(entry.item)
     parts.push(Part { at, end, words, page: entry.page else report.page })
   }
 
   Row { id: header.id, at: report.at, parts }
 }
 
-fn words_for(item: [u8]) -> Pattern? {
-  [tag, _, _, ..] = item else return none
-  if Term.of_item(tag, item[format.item_header_size..]) is some(term) {
-    :term(term)
-  } else {
-    :item(tag)
-  }
+fn words_for(item: Item) -> Pattern? {
+  if item.is_cut_off { return none }
+  if Term.of_item(item) is some(term) { :term(term) } else { :item(item.tag) }
 }
 
 // Returns the items from `start` to `end` in order, with those that are inside groups.

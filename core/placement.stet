@@ -130,7 +130,7 @@ pub spec fn is_item_at(item: Item, description: [u8], at: Int) -> Bool {
     :field(field) =>
       field_at(description, at) == field and stride == (Int(item.size), width_of(field))
     :note => stride == (Int(item.size), 0)
-    :unknown(_) | :malformed(_) | :incomplete => true
+    :unknown | :malformed | :backward_buttons(_) | :incomplete => true
   }
 }
 

@@ -4,6 +4,7 @@ must not panic
 
 import ../events { Axis }
 import ../quirks { Target }
+import ./flags { AxisFlags, ButtonFlags }
 import ./format { KeysField }
 import ./lines { Line }
 import ./terms { AxisTerm, ButtonsTerm, Marker, Pattern, Term }
@@ -158,21 +159,25 @@ fn marker(value: Str, bits: Str) -> Marker fails Mistake {
 
 fn buttons(codes: Str, is_active_low: Bool) -> Term fails Mistake {
   (first, last) = range(codes)
-  :buttons(ButtonsTerm { first: byte(first), last: byte(last), is_active_low })
+  :buttons(ButtonsTerm {
+    first: byte(first),
+    last: byte(last),
+    flags: ButtonFlags { is_active_low },
+  })
 }
 
-fn axis_term(axis: Axis, width: Str, flags: [Str]) -> Term fails Mistake {
-  if flags != ["signed", "position", "reversed"].filter(flag => flags.has(flag)) {
-    fail :expected("any of signed, position and reversed, in that order", flags.join(" "))
+fn axis_term(axis: Axis, width: Str, words: [Str]) -> Term fails Mistake {
+  if words != ["signed", "position", "reversed"].filter(word => words.has(word)) {
+    fail :expected("any of signed, position and reversed, in that order", words.join(" "))
   }
 
-  :axis(AxisTerm {
-    axis,
-    width: byte(width),
-    is_signed: flags.has("signed"),
-    is_position: flags.has("position"),
-    is_reversed: flags.has("reversed"),
-  })
+  flags = AxisFlags {
+    is_signed: words.has("signed"),
+    is_position: words.has("position"),
+    is_reversed: words.has("reversed"),
+  }
+
+  :axis(AxisTerm { axis, width: byte(width), flags })
 }
 
 fn range(word: Str) -> (Str, Str) fails Mistake {

@@ -3,13 +3,14 @@
 must not panic
 
 import ../events { Axis }
-import ./format { KeysField, ReportHeader }
+import ./flags { AxisFlags, ButtonFlags }
+import ./format { AxisField, ButtonsField, Item, KeysField, ReportHeader }
 
 pub data Marker { offset: u16, width: u8, value: u8 } where width > 0
 
 // Unlike the compiler's, these codes may run backward, so that a repair can name that fault.
-pub data ButtonsTerm { first: u8, last: u8, is_active_low: Bool }
-pub data AxisTerm { axis: Axis, width: u8, is_signed: Bool, is_position: Bool, is_reversed: Bool }
+pub data ButtonsTerm { first: u8, last: u8, flags: ButtonFlags }
+pub data AxisTerm { axis: Axis, width: u8, flags: AxisFlags }
 
 // A report's size, its marker or one of its fields.
 pub type Term =
@@ -34,52 +35,45 @@ pub fn Term.of_marker(header: ReportHeader) -> Term {
 }
 
 // Returns none unless there are words for everything in the item.
-pub fn Term.of_item(tag: u8, body: [u8]) -> Term? {
-  axis_flags = format.signed_flag | format.absolute_flag | format.reversed_flag
-  match (tag, body) {
-    (format.padding_tag, [_, _]) => :padding(body.load_le16(0))
-    (format.buttons_tag, [first, last, flags]) if flags & ~format.active_low_flag == 0 =>
-      :buttons(ButtonsTerm { first, last, is_active_low: flags != 0 })
-    (format.keys_tag, [first, last, slots, width]) => :keys(KeysField { first, last, slots, width })
-    (format.axis_tag, [number, width, flags]) if flags & ~axis_flags == 0 => :axis(AxisTerm {
-      axis: try Axis.all.get(number),
-      width,
-      is_signed: flags & format.signed_flag != 0,
-      is_position: flags & format.absolute_flag != 0,
-      is_reversed: flags & format.reversed_flag != 0,
-    })
-    else => none
+pub fn Term.of_item(item: Item) -> Term? {
+  match item.content {
+    :field(:padding(bits)) => :padding(bits)
+    :field(:buttons(run)) => Term.of_buttons(run)
+    :backward_buttons(run) => Term.of_buttons(run)
+    :field(:keys(keys)) => :keys(keys)
+    :field(:axis(axis)) => Term.of_axis(axis)
+    :group(_) | :report(_) | :note | :unknown | :malformed | :incomplete => none
   }
+}
+
+fn Term.of_buttons(run: ButtonsField) -> Term? {
+  flags = ButtonFlags.read(run.flags) catch _ { return none }
+  :buttons(ButtonsTerm { first: run.first, last: run.last, flags })
+}
+
+fn Term.of_axis(field: AxisField) -> Term? {
+  flags = AxisFlags.read(field.flags) catch _ { return none }
+  :axis(AxisTerm { axis: try Axis.all.get(field.number), width: field.width, flags })
 }
 
 // A size and a marker are each a piece of a report's header, and a field is a whole item.
 pub fn Term.bytes(self) -> List<u8> {
   match self {
     :size(size) => [size]
-    :overflow(none) => [0, 0, 0, 0]
-    :overflow(some(marker)) => concat([marker.offset.le_bytes(), [marker.width, marker.value]])
-    :padding(bits) => field(format.padding_tag, bits.le_bytes())
-    :buttons(run) => {
-      flags = flag_if(run.is_active_low, format.active_low_flag)
-      field(format.buttons_tag, [run.first, run.last, flags])
-    }
-    :keys(keys) => field(format.keys_tag, [keys.first, keys.last, keys.slots, keys.width])
-    :axis(axis) => {
-      flags = flag_if(axis.is_signed, format.signed_flag)
-        | flag_if(axis.is_position, format.absolute_flag)
-        | flag_if(axis.is_reversed, format.reversed_flag)
-      field(format.axis_tag, [u8(Int(axis.axis)), axis.width, flags])
-    }
+    :overflow(none) => format.write_marker(offset: 0, width: 0, value: 0)
+    :overflow(some(marker)) => format.write_marker(marker.offset, marker.width, marker.value)
+    :padding(bits) => format.write_padding(bits)
+    :buttons(run) => format.write_buttons(run.first, run.last, run.flags)
+    :keys(keys) => format.write_keys(keys)
+    :axis(axis) => format.write_axis(axis.axis, axis.width, axis.flags)
   }
 }
 
 // A field's words lose nothing, so two fields with the same words are the same bytes.
-pub proof fn words_are_exact(tag: u8, body: [u8]) {
-  claim if Term.of_item(tag, body) is some(term) {
-    term.bytes() is [written_tag, length, 0, ..]
-      and written_tag == tag
-      and length == body.size
-      and term.bytes()[3..] == body
+pub proof fn words_are_exact(bytes: [u8]) {
+  require not bytes.is_empty()
+  claim if Term.of_item(format.read_item(bytes)) is some(term) {
+    term.bytes() == bytes[..format.read_item(bytes).size]
   }
 }
 
@@ -87,18 +81,7 @@ pub proof fn words_are_exact(tag: u8, body: [u8]) {
 // mended.
 pub proof fn field_reads_back(term: Term) {
   require term is not :size(_) | :overflow(_)
-  claim Term.of_item(term.bytes()[0], term.bytes()[3..]) == term
-}
-
-// `describe` may panic, so nothing that repairs a description can import it.
-fn field(tag: u8, body: [u8]) -> List<u8> {
-  require body.size <= u8.max_value()
-
-  concat([[tag, u8(body.size), 0], body])
-}
-
-fn flag_if(is_set: Bool, flag: u8) -> u8 {
-  if is_set { flag } else { 0 }
+  claim Term.of_item(format.read_item(term.bytes())) == term
 }
 
 Term is Shown {
@@ -109,12 +92,13 @@ Term is Shown {
       :overflow(some(Marker { offset, width, value })) =>
         "overflow {value} in {offset}-{Int(offset) + width - 1}"
       :padding(bits) => "padding {bits}"
-      :buttons(run) => "buttons {run.first}-{run.last}{word_if(run.is_active_low, "active low")}"
+      :buttons(run) =>
+        "buttons {run.first}-{run.last}{word_if(run.flags.is_active_low, "active low")}"
       :keys(keys) => "keys {keys.first}-{keys.last} {keys.slots} {keys.width}"
       :axis(axis) => "{axis.axis} {axis.width}"
-        + word_if(axis.is_signed, "signed")
-        + word_if(axis.is_position, "position")
-        + word_if(axis.is_reversed, "reversed")
+        + word_if(axis.flags.is_signed, "signed")
+        + word_if(axis.flags.is_position, "position")
+        + word_if(axis.flags.is_reversed, "reversed")
     }
   }
 }
