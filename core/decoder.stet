@@ -10,7 +10,7 @@ import ./general { cutting_changes_nothing, press_each, run_extractions }
 import ./held { Held }
 import ./layout { Layout, have_distinct_ids, layout_for }
 import ./plans { Plans, holders_have_ids }
-import ./strip { Strip }
+import ./quick/strip { Strip }
 
 pub type Decoder {
   plans: Plans,

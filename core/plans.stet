@@ -3,14 +3,16 @@
 import ../events { Button, Event }
 import ./axes { Axes }
 import ./bit_field { first_word, is_word_at }
-import ./bitmap { Bitmap }
 import ./buttons { ButtonList, ButtonSet, ButtonWord }
 import ./general { General }
 import ./held { Tally }
 import ./layout { Layout, have_distinct_ids, layout_for }
-import ./slots { Slots }
-import ./small { Panel, Pointer }
-import ./strip { Step, Strip }
+import ./quick/bitmap { Bitmap }
+import ./quick/panel { Panel }
+import ./quick/pointer { Pointer }
+import ./quick/slots { Slots }
+import ./quick/step { Step }
+import ./quick/strip { Strip }
 
 // A plan also remembers which buttons its kind of report last said were down. All but the last two
 // are quick plans, each of which suits one common shape of report.

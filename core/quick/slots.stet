@@ -1,13 +1,14 @@
 // The quick plan for a keyboard that lists its keys in slots of 8 bits, after any modifiers, all in
 // the payload's first word.
 
-import ../events { Button }
-import ./bit_field { BitField, Shift, WordField, first_word, is_word_at, word_field_is_exact }
-import ./buttons { ButtonList, ButtonWord, count_in }
-import ./held { Tally }
-import ./layout { Extraction, KeyRange, Layout, any_shows, axes_in }
+import ../../events { Button }
+import ../bit_field { BitField, Shift, WordField, first_word, is_word_at, word_field_is_exact }
+import ../buttons { ButtonList, ButtonWord, count_in }
+import ../held { Tally }
+import ../layout { Extraction, KeyRange, Layout, any_shows, axes_in }
 import ./marker { WordMarker, marker_is_exact }
-import ./strip { Step, Strip }
+import ./step { Step }
+import ./strip { Strip }
 
 const low_bits: u64 = 0x0101_0101_0101_0101
 const high_bits: u64 = 0x8080_8080_8080_8080

@@ -1,35 +1,10 @@
 // Watches a run of buttons in one word of a payload, by comparing the word with the one before.
 
-import ../events { Button, Outcome, Page }
-import ./bit_field { BitField, is_word_at }
-import ./buttons { ButtonList, ButtonWord, WordIndex, list_capacity, word_of }
-import ./layout { Extraction, any_shows, run_shows }
-
-// How far a quick plan got with a report. It has emitted any movements.
-pub type Step =
-  | unchanged
-  | pressed(Button)  // This is the only change, and the plan has remembered it.
-  | released(Button)
-  | several  // More has changed, and the plan has remembered none of it.
-  | overflow
-  | too_short
-  | not_quick
-
-pub spec fn Step.outcome(self) -> Outcome? {
-  match self {
-    :unchanged | :pressed(_) | :released(_) | :several => :decoded
-    :overflow => :overflow
-    :too_short => :too_short
-    :not_quick => none
-  }
-}
-
-pub spec fn Step.is_remembered(self) -> Bool { self is :unchanged | :pressed(_) | :released(_) }
-
-// How many more holders a button has after this step than before it.
-pub spec fn Step.adds(self, button: Button) -> Int {
-  Int(self == :pressed(button)) - Int(self == :released(button))
-}
+import ../../events { Button, Page }
+import ../bit_field { BitField, is_word_at }
+import ../buttons { ButtonList, ButtonWord, WordIndex, list_capacity, word_of }
+import ../layout { Extraction, any_shows, run_shows }
+import ./step { Step }
 
 // Each bit of the word stands for the code after that of the bit below it. An empty strip has no
 // buttons, and so never changes.

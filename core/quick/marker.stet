@@ -1,7 +1,7 @@
 // Recognizes an overflow report from one word of its payload.
 
-import ./bit_field { WordField, is_word_at, word_field_is_exact }
-import ./layout { Layout }
+import ../bit_field { WordField, is_word_at, word_field_is_exact }
+import ../layout { Layout }
 
 // Having no marker takes the same steps as having one, since one bit is never 2.
 pub type WordMarker { bits: WordField = WordField { up: 63, down: 63 }, value: u8 = 2 }

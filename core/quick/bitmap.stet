@@ -1,12 +1,13 @@
 // The quick plan for a keyboard that has a bit for each key, in a payload of at least one word.
 
-import ../events { Button }
-import ./bit_field { BitField, word_at }
-import ./buttons { ButtonList }
-import ./held { Tally }
-import ./layout { Layout, any_shows, axes_in, run_shows }
+import ../../events { Button }
+import ../bit_field { BitField, word_at }
+import ../buttons { ButtonList }
+import ../held { Tally }
+import ../layout { Layout, any_shows, axes_in, run_shows }
 import ./marker { WordMarker, marker_is_exact }
-import ./strip { Step, Strip }
+import ./step { Step }
+import ./strip { Strip }
 
 // That's enough for the modifiers and a whole page of keys.
 const strip_count = 5
