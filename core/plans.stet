@@ -268,6 +268,33 @@ pub fn Plans.new(take layouts: List<Layout>) -> Plans {
   plans
 }
 
+// Says that a report's plan has taken the step that it calls for, and that no other has changed.
+pub spec fn Plans.has_stepped(
+  self,
+  before: Plans,
+  id: u8,
+  payload: [u8],
+  step: Step,
+  axes_before: Axes,
+  axes_after: Axes,
+) -> Bool {
+  (was, now) = (before.plan(id), @plan(id))
+  has_right_buttons = if step.is_remembered() {
+    now.remembers(payload)
+  } else {
+    every button: Button { now.holders(button) == was.holders(button) }
+  }
+
+  was.calls_for(payload, step, axes_before, axes_after)
+    and @has_layouts_of(before)
+    and @differs_only_in(before, id)
+    and has_right_buttons
+    and (now is :general(_)) == (was is :general(_))
+    and every button: Button {
+      @holders(button) == before.holders(button) + step.adds(button)
+    }
+}
+
 // Follows the quick plan for a report as far as it can go, if there is one.
 pub inline fn Plans.step(
   edit self,
@@ -276,20 +303,7 @@ pub inline fn Plans.step(
   edit axes: Axes,
   emit: fn(Event),
 ) -> Step {
-  claim (old self).plan(id).calls_for(payload, result, old axes, axes)
-  claim @has_layouts_of(old self), @differs_only_in(old self, id)
-  claim if result.is_remembered() {
-    @plan(id).remembers(payload)
-  } else {
-    every button: Button {
-      @plan(id).holders(button) == (old self).plan(id).holders(button)
-    }
-  }
-
-  claim (@plan(id) is :general(_)) == ((old self).plan(id) is :general(_))
-  claim every button: Button {
-    @holders(button) == (old self).holders(button) + result.adds(button)
-  }
+  claim @has_stepped(old self, id, payload, result, old axes, axes)
 
   // This goes by the report's own size, and not its plan's, so that it needn't wait for the plan.
   word = first_word(payload)
@@ -299,20 +313,7 @@ pub inline fn Plans.step(
 
 // This is apart so that callers, who have `step` inlined, only get one copy of the quick plans.
 fn Plans.step_far(edit self, id: u8, payload: [u8], edit axes: Axes, emit: fn(Event)) -> Step {
-  claim (old self).plan(id).calls_for(payload, result, old axes, axes)
-  claim @has_layouts_of(old self), @differs_only_in(old self, id)
-  claim if result.is_remembered() {
-    @plan(id).remembers(payload)
-  } else {
-    every button: Button {
-      @plan(id).holders(button) == (old self).plan(id).holders(button)
-    }
-  }
-
-  claim (@plan(id) is :general(_)) == ((old self).plan(id) is :general(_))
-  claim every button: Button {
-    @holders(button) == (old self).holders(button) + result.adds(button)
-  }
+  claim @has_stepped(old self, id, payload, result, old axes, axes)
 
   edit plan = @get(id) else return :not_quick
   plan.step(payload, first_word(payload), edit axes, emit)

@@ -1,7 +1,7 @@
 // The quick plan for a mouse: at most one run of buttons and a few signed distances, all in the
 // payload's first word, with no overflow marker.
 
-import ../../events { Axis, Button, Event }
+import ../../events { Axis, Event }
 import ../axes { Axes, with_distance, with_moves }
 import ../bit_field { Shift, WordField, first_word, is_word_at, word_field_is_exact }
 import ../layout { Extraction, Layout, axes_in }
@@ -107,17 +107,8 @@ pub inline fn Pointer.step(
 ) -> Step {
   spec is_first_word = is_word_at(word, payload, 0)
 
-  claim (result is :too_short) == (payload.size < @size)
-  claim result.outcome() == @layout.outcome(payload)
-  claim if is_first_word and result.is_remembered() {
-    every button: Button { @buttons.holds(button) == @layout.shows(payload, button) }
-  }
-
-  claim if is_first_word { axes.follows(old axes, @layout, payload) }
-
-  claim every button: Button {
-    Int(@buttons.holds(button)) == Int((old @buttons).holds(button)) + result.adds(button)
-  }
+  claim result.suits(@layout, payload, word, old axes, axes)
+  claim @buttons.has_stepped(old @buttons, result, @layout, payload, word)
 
   if payload.size < @size { return :too_short }
   proof if is_first_word {
@@ -140,7 +131,7 @@ pub inline fn Pointer.step(
 }
 
 pub fn Pointer.store(edit self, payload: [u8]) {
-  claim every button: Button { @buttons.holds(button) == @layout.shows(payload, button) }
+  claim @buttons.remembers(@layout, payload)
 
   word = first_word(payload)
   @buttons.store(word)

@@ -3,7 +3,7 @@
 import ../../events { Button, Page }
 import ../bit_field { BitField, is_word_at }
 import ../buttons { ButtonList, ButtonWord, WordIndex, list_capacity, word_of }
-import ../layout { Extraction, any_shows, run_shows }
+import ../layout { Extraction, Layout, any_shows, run_shows }
 import ./step { Step }
 
 // Each bit of the word stands for the code after that of the bit below it. An empty strip has no
@@ -40,6 +40,25 @@ pub spec fn Strip.stands_for(self, extractions: [Extraction]) -> Bool {
       @finds(payload, 0, button) == any_shows(extractions, payload, button)
     }
   }
+}
+
+pub spec fn Strip.remembers(self, layout: Layout, payload: [u8]) -> Bool {
+  every button: Button { @holds(button) == layout.shows(payload, button) }
+}
+
+// Says that a plan's only strip has changed by just this step. If the plan was given the payload's
+// first word, a step that's remembered leaves the strip with just the payload's buttons.
+pub spec fn Strip.has_stepped(
+  self,
+  before: Strip,
+  step: Step,
+  layout: Layout,
+  payload: [u8],
+  word: u64,
+) -> Bool {
+  (every button: Button {
+    Int(@holds(button)) == Int(before.holds(button)) + step.adds(button)
+  }) and if is_word_at(word, payload, 0) and step.is_remembered() { @remembers(layout, payload) }
 }
 
 // Says that two strips differ only in what they remember.
