@@ -8,7 +8,9 @@ Identity is Shown {
   fn text(self) -> Text { "{@vendor.hex(4)}:{@model.hex(4)} revision {@revision}" }
 }
 
-// No operation waits. Any of them may find that the device has gone.
+// No operation waits. Any of them may find that the device has gone. A driver can't tell one
+// device's reports from another's, so `read_report` must answer `:unplugged` before it gives
+// another's.
 pub port Device {
   identify() -> found(Identity) | unplugged
 

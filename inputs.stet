@@ -222,7 +222,8 @@ pub fn Driver.unplug(edit self, emit: fn(Event)) { @decoder.unplug(emit) }
 pub fn Driver.is_held(self, button: Button) -> Bool { @decoder.is_held(button) }
 
 // Says which quirk was chosen, what each report's bits mean, what was left out and why, and which
-// reports have been refused. Each "byte N" is an offset in the description, as a Patch needs it.
+// reports have been refused. Each "byte N" is an offset in the repaired description. A text quirk
+// can move items, so take a Patch's offsets from the listing of a driver that has no quirks.
 pub fn Driver.listing(self) -> Text {
   listing.text(@identity, @choice, compiler.compile(@description), @refusals)
 }

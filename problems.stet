@@ -4,7 +4,8 @@ pub module
 
 import ./events { Axis }
 
-// `at` is the offset in the description of the item that was affected.
+// `at` is the affected item's offset in the description, after any repair, or 0 if no one item is
+// at fault. For a patch that doesn't fit, it's that patch's offset.
 pub data Problem { at: Size, reason: Reason }
 
 pub type Reason =

@@ -102,7 +102,8 @@ pub fn watch_buttons(edit driver: Driver, report: [u8], edit saw_button: Bool) -
   })
 }
 
-// Staff never get part of a report that a description could declare, or another report's bytes.
+// `decode` never keeps part of a report that a description could declare, or another report's
+// bytes. `poll` may have cut one with an unknown id before that.
 pub fn keep_refused(edit driver: Driver, report: [u8]) -> Outcome {
   claim if result is :too_short { driver.refusals.too_short.last_bytes() == report }
   claim if result is :unknown_id and report.size <= 1 + u8.max_value() {

@@ -34,7 +34,7 @@ pub const headset: Sample = Sample {
   description: [],
 }
 
-// No quirk repairs this one. It has an item of its maker's own, and a report that's too small.
+// No known quirk repairs it. It has an item of its maker's own, and a report that's too small.
 pub const trackball: Sample = Sample {
   identity: Identity { vendor: 0x4d40, model: 0x0009, revision: 1 },
   description: group(:pointer, [

@@ -1,5 +1,5 @@
-// Times single devices, including ones that get nothing from the quick plans, and compiling the
-// largest descriptions. office.stet has the usual load.
+// Times single devices, including ones that get nothing from the quick plans, compiling the largest
+// descriptions, and reading and applying text quirks. office.stet has the usual load.
 
 import inputs { Driver }
 import random

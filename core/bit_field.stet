@@ -1,4 +1,5 @@
-// Reads one number out of a report. All reading of a report's fields goes through here.
+// Reads one number out of a report. The general plan reads every field this way, and the quick
+// plans their axes and markers. Strips and slots take a word from here, and read their own bits.
 
 must not panic
 

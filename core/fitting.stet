@@ -32,7 +32,7 @@ pub spec fn is_page_in_doubt(fit: Fit) -> Bool {
 }
 
 // The harm to rule out: a device's buttons or keys are replaced by a run that's on another page.
-pub proof fn buttons_keep_their_page(lines: [Line], index: Int, rows: [Row]) {
+pub proof fn buttons_and_keys_keep_their_page(lines: [Line], index: Int, rows: [Row]) {
   require line_fits(lines, index, rows)
   claim if fit_of(lines[index], rows) is some(fit) and fit.side == :faulty {
     every part in fit.parts {

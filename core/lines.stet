@@ -238,10 +238,11 @@ fn Fit.would_guess_page(self) -> Bool {
 
   @side == :faulty
     and @parts.any(part => part.page != @parts[0].page)
-    and (has_later_buttons(@line.run(:faulty)) or has_later_buttons(@line.run(:mended)))
+    and (has_later_buttons_or_keys(@line.run(:faulty))
+      or has_later_buttons_or_keys(@line.run(:mended)))
 }
 
-fn has_later_buttons(run: [Pattern]) -> Bool {
+fn has_later_buttons_or_keys(run: [Pattern]) -> Bool {
   run.size > 1 and run[1..].any(pattern => pattern is :term(:buttons(_) | :keys(_)))
 }
 

@@ -82,7 +82,8 @@ fn words_for(item: Item) -> Pattern? {
   if Term.of_item(item) is some(term) { :term(term) } else { :item(item.tag) }
 }
 
-// Returns the items from `start` to `end` in order, with those that are inside groups.
+// Returns the items from `start` to `end` in order, with those that are inside groups, and also
+// those inside reports if it `enters_reports`.
 pub fn walk(description: [u8], start: Size, end: Size, enters_reports: Bool) -> List<Entry> {
   require end <= description.size
   claim every entry in result {

@@ -111,7 +111,7 @@ pub fn Plan.only_strip(self) -> Strip? {
   }
 }
 
-// Has a quick plan remember all of a report's buttons, after its step found several changes.
+// Has a quick plan remember all of a report's buttons, after its step returned `:several`.
 fn Plan.store(edit self, payload: [u8]) {
   claim @layout() == (old self).layout(), (self is :general(_)) == (old self is :general(_))
   claim if @layout() is some(layout) and payload.size >= layout.size and self is not :general(_) {

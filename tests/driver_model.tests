@@ -9,7 +9,7 @@ import ./helpers { test_identity }
 
 data Bitmap { page: Page, first: Int, last: Int, is_active_low: Bool }
 data Slots { page: Page, first: Int, last: Int, count: Int, width: Int }
-data Motion { axis: Axis, width: Int, is_signed: Bool, is_absolute: Bool, is_reversed: Bool }
+data Motion { axis: Axis, width: Int, is_signed: Bool, is_position: Bool, is_reversed: Bool }
 
 type Part = gap(Int) | bitmap(Bitmap) | slots(Slots) | motion(Motion) | mystery
 
@@ -43,7 +43,7 @@ fn Kind.kept_parts(self) -> List<(Int, Part)> {
   var kept = List<(Int, Part)>(), positioned = Set<Axis>()
   for (at, part) in @placed_parts() {
     if part is :slots(slots) and slots.first > slots.last { continue }
-    if part is :motion(motion) and motion.is_absolute {
+    if part is :motion(motion) and motion.is_position {
       if positioned.has(motion.axis) { continue }
       positioned.add(motion.axis)
     }
@@ -125,7 +125,7 @@ fn Model.move(edit self, motion: Motion, raw: Int) {
   lowest = if motion.is_signed { -count / 2 } else { 0 }
   highest = lowest + count - 1
   value = if raw > highest { raw - count } else { raw }
-  if motion.is_absolute {
+  if motion.is_position {
     position = if motion.is_reversed { lowest + highest - value } else { value }
     if @positions.get(motion.axis) != position { @events.push(:moved_to(motion.axis, position)) }
     @positions[motion.axis] = position
@@ -141,9 +141,9 @@ fn Part.description(self) -> List<u8> {
       describe.group(page, [describe.buttons(u8(first), u8(last), is_active_low)])
     :slots(Slots { page, first, last, count, width }) =>
       describe.group(page, [describe.keys(u8(first), u8(last), u8(count), u8(width))])
-    :motion(Motion { axis, width, is_signed, is_absolute: true, is_reversed }) =>
+    :motion(Motion { axis, width, is_signed, is_position: true, is_reversed }) =>
       describe.position(axis, u8(width), is_signed, is_reversed)
-    :motion(Motion { axis, width, is_signed, is_absolute: false, is_reversed }) =>
+    :motion(Motion { axis, width, is_signed, is_position: false, is_reversed }) =>
       describe.distance(axis, u8(width), is_signed, is_reversed)
     :mystery => describe.item(0x55, [])
   }
@@ -177,7 +177,7 @@ fn random_part(edit rng: Rng) -> Part {
       axis: if coin(edit rng) { :throttle } else { Axis.all[rng.below(Axis.all.size)] },
       width,
       is_signed: coin(edit rng),
-      is_absolute: coin(edit rng),
+      is_position: coin(edit rng),
       is_reversed: coin(edit rng),
     })
   }

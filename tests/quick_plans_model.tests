@@ -138,10 +138,10 @@ fn Draft.add_keys(edit self, edit rng: Rng) {
   @add(edit rng, group(any_page(edit rng), [field]), slots * width)
 }
 
-fn Draft.add_axis(edit self, edit rng: Rng, is_absolute: Bool) {
+fn Draft.add_axis(edit self, edit rng: Rng, is_position: Bool) {
   axis = Axis.all[rng.below(Axis.all.size)]
   width = u8(1 + rng.below(if rng.chance(0.8) { 16 } else { 32 }))
-  field = if is_absolute {
+  field = if is_position {
     position(axis, width, is_signed: rng.chance(0.3), is_reversed: rng.chance(0.3))
   } else {
     distance(axis, width, is_signed: rng.chance(0.95), is_reversed: rng.chance(0.3))
@@ -156,7 +156,7 @@ fn any_kind(edit rng: Rng, id: u8) -> List<u8> {
   if rng.chance(0.9) { draft.add_buttons(edit rng, 1 + rng.below(9)) }
   family = rng.below(4)
   match family {
-    0 | 1 => for _ in 0..rng.below(6) { draft.add_axis(edit rng, is_absolute: family == 1) }
+    0 | 1 => for _ in 0..rng.below(6) { draft.add_axis(edit rng, is_position: family == 1) }
     2 => draft.add_keys(edit rng)
     else => draft.add_buttons(edit rng, 1 + rng.below(256))
   }
@@ -164,7 +164,7 @@ fn any_kind(edit rng: Rng, id: u8) -> List<u8> {
   match rng.below(20) {
     0 | 1 => draft.add_buttons(edit rng, 1 + rng.below(40))
     2 => draft.add_keys(edit rng)
-    3 => draft.add_axis(edit rng, is_absolute: rng.chance(0.5))
+    3 => draft.add_axis(edit rng, is_position: rng.chance(0.5))
     else => {}
   }
 

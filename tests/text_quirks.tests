@@ -162,7 +162,7 @@ test "a new run that the driver leaves out is accepted, and gets the usual probl
     == ["byte 9: field left out, because its width, 40, isn't from 1 to 32"]
 }
 
-// Keys, then a second run of buttons in a group of its own, and then an axis.
+// A keyboard's buttons, then a second run in a group of its own, and then an axis.
 fn two_runs(inner_page: Page, is_active_low: Bool = false) -> List<u8> {
   second = group(inner_page, [buttons(1, 8, is_active_low)])
   group(:keyboard, [report(1, 3, [buttons(1, 8), second, distance(:x, 8)])])

@@ -74,7 +74,7 @@ fn pages(nodes: [Node], around: Page) -> List<Page> {
   })
 }
 
-fn Repair.has_later_buttons(self) -> Bool {
+fn Repair.has_later_buttons_or_keys(self) -> Bool {
   (@left[1..] + @right[1..]).any(field => field.words().first() is some("buttons" | "keys"))
 }
 
@@ -94,7 +94,7 @@ fn repaired(sent: [Report], repairs: [Repair]) -> List<Report> fails Skipped {
 
     run = if is_faulty { repair.left } else { repair.right }
     [start] = starts(run, row) else fail Skipped { repair, report: index }
-    if is_faulty and repair.has_later_buttons() {
+    if is_faulty and repair.has_later_buttons_or_keys() {
       spanned = Set.of(pages(sent[index].nodes, :pointer)[start - 2..].first_items(run.size))
       if spanned.size > 1 { fail Skipped { repair, report: index } }
     }

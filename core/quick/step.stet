@@ -11,7 +11,7 @@ pub type Step =
   | unchanged
   | pressed(Button)  // This is the only change, and the plan has remembered it.
   | released(Button)
-  | several  // More has changed, and the plan has remembered none of it.
+  | several  // More may have changed, and the plan has remembered none of it.
   | overflow
   | too_short
   | not_quick
