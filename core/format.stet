@@ -108,8 +108,9 @@ pub fn write_item(tag: u8, body: [u8]) -> List<u8> {
 }
 
 // A marker is the end of a report's header, and not an item.
-pub fn write_marker(offset: u16, width: u8, value: u8) -> List<u8> {
-  concat([offset.le_bytes(), [width, value]])
+pub fn write_marker(offset: u16, width: u8, value: u8) -> [u8; 4] {
+  [low, high] = offset.le_bytes()
+  [low, high, width, value]
 }
 
 pub fn write_padding(bits: u16) -> List<u8> { write_item(padding_tag, bits.le_bytes()) }

@@ -60,8 +60,8 @@ fn Term.of_axis(field: AxisField) -> Term? {
 pub fn Term.bytes(self) -> List<u8> {
   match self {
     :size(size) => [size]
-    :overflow(none) => format.write_marker(offset: 0, width: 0, value: 0)
-    :overflow(some(marker)) => format.write_marker(marker.offset, marker.width, marker.value)
+    :overflow(none) => format.write_marker(offset: 0, width: 0, value: 0).list()
+    :overflow(some(marker)) => format.write_marker(marker.offset, marker.width, marker.value).list()
     :padding(bits) => format.write_padding(bits)
     :buttons(run) => format.write_buttons(run.first, run.last, run.flags)
     :keys(keys) => format.write_keys(keys)
