@@ -22,7 +22,7 @@ Neither SPEC.md nor README.md gives these.
 
 ### What's left out of a description
 - A field is stepped over, and the later ones still work, if it has an unknown page, axis, flag or width, or is a list of keys whose first code is above its last. So is a position for an axis that already has one kept in that report, and if it has another fault too, its problem gives that other one.
-- After an unknown, malformed or cut-off item, or a report inside a report, the rest of that report's fields are left out, since their places would be guesses. A run of buttons whose first code is above its last has no known size, and is malformed.
+- After an unknown, malformed or cut-off item, or a report inside a report, the rest of the fields are left out of just that report, since their places would be guesses. A run of buttons whose first code is above its last has no known size, and is malformed.
 - A field that's even partly past the end of its report is left out whole.
 - A report whose overflow marker can't be read, or could never match, is left out whole, since its overflows would release buttons.
 
