@@ -238,7 +238,7 @@ These concern quirks.
 - **After a single revision, a quirk's name can't start with a hyphen and then a digit,** with or without spaces between them. `0 - 3 Name` and `0 -3 Name` refuse the table, with "a range of revisions can't have a space in it". Write `0-3 Name`, or `0-0 -3 Name` if you did mean that name. Any name may follow a range or `*`.
 
 ### Speed
-Times vary with the machine. Each range here spans those that have been measured.
+Times vary with the machine. These are the ranges from a few of them.
 
 | Job | Time |
 |-|-|
