@@ -247,7 +247,7 @@ Times vary with the machine. These are the ranges from a few of them.
 | Compiling the most demanding description that `attach` takes by default | 7 to 11 ms |
 | Reading a table of 10,000 quirks | 3 to 5 ms |
 | Applying a quirk to an ordinary device | Microseconds |
-| Applying a quirk of 13,000 lines | 0.6 to 1.5 s |
+| Applying a quirk of 13,000 lines | 0.6 to 2.2 s |
 
 The first comes from bench/office.stet, which mixes the reports of 500 mice, keyboards, pedals and headsets, and polls for half of them. A driver there keeps about 600 bytes, and 544 more for refused reports. The others come from bench/main.stet.
 
